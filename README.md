@@ -1,0 +1,3 @@
+# cable-review
+
+Checks a proposed undersea cable route against existing cables and anchorages.
