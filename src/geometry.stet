@@ -1,0 +1,73 @@
+// Points and straight segments on a flat grid of whole meters. Every test here is exact.
+
+// Far more than any map projection needs, and small enough that a cross product fits in an Int.
+pub const max_meters = 1_000_000_000
+
+pub type Coordinate = Int where -max_meters <= it <= max_meters
+pub type Meters = Int where 0 <= it <= max_meters
+pub type Offset = Int where -2 * max_meters <= it <= 2 * max_meters
+
+pub data Point { x: Coordinate, y: Coordinate }
+pub data Vector { x: Offset, y: Offset }
+pub data Segment { start: Point, end: Point } where start != end
+
+pub fn Point.to(self, other: Point) -> Vector { Vector { x: other.x - @x, y: other.y - @y } }
+
+pub fn dot(a: Vector, b: Vector) -> Int { a.x * b.x + a.y * b.y }
+
+// Positive if `b` points to the left of `a`, negative if to its right, and 0 if they're parallel.
+pub fn cross(a: Vector, b: Vector) -> Int { a.x * b.y - a.y * b.x }
+
+pub fn Segment.direction(self) -> Vector { @start.to(@end) }
+
+// The part of a segment from `first / scale` to `last / scale` of the way along it.
+pub data Part { first: Int, last: Int, scale: Int } where 0 <= first <= last <= scale and scale > 0
+
+// Returns the part of this segment that lies on `other`, ends included.
+pub fn Segment.shared_with(self, other: Segment) -> Part? {
+  heading = @direction()
+  turn = cross(heading, other.direction())
+  if turn == 0 { return @shared_with_parallel(other) }
+
+  gap = @start.to(other.start)
+  scale = turn.abs()
+  along_self = cross(gap, other.direction()) * turn.sign()
+  along_other = cross(gap, heading) * turn.sign()
+  if not (0 <= along_self <= scale and 0 <= along_other <= scale) { return none }
+  Part { first: along_self, last: along_self, scale }
+}
+
+fn Segment.shared_with_parallel(self, other: Segment) -> Part? {
+  heading = @direction()
+  if cross(heading, @start.to(other.start)) != 0 { return none }
+
+  scale = dot(heading, heading)
+  at_start = dot(heading, @start.to(other.start))
+  at_end = dot(heading, @start.to(other.end))
+  first = max(min(at_start, at_end), 0)
+  last = min(max(at_start, at_end), scale)
+  if first > last { return none }
+  Part { first, last, scale }
+}
+
+// Returns true if some point of this segment is less than `distance` from `point`.
+pub fn Segment.is_near_point(self, point: Point, distance: Meters) -> Bool {
+  heading = @direction()
+  from_start = @start.to(point)
+  from_end = @end.to(point)
+  limit = distance * distance
+  if dot(heading, from_start) <= 0 { return dot(from_start, from_start) < limit }
+  if dot(heading, from_end) >= 0 { return dot(from_end, from_end) < limit }
+
+  aside = i128(cross(heading, from_start))
+  aside * aside < i128(limit) * dot(heading, heading)
+}
+
+// Returns true if some point of this segment is less than `distance` from some point of `other`.
+pub fn Segment.is_near(self, other: Segment, distance: Meters) -> Bool {
+  @is_near_point(other.start, distance)
+    or @is_near_point(other.end, distance)
+    or other.is_near_point(@start, distance)
+    or other.is_near_point(@end, distance)
+    or (distance > 0 and @shared_with(other) is not none)
+}
