@@ -71,3 +71,34 @@ pub fn Segment.is_near(self, other: Segment, distance: Meters) -> Bool {
     or other.is_near_point(@end, distance)
     or (distance > 0 and @shared_with(other) is not none)
 }
+
+// Segments that each start where the one before ends.
+pub type Polyline = List<Segment>
+  where it.size > 0 and every i in 1..it.size { it[i - 1].end == it[i].start }
+
+// Joins the points in order. A point that repeats the one before it adds nothing. Returns none if
+// there aren't two different points.
+pub fn join(points: [Point]) -> Polyline? {
+  var segments = List<Segment>()
+  for i in 1..points.size {
+    if points[i - 1] != points[i] {
+      segments.push(Segment { start: points[i - 1], end: points[i] })
+    }
+  }
+
+  if segments.is_empty() { return none }
+  segments
+}
+
+// Returns true if a closed outline's edges meet only their two neighbors, and only at the corners.
+pub fn is_simple(outline: Polyline) -> Bool {
+  for i, edge in outline {
+    for j in i + 1..outline.size {
+      part = edge.shared_with(outline[j]) else continue
+      are_neighbors = j == i + 1 or (i == 0 and j == outline.size - 1)
+      if not are_neighbors or part.first < part.last { return false }
+    }
+  }
+
+  true
+}

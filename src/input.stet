@@ -1,0 +1,159 @@
+// Reads site files and route files, whose format is in README.md.
+import ./angles { Slope }
+import ./geometry { Coordinate, Meters, Point, Polyline, max_meters }
+import ./site { Anchorage, Cable, Limits, Site }
+
+// `line` is none if the mistake isn't on any one line.
+pub data Mistake { line: Int?, message: Text }
+
+// A line that isn't blank, without its comment or the spaces around it.
+data Line { number: Int, text: Str }
+
+// A `cable` or `anchorage` line, and the points below it.
+data Shape { line: Int, kind: ShapeKind, name: Text, points: List<Point> }
+type ShapeKind = cable | anchorage
+
+const limit_names = ["cable-spacing", "anchorage-spacing", "exempt", "max-bend", "min-crossing"]
+const blank = ascii_set(" \t")
+
+pub fn read_route(text: Str) -> Polyline {
+  points = content_lines(text).map(line => line.point())
+  geometry.join(points)
+    else fail Mistake { line: none, message: "a route needs two different points" }
+}
+
+pub fn read_site(text: Str) -> Site {
+  var limit_lines = List<Line>(), shapes = List<Shape>(), names = Set<(ShapeKind, Text)>()
+  var is_in_shape = false
+  for line in content_lines(text) {
+    keyword = line.keyword()
+    if limit_names.has(keyword) {
+      if limit_lines.any(earlier => earlier.keyword() == keyword) {
+        fail line.mistake("{keyword} is given twice")
+      }
+
+      limit_lines.push(line)
+      is_in_shape = false
+    } else if ShapeKind.from_name(keyword) is some(kind) {
+      name = line.name()
+      if not names.add((kind, name)) { fail line.mistake("{keyword} {name} is given twice") }
+      shapes.push(Shape { line: line.number, kind, name, points: [] })
+      is_in_shape = true
+    } else if keyword[0].is_letter() {
+      fail line.mistake("expected a point, cable, anchorage or a limit ({limit_names.join(", ")})")
+    } else if is_in_shape {
+      shapes[shapes.size - 1].points.push(line.point())
+    } else {
+      fail line.mistake("points belong below a cable or an anchorage")
+    }
+  }
+
+  var result = Site { limits: read_limits(limit_lines), cables: [], anchorages: [] }
+  for shape in shapes {
+    match shape.kind {
+      :cable => result.cables.push(shape.cable())
+      :anchorage => result.anchorages.push(shape.anchorage())
+    }
+  }
+
+  result
+}
+
+fn content_lines(text: Str) -> List<Line> {
+  var lines = List<Line>()
+  for index, line in text.lines() {
+    content = without_comment(line.trim())
+    if not content.is_empty() { lines.push(Line { number: index + 1, text: content }) }
+  }
+
+  lines
+}
+
+// After other text, only a # that's followed by a space starts a comment, so that "Anchorage #2"
+// can be a name.
+fn without_comment(line: Str) -> Str {
+  if line.starts_with("#") { "" } else { line.cut_text("# ").0.trim() }
+}
+
+// No limit has a default, since a forgotten one could pass a bad route.
+fn read_limits(lines: [Line]) -> Limits {
+  Limits {
+    cable_spacing: limit_line(lines, "cable-spacing").meters(),
+    anchorage_spacing: limit_line(lines, "anchorage-spacing").meters(),
+    exempt: limit_line(lines, "exempt").meters(),
+    max_bend: limit_line(lines, "max-bend").slope(),
+    min_crossing: limit_line(lines, "min-crossing").slope(),
+  }
+}
+
+fn limit_line(lines: [Line], name: Str) -> Line {
+  lines.first_where(line => line.keyword() == name)
+    else fail Mistake { line: none, message: "the limit {name} is missing" }
+}
+
+fn Shape.cable(self) -> Cable {
+  legs = geometry.join(@points) else fail @mistake("needs two different points")
+  Cable { name: @name, legs }
+}
+
+// An outline that touches itself is refused, since its corners are probably out of order, and it
+// would leave out part of the anchorage.
+fn Shape.anchorage(self) -> Anchorage {
+  if Set.of(@points).size < 3 { fail @mistake("needs three different corners") }
+  outline = geometry.join(@points + [@points[0]]) else panic("the corners differ")
+  if not geometry.is_simple(outline) { fail @mistake("has edges that cross or touch each other") }
+  Anchorage { name: @name, outline }
+}
+
+fn Shape.mistake(self, message: Str) -> Mistake {
+  Mistake { line: @line, message: "{@kind.name} {@name} {message}" }
+}
+
+fn Line.mistake(self, message: Str) -> Mistake { Mistake { line: @number, message } }
+
+fn Line.keyword(self) -> Str { @text.split_in(blank)[0] }
+
+fn Line.value(self) -> Str { @text.trim_prefix(@keyword()).trim() }
+
+fn Line.name(self) -> Text {
+  name = @value().words().list().join(" ")
+  if name.is_empty() { fail @mistake("this {@keyword()} needs a name") }
+  if name.char_list().any(c => c.is_unsafe_to_print()) {
+    fail @mistake("a name can't hold control characters")
+  }
+
+  name
+}
+
+fn Line.meters(self) -> Meters {
+  parse_meters(@value())
+    else fail @mistake("{@keyword()} needs whole meters, from 0 to {max_meters}")
+}
+
+fn Line.slope(self) -> Slope {
+  parse_slope(@value())
+    else fail @mistake("{@keyword()} needs a slope as RISE/RUN in whole numbers, such as 3/4")
+}
+
+fn Line.point(self) -> Point {
+  parse_point(@text)
+    else fail @mistake("expected X Y in whole meters, from -{max_meters} to {max_meters}")
+}
+
+fn parse_meters(text: Str) -> Meters? { Meters.of(try text.to_int()) }
+
+fn parse_slope(text: Str) -> Slope? {
+  (above, below) = text.cut('/')
+  rise = try above.trim().to_int()
+  run = try (try below).trim().to_int()
+  if rise < 0 or run < 0 or (rise == 0 and run == 0) { return none }
+  Slope { rise, run }
+}
+
+fn parse_point(text: Str) -> Point? {
+  fields = if text.has(',') { text.split(',').list() } else { text.words().list() }
+  [x, y] = fields else return none
+  Point { x: try parse_coordinate(x), y: try parse_coordinate(y) }
+}
+
+fn parse_coordinate(text: Str) -> Coordinate? { Coordinate.of(try text.trim().to_int()) }

@@ -1,0 +1,80 @@
+const limits =
+  "cable-spacing 500\nanchorage-spacing 900\nexempt 700\nmax-bend 1/2\nmin-crossing 3/1\n"
+
+fn corners(line: Polyline) -> List<(Int, Int)> {
+  ([line[0].start] + line.map(leg => leg.end)).map(point => (Int(point.x), Int(point.y)))
+}
+
+fn site_mistake(text: Str) -> Text {
+  _ = read_site(text) catch e { return "{e.line else 0}: {e.message}" }
+  "accepted"
+}
+
+test "a route's points may be split by spaces, tabs or a comma" {
+  route = read_route("\u{feff}#x y\r\n0 0\r\n\r\n  10\t-5  # turn\n20, 7")
+  expect corners(route) == [(0, 0), (10, -5), (20, 7)]
+}
+
+test "a repeated point counts once" {
+  expect corners(read_route("0 0\n0 0\n5 5\n5 5\n0 0")) == [(0, 0), (5, 5), (0, 0)]
+  expect read_route(each("", "1 1", "1 1\n1 1")) fails Mistake { line: none, .. }
+}
+
+test "a point is two whole numbers in range" {
+  bad = each("1", "1 2 3", "1.5 2", "1,000 2,000", "1,2,", "x y", "1000000001 0", "0 -1000000001")
+  expect read_route("0 0\n{bad}") fails Mistake { line: some(2), .. }
+}
+
+test "a site has limits, cables and anchorages" {
+  found = read_site(
+    "{limits}cable Link  #2 # old\n0 0\n9 0\nanchorage Roads\n0 0\n4 0\n0 4\n{each("", "0 0")}"
+  )
+  expect found.limits == Limits {
+    cable_spacing: 500,
+    anchorage_spacing: 900,
+    exempt: 700,
+    max_bend: Slope { rise: 1, run: 2 },
+    min_crossing: Slope { rise: 3, run: 1 },
+  }
+
+  expect found.cables.map(cable => cable.name) == ["Link #2"]
+  expect corners(found.cables[0].legs) == [(0, 0), (9, 0)]
+  expect found.anchorages.map(anchorage => anchorage.name) == ["Roads"]
+  expect corners(found.anchorages[0].outline) == [(0, 0), (4, 0), (0, 4), (0, 0)]
+}
+
+test "each limit is given once, in range" {
+  expect site_mistake(limits.replace("exempt 700", "")) == "0: the limit exempt is missing"
+  expect site_mistake("{limits}exempt 1") == "6: exempt is given twice"
+  expect site_mistake(limits.replace("700", each("", "-1", "7 m", "1000000001")))
+    == "3: exempt needs whole meters, from 0 to 1000000000"
+  expect site_mistake(limits.replace("1/2", each("45", "0/0", "-1/2", "1/-2", "0.5/1", "1/2/3")))
+    == "4: max-bend needs a slope as RISE/RUN in whole numbers, such as 3/4"
+}
+
+test "a cable has its own name and two points" {
+  expect site_mistake("{limits}cable") == "6: this cable needs a name"
+  expect site_mistake("{limits}cable A\u{1b}") == "6: a name can't hold control characters"
+  expect site_mistake("{limits}cable A\n0 0\n1 1\ncable A") == "9: cable A is given twice"
+  expect site_mistake("{limits}cable A\n0 0") == "6: cable A needs two different points"
+}
+
+test "points never end up on the wrong cable" {
+  expect site_mistake("{limits}cable A\n0 0\n1 1\ncabel B\n5 5").starts_with("9: expected a point")
+  expect site_mistake("cable A\n0 0\n1 1\n{limits}5 5")
+    == "9: points belong below a cable or an anchorage"
+}
+
+test "an anchorage is a simple polygon" {
+  expect site_mistake("{limits}anchorage A\n{each("", "0 0\n1 1\n0 0")}")
+    == "6: anchorage A needs three different corners"
+  outline = each("0 0\n4 4\n4 0\n0 4", "0 0\n1 1\n2 2", "0 0\n4 0\n4 4\n2 0\n0 4")
+  expect site_mistake("{limits}anchorage A\n{outline}")
+    == "6: anchorage A has edges that cross or touch each other"
+}
+
+test "a damaged site is read or refused, without a panic" (position: u16, damage: Text) {
+  var text = "{limits}cable A\n0 0\n9,0\nanchorage B\n0 0\n4 0\n0 4\n"
+  text.insert(Int(position) % text.size, damage)
+  _ = site_mistake(text)
+}
