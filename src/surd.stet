@@ -1,0 +1,87 @@
+// Exact numbers of the form (a ± √b) / c. A line meets a circle at such numbers, so they're where
+// close stretches and exempt stretches end. With floats, two stretches that end at the same place
+// could leave a sliver between them, and fail a route that's exactly at its limits.
+import big { Integer }
+
+// The value is (whole + root(square)) / scale, where root(n) is √|n| with the sign of n, and the
+// scale is positive. One value has many forms, so use `compare` and not `==`.
+pub type Surd { whole: Integer, square: Integer, scale: Integer }
+
+pub fn Surd.new(take whole: Integer, take square: Integer, take scale: Integer) -> Surd {
+  require not scale.is_zero()
+
+  if not scale.negative { return Surd { whole, square, scale } }
+  Surd { whole: whole.neg(), square: square.neg(), scale: scale.neg() }
+}
+
+pub fn Surd.ratio(above: Int, below: Int) -> Surd {
+  Surd(Integer.from_int(above), Integer.from_int(0), Integer.from_int(below))
+}
+
+pub fn Surd.from_int(n: Int) -> Surd { Surd.ratio(n, 1) }
+
+pub fn Surd.plus(self, n: Int) -> Surd { Surd { ..self, whole: @whole.add(@scale.mul_int(n)) } }
+
+pub fn Surd.times(self, n: Int) -> Surd {
+  factor = Integer.from_int(n)
+  Surd { whole: @whole.mul(factor), square: @square.mul(signed_square(factor)), scale: @scale }
+}
+
+// Returns -1, 0 or 1, as this number is less than, equal to or greater than `other`.
+pub fn Surd.compare(self, other: Surd) -> Int {
+  sign_with_two_roots(
+    @whole.mul(other.scale).sub(other.whole.mul(@scale)),
+    @square.mul(other.scale).mul(other.scale),
+    other.square.mul(@scale).mul(@scale).neg(),
+  )
+}
+
+pub fn Surd.is_below(self, other: Surd) -> Bool { @compare(other) < 0 }
+
+pub fn lesser(a: Surd, b: Surd) -> Surd {
+  if b.is_below(a) { b } else { a }
+}
+
+pub fn greater(a: Surd, b: Surd) -> Surd {
+  if a.is_below(b) { b } else { a }
+}
+
+pub fn Surd.floor(self) -> Int {
+  var root = Integer.from_sign_and_magnitude(@square.negative, @square.magnitude.sqrt())
+  if signed_square(root).compare(@square) > 0 { root = root.sub_int(1) }
+  division = @whole.add(root).div_rem_floor(@scale) else panic("the scale is positive")
+  division.quotient.to_int() else panic("only numbers that fit an Int are rounded")
+}
+
+// Returns the nearest whole number. A half goes up.
+pub fn Surd.round(self) -> Int { @times(2).plus(1).floor().floor_div(2) }
+
+// Only for display.
+pub fn Surd.to_float(self) -> F64 {
+  (float(@whole) + F64(@square.sign()) * float(@square.abs()).sqrt()) / float(@scale)
+}
+
+fn float(n: Integer) -> F64 {
+  n.to_float() else panic("a few coordinates' product fits an F64")
+}
+
+// The inverse of root.
+fn signed_square(n: Integer) -> Integer { n.mul(n.abs()) }
+
+// The sign of whole + root(square).
+fn sign_with_root(whole: Integer, square: Integer) -> Int {
+  signed_square(whole).add(square).sign()
+}
+
+// The sign of whole + root(first) + root(second).
+fn sign_with_two_roots(whole: Integer, first: Integer, second: Integer) -> Int {
+  left = sign_with_root(whole, first)
+  right = second.sign()
+  if left * right >= 0 { return (left + right).sign() }
+
+  // The two sides pull opposite ways, so the one with the larger square wins.
+  left * sign_with_root(
+    whole.mul(whole).add(first.abs()).sub(second.abs()),
+    signed_square(whole.mul_int(2)).mul(first),
+  )
+}
