@@ -1,0 +1,64 @@
+// The wording of the report.
+import ./angles { Angle }
+import ./geometry { Point }
+import ./review { Finding, Review }
+import ./site { Limits }
+
+pub fn render(limits: Limits, current: Review) -> Text {
+  sections = [heading(limits, current), findings_section(current), verdict(current)]
+  sections.join("\n")
+}
+
+fn heading(limits: Limits, current: Review) -> Text {
+  """
+    Route:   {kilometers(current.length)} km
+    Spacing: {limits.cable_spacing} m from cables, {limits.anchorage_spacing} m from anchorages, exempt for {limits.exempt} m around a crossing that passes
+    Slopes:  bends at most {limits.max_bend.rise}/{limits.max_bend.run}, crossings at least {limits.min_crossing.rise}/{limits.min_crossing.run}
+
+    """
+}
+
+fn findings_section(current: Review) -> Text {
+  if current.findings.is_empty() { return "No findings.\n" }
+
+  var text = "Findings, in route order:\n"
+  for finding in current.findings {
+    text.add("  {if finding.kind.passes() { "ok  " } else { "FAIL" }}  {describe(finding)}\n")
+  }
+
+  text
+}
+
+fn verdict(current: Review) -> Text {
+  if current.passes() {
+    "The route passes.\n"
+  } else {
+    "The route FAILS, with {failures(current)}.\n"
+  }
+}
+
+fn failures(reviewed: Review) -> Text {
+  count = reviewed.findings.count(finding => not finding.kind.passes())
+  count.with_noun("failing finding", "failing findings")
+}
+
+fn describe(finding: Finding) -> Text {
+  start = finding.location.start
+  "km {kilometers(start.chainage)}: {what(finding)}, at {point(start.point)}"
+}
+
+fn what(finding: Finding) -> Text {
+  match finding.kind {
+    :sharp_bend(angle) => "sharp bend, {slope(angle)}"
+  }
+}
+
+fn slope(angle: Angle) -> Text {
+  degrees = "{angle.degrees().to_fixed(1)}°"
+  if angle.run < 0 { return "past a right angle ({degrees})" }
+  "slope {angle.rise}/{angle.run} ({degrees})"
+}
+
+fn point(at: Point) -> Text { "({at.x}, {at.y})" }
+
+fn kilometers(meters: Int) -> Text { "{meters / 1000}.{(meters % 1000).zero_pad(3)}" }

@@ -1,0 +1,10 @@
+// Exact stretches of a route. A position is a leg's index plus the fraction of that leg that's
+// behind it, so the end of one leg and the start of the next are the same position.
+import ./surd { Surd }
+
+// Includes both ends, which may be the same position.
+pub data Stretch { start: Surd, end: Surd }
+
+pub fn Stretch.at(position: Surd) -> Stretch { Stretch { start: position, end: position } }
+
+pub fn Stretch.has_length(self) -> Bool { @start.is_below(@end) }
