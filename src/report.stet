@@ -44,12 +44,23 @@ fn failures(reviewed: Review) -> Text {
 
 fn describe(finding: Finding) -> Text {
   start = finding.location.start
-  "km {kilometers(start.chainage)}: {what(finding)}, at {point(start.point)}"
+  end = finding.location.end
+  if not finding.stretch.has_length() {
+    return "km {kilometers(start.chainage)}: {what(finding)}, at {point(start.point)}"
+  }
+
+  length = if finding.location.length == 0 { "under 1 m" } else { "{finding.location.length} m" }
+  "km {kilometers(start.chainage)} to {kilometers(end.chainage)}: {what(finding)}, for {length} "
+    + "from {point(start.point)} to {point(end.point)}"
 }
 
 fn what(finding: Finding) -> Text {
   match finding.kind {
     :sharp_bend(angle) => "sharp bend, {slope(angle)}"
+    :steep_crossing(cable, angle) => "steep crossing of cable {cable}, {slope(angle)}"
+    :shallow_crossing(cable, angle) => "shallow crossing of cable {cable}, {slope(angle)}"
+    :touch(cable) => "touches cable {cable} without a clean crossing"
+    :overlap(cable) => "lies on cable {cable}"
   }
 }
 

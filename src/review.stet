@@ -1,14 +1,20 @@
 // Reviews one route against a site.
 import ./angles { Angle }
 import ./chainage { Location, Ruler }
+import ./contacts { Manner }
 import ./geometry { Polyline }
-import ./site { Limits, Site }
+import ./site { Cable, Limits, Site }
 import ./stretches { Stretch }
 import ./surd { Surd }
 
-pub type Kind = sharp_bend(Angle)
+pub type Kind =
+  | sharp_bend(Angle)
+  | steep_crossing(cable: Text, Angle)
+  | shallow_crossing(cable: Text, Angle)
+  | touch(cable: Text)
+  | overlap(cable: Text)
 
-pub fn Kind.passes(self) -> Bool { false }
+pub fn Kind.passes(self) -> Bool { self is :steep_crossing(_, _) }
 
 pub data Finding { kind: Kind, stretch: Stretch, location: Location }
 
@@ -17,7 +23,9 @@ pub data Review { length: Int, findings: List<Finding> }
 pub fn Review.passes(self) -> Bool { @findings.all(finding => finding.kind.passes()) }
 
 pub fn review(route: Polyline, site: Site) -> Review {
-  found = sharp_bends(route, site.limits)
+  var found = sharp_bends(route, site.limits)
+  for cable in site.cables { found.append(check_cable(route, cable, site.limits)) }
+  found.sort_with((a, b) => a.1.start.is_below(b.1.start))
 
   ruler = Ruler(route)
   findings =
@@ -35,4 +43,18 @@ fn sharp_bends(route: Polyline, limits: Limits) -> List<(Kind, Stretch)> {
   }
 
   found
+}
+
+fn check_cable(route: Polyline, cable: Cable, limits: Limits) -> List<(Kind, Stretch)> {
+  met = contacts.find(route, cable.legs)
+  met.map(contact => (judge(contact.manner, cable.name, limits), contact.stretch))
+}
+
+fn judge(manner: Manner, cable: Str, limits: Limits) -> Kind {
+  match manner {
+    :crossing(angle) if manner.passes(limits.min_crossing) => :steep_crossing(cable, angle)
+    :crossing(angle) => :shallow_crossing(cable, angle)
+    :touch => :touch(cable)
+    :overlap => :overlap(cable)
+  }
 }

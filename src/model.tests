@@ -1,0 +1,117 @@
+// A slow model of the review, for small worlds. It walks the route in short steps and looks around,
+// with floats and trigonometry, and calls nothing of the program's.
+import math { pi, tau }
+
+// Corners are on a grid of 4 by 4 points, this far apart.
+pub const cell = 10
+
+// On so small a grid, two values that are this close are equal.
+pub const tiny = 1e-9
+
+pub data Spot { x: F64, y: F64 }
+
+// `position` is a leg's index plus a fraction of that leg.
+pub data Step { position: F64, spot: Spot }
+
+// Two lines of the grid can only meet at a fraction whose denominator is at most 18. Going up to 36
+// gives all of those, and one between each two.
+fn fractions() -> List<F64> {
+  var all = List<F64>()
+  for below in 1..=36 {
+    for above in 0..below {
+      if above.gcd(below) == 1 { all.push(F64(above) / F64(below)) }
+    }
+  }
+
+  all.sorted_by(fraction => fraction)
+}
+
+const step_fractions: List<F64> = fractions()
+
+pub fn walk(route: [Spot]) -> List<Step> {
+  var steps = List<Step>()
+  for i in 0..route.size - 1 {
+    for t in step_fractions {
+      steps.push(Step { position: F64(i) + t, spot: between(route[i], route[i + 1], t) })
+    }
+  }
+
+  steps + [Step { position: F64(route.size - 1), spot: route[route.size - 1] }]
+}
+
+fn between(a: Spot, b: Spot, t: F64) -> Spot {
+  Spot { x: a.x + (b.x - a.x) * t, y: a.y + (b.y - a.y) * t }
+}
+
+fn distance(a: Spot, b: Spot) -> F64 { ((a.x - b.x).powi(2) + (a.y - b.y).powi(2)).sqrt() }
+
+fn bearing(from: Spot, to: Spot) -> F64 { (to.y - from.y).atan2(to.x - from.x) }
+
+pub fn distance_to_line(spot: Spot, line: [Spot]) -> F64 {
+  var least = F64.infinity()
+  for i in 1..line.size {
+    (a, b) = (line[i - 1], line[i])
+    t = ((spot.x - a.x) * (b.x - a.x) + (spot.y - a.y) * (b.y - a.y)) / distance(a, b).powi(2)
+    least = min(least, distance(spot, between(a, b, t.clamp(0, 1))))
+  }
+
+  least
+}
+
+// The positions of the corners that turn by more than `limit` radians.
+pub fn sharp_corners(route: [Spot], limit: F64) -> List<F64> {
+  var found = List<F64>()
+  for i in 1..route.size - 1 {
+    turn = counterclockwise(bearing(route[i - 1], route[i]), bearing(route[i], route[i + 1]))
+    if min(turn, tau - turn) > limit + tiny { found.push(F64(i)) }
+  }
+
+  found
+}
+
+fn counterclockwise(from: F64, to: F64) -> F64 {
+  if to < from { to - from + tau } else { to - from }
+}
+
+// A run of steps that are all on a cable.
+pub data Meeting { first: Int, last: Int, verdict: Text }
+
+pub fn meetings(steps: [Step], cable: [Spot], min_angle: F64) -> List<Meeting> {
+  var found = List<Meeting>()
+  for i, step in steps {
+    if distance_to_line(step.spot, cable) > tiny { continue }
+    if found.last() is some(run) and run.last == i - 1 {
+      found[found.size - 1] = Meeting { first: run.first, last: i, verdict: "overlap" }
+    } else {
+      found.push(Meeting { first: i, last: i, verdict: verdict_at(steps, i, cable, min_angle) })
+    }
+  }
+
+  found
+}
+
+// The route crosses if its two arms and the cable's alternate around the spot.
+fn verdict_at(steps: [Step], i: Int, cable: [Spot], min_angle: F64) -> Text {
+  spot = steps[i].spot
+  if i == 0 or i == steps.size - 1 { return "touch" }
+  if [cable[0], cable[cable.size - 1]].any(end => distance(spot, end) < tiny) { return "touch" }
+
+  back = bearing(spot, steps[i - 1].spot)
+  ahead = bearing(spot, steps[i + 1].spot)
+  var arms = List<F64>()
+  for j in 1..cable.size {
+    ends = cable[j - 1..j + 1]
+    if distance_to_line(spot, ends) > tiny { continue }
+    arms.append(ends.filter(end => distance(spot, end) > tiny).map(end => bearing(spot, end)))
+  }
+
+  for pair in arms.chunks(2) {
+    if pair.count(arm => counterclockwise(back, arm) < counterclockwise(back, ahead)) != 1 {
+      return "touch"
+    }
+  }
+
+  is_steep =
+    arms.all(arm => [back, ahead].all(ours => (arm - ours).sin().abs() > min_angle.sin() - tiny))
+  if is_steep { "steep" } else { "shallow" }
+}
