@@ -61,6 +61,7 @@ fn what(finding: Finding) -> Text {
     :shallow_crossing(cable, angle) => "shallow crossing of cable {cable}, {slope(angle)}"
     :touch(cable) => "touches cable {cable} without a clean crossing"
     :overlap(cable) => "lies on cable {cable}"
+    :near_cable(cable, clearance) => "too close to cable {cable}, down to {clearance} m"
   }
 }
 

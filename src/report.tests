@@ -45,3 +45,24 @@ test "lying on a cable is one finding, over any number of legs" {
   expect contacts("0 100; 0 0; 70 0; 200 0; 200 -100", "cable A; -500 0; 50 0; 500 0")
     == ["km 0.100 to 0.300: lies on cable A, for 200 m from (0, 0) to (200, 0)"]
 }
+
+test "a route at exactly the spacing passes, and one a meter closer fails" {
+  expect findings("0 0; 9000 0", "cable A; 1000 300; 5000 300") == []
+  expect findings("0 0; 8000 6000", "cable A; 220 540; 4220 3540") == []
+  expect findings("0 0; 9000 0", "cable A; 1000 299; 5000 299") == [
+    "km 0.976 to 5.024: too close to cable A, down to 299 m, for 4049 m from (976, 0) to (5024, 0)",
+  ]
+}
+
+test "a close stretch is one finding, over any number of legs" {
+  expect findings("0 0; 2000 0; 2010 0; 9000 0", "cable A; 1000 180; 3000 50; 5000 240") == [
+    "km 0.760 to 5.180: too close to cable A, down to 50 m, for 4420 m from (760, 0) to (5180, 0)",
+  ]
+}
+
+test "a route that comes back to a cable has a finding each time" {
+  expect findings("0 0; 9000 0", "cable A; 1000 180; 1000 900; 5000 900; 5000 240") == [
+    "km 0.760 to 1.240: too close to cable A, down to 180 m, for 480 m from (760, 0) to (1240, 0)",
+    "km 4.820 to 5.180: too close to cable A, down to 240 m, for 360 m from (4820, 0) to (5180, 0)",
+  ]
+}

@@ -2,8 +2,9 @@
 import ./angles { Angle }
 import ./chainage { Location, Ruler }
 import ./contacts { Manner }
-import ./geometry { Polyline }
+import ./geometry { Meters, Polyline }
 import ./site { Cable, Limits, Site }
+import ./spacing
 import ./stretches { Stretch }
 import ./surd { Surd }
 
@@ -13,6 +14,7 @@ pub type Kind =
   | shallow_crossing(cable: Text, Angle)
   | touch(cable: Text)
   | overlap(cable: Text)
+  | near_cable(cable: Text, clearance: Meters)
 
 pub fn Kind.passes(self) -> Bool { self is :steep_crossing(_, _) }
 
@@ -47,7 +49,13 @@ fn sharp_bends(route: Polyline, limits: Limits) -> List<(Kind, Stretch)> {
 
 fn check_cable(route: Polyline, cable: Cable, limits: Limits) -> List<(Kind, Stretch)> {
   met = contacts.find(route, cable.legs)
-  met.map(contact => (judge(contact.manner, cable.name, limits), contact.stretch))
+  var found = met.map(contact => (judge(contact.manner, cable.name, limits), contact.stretch))
+  for stretch in spacing.close_stretches(route, cable.legs, limits.cable_spacing) {
+    clearance = spacing.clearance(route, stretch, cable.legs, limits.cable_spacing)
+    found.push((:near_cable(cable.name, clearance), stretch))
+  }
+
+  found
 }
 
 fn judge(manner: Manner, cable: Str, limits: Limits) -> Kind {

@@ -1,7 +1,7 @@
 import random { Rng }
 import ./angles { Slope }
 import ./geometry { Point }
-import ./model { Spot, cell, tiny }
+import ./model { Spot, Step, cell, tiny }
 
 fn random_line(edit rng: Rng, max_corners: Int) -> Polyline {
   loop {
@@ -56,6 +56,7 @@ fn bend_or_contact(finding: Finding) -> Text? {
     :shallow_crossing(cable, _) => "shallow {cable}"
     :touch(cable) => "touch {cable}"
     :overlap(cable) => "overlap {cable}"
+    :near_cable(_, _) => return none
   }
 
   "{label} {span(finding.stretch.start.to_float(), finding.stretch.end.to_float())}"
@@ -74,6 +75,53 @@ test "bends and contacts are the model's, each once" {
     }
 
     expect review(route, site).findings.filter_map(bend_or_contact).sorted() == expected.sorted()
+  })
+}
+
+// Each step has a depth, which is above 0 where it breaks a rule and below 0 where it keeps it. One
+// that's just on the limit may only be the end of a stretch, or a lone point inside one.
+fn expect_reported(findings: [Finding], steps: [Step], depths: [F64]) {
+  var is_reported = List.filled(steps.size, false)
+  for finding in findings {
+    (start, end) = (finding.stretch.start.to_float(), finding.stretch.end.to_float())
+    for i, step in steps {
+      if not (start - tiny < step.position < end + tiny) { continue }
+      expect not is_reported[i] and depths[i] > -tiny
+      expect depths[i] > tiny
+        or i == 0
+        or steps[i - 1].position < start + tiny
+        or depths[i - 1] > tiny
+      is_reported[i] = true
+    }
+  }
+
+  for i, depth in depths { expect is_reported[i] or depth < tiny }
+}
+
+// Steps are at most 1.2 m apart, so the nearest one to the line is about as near as the stretch.
+fn expect_clearance(finding: Finding, steps: [Step], distances: [F64]) {
+  :near_cable(_, clearance) = finding.kind else panic("only close stretches have a clearance")
+  (start, end) = (finding.stretch.start.to_float(), finding.stretch.end.to_float())
+  var least = F64.infinity()
+  for i, step in steps {
+    if start <= step.position <= end { least = min(least, distances[i]) }
+  }
+
+  if least < F64.infinity() { expect F64(clearance) - tiny < least < F64(clearance) + 2.2 }
+}
+
+test "a step is reported just if it's too close to a cable" {
+  for_small_worlds((route, site) => {
+    steps = model.walk(spots(route))
+    findings = review(route, site).findings
+    for cable in site.cables {
+      line = spots(cable.legs)
+      distances = steps.map(step => model.distance_to_line(step.spot, line))
+      depths = distances.map(distance => F64(site.limits.cable_spacing) - distance)
+      near = findings.filter(found => found.kind is :near_cable(name, _) and name == cable.name)
+      expect_reported(near, steps, depths)
+      for finding in near { expect_clearance(finding, steps, distances) }
+    }
   })
 }
 

@@ -15,4 +15,35 @@ pub fn Stretch.of_part(leg: Int, part: Part) -> Stretch {
   }
 }
 
+// All of a leg, in fractions of that leg.
+pub fn Stretch.whole_leg() -> Stretch { Stretch { start: Surd.from_int(0), end: Surd.from_int(1) } }
+
+// Turns fractions of a leg into positions on the route.
+pub fn Stretch.on_leg(self, leg: Int) -> Stretch {
+  Stretch { start: @start.plus(leg), end: @end.plus(leg) }
+}
+
 pub fn Stretch.has_length(self) -> Bool { @start.is_below(@end) }
+
+// Returns none if the two share at most a point.
+pub fn Stretch.overlap(self, other: Stretch) -> Stretch? {
+  both = Stretch { start: surd.greater(@start, other.start), end: surd.lesser(@end, other.end) }
+  if both.has_length() { both } else { none }
+}
+
+// Returns the same positions in route order, with stretches that overlap or touch joined into one.
+pub fn merged(take pieces: List<Stretch>) -> List<Stretch> {
+  pieces.sort_with((a, b) => a.start.is_below(b.start))
+
+  var joined = List<Stretch>()
+  for next in take pieces {
+    if joined.is_empty() or joined[joined.size - 1].end.is_below(next.start) {
+      joined.push(next)
+    } else {
+      edit last = joined[joined.size - 1]
+      last.end = surd.greater(last.end, next.end)
+    }
+  }
+
+  joined
+}

@@ -20,12 +20,20 @@ pub fn Surd.ratio(above: Int, below: Int) -> Surd {
 
 pub fn Surd.from_int(n: Int) -> Surd { Surd.ratio(n, 1) }
 
+pub fn Surd.square_root(n: Int) -> Surd {
+  require n >= 0
+
+  Surd(Integer.from_int(0), Integer.from_int(n), Integer.from_int(1))
+}
+
 pub fn Surd.plus(self, n: Int) -> Surd { Surd { ..self, whole: @whole.add(@scale.mul_int(n)) } }
 
 pub fn Surd.times(self, n: Int) -> Surd {
   factor = Integer.from_int(n)
   Surd { whole: @whole.mul(factor), square: @square.mul(signed_square(factor)), scale: @scale }
 }
+
+pub fn Surd.over(self, n: Int) -> Surd { Surd(@whole, @square, @scale.mul_int(n)) }
 
 // Returns -1, 0 or 1, as this number is less than, equal to or greater than `other`.
 pub fn Surd.compare(self, other: Surd) -> Int {
