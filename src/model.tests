@@ -115,3 +115,21 @@ fn verdict_at(steps: [Step], i: Int, cable: [Spot], min_angle: F64) -> Text {
     arms.all(arm => [back, ahead].all(ours => (arm - ours).sin().abs() > min_angle.sin() - tiny))
   if is_steep { "steep" } else { "shallow" }
 }
+
+// How far inside an exempt stretch each step is. That's below 0 for a step that isn't exempt.
+pub fn exempt_depths(steps: [Step], met: [Meeting], radius: F64) -> List<F64> {
+  var depths = List.filled(steps.size, -F64.infinity())
+  for crossing in met.filter(meeting => meeting.verdict == "steep") {
+    for way in [-1, 1] {
+      var i = crossing.first
+      while 0 <= i < steps.size {
+        away = distance(steps[i].spot, steps[crossing.first].spot)
+        if away > radius + tiny { break }
+        depths[i] = max(depths[i], radius - away)
+        i += way
+      }
+    }
+  }
+
+  depths
+}

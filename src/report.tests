@@ -66,3 +66,44 @@ test "a route that comes back to a cable has a finding each time" {
     "km 4.820 to 5.180: too close to cable A, down to 240 m, for 360 m from (4820, 0) to (5180, 0)",
   ]
 }
+
+// At a slope of 3/4, the route is 300 m from the cable just as it gets 500 m from the crossing.
+test "an exemption that just covers the close stretch passes, and a meter less fails" {
+  seabed = "cable A; 200 -600; 1800 600"
+  crossing = "km 1.000: steep crossing of cable A, slope 3/4 (36.9°), at (1000, 0)"
+  route = each("0 0; 9000 0", "0 0; 500 0; 700 0; 1000 0; 1499 0; 1500 0; 9000 0")
+  expect findings(route, seabed) == [crossing]
+  expect findings(route, seabed, limits.replace("500", "499")) == [
+    "km 0.500 to 0.501: too close to cable A, down to 299 m, for 1 m from (500, 0) to (501, 0)",
+    crossing,
+    "km 1.499 to 1.500: too close to cable A, down to 299 m, for 1 m from (1499, 0) to (1500, 0)",
+  ]
+}
+
+test "a shallow crossing earns no exemption" {
+  expect findings("0 0; 9000 0", "cable A; 800 -500; 3200 500") == [
+    "km 1.220 to 2.780: too close to cable A, down to 0 m, for 1560 m from (1220, 0) to (2780, 0)",
+    "km 2.000: shallow crossing of cable A, slope 5/12 (22.6°), at (2000, 0)",
+  ]
+}
+
+test "an exemption is only for the cable that's crossed" {
+  expect findings("0 0; 9000 0", "cable A; 1000 -900; 1000 900; cable B; 1100 180; 1100 900") == [
+    "km 0.860 to 1.340: too close to cable B, down to 180 m, for 480 m from (860, 0) to (1340, 0)",
+    "km 1.000: steep crossing of cable A, slope 1/0 (90.0°), at (1000, 0)",
+  ]
+}
+
+test "a route that follows the cable after crossing it is only exempt for a short way" {
+  expect findings("-1000 0; 140 0; 140 3000", "cable A; 0 -9000; 0 9000") == [
+    "km 1.000: steep crossing of cable A, slope 1/0 (90.0°), at (0, 0)",
+    "km 1.620 to 4.140: too close to cable A, down to 140 m, for 2520 m from (140, 480) to (140, 3000)",
+  ]
+}
+
+test "a route that comes back past its crossing isn't exempt again" {
+  expect findings("-1000 0; 1000 0; 1000 280; -1000 280", "cable A; 0 -9000; 0 100") == [
+    "km 1.000: steep crossing of cable A, slope 1/0 (90.0°), at (0, 0)",
+    "km 3.040 to 3.520: too close to cable A, down to 180 m, for 480 m from (240, 280) to (-240, 280)",
+  ]
+}

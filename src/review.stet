@@ -2,6 +2,7 @@
 import ./angles { Angle }
 import ./chainage { Location, Ruler }
 import ./contacts { Manner }
+import ./exemptions
 import ./geometry { Meters, Polyline }
 import ./site { Cable, Limits, Site }
 import ./spacing
@@ -47,10 +48,14 @@ fn sharp_bends(route: Polyline, limits: Limits) -> List<(Kind, Stretch)> {
   found
 }
 
+// Each cable is checked alone, so that its exemptions can't reach another cable or an anchorage.
 fn check_cable(route: Polyline, cable: Cable, limits: Limits) -> List<(Kind, Stretch)> {
   met = contacts.find(route, cable.legs)
   var found = met.map(contact => (judge(contact.manner, cable.name, limits), contact.stretch))
-  for stretch in spacing.close_stretches(route, cable.legs, limits.cable_spacing) {
+
+  close = spacing.close_stretches(route, cable.legs, limits.cable_spacing)
+  exempt = stretches.merged(exemptions.earned(route, met, limits))
+  for stretch in stretches.without(close, exempt) {
     clearance = spacing.clearance(route, stretch, cable.legs, limits.cable_spacing)
     found.push((:near_cable(cable.name, clearance), stretch))
   }

@@ -110,14 +110,19 @@ fn expect_clearance(finding: Finding, steps: [Step], distances: [F64]) {
   if least < F64.infinity() { expect F64(clearance) - tiny < least < F64(clearance) + 2.2 }
 }
 
-test "a step is reported just if it's too close to a cable" {
+test "a step is reported just if it's too close to a cable, and not exempt for that cable" {
   for_small_worlds((route, site) => {
     steps = model.walk(spots(route))
     findings = review(route, site).findings
     for cable in site.cables {
       line = spots(cable.legs)
       distances = steps.map(step => model.distance_to_line(step.spot, line))
-      depths = distances.map(distance => F64(site.limits.cable_spacing) - distance)
+      met = model.meetings(steps, line, radians(site.limits.min_crossing))
+      exempt = model.exempt_depths(steps, met, F64(site.limits.exempt))
+      depths = List.filled_by(
+        steps.size,
+        i => min(F64(site.limits.cable_spacing) - distances[i], -exempt[i]),
+      )
       near = findings.filter(found => found.kind is :near_cable(name, _) and name == cable.name)
       expect_reported(near, steps, depths)
       for finding in near { expect_clearance(finding, steps, distances) }

@@ -47,3 +47,23 @@ pub fn merged(take pieces: List<Stretch>) -> List<Stretch> {
 
   joined
 }
+
+// Returns what's left of `kept` outside `removed`. Both are as `merged` gives them. Removing a lone
+// point doesn't split a stretch.
+pub fn without(kept: [Stretch], removed: [Stretch]) -> List<Stretch> {
+  var left = List<Stretch>()
+  for stretch in kept {
+    var start = stretch.start
+    first_gap = removed.partition_point(gap => not stretch.start.is_below(gap.end))
+    for gap in removed[first_gap..] {
+      if not gap.start.is_below(stretch.end) { break }
+      if not gap.has_length() { continue }
+      if start.is_below(gap.start) { left.push(Stretch { start, end: gap.start }) }
+      start = gap.end
+    }
+
+    if start.is_below(stretch.end) { left.push(Stretch { start, end: stretch.end }) }
+  }
+
+  left
+}
