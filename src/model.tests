@@ -133,3 +133,14 @@ pub fn exempt_depths(steps: [Step], met: [Meeting], radius: F64) -> List<F64> {
 
   depths
 }
+
+// Seen from inside, the outline goes once around. `outline` ends with its first corner.
+pub fn distance_to_area(spot: Spot, outline: [Spot]) -> F64 {
+  var swept = 0.0
+  for i in 1..outline.size {
+    turn = counterclockwise(bearing(spot, outline[i - 1]), bearing(spot, outline[i]))
+    swept += if turn > pi { turn - tau } else { turn }
+  }
+
+  if swept.abs() > pi { 0 } else { distance_to_line(spot, outline) }
+}

@@ -62,6 +62,9 @@ fn what(finding: Finding) -> Text {
     :touch(cable) => "touches cable {cable} without a clean crossing"
     :overlap(cable) => "lies on cable {cable}"
     :near_cable(cable, clearance) => "too close to cable {cable}, down to {clearance} m"
+    :near_anchorage(name, clearance) => "too close to anchorage {name}, down to {clearance} m"
+    :in_anchorage(name) if finding.stretch.has_length() => "in anchorage {name}"
+    :in_anchorage(name) => "touches anchorage {name}"
   }
 }
 

@@ -107,3 +107,32 @@ test "a route that comes back past its crossing isn't exempt again" {
     "km 3.040 to 3.520: too close to cable A, down to 180 m, for 480 m from (240, 280) to (-240, 280)",
   ]
 }
+
+const square = "anchorage R; 0 0; 4000 0; 4000 4000; 0 4000"
+
+test "a route through an anchorage is too close from before it enters until after it leaves" {
+  expect findings("-1000 2000; 5000 2000", square) == [
+    "km 0.600 to 5.400: too close to anchorage R, down to 0 m, for 4800 m from (-400, 2000) to (4400, 2000)",
+    "km 1.000 to 5.000: in anchorage R, for 4000 m from (0, 2000) to (4000, 2000)",
+  ]
+}
+
+test "a route that's wholly inside an anchorage is reported" {
+  expect findings("1000 2000; 3000 2000", square) == [
+    "km 0.000 to 2.000: in anchorage R, for 2000 m from (1000, 2000) to (3000, 2000)",
+    "km 0.000 to 2.000: too close to anchorage R, down to 0 m, for 2000 m from (1000, 2000) to (3000, 2000)",
+  ]
+}
+
+test "a route may pass an anchorage at exactly the spacing, but never touch it" {
+  expect findings("-1000 -400; 5000 -400", square) == []
+  expect contacts("-300 400; 300 -400", square) == ["km 0.500: touches anchorage R, at (0, 0)"]
+}
+
+test "a crossing earns no exemption from an anchorage, even one with the cable's name" {
+  seabed = "cable R; 1000 -900; 1000 900; anchorage R; 1000 320; 900 900; 1100 900"
+  expect findings("0 0; 9000 0", seabed) == [
+    "km 0.760 to 1.240: too close to anchorage R, down to 320 m, for 480 m from (760, 0) to (1240, 0)",
+    "km 1.000: steep crossing of cable R, slope 1/0 (90.0°), at (1000, 0)",
+  ]
+}

@@ -1,10 +1,11 @@
 // Reviews one route against a site.
+import ./anchorages
 import ./angles { Angle }
 import ./chainage { Location, Ruler }
 import ./contacts { Manner }
 import ./exemptions
 import ./geometry { Meters, Polyline }
-import ./site { Cable, Limits, Site }
+import ./site { Anchorage, Cable, Limits, Site }
 import ./spacing
 import ./stretches { Stretch }
 import ./surd { Surd }
@@ -16,6 +17,8 @@ pub type Kind =
   | touch(cable: Text)
   | overlap(cable: Text)
   | near_cable(cable: Text, clearance: Meters)
+  | near_anchorage(anchorage: Text, clearance: Meters)
+  | in_anchorage(anchorage: Text)
 
 pub fn Kind.passes(self) -> Bool { self is :steep_crossing(_, _) }
 
@@ -28,6 +31,7 @@ pub fn Review.passes(self) -> Bool { @findings.all(finding => finding.kind.passe
 pub fn review(route: Polyline, site: Site) -> Review {
   var found = sharp_bends(route, site.limits)
   for cable in site.cables { found.append(check_cable(route, cable, site.limits)) }
+  for anchorage in site.anchorages { found.append(check_anchorage(route, anchorage, site.limits)) }
   found.sort_with((a, b) => a.1.start.is_below(b.1.start))
 
   ruler = Ruler(route)
@@ -70,4 +74,24 @@ fn judge(manner: Manner, cable: Str, limits: Limits) -> Kind {
     :touch => :touch(cable)
     :overlap => :overlap(cable)
   }
+}
+
+// The middle of an anchorage is too close to it, however far away the outline is.
+fn check_anchorage(route: Polyline, anchorage: Anchorage, limits: Limits) -> List<(Kind, Stretch)> {
+  inside = anchorages.stretches_inside(route, anchorage.outline)
+  var found = inside.map(stretch => (Kind.in_anchorage(anchorage.name), stretch))
+  if limits.anchorage_spacing == 0 { return found }
+
+  close = spacing.close_stretches(route, anchorage.outline, limits.anchorage_spacing)
+  for stretch in stretches.merged(close + inside) {
+    clearance: Meters = if inside.any(part => part.overlap(stretch) is not none) {
+      0
+    } else {
+      spacing.clearance(route, stretch, anchorage.outline, limits.anchorage_spacing)
+    }
+
+    found.push((:near_anchorage(anchorage.name, clearance), stretch))
+  }
+
+  found
 }

@@ -14,6 +14,15 @@ fn random_line(edit rng: Rng, max_corners: Int) -> Polyline {
   }
 }
 
+fn random_outline(edit rng: Rng) -> Polyline {
+  loop {
+    corners = random_line(edit rng, 9).map(leg => leg.start)
+    if geometry.join(corners + [corners[0]]) is some(outline) and geometry.is_simple(outline) {
+      return outline
+    }
+  }
+}
+
 fn random_slope(edit rng: Rng) -> Slope {
   rise = rng.between(0, 3)
   Slope { rise, run: rng.between(if rise == 0 { 1 } else { 0 }, 3) }
@@ -29,7 +38,7 @@ fn random_site(edit rng: Rng) -> Site {
   }
 
   cables = ["A", "B"].map(name => Cable { name, legs: random_line(edit rng, 5) })
-  Site { limits, cables, anchorages: [] }
+  Site { limits, cables, anchorages: [Anchorage { name: "A", outline: random_outline(edit rng) }] }
 }
 
 // On so small a grid, shared corners, overlaps and exact ties are common.
@@ -56,7 +65,7 @@ fn bend_or_contact(finding: Finding) -> Text? {
     :shallow_crossing(cable, _) => "shallow {cable}"
     :touch(cable) => "touch {cable}"
     :overlap(cable) => "overlap {cable}"
-    :near_cable(_, _) => return none
+    :near_cable(_, _) | :near_anchorage(_, _) | :in_anchorage(_) => return none
   }
 
   "{label} {span(finding.stretch.start.to_float(), finding.stretch.end.to_float())}"
@@ -100,7 +109,11 @@ fn expect_reported(findings: [Finding], steps: [Step], depths: [F64]) {
 
 // Steps are at most 1.2 m apart, so the nearest one to the line is about as near as the stretch.
 fn expect_clearance(finding: Finding, steps: [Step], distances: [F64]) {
-  :near_cable(_, clearance) = finding.kind else panic("only close stretches have a clearance")
+  clearance = match finding.kind {
+    :near_cable(_, meters) | :near_anchorage(_, meters) => meters
+    else => panic("only close stretches have a clearance")
+  }
+
   (start, end) = (finding.stretch.start.to_float(), finding.stretch.end.to_float())
   var least = F64.infinity()
   for i, step in steps {
@@ -126,6 +139,27 @@ test "a step is reported just if it's too close to a cable, and not exempt for t
       near = findings.filter(found => found.kind is :near_cable(name, _) and name == cable.name)
       expect_reported(near, steps, depths)
       for finding in near { expect_clearance(finding, steps, distances) }
+    }
+  })
+}
+
+test "a step is reported just if it's in an anchorage or too close to it, whatever is crossed" {
+  for_small_worlds((route, site) => {
+    steps = model.walk(spots(route))
+    findings = review(route, site).findings
+    outline = spots(site.anchorages[0].outline)
+    distances = steps.map(step => model.distance_to_area(step.spot, outline))
+    depths = distances.map(distance => F64(site.limits.anchorage_spacing) - distance)
+    near = findings.filter(found => found.kind is :near_anchorage(_, _))
+    expect_reported(near, steps, depths)
+    for finding in near { expect_clearance(finding, steps, distances) }
+
+    inside = findings
+      .filter(found => found.kind is :in_anchorage(_))
+      .map(found => (found.stretch.start.to_float(), found.stretch.end.to_float()))
+    for i, step in steps {
+      times = inside.count(((start, end)) => start - tiny < step.position < end + tiny)
+      expect times == if distances[i] < tiny { 1 } else { 0 }
     }
   })
 }
