@@ -1,4 +1,4 @@
-// cable-review SITE ROUTE
+// cable-review SITE ROUTE [--previous ROUTE]
 import cli
 import io
 import system
@@ -9,11 +9,14 @@ import ./review { review }
 // Checks a proposed cable route against existing cables and anchorages. Exits with 0 if the route
 // passes, 1 if it fails, and 2 if it couldn't be reviewed.
 data Options {
-  site: cli.File,   // the limits, existing cables and anchorages
-  route: cli.File,  // the proposed route, with X Y in whole meters on each line
+  site: cli.File,       // the limits, existing cables and anchorages
+  route: cli.File,      // the proposed route, with X Y in whole meters on each line
+  previous: cli.File?,  // compare the findings with those of this earlier route
 }
 
-Options is cli.Cli { site as "SITE", route as "ROUTE" }
+Options is cli.Cli {
+  site as "SITE", route as "ROUTE", previous as "-p --previous ROUTE"
+}
 
 data BadFile { message: Text }
 
@@ -29,7 +32,8 @@ fn load<T: Owned>(file: cli.File, parse: fn(Str) -> T fails Mistake) -> T {
 fn run(options: Options) -> Bool {
   site = load(options.site, input.read_site)
   current = review(load(options.route, input.read_route), site)
-  io.write_stdout(report.render(site.limits, current))
+  previous = options.previous.map(file => review(load(file, input.read_route), site))
+  io.write_stdout(report.render(site.limits, current, previous))
   current.passes()
 }
 

@@ -46,6 +46,32 @@ test "sharp bends fail" with scenarios {
   })
 }
 
+test "the comparison shows what's new, changed, unchanged and gone" with scenarios {
+  seabed = "cable A\n800 -500\n3200 500\ncable B\n8000 -900\n8000 900"
+  with_files(seabed, "1400 800\n2600 -800\n5000 -800\n7000 0\n9000 0", () => {
+    write_file("before", "0 0\n9000 0")
+    ran = run_command("site route --previous before")
+    expect ran.exit_code == 1
+    expect ran.stdout.split_text("\n\n")[2] == """
+      Since the previous proposal (9.000 km, 2 failing findings):
+        changed    ok    km 1.000: steep crossing of cable A, slope 63/16 (75.7°), at (2000, 0)
+          was      FAIL  km 2.000: shallow crossing of cable A, slope 5/12 (22.6°), at (2000, 0)
+        new        FAIL  km 2.000: sharp bend, slope 4/3 (53.1°), at (2600, -800)
+        unchanged  ok    km 7.554: steep crossing of cable B, slope 1/0 (90.0°), at (8000, 0)
+        gone       FAIL  km 1.220 to 2.780: too close to cable A, down to 0 m, for 1560 m from (1220, 0) to (2780, 0)
+      """
+  })
+}
+
+test "the previous proposal's failures don't fail the new one" with scenarios {
+  with_files("", "0 0\n9 0", () => {
+    write_file("before", "0 0\n9 0\n9 9")
+    expect run_command("site route -p before").exit_code == 0
+    expect run_command("site route -p route").stdout.contains("Neither has findings.")
+    expect run_command("site route -p nowhere") == refusal("nowhere: no such file or folder")
+  })
+}
+
 test "a mistake names its file and line, and nothing is reviewed" with scenarios {
   with_files("", "0 0\n1.5 0", () => {
     expect run_command("site route")

@@ -1,11 +1,14 @@
 // The wording of the report.
 import ./angles { Angle }
+import ./comparison
 import ./geometry { Point }
 import ./review { Finding, Review }
 import ./site { Limits }
 
-pub fn render(limits: Limits, current: Review) -> Text {
-  sections = [heading(limits, current), findings_section(current), verdict(current)]
+pub fn render(limits: Limits, current: Review, previous: Review?) -> Text {
+  var sections: List<Text> = [heading(limits, current), findings_section(current)]
+  if previous is some(before) { sections.push(comparison_section(before, current)) }
+  sections.push(verdict(current))
   sections.join("\n")
 }
 
@@ -22,11 +25,32 @@ fn findings_section(current: Review) -> Text {
   if current.findings.is_empty() { return "No findings.\n" }
 
   var text = "Findings, in route order:\n"
-  for finding in current.findings {
-    text.add("  {if finding.kind.passes() { "ok  " } else { "FAIL" }}  {describe(finding)}\n")
+  for finding in current.findings { text.add("  {entry(finding)}") }
+  text
+}
+
+fn comparison_section(previous: Review, current: Review) -> Text {
+  pairs = comparison.compare(previous.findings, current.findings)
+  var text =
+    "Since the previous proposal ({kilometers(previous.length)} km, {failures(previous)}):\n"
+  for index, finding in current.findings {
+    text.add(match pairs.partners[index] {
+      none => "  new        {entry(finding)}"
+      some(was) => paired_entry(previous.findings[was], finding)
+    })
+  }
+
+  for was in pairs.gone { text.add("  gone       {entry(previous.findings[was])}") }
+  if previous.findings.is_empty() and current.findings.is_empty() {
+    text.add("  Neither has findings.\n")
   }
 
   text
+}
+
+fn paired_entry(before: Finding, after: Finding) -> Text {
+  if comparison.is_unchanged(before, after) { return "  unchanged  {entry(after)}" }
+  "  changed    {entry(after)}" + "    was      {entry(before)}"
 }
 
 fn verdict(current: Review) -> Text {
@@ -40,6 +64,11 @@ fn verdict(current: Review) -> Text {
 fn failures(reviewed: Review) -> Text {
   count = reviewed.findings.count(finding => not finding.kind.passes())
   count.with_noun("failing finding", "failing findings")
+}
+
+fn entry(finding: Finding) -> Text {
+  status = if finding.kind.passes() { "ok  " } else { "FAIL" }
+  "{status}  {describe(finding)}\n"
 }
 
 fn describe(finding: Finding) -> Text {
