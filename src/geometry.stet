@@ -65,11 +65,26 @@ pub fn Segment.is_near_point(self, point: Point, distance: Meters) -> Bool {
 
 // Returns true if some point of this segment is less than `distance` from some point of `other`.
 pub fn Segment.is_near(self, other: Segment, distance: Meters) -> Bool {
+  if @box_gap(other) >= distance { return false }
+
   @is_near_point(other.start, distance)
     or @is_near_point(other.end, distance)
     or other.is_near_point(@start, distance)
     or other.is_near_point(@end, distance)
     or (distance > 0 and @shared_with(other) is not none)
+}
+
+// The gap between the segments' bounding boxes, along the axis where it's wider. Most pairs are far
+// apart, and this shows it without multiplying.
+fn Segment.box_gap(self, other: Segment) -> Int {
+  max(
+    range_gap(@start.x, @end.x, other.start.x, other.end.x),
+    range_gap(@start.y, @end.y, other.start.y, other.end.y),
+  )
+}
+
+fn range_gap(a1: Coordinate, a2: Coordinate, b1: Coordinate, b2: Coordinate) -> Int {
+  max(min(b1, b2) - max(a1, a2), min(a1, a2) - max(b1, b2))
 }
 
 // Segments that each start where the one before ends.

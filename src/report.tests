@@ -136,3 +136,15 @@ test "a crossing earns no exemption from an anchorage, even one with the cable's
     "km 1.000: steep crossing of cable R, slope 1/0 (90.0°), at (1000, 0)",
   ]
 }
+
+test "the largest numbers are still exact" {
+  huge = limits
+    .replace("300", "600000000")
+    .replace("500", "1000000000")
+    .replace("3/4", "6900000000000000000/9200000000000000000")
+  route = "-1000000000 0; 1000000000 0"
+  seabed = "cable A; -1000000000 -750000000; 1000000000 750000000"
+  expect findings(route, seabed, huge)
+    == ["km 1000000.000: steep crossing of cable A, slope 3/4 (36.9°), at (0, 0)"]
+  expect findings(route, seabed, huge.replace("exempt 1000000000", "exempt 999999999")).size == 3
+}

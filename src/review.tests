@@ -173,3 +173,22 @@ test "findings are in route order" {
     }
   })
 }
+
+// The model can't follow coordinates this large, but the review has to agree with itself.
+test "a route has the same findings in reverse" (
+  route: List<Point>,
+  cable: List<Point>,
+  corners: [Point; 3],
+  limits: Limits,
+) {
+  forward = geometry.join(route) else return
+  backward = geometry.join(route.reversed()) else panic("it has the same points")
+  var site = Site { limits, cables: [], anchorages: [] }
+  if geometry.join(cable) is some(legs) { site.cables.push(Cable { name: "A", legs }) }
+  if geometry.join(corners[..] + [corners[0]]) is some(outline) and geometry.is_simple(outline) {
+    site.anchorages.push(Anchorage { name: "A", outline })
+  }
+
+  expect review(forward, site).findings.map(finding => "{finding.kind}").sorted()
+    == review(backward, site).findings.map(finding => "{finding.kind}").sorted()
+}

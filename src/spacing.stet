@@ -9,11 +9,21 @@ pub fn close_stretches(route: Polyline, line: Polyline, spacing: Meters) -> List
   var found = List<Stretch>()
   for index, leg in route {
     nearby = line.filter(segment => leg.is_near(segment, spacing))
+    if nearby.any(segment => is_wholly_close(leg, segment, spacing)) {
+      found.push(Stretch.whole_leg().on_leg(index))
+      continue
+    }
+
     parts = nearby.filter_map(segment => close_part(leg, segment, spacing))
     found.append(stretches.merged(parts).map(part => part.on_leg(index)))
   }
 
   stretches.merged(found)
+}
+
+// The usual case on a finely surveyed route, where a leg is near many segments. It needs no roots.
+fn is_wholly_close(leg: Segment, segment: Segment, spacing: Meters) -> Bool {
+  segment.is_near_point(leg.start, spacing) and segment.is_near_point(leg.end, spacing)
 }
 
 // Returns the least distance from one of those stretches to `line`, rounded down. That's the widest
