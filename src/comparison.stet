@@ -9,7 +9,19 @@ pub data Comparison {
   gone: List<Size>,  // The previous findings that nothing follows.
 }
 
+// Each previous finding is either gone or followed by one current finding.
+pub spec fn Comparison.accounts_for(self, previous_count: Int) -> Bool {
+  every was in 0..previous_count {
+    @partners.count(partner => partner is some(index) and index == was)
+        + @gone.count(index => index == was)
+      == 1
+  }
+}
+
 pub fn compare(previous: [Finding], current: [Finding]) -> Comparison {
+  claim result.partners.size == current.size
+  claim result.accounts_for(previous.size)
+
   var pairs = Comparison {
     partners: List<Size?>.filled(current.size, none),
     gone: List<Size>.filled_by(previous.size, index => index),
@@ -17,6 +29,13 @@ pub fn compare(previous: [Finding], current: [Finding]) -> Comparison {
 
   var unpaired = List<Size>()
   for index, finding in current {
+    invariant pairs.partners.size == current.size and pairs.accounts_for(previous.size)
+    invariant every later in index..current.size { pairs.partners[later] is none }
+    invariant every earlier in unpaired { earlier < index and pairs.partners[earlier] is none }
+    invariant every i in 0..unpaired.size {
+      every j in 0..i { unpaired[j] < unpaired[i] }
+    }
+
     if pairs.gone.first_where(was => is_unchanged(previous[was], finding)) is some(was) {
       pairs.pair(index, was)
     } else {
@@ -26,7 +45,15 @@ pub fn compare(previous: [Finding], current: [Finding]) -> Comparison {
 
   // Of the rest, two findings are one that has changed if each is the other's nearest.
   candidates = copy pairs.gone
-  for index in unpaired {
+  for done, index in unpaired {
+    invariant pairs.partners.size == current.size and pairs.accounts_for(previous.size)
+    invariant every i in done..unpaired.size { pairs.partners[unpaired[i]] is none }
+    invariant every old_index in candidates {
+      pairs.gone.has(old_index) or any i in 0..done {
+        nearest(previous[old_index], current, unpaired) == unpaired[i]
+      }
+    }
+
     was = nearest(current[index], previous, candidates) else continue
     if nearest(previous[was], current, unpaired) == index { pairs.pair(index, was) }
   }
@@ -35,6 +62,8 @@ pub fn compare(previous: [Finding], current: [Finding]) -> Comparison {
 }
 
 fn Comparison.pair(edit self, current: Size, previous: Size) {
+  proved require current < @partners.size, @partners[current] is none, @gone.has(previous)
+
   @partners[current] = previous
   @gone.retain(index => index != previous)
 }
@@ -68,6 +97,8 @@ fn topic(finding: Finding) -> Topic {
 
 // Of the `candidates` in `others`, returns the nearest one with this finding's topic.
 fn nearest(finding: Finding, others: [Finding], candidates: [Size]) -> Size? {
+  claim if result is some(index) { candidates.has(index) }
+
   wanted = topic(finding)
   candidates
     .filter(index => topic(others[index]) == wanted)

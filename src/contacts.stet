@@ -13,6 +13,9 @@ pub type Manner =
 pub data Contact { manner: Manner, stretch: Stretch, leg: Size, part: Part }
 
 pub fn Manner.passes(self, min_crossing: Slope) -> Bool {
+  claim result
+    == (self is :crossing(angle) and angle.rise * min_crossing.run >= min_crossing.rise * angle.run)
+
   self is :crossing(angle) and angle.is_at_least(min_crossing)
 }
 

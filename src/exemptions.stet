@@ -9,6 +9,15 @@ import ./surd { Surd }
 
 // `met` is the route's contacts with that cable.
 pub fn earned(route: Polyline, met: [Contact], limits: Limits) -> List<Stretch> {
+  // Each crossing that passes earns one exemption, and nothing else earns any.
+  claim result.size == met.count(contact => contact.manner.passes(limits.min_crossing))
+  claim every stretch in result {
+    any contact in met {
+      contact.manner.passes(limits.min_crossing)
+        and stretch == around(route, contact, limits.exempt)
+    }
+  }
+
   met
     .filter(contact => contact.manner.passes(limits.min_crossing))
     .map(crossing => around(route, crossing, limits.exempt))

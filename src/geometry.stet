@@ -1,4 +1,5 @@
 // Points and straight segments on a flat grid of whole meters. Every test here is exact.
+part proofs/geometry
 
 // Far more than any map projection needs, and small enough that a cross product fits in an Int.
 pub const max_meters = 1_000_000_000
@@ -116,4 +117,54 @@ pub fn is_simple(outline: Polyline) -> Bool {
   }
 
   true
+}
+
+// The coordinates of the point `step / steps` of the way along a segment, times `steps`.
+spec fn Segment.x_at(self, step: Int, steps: Int) -> Int {
+  @start.x * steps + (@end.x - @start.x) * step
+}
+
+spec fn Segment.y_at(self, step: Int, steps: Int) -> Int {
+  @start.y * steps + (@end.y - @start.y) * step
+}
+
+// If two segments have a point in common, at any fraction of their lengths, it's found.
+pub proof fn no_meeting_is_missed(a: Segment, b: Segment, on_a: Int, on_b: Int, steps: Int) {
+  require steps > 0, 0 <= on_a <= steps, 0 <= on_b <= steps
+  require a.x_at(on_a, steps) == b.x_at(on_b, steps), a.y_at(on_a, steps) == b.y_at(on_b, steps)
+  claim a.shared_with(b) is some(part)
+    and part.first * steps <= on_a * part.scale <= part.last * steps
+
+  (h, e, gap) = (a.direction(), b.direction(), a.start.to(b.start))
+  products_at_meeting(h.x, h.y, e.x, e.y, gap.x, gap.y, on_a, on_b, steps)
+  fraction_of_whole(cross(gap, e), cross(h, e), on_a, steps)
+  fraction_of_whole(cross(gap, h), cross(h, e), on_b, steps)
+  prove dot(h, a.start.to(b.end)) - dot(h, gap) == dot(h, e)
+  within_both_ranges(dot(h, h), dot(h, gap), dot(h, a.start.to(b.end)), on_a, on_b, steps)
+}
+
+// If any point of a segment is less than `distance` from `point`, the segment counts as near it.
+pub proof fn no_near_point_is_missed(
+  a: Segment,
+  point: Point,
+  distance: Meters,
+  step: Int,
+  steps: Int,
+) {
+  require steps > 0, 0 <= step <= steps
+  require squared(a.x_at(step, steps) - point.x * steps)
+      + squared(a.y_at(step, steps) - point.y * steps)
+    < squared(distance * steps)
+  claim a.is_near_point(point, distance)
+
+  (h, from_start, from_end) = (a.direction(), a.start.to(point), a.end.to(point))
+  end_is_nearest(h.x, h.y, from_start.x, from_start.y, distance, step, steps)
+  end_is_nearest(-h.x, -h.y, from_end.x, from_end.y, distance, steps - step, steps)
+  line_is_nearest(h.x, h.y, from_start.x, from_start.y, distance, step, steps)
+}
+
+spec fn squared(n: Int) -> Int {
+  claim result >= 0
+
+  n * n
 }

@@ -26,13 +26,36 @@ pub data Finding { kind: Kind, stretch: Stretch, location: Location }
 
 pub data Review { length: Int, findings: List<Finding> }
 
-pub fn Review.passes(self) -> Bool { @findings.all(finding => finding.kind.passes()) }
+pub fn Review.passes(self) -> Bool {
+  claim result == every finding in @findings { finding.kind is :steep_crossing(_, _) }
+
+  @findings.all(finding => finding.kind.passes())
+}
 
 pub fn review(route: Polyline, site: Site) -> Review {
+  // A route with a sharp bend never passes.
+  claim if result.passes() {
+    every corner in 1..route.size { is_gentle(route, corner, site.limits) }
+  }
+
   var found = sharp_bends(route, site.limits)
-  for cable in site.cables { found.append(check_cable(route, cable, site.limits)) }
-  for anchorage in site.anchorages { found.append(check_anchorage(route, anchorage, site.limits)) }
+  spec has_sharp_bend = not found.is_empty()
+  for cable in site.cables {
+    invariant if has_sharp_bend { found.size > 0 and found[0].0 is :sharp_bend(_) }
+
+    found.append(check_cable(route, cable, site.limits))
+  }
+
+  for anchorage in site.anchorages {
+    invariant if has_sharp_bend { found.size > 0 and found[0].0 is :sharp_bend(_) }
+
+    found.append(check_anchorage(route, anchorage, site.limits))
+  }
+
   found.sort_with((a, b) => a.1.start.is_below(b.1.start))
+  prove if has_sharp_bend {
+    any entry in found { entry.0 is :sharp_bend(_) }
+  }
 
   ruler = Ruler(route)
   findings =
@@ -40,7 +63,18 @@ pub fn review(route: Polyline, site: Site) -> Review {
   Review { length: ruler.route_length(), findings }
 }
 
+spec fn is_gentle(route: Polyline, corner: Int, limits: Limits) -> Bool {
+  0 < corner < route.size
+    and angles.bend(route[corner - 1].direction(), route[corner].direction())
+      .is_at_most(limits.max_bend)
+}
+
 fn sharp_bends(route: Polyline, limits: Limits) -> List<(Kind, Stretch)> {
+  claim every entry in result { entry.0 is :sharp_bend(_) }
+  claim if result.is_empty() {
+    every corner in 1..route.size { is_gentle(route, corner, limits) }
+  }
+
   var found = List<(Kind, Stretch)>()
   for index in 1..route.size {
     angle = angles.bend(route[index - 1].direction(), route[index].direction())
@@ -68,6 +102,9 @@ fn check_cable(route: Polyline, cable: Cable, limits: Limits) -> List<(Kind, Str
 }
 
 fn judge(manner: Manner, cable: Str, limits: Limits) -> Kind {
+  // The contacts that the report accepts are just those that earn an exemption.
+  claim result.passes() == manner.passes(limits.min_crossing)
+
   match manner {
     :crossing(angle) if manner.passes(limits.min_crossing) => :steep_crossing(cable, angle)
     :crossing(angle) => :shallow_crossing(cable, angle)
