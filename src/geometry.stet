@@ -136,10 +136,8 @@ pub proof fn no_meeting_is_missed(a: Segment, b: Segment, on_a: Int, on_b: Int, 
     and part.first * steps <= on_a * part.scale <= part.last * steps
 
   (h, e, gap) = (a.direction(), b.direction(), a.start.to(b.start))
-  products_at_meeting(h.x, h.y, e.x, e.y, gap.x, gap.y, on_a, on_b, steps)
   fraction_of_whole(cross(gap, e), cross(h, e), on_a, steps)
   fraction_of_whole(cross(gap, h), cross(h, e), on_b, steps)
-  prove dot(h, a.start.to(b.end)) - dot(h, gap) == dot(h, e)
   within_both_ranges(dot(h, h), dot(h, gap), dot(h, a.start.to(b.end)), on_a, on_b, steps)
 }
 

@@ -46,16 +46,9 @@ pub fn review(route: Polyline, site: Site) -> Review {
     found.append(check_cable(route, cable, site.limits))
   }
 
-  for anchorage in site.anchorages {
-    invariant if has_sharp_bend { found.size > 0 and found[0].0 is :sharp_bend(_) }
-
-    found.append(check_anchorage(route, anchorage, site.limits))
-  }
+  for anchorage in site.anchorages { found.append(check_anchorage(route, anchorage, site.limits)) }
 
   found.sort_with((a, b) => a.1.start.is_below(b.1.start))
-  prove if has_sharp_bend {
-    any entry in found { entry.0 is :sharp_bend(_) }
-  }
 
   ruler = Ruler(route)
   findings =

@@ -1,30 +1,14 @@
 // The algebra behind geometry's claims, on plain numbers.
 part of geometry
 
-// (hx, hy) and (ex, ey) are two segments' directions, and (gx, gy) leads from one's start to the
-// other's. They meet at n / d of the first and m / d of the second.
-proof fn products_at_meeting(
-  hx: Int,
-  hy: Int,
-  ex: Int,
-  ey: Int,
-  gx: Int,
-  gy: Int,
-  n: Int,
-  m: Int,
-  d: Int,
-) {
-  require gx * d == hx * n - ex * m, gy * d == hy * n - ey * m
-  claim (gx * ey - gy * ex) * d == (hx * ey - hy * ex) * n
-  claim (gx * hy - gy * hx) * d == (hx * ey - hy * ex) * m
-  claim (hx * hx + hy * hy) * n == (hx * gx + hy * gy) * d + (hx * ex + hy * ey) * m
-}
-
+// A fraction n / d of `whole` lies between 0 and `whole`.
 proof fn fraction_of_whole(part: Int, whole: Int, n: Int, d: Int) {
   require d > 0, 0 <= n <= d, part * d == whole * n
   claim min(whole, 0) <= part <= max(whole, 0)
 }
 
+// A value that's n / d of the way from 0 to `scale`, and m / d of the way from `at_start` to
+// `at_end`, is where those two ranges overlap.
 proof fn within_both_ranges(scale: Int, at_start: Int, at_end: Int, n: Int, m: Int, d: Int) {
   require scale >= 0, d > 0, 0 <= n <= d, 0 <= m <= d
   require scale * n == at_start * d + (at_end - at_start) * m
@@ -40,7 +24,6 @@ proof fn end_is_nearest(hx: Int, hy: Int, vx: Int, vy: Int, r: Int, n: Int, d: I
   if hx * vx + hy * vy <= 0 {
     mul_nonnegative(n * d, -(hx * vx + hy * vy))
     prove squared(hx * n) + squared(hy * n) >= 0
-    cancel_square(vx * vx + vy * vy, r * r, d)
   }
 }
 
@@ -56,15 +39,9 @@ proof fn line_is_nearest(hx: Int, hy: Int, vx: Int, vy: Int, r: Int, n: Int, d: 
   scale_strictly(squared(qx) + squared(qy), squared(r * d), length_squared)
   prove (squared(qx) + squared(qy)) * length_squared
     == squared(hx * qx + hy * qy) + squared(hx * vy - hy * vx) * (d * d)
-  cancel_square(squared(hx * vy - hy * vx), r * r * length_squared, d)
 }
 
 proof fn scale_strictly(a: Int, b: Int, factor: Int) {
   require a < b, factor > 0
   claim a * factor < b * factor
-}
-
-proof fn cancel_square(a: Int, b: Int, d: Int) {
-  require a * (d * d) < b * (d * d)
-  claim a < b
 }
