@@ -19,3 +19,23 @@
    is reported, and no part that keeps its distance is.
 5. Findings come in route order, and a route with a failing finding never passes.
 6. The comparison accounts for each finding of both proposals exactly once.
+
+## Other rules
+- Coordinates are within ±1,000,000,000 m, and so are the limits on distance.
+- A comment is a line that starts with `#`, or the rest of a line from `# `. So `Roads #2` is a name.
+- No two cables have the same name, nor two anchorages. Names are case-sensitive.
+- A point that repeats the one before it is ignored. An anchorage's first corner needn't be repeated.
+- An anchorage whose edges cross or touch each other is refused. Its outline counts as inside it.
+- A line's first and last points are its ends, even if they're the same point.
+- Lying on a cable for any length is one failing finding, even if the route leaves on the other side.
+- Shallow crossings, touches, overlaps and entering an anchorage fail even with a spacing of 0, or
+  within an exempt stretch. The close stretch around one is a finding of its own.
+- Bends that pass aren't listed. The route isn't checked against itself.
+- Findings are ordered by where they start. Ties go bends first, then cables, then anchorages, each in
+  the site file's order.
+- "Down to N m" is a stretch's least distance, rounded down. Other meters are rounded to the nearest.
+- The previous route is reviewed against today's site and limits, and doesn't affect the verdict.
+- A finding is unchanged if its kind, coordinates and measures are, whatever its kilometer mark. Of the
+  rest, two are one changed finding if each is the other's nearest, at any distance, among those about
+  the same thing: meeting one cable, entering one anchorage, the spacing from one of them, or the bend
+  at one point. All others are new or gone.
