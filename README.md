@@ -89,5 +89,5 @@ Only tested, by worked examples and against an independent model on 2,000 small 
   cable, and what's inside an anchorage.
 - That nothing is reported wrongly, and that findings are in route order.
 
-Reading the files, choosing which findings to pair and wording the report are tested by examples.
-Two routes of 10,000 points, against 50,000 points of cable, take under ten seconds.
+Reading the files, choosing which findings to pair, the printed report and the exit code are tested by
+examples. Two routes of 10,000 points, against 50,000 points of cable, took about six seconds.

@@ -11,6 +11,12 @@ import ./surd { Surd }
 pub fn earned(route: Polyline, met: [Contact], limits: Limits) -> List<Stretch> {
   // Each crossing that passes earns one exemption, and nothing else earns any.
   claim result.size == met.count(contact => contact.manner.passes(limits.min_crossing))
+  claim every contact in met {
+    if contact.manner.passes(limits.min_crossing) {
+      result.has(around(route, contact, limits.exempt))
+    }
+  }
+
   claim every stretch in result {
     any contact in met {
       contact.manner.passes(limits.min_crossing)
