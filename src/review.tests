@@ -1,6 +1,8 @@
+import big { Integer }
 import random { Rng }
 import ./angles { Slope }
-import ./geometry { Point }
+import ./exact_model { Position }
+import ./geometry { Point, max_meters }
 import ./model { Spot, Step, cell, tiny }
 
 fn random_line(edit rng: Rng, max_corners: Int) -> Polyline {
@@ -58,16 +60,19 @@ fn radians(slope: Slope) -> F64 { F64(slope.rise).atan2(F64(slope.run)) }
 
 fn span(start: F64, end: F64) -> Text { "{start.to_fixed(6)} to {end.to_fixed(6)}" }
 
-fn bend_or_contact(finding: Finding) -> Text? {
-  label = match finding.kind {
+fn bend_or_contact_label(kind: Kind) -> Text? {
+  match kind {
     :sharp_bend(_) => "bend"
     :steep_crossing(cable, _) => "steep {cable}"
     :shallow_crossing(cable, _) => "shallow {cable}"
     :touch(cable) => "touch {cable}"
     :overlap(cable) => "overlap {cable}"
-    :near_cable(_, _) | :near_anchorage(_, _) | :in_anchorage(_) => return none
+    :near_cable(_, _) | :near_anchorage(_, _) | :in_anchorage(_) => none
   }
+}
 
+fn bend_or_contact(finding: Finding) -> Text? {
+  label = try bend_or_contact_label(finding.kind)
   "{label} {span(finding.stretch.start.to_float(), finding.stretch.end.to_float())}"
 }
 
@@ -107,13 +112,16 @@ fn expect_reported(findings: [Finding], steps: [Step], depths: [F64]) {
   for i, depth in depths { expect is_reported[i] or depth < tiny }
 }
 
-// Steps are at most 1.2 m apart, so the nearest one to the line is about as near as the stretch.
-fn expect_clearance(finding: Finding, steps: [Step], distances: [F64]) {
-  clearance = match finding.kind {
+fn clearance_of(finding: Finding) -> Int {
+  match finding.kind {
     :near_cable(_, meters) | :near_anchorage(_, meters) => meters
     else => panic("only close stretches have a clearance")
   }
+}
 
+// Steps are at most 1.2 m apart, so the nearest one to the line is about as near as the stretch.
+fn expect_clearance(finding: Finding, steps: [Step], distances: [F64]) {
+  clearance = clearance_of(finding)
   (start, end) = (finding.stretch.start.to_float(), finding.stretch.end.to_float())
   var least = F64.infinity()
   for i, step in steps {
@@ -174,7 +182,6 @@ test "findings are in route order" {
   })
 }
 
-// The model can't follow coordinates this large, but the review has to agree with itself.
 test "a route has the same findings in reverse" (
   route: List<Point>,
   cable: List<Point>,
@@ -191,4 +198,201 @@ test "a route has the same findings in reverse" (
 
   expect review(forward, site).findings.map(finding => "{finding.kind}").sorted()
     == review(backward, site).findings.map(finding => "{finding.kind}").sorted()
+}
+
+// Turns a small world, enlarges it `scale` times and moves it. The turn is by an angle of a
+// Pythagorean triangle, so distances that were whole stay whole, and ties stay ties.
+data Enlargement { cos: Int, sin: Int, scale: Int, shift: Int }
+
+fn random_enlargement(edit rng: Rng) -> Enlargement {
+  (cos, sin, length) = [(1, 0, 1), (0, 1, 1), (3, 4, 5), (12, 5, 13)][rng.below(4)]
+  reach = 2 * cell * (cos + sin)
+  most = (max_meters - 1) / reach
+  factor = [1, rng.between(1, most), most][rng.below(3)]
+  shift = rng.between(-1, 1) * (max_meters - 1 - reach * factor)
+  Enlargement { cos: cos * factor, sin: sin * factor, scale: length * factor, shift }
+}
+
+fn nudge(edit rng: Rng) -> Int { [-1, 0, 0, 0, 0, 1][rng.below(6)] }
+
+fn Enlargement.corners(self, edit rng: Rng, line: Polyline) -> List<Point> {
+  ([line[0].start] + line.map(leg => leg.end)).map(point => Point {
+    x: point.x * @cos - point.y * @sin + @shift + nudge(edit rng),
+    y: point.x * @sin + point.y * @cos - @shift + nudge(edit rng),
+  })
+}
+
+// Within a meter of a whole number of half cells, as the grid's own distances often are.
+fn Enlargement.random_meters(self, edit rng: Rng) -> Meters {
+  (rng.between(0, 4) * cell / 2 * @scale + nudge(edit rng)).abs()
+}
+
+fn nudged_slope(edit rng: Rng, slope: Slope) -> Slope {
+  factor = 3_000_000_000_000_000_000
+  Slope {
+    rise: (slope.rise * factor + nudge(edit rng)).abs(),
+    run: (slope.run * factor + nudge(edit rng)).abs(),
+  }
+}
+
+fn Enlargement.site(self, edit rng: Rng, small: Site) -> Site {
+  limits = Limits {
+    cable_spacing: @random_meters(edit rng),
+    anchorage_spacing: @random_meters(edit rng),
+    exempt: @random_meters(edit rng),
+    max_bend: nudged_slope(edit rng, small.limits.max_bend),
+    min_crossing: nudged_slope(edit rng, small.limits.min_crossing),
+  }
+
+  cables = small.cables.map(cable => Cable { ..cable, legs: @line(edit rng, cable.legs) })
+
+  // A nudge can make an outline touch itself, and a site file with one of those is refused.
+  areas = small.anchorages.filter_map(anchorage => {
+    corners = @corners(edit rng, anchorage.outline)
+    outline = try geometry.join(corners[1..] + [corners[1]])
+    if geometry.is_simple(outline) { Anchorage { ..anchorage, outline } } else { none }
+  })
+
+  Site { limits, cables, anchorages: areas }
+}
+
+fn Enlargement.line(self, edit rng: Rng, small: Polyline) -> Polyline {
+  geometry.join(@corners(edit rng, small)) else panic("a nudge is less than a cell")
+}
+
+// These reach the edges of the grid. Some of a small world's ties are kept, and the others are
+// missed by a meter of one coordinate or limit, or by one part in 10^18 of a slope.
+fn for_large_worlds(check: fn(Polyline, Site)) {
+  var rng = random.new(u64(each(0..10)))
+  for _ in 0..60 {
+    enlargement = random_enlargement(edit rng)
+    (route, site) = (random_line(edit rng, 6), random_site(edit rng))
+    check(enlargement.line(edit rng, route), enlargement.site(edit rng, site))
+  }
+}
+
+fn exactly(at: Position) -> Surd { Surd(at.above, Integer.from_int(0), at.below) }
+
+fn covers(finding: Finding, at: Position) -> Bool {
+  not exactly(at).is_below(finding.stretch.start) and not finding.stretch.end.is_below(exactly(at))
+}
+
+// A position on each side of `end`, less than 10^-20 m from it.
+fn just_around(end: Surd) -> List<Position> {
+  var low = exact_model.corner(end.floor())
+  for _ in 0..100 {
+    low = Position { above: low.above.mul_int(2), below: low.below.mul_int(2) }
+    middle = Position { ..low, above: low.above.add_int(1) }
+    if not end.is_below(exactly(middle)) { low = middle }
+  }
+
+  [-1, 1].map(offset => Position { ..low, above: low.above.add_int(offset) })
+}
+
+// The landmarks show a stretch that was missed, and the rest one that ends in the wrong place.
+fn telling_steps(route: Polyline, line: Polyline, findings: [Finding]) -> List<Position> {
+  near_ends = findings
+    .flat_map(finding => just_around(finding.stretch.start) + just_around(finding.stretch.end))
+    .filter(at => not at.above.negative and exactly(at).is_below(Surd.from_int(route.size)))
+  exact_model.walk(exact_model.landmarks(route, line) + near_ends)
+}
+
+// As `expect_reported`, with no tolerance.
+fn expect_reported_exactly(findings: [Finding], steps: [Position], depths: [Int]) {
+  for i, at in steps {
+    covering = findings.filter(finding => covers(finding, at))
+    if depths[i] != 0 {
+      expect covering.size == if depths[i] > 0 { 1 } else { 0 }
+    } else {
+      expect covering.size <= 1
+      expect i == 0 or depths[i - 1] > 0 or not covering.any(found => covers(found, steps[i - 1]))
+    }
+  }
+}
+
+fn expect_exact_clearance(finding: Finding, steps: [Position], depth: fn(Position, Int) -> Int) {
+  within = steps.filter(at => covers(finding, at))
+  expect within.all(at => depth(at, clearance_of(finding)) <= 0)
+  expect within.any(at => depth(at, clearance_of(finding) + 1) > 0)
+}
+
+test "in large worlds, bends and contacts are the exact model's, each once" {
+  for_large_worlds((route, site) => {
+    var expected = List<(Text, Position, Position)>()
+    for i in 1..route.size {
+      if exact_model.is_sharp(route[i - 1], route[i], site.limits.max_bend) {
+        expected.push(("bend", exact_model.corner(i), exact_model.corner(i)))
+      }
+    }
+
+    for cable in site.cables {
+      for met in exact_model.meetings(route, cable.legs, site.limits.min_crossing) {
+        expected.push(("{met.verdict} {cable.name}", met.first, met.last))
+      }
+    }
+
+    findings = review(route, site).findings
+    expect findings.count(found => bend_or_contact_label(found.kind) is not none) == expected.size
+    for (label, first, last) in expected {
+      expect findings.any(
+        found => bend_or_contact_label(found.kind) == label
+          and found.stretch.start.compare(exactly(first)) == 0
+          and found.stretch.end.compare(exactly(last)) == 0
+      )
+    }
+  })
+}
+
+test "in large worlds, a close stretch ends just where the spacing or an exemption does" {
+  for_large_worlds((route, site) => {
+    findings = review(route, site).findings
+    for cable in site.cables {
+      near = findings.filter(found => found.kind is :near_cable(name, _) and name == cable.name)
+      steps = telling_steps(route, cable.legs, near)
+      met = exact_model.meetings(route, cable.legs, site.limits.min_crossing)
+      depths = steps.map(
+        at => min(
+          exact_model.depth_near(route, at, cable.legs, site.limits.cable_spacing),
+          -exact_model.depth_exempt(route, at, met, site.limits.exempt),
+        )
+      )
+      expect_reported_exactly(near, steps, depths)
+      for finding in near {
+        expect_exact_clearance(
+          finding,
+          steps,
+          (at, meters) => exact_model.depth_near(route, at, cable.legs, meters),
+        )
+      }
+    }
+  })
+}
+
+fn depth_near_area(route: Polyline, at: Position, outline: Polyline, meters: Int) -> Int {
+  if exact_model.is_inside(route, at, outline) { return meters.sign() }
+  exact_model.depth_near(route, at, outline, meters)
+}
+
+test "in large worlds, just what's in an anchorage or too close to it is reported" {
+  for_large_worlds((route, site) => {
+    findings = review(route, site).findings
+    near = findings.filter(found => found.kind is :near_anchorage(_, _))
+    inside = findings.filter(found => found.kind is :in_anchorage(_))
+    [Anchorage { outline, .. }] = site.anchorages else return
+    steps = telling_steps(route, outline, near + inside)
+    depths = steps.map(at => depth_near_area(route, at, outline, site.limits.anchorage_spacing))
+    expect_reported_exactly(near, steps, depths)
+    for finding in near {
+      expect_exact_clearance(
+        finding,
+        steps,
+        (at, meters) => depth_near_area(route, at, outline, meters),
+      )
+    }
+
+    for at in steps {
+      expect inside.count(finding => covers(finding, at))
+        == if exact_model.is_inside(route, at, outline) { 1 } else { 0 }
+    }
+  })
 }

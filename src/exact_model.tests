@@ -1,0 +1,185 @@
+// A slow model of the review, for worlds of any size. It stands at exact fractions of the route and
+// looks around, with big integers and no roots, and calls nothing of the program's.
+import big { Integer }
+import ./angles { Slope }
+import ./geometry { Point, Segment }
+
+// `above / below` is a leg's index plus a fraction of that leg. `below` is positive.
+pub data Position { above: Integer, below: Integer }
+
+pub fn corner(index: Int) -> Position {
+  Position { above: Integer.from_int(index), below: Integer.from_int(1) }
+}
+
+fn Position.is_before(self, other: Position) -> Bool {
+  @above.mul(other.below).compare(other.above.mul(@below)) < 0
+}
+
+data Arrow { x: Integer, y: Integer }
+
+fn arrow(from: Point, to: Point) -> Arrow {
+  Arrow { x: Integer.from_int(to.x - from.x), y: Integer.from_int(to.y - from.y) }
+}
+
+fn Arrow.times(self, n: Integer) -> Arrow { Arrow { x: @x.mul(n), y: @y.mul(n) } }
+fn Arrow.minus(self, other: Arrow) -> Arrow { Arrow { x: @x.sub(other.x), y: @y.sub(other.y) } }
+fn Arrow.dot(self, other: Arrow) -> Integer { @x.mul(other.x).add(@y.mul(other.y)) }
+fn Arrow.cross(self, other: Arrow) -> Integer { @x.mul(other.y).sub(@y.mul(other.x)) }
+fn Arrow.is_zero(self) -> Bool { @x.is_zero() and @y.is_zero() }
+
+// The way from a position of the route to `point`, times `at.below`.
+fn way_to(route: [Segment], at: Position, point: Point) -> Arrow {
+  index = at.above.div_rem_floor(at.below)?.quotient.to_int() else panic("it's on the route")
+  if index == route.size { return arrow(route[index - 1].end, point).times(at.below) }
+
+  leg = route[index]
+  walked = arrow(leg.start, leg.end).times(at.above.sub(at.below.mul_int(index)))
+  arrow(leg.start, point).times(at.below).minus(walked)
+}
+
+// The route's corners, where each leg cuts the line of a segment, and where it's nearest to a
+// segment's end. Every meeting starts and ends at one of these, and every least distance is at one.
+pub fn landmarks(route: [Segment], line: [Segment]) -> List<Position> {
+  var found = List.filled_by(route.size + 1, corner)
+  for index, leg in route {
+    ours = arrow(leg.start, leg.end)
+    for segment in line {
+      theirs = arrow(segment.start, segment.end)
+      for (above, below) in [
+        (arrow(leg.start, segment.start).cross(theirs), ours.cross(theirs)),
+        (arrow(leg.start, segment.start).dot(ours), ours.dot(ours)),
+        (arrow(leg.start, segment.end).dot(ours), ours.dot(ours)),
+      ] {
+        if above.sign() == below.sign() and above.abs().compare(below.abs()) < 0 {
+          found.push(Position { above: above.add(below.mul_int(index)).abs(), below: below.abs() })
+        }
+      }
+    }
+  }
+
+  found
+}
+
+// The positions in order, each once, and with another between each two.
+pub fn walk(take positions: List<Position>) -> List<Position> {
+  positions.sort_with((a, b) => a.is_before(b))
+
+  var steps = List<Position>()
+  for next in positions {
+    if steps.last() is some(last) {
+      if not last.is_before(next) { continue }
+      steps.push(Position { above: last.above.add(next.above), below: last.below.add(next.below) })
+    }
+
+    steps.push(next)
+  }
+
+  steps
+}
+
+// 1 if the route is less than `meters` from the line here, 0 if just that far, and -1 if further.
+pub fn depth_near(route: [Segment], at: Position, line: [Segment], meters: Int) -> Int {
+  limit = at.below.mul_int(meters).pow(2)
+  var deepest = -1
+  for segment in line {
+    (a, b) = (way_to(route, at, segment.start), way_to(route, at, segment.end))
+    along = arrow(segment.start, segment.end)
+    deepest = max(deepest, max(limit.compare(a.dot(a)), limit.compare(b.dot(b))))
+    if a.dot(along).sign() != b.dot(along).sign() {
+      deepest = max(deepest, limit.mul(along.dot(along)).compare(a.cross(along).pow(2)))
+    }
+  }
+
+  deepest
+}
+
+fn is_on(route: [Segment], at: Position, line: [Segment]) -> Bool {
+  depth_near(route, at, line, 0) == 0
+}
+
+// From inside, a ray to the east cuts the outline an odd number of times.
+pub fn is_inside(route: [Segment], at: Position, outline: [Segment]) -> Bool {
+  cuts = outline.count(edge => {
+    (a, b) = (way_to(route, at, edge.start), way_to(route, at, edge.end))
+    a.y.negative != b.y.negative and a.cross(b).negative == b.y.negative
+  })
+
+  cuts % 2 == 1 or is_on(route, at, outline)
+}
+
+// 1 if the lines of two arrows meet more steeply than `limit`, 0 if just so steeply, and else -1.
+fn steepness(a: Arrow, b: Arrow, limit: Slope) -> Int {
+  a.cross(b).abs().mul_int(limit.run).compare(a.dot(b).abs().mul_int(limit.rise))
+}
+
+pub fn is_sharp(before: Segment, after: Segment, limit: Slope) -> Bool {
+  (a, b) = (arrow(before.start, before.end), arrow(after.start, after.end))
+  a.dot(b).negative or steepness(a, b, limit) > 0
+}
+
+pub data Meeting { first: Position, last: Position, verdict: Text }
+
+pub fn meetings(route: [Segment], cable: [Segment], limit: Slope) -> List<Meeting> {
+  walk(landmarks(route, cable))
+    .chunks_by(at => is_on(route, at, cable))
+    .filter(run => is_on(route, run[0], cable))
+    .map(run => Meeting {
+      first: run[0],
+      last: run[run.size - 1],
+      verdict: if run.size > 1 { "overlap" } else { verdict_at(route, run[0], cable, limit) },
+    })
+}
+
+// The route crosses if its two arms and the cable's alternate around the spot.
+fn verdict_at(route: [Segment], at: Position, cable: [Segment], limit: Slope) -> Text {
+  var ours = List<Arrow>()
+  for index, leg in route {
+    (start, end) = (corner(index), corner(index + 1))
+    if start.is_before(at) and not end.is_before(at) { ours.push(arrow(leg.end, leg.start)) }
+    if at.is_before(end) and not at.is_before(start) { ours.push(arrow(leg.start, leg.end)) }
+  }
+
+  [back, ahead] = ours else return "touch"
+  ends = [cable[0].start, cable[cable.size - 1].end]
+  if ends.any(end => way_to(route, at, end).is_zero()) { return "touch" }
+
+  theirs = cable
+    .filter(segment => is_on(route, at, [segment]))
+    .flat_map(segment => [segment.start, segment.end].map(end => way_to(route, at, end)))
+    .filter(arm => not arm.is_zero())
+  for pair in theirs.chunks(2) {
+    if pair.count(arm => is_counterclockwise(back, arm, ahead)) != 1 { return "touch" }
+  }
+
+  is_steep = theirs.all(arm => ours.all(our_arm => steepness(arm, our_arm, limit) >= 0))
+  if is_steep { "steep" } else { "shallow" }
+}
+
+// Three turns that go once around have at most one among them that's a half turn or more.
+fn is_counterclockwise(a: Arrow, b: Arrow, c: Arrow) -> Bool {
+  [a.cross(b), b.cross(c), c.cross(a)].count(turn => turn.sign() > 0) >= 2
+}
+
+// 1 inside an exempt stretch, 0 on the rim of its circle, and -1 where the route isn't exempt.
+pub fn depth_exempt(route: [Segment], at: Position, met: [Meeting], radius: Int) -> Int {
+  var deepest = -1
+  for crossing in met.filter(meeting => meeting.verdict == "steep") {
+    center = crossing.first
+    has_left_circle = List.filled_by(route.size + 1, corner)
+      .filter(between => between.is_before(at) != between.is_before(center))
+      .any(between => depth_in_circle(route, between, center, radius) < 0)
+    if not has_left_circle {
+      deepest = max(deepest, depth_in_circle(route, at, center, radius))
+    }
+  }
+
+  deepest
+}
+
+fn depth_in_circle(route: [Segment], at: Position, center: Position, radius: Int) -> Int {
+  home = route[0].start
+  gap = way_to(route, at, home)
+    .times(center.below)
+    .minus(way_to(route, center, home).times(at.below))
+  at.below.mul(center.below).mul_int(radius).pow(2).compare(gap.dot(gap))
+}
