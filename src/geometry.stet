@@ -161,7 +161,70 @@ pub proof fn no_near_point_is_missed(
   line_is_nearest(h.x, h.y, from_start.x, from_start.y, distance, step, steps)
 }
 
-spec fn squared(n: Int) -> Int {
+// How far along a segment a point is. The two numbers can be of any size.
+pub spec data Fraction { step: Int, steps: Int } where steps > 0 and 0 <= step <= steps
+
+pub spec fn Part.has(self, at: Fraction) -> Bool {
+  @first * at.steps <= at.step * @scale <= @last * at.steps
+}
+
+// The point (x / scale, y / scale), which needn't be at whole meters.
+pub spec data Spot { x: Int, y: Int, scale: Int }
+
+pub spec fn Segment.spot(self, at: Fraction) -> Spot {
+  Spot { x: @x_at(at.step, at.steps), y: @y_at(at.step, at.steps), scale: at.steps }
+}
+
+pub spec fn Spot.is_at(self, other: Spot) -> Bool {
+  @x * other.scale == other.x * @scale and @y * other.scale == other.y * @scale
+}
+
+// A spot that's exactly `distance` away isn't within it.
+pub spec fn Spot.is_within(self, distance: Int, other: Spot) -> Bool {
+  squared(@x * other.scale - other.x * @scale) + squared(@y * other.scale - other.y * @scale)
+    < squared(distance * @scale * other.scale)
+}
+
+pub spec fn Spot.is_on(self, segment: Segment) -> Bool {
+  any at: Fraction { @is_at(segment.spot(at)) }
+}
+
+pub spec fn Spot.is_near(self, segment: Segment, distance: Int) -> Bool {
+  any at: Fraction { @is_within(distance, segment.spot(at)) }
+}
+
+// The shared part has the points of `a` that are on `b`, and no others.
+pub proof fn meetings_are_exact(a: Segment, b: Segment, at: Fraction) {
+  claim (a.shared_with(b) is some(part) and part.has(at)) == a.spot(at).is_on(b)
+
+  prove every on_b: Fraction {
+    if a.spot(at).is_at(b.spot(on_b)) { a.shared_with(b) is some(part) and part.has(at) }
+  } by {
+    common_point_is_shared(a, b, at, on_b)
+  }
+
+  if a.shared_with(b) is some(part) and part.has(at) { shared_point_is_common(a, b, at) }
+}
+
+// Two segments count as near just if a point of one is less than `distance` from a point of the
+// other.
+pub proof fn nearness_is_exact(a: Segment, b: Segment, distance: Meters) {
+  claim a.is_near(b, distance) == any at: Fraction { a.spot(at).is_near(b, distance) }
+
+  prove every at: Fraction {
+    if a.spot(at).is_near(b, distance) { a.is_near(b, distance) }
+  } by {
+    prove every on_b: Fraction {
+      if a.spot(at).is_within(distance, b.spot(on_b)) { a.is_near(b, distance) }
+    } by {
+      near_pair_is_found(a, b, distance, at, on_b)
+    }
+  }
+
+  if a.is_near(b, distance) { near_pair_exists(a, b, distance) }
+}
+
+pub spec fn squared(n: Int) -> Int {
   claim result >= 0
 
   n * n
