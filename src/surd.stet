@@ -2,10 +2,16 @@
 // close stretches and exempt stretches end. With floats, two stretches that end at the same place
 // could leave a sliver between them, and fail a route that's exactly at its limits.
 import big { Integer }
+import ./numbers { Number, is_negative, is_positive, unroot }
 
-// The value is (whole + root(square)) / scale, where root(n) is √|n| with the sign of n, and the
-// scale is positive. One value has many forms, so use `compare` and not `==`.
+// The value is (whole + root(square)) / scale, where root(n) is √|n| with the sign of n. One value
+// has many forms, so use `compare` and not `==`.
 pub type Surd { whole: Integer, square: Integer, scale: Integer }
+  claim @scale.value() > 0
+
+pub spec fn Surd.value(self) -> Number {
+  Number { whole: @whole.value(), square: @square.value(), scale: @scale.value() }
+}
 
 pub fn Surd.new(take whole: Integer, take square: Integer, take scale: Integer) -> Surd {
   require not scale.is_zero()
@@ -37,6 +43,10 @@ pub fn Surd.over(self, n: Int) -> Surd { Surd(@whole, @square, @scale.mul_int(n)
 
 // Returns -1, 0 or 1, as this number is less than, equal to or greater than `other`.
 pub fn Surd.compare(self, other: Surd) -> Int {
+  claim (result < 0) == @value().is_below(other.value())
+  claim (result > 0) == other.value().is_below(@value())
+
+  proof numbers.order_is_decided_by_squaring(@value(), other.value())
   sign_with_two_roots(
     @whole.mul(other.scale).sub(other.whole.mul(@scale)),
     @square.mul(other.scale).mul(other.scale),
@@ -44,7 +54,11 @@ pub fn Surd.compare(self, other: Surd) -> Int {
   )
 }
 
-pub fn Surd.is_below(self, other: Surd) -> Bool { @compare(other) < 0 }
+pub fn Surd.is_below(self, other: Surd) -> Bool {
+  claim result == @value().is_below(other.value())
+
+  @compare(other) < 0
+}
 
 pub fn lesser(a: Surd, b: Surd) -> Surd {
   if b.is_below(a) { b } else { a }
@@ -74,15 +88,25 @@ fn float(n: Integer) -> F64 {
 }
 
 // The inverse of root.
-fn signed_square(n: Integer) -> Integer { n.mul(n.abs()) }
+fn signed_square(n: Integer) -> Integer {
+  claim result.value() == unroot(n.value())
+
+  n.mul(n.abs())
+}
 
 // The sign of whole + root(square).
 fn sign_with_root(whole: Integer, square: Integer) -> Int {
+  claim result == (unroot(whole.value()) + square.value()).sign()
+
   signed_square(whole).add(square).sign()
 }
 
 // The sign of whole + root(first) + root(second).
 fn sign_with_two_roots(whole: Integer, first: Integer, second: Integer) -> Int {
+  claim (result > 0) == is_positive(whole.value(), first.value(), second.value())
+  claim (result < 0) == is_negative(whole.value(), first.value(), second.value())
+
+  proof numbers.signs_of_sum(whole.value(), first.value(), second.value())
   left = sign_with_root(whole, first)
   right = second.sign()
   if left * right >= 0 { return (left + right).sign() }

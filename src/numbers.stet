@@ -1,0 +1,107 @@
+// What it means for one number with a root to be below another. This is only for claims, and
+// shares nothing with the code in surd.stet that it judges.
+part proofs/numbers
+
+// (whole + root(square)) / scale, where root(n) is √|n| with the sign of n.
+pub spec data Number { whole: Int, square: Int, scale: Int } where scale > 0
+
+pub spec data Ratio { above: Int, below: Int } where below > 0
+
+// The inverse of root, which keeps numbers in their order.
+pub spec fn unroot(n: Int) -> Int {
+  if n < 0 { -(n * n) } else { n * n }
+}
+
+// With the root alone on its side, `unroot` of both sides compares whole numbers.
+pub spec fn Number.exceeds(self, ratio: Ratio) -> Bool {
+  @square * ratio.below * ratio.below > unroot(ratio.above * @scale - @whole * ratio.below)
+}
+
+// One real number is below another just if a ratio separates them.
+pub spec fn Number.is_below(self, other: Number) -> Bool {
+  opaque
+
+  any ratio: Ratio { not @exceeds(ratio) and other.exceeds(ratio) }
+}
+
+pub spec fn Number.is_at_most(self, other: Number) -> Bool { not other.is_below(self) }
+
+pub proof fn order_is_one_way(a: Number, b: Number) {
+  about a.is_below(b)
+  claim not (a.is_below(b) and b.is_below(a))
+
+  unfold a.is_below(b)
+  unfold b.is_below(a)
+  prove every p: Ratio {
+    every q: Ratio {
+      not (b.exceeds(p) and not a.exceeds(p) and a.exceeds(q) and not b.exceeds(q))
+    }
+  } by {
+    exceeded_is_lesser(a, q, p)
+    exceeded_is_lesser(b, p, q)
+  }
+}
+
+pub proof fn order_is_transitive(a: Number, b: Number, c: Number) {
+  about a.is_below(c), a.is_below(b)
+  about a.is_below(c), b.is_below(c)
+  claim if a.is_below(c) { a.is_below(b) or b.is_below(c) }
+
+  unfold a.is_below(c)
+  unfold a.is_below(b)
+  unfold b.is_below(c)
+}
+
+// Whether whole + root(first) + root(second) is above 0, by squaring twice.
+pub spec fn is_positive(whole: Int, first: Int, second: Int) -> Bool {
+  opaque
+
+  squares = excess(whole, first, second)
+  if unroot(whole) + first > 0 { second >= 0 or squares > 0 } else { second > 0 and squares < 0 }
+}
+
+// Has the sign of (whole + root(first))² - root(second)².
+spec fn excess(whole: Int, first: Int, second: Int) -> Int {
+  unroot(whole * whole + first.abs() - second.abs()) + unroot(2 * whole) * first
+}
+
+pub spec fn is_negative(whole: Int, first: Int, second: Int) -> Bool {
+  opaque
+
+  is_positive(-whole, -first, -second)
+}
+
+pub proof fn signs_of_sum(whole: Int, first: Int, second: Int) {
+  spec left = unroot(whole) + first
+  spec squares = excess(whole, first, second)
+  spec sign = if left > 0 and second < 0 {
+    squares
+  } else if left < 0 and second > 0 {
+    -squares
+  } else {
+    left + second
+  }
+
+  claim is_positive(whole, first, second) == (sign > 0)
+  claim is_negative(whole, first, second) == (sign < 0)
+
+  unfold is_negative(whole, first, second)
+  unfold is_positive(whole, first, second)
+  unfold is_positive(-whole, -first, -second)
+  prove unroot(-whole) == -unroot(whole), excess(-whole, -first, -second) == squares
+  if left == 0 and second != 0 { excess_of_nothing(whole, first, second) }
+}
+
+pub proof fn order_is_decided_by_squaring(a: Number, b: Number) {
+  spec whole = a.whole * b.scale - b.whole * a.scale
+  spec first = a.square * b.scale * b.scale
+  spec second = -(b.square * a.scale * a.scale)
+  claim a.is_below(b) == is_negative(whole, first, second)
+  claim b.is_below(a) == is_positive(whole, first, second)
+
+  gap_decides_order(a, b)
+  gap_decides_order(b, a)
+  unfold is_negative(whole, first, second)
+  roots_can_swap(whole, first, second)
+  roots_can_swap(whole, second, first)
+}
