@@ -12,10 +12,17 @@ pub spec fn unroot(n: Int) -> Int {
   if n < 0 { -(n * n) } else { n * n }
 }
 
-// With the root alone on its side, `unroot` of both sides compares whole numbers.
-pub spec fn Number.exceeds(self, ratio: Ratio) -> Bool {
-  @square * ratio.below * ratio.below > unroot(ratio.above * @scale - @whole * ratio.below)
+// The sign of this number minus `ratio`. With the root alone on its side, `unroot` of both
+// sides compares whole numbers.
+pub spec fn Number.versus(self, ratio: Ratio) -> Int {
+  opaque
+
+  claim -1 <= result <= 1
+
+  (@square * ratio.below * ratio.below - unroot(ratio.above * @scale - @whole * ratio.below)).sign()
 }
+
+spec fn Number.exceeds(self, ratio: Ratio) -> Bool { @versus(ratio) > 0 }
 
 // One real number is below another just if a ratio separates them.
 pub spec fn Number.is_below(self, other: Number) -> Bool {
@@ -50,6 +57,17 @@ pub proof fn order_is_transitive(a: Number, b: Number, c: Number) {
   unfold a.is_below(c)
   unfold a.is_below(b)
   unfold b.is_below(c)
+}
+
+pub proof fn order_agrees_with_ratios(a: Number, b: Number, ratio: Ratio) {
+  about a.is_below(b), a.versus(ratio)
+  about a.is_below(b), b.versus(ratio)
+  claim if a.is_below(b) { a.versus(ratio) < 0 or b.versus(ratio) > 0 }
+  claim if a.versus(ratio) <= 0 and b.versus(ratio) > 0 { a.is_below(b) }
+  claim if a.versus(ratio) < 0 and b.versus(ratio) >= 0 { a.is_below(b) }
+
+  order_against_ratio(a, ratio)
+  order_against_ratio(b, ratio)
 }
 
 // Whether whole + root(first) + root(second) is above 0, by squaring twice.

@@ -1,10 +1,38 @@
 // Exact stretches of a route. A position is a leg's index plus the fraction of that leg that's
 // behind it, so the end of one leg and the start of the next are the same position.
 import ./geometry { Part }
+import ./numbers { Ratio }
+import ./ordering
 import ./surd { Surd }
 
 // Includes both ends, which may be the same position.
 pub data Stretch { start: Surd, end: Surd }
+
+pub spec fn Stretch.has(self, position: Ratio) -> Bool {
+  @start.value().versus(position) <= 0 <= @end.value().versus(position)
+}
+
+// It's more than a point.
+pub spec fn Stretch.is_long(self) -> Bool { @start.value().is_below(@end.value()) }
+
+// There's a gap between them.
+pub spec fn Stretch.is_before(self, other: Stretch) -> Bool {
+  @end.value().is_below(other.start.value())
+}
+
+pub spec fn covers(pieces: [Stretch], position: Ratio) -> Bool {
+  any piece in pieces { piece.has(position) }
+}
+
+pub spec fn have_length(pieces: [Stretch]) -> Bool {
+  every piece in pieces { piece.is_long() }
+}
+
+pub spec fn are_apart(pieces: [Stretch]) -> Bool {
+  every i in 0..pieces.size {
+    every j in 0..i { pieces[j].is_before(pieces[i]) }
+  }
+}
 
 pub fn Stretch.at(position: Surd) -> Stretch { Stretch { start: position, end: position } }
 
@@ -32,11 +60,22 @@ pub fn Stretch.overlap(self, other: Stretch) -> Stretch? {
 }
 
 // Returns the same positions in route order, with stretches that overlap or touch joined into one.
-pub fn merged(take pieces: List<Stretch>) -> List<Stretch> {
-  pieces.sort_with((a, b) => a.start.is_below(b.start))
+pub fn merged(pieces: [Stretch]) -> List<Stretch> {
+  claim every at: Ratio { covers(result, at) == covers(pieces, at) }
+  claim are_apart(result)
+  claim if have_length(pieces) { have_length(result) }
 
+  sorted = ordering.sorted_by(pieces, piece => piece.start)
   var joined = List<Stretch>()
-  for next in take pieces {
+  for done, next in sorted {
+    invariant every at: Ratio { covers(joined, at) == covers(sorted[..done], at) }
+    invariant are_apart(joined)
+    invariant every stretch in joined {
+      every i in done..sorted.size { stretch.start.value().is_at_most(sorted[i].start.value()) }
+    }
+
+    invariant if have_length(sorted) { have_length(joined) }
+
     if joined.is_empty() or joined[joined.size - 1].end.is_below(next.start) {
       joined.push(next)
     } else {
@@ -51,19 +90,69 @@ pub fn merged(take pieces: List<Stretch>) -> List<Stretch> {
 // Returns what's left of `kept` outside `removed`. Both are as `merged` gives them. Removing a lone
 // point doesn't split a stretch.
 pub fn without(kept: [Stretch], removed: [Stretch]) -> List<Stretch> {
-  var left = List<Stretch>()
-  for stretch in kept {
-    var start = stretch.start
-    first_gap = removed.partition_point(gap => not stretch.start.is_below(gap.end))
-    for gap in removed[first_gap..] {
-      if not gap.start.is_below(stretch.end) { break }
-      if not gap.has_length() { continue }
-      if start.is_below(gap.start) { left.push(Stretch { start, end: gap.start }) }
-      start = gap.end
-    }
-
-    if start.is_below(stretch.end) { left.push(Stretch { start, end: stretch.end }) }
+  proved require are_apart(removed)
+  claim every at: Ratio {
+    if have_length(kept) and covers(kept, at) and not covers(removed, at) { covers(result, at) }
   }
 
+  claim every at: Ratio {
+    if covers(result, at) { covers(kept, at) }
+  }
+
+  var left = List<Stretch>()
+  for done, stretch in kept {
+    invariant every at: Ratio {
+      if have_length(kept) and covers(kept[..done], at) and not covers(removed, at) {
+        covers(left, at)
+      }
+    }
+
+    invariant every at: Ratio {
+      if covers(left, at) { covers(kept, at) }
+    }
+
+    left.append(stretch.without(removed))
+  }
+
+  left
+}
+
+fn Stretch.without(self, removed: [Stretch]) -> List<Stretch> {
+  proved require are_apart(removed)
+  claim every at: Ratio {
+    if @is_long() and @has(at) and not covers(removed, at) { covers(result, at) }
+  }
+
+  claim every at: Ratio {
+    if covers(result, at) { @has(at) }
+  }
+
+  var left = List<Stretch>(), start = @start
+  first_gap = removed.partition_point(gap => not @start.is_below(gap.end))
+  prove if first_gap < removed.size { @start.value().is_below(removed[first_gap].end.value()) }
+  prove every i in first_gap + 1..removed.size { removed[first_gap].is_before(removed[i]) }
+  prove every gap in removed[first_gap..] {
+    if gap.is_long() { @start.value().is_below(gap.end.value()) }
+  }
+
+  for gap in removed[first_gap..] {
+    invariant @start.value().is_at_most(start.value())
+    invariant every at: Ratio {
+      if covers(left, at) { @has(at) }
+    }
+
+    invariant every at: Ratio {
+      if @is_long() and @has(at) and not covers(removed, at) and not covers(left, at) {
+        start.value().versus(at) <= 0 and start.value().is_below(@end.value())
+      }
+    }
+
+    if not gap.start.is_below(@end) { break }
+    if not gap.has_length() { continue }
+    if start.is_below(gap.start) { left.push(Stretch { start, end: gap.start }) }
+    start = gap.end
+  }
+
+  if start.is_below(@end) { left.push(Stretch { start, end: @end }) }
   left
 }

@@ -61,10 +61,14 @@ pub fn Surd.is_below(self, other: Surd) -> Bool {
 }
 
 pub fn lesser(a: Surd, b: Surd) -> Surd {
+  claim result == if b.value().is_below(a.value()) { b } else { a }
+
   if b.is_below(a) { b } else { a }
 }
 
 pub fn greater(a: Surd, b: Surd) -> Surd {
+  claim result == if a.value().is_below(b.value()) { b } else { a }
+
   if a.is_below(b) { b } else { a }
 }
 

@@ -46,6 +46,19 @@ spec fn has_positive_gap(a: Number, b: Number) -> Bool {
   is_positive(w, f, s)
 }
 
+proof fn order_against_ratio(x: Number, ratio: Ratio) {
+  spec plain = Number { whole: ratio.above, square: 0, scale: ratio.below }
+  claim x.is_below(plain) == (x.versus(ratio) < 0), plain.is_below(x) == (x.versus(ratio) > 0)
+
+  unfold x.versus(ratio)
+  order_is_decided_by_squaring(plain, x)
+  signs_of_sum(
+    ratio.above * x.scale - x.whole * ratio.below,
+    0,
+    -(x.square * ratio.below * ratio.below),
+  )
+}
+
 proof fn excess_of_nothing(w: Int, f: Int, s: Int) {
   require unroot(w) + f == 0, s != 0
   claim excess(w, f, s) < 0
