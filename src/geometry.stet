@@ -120,11 +120,11 @@ pub fn is_simple(outline: Polyline) -> Bool {
 }
 
 // The coordinates of the point `step / steps` of the way along a segment, times `steps`.
-spec fn Segment.x_at(self, step: Int, steps: Int) -> Int {
+pub spec fn Segment.x_at(self, step: Int, steps: Int) -> Int {
   @start.x * steps + (@end.x - @start.x) * step
 }
 
-spec fn Segment.y_at(self, step: Int, steps: Int) -> Int {
+pub spec fn Segment.y_at(self, step: Int, steps: Int) -> Int {
   @start.y * steps + (@end.y - @start.y) * step
 }
 

@@ -7,6 +7,12 @@ pub spec data Number { whole: Int, square: Int, scale: Int } where scale > 0
 
 pub spec data Ratio { above: Int, below: Int } where below > 0
 
+pub spec fn Ratio.minus(self, n: Int) -> Ratio {
+  Ratio { above: @above - n * @below, below: @below }
+}
+
+pub spec fn Ratio.is_fraction(self) -> Bool { 0 <= @above <= @below }
+
 // The inverse of root, which keeps numbers in their order.
 pub spec fn unroot(n: Int) -> Int {
   if n < 0 { -(n * n) } else { n * n }
@@ -68,6 +74,13 @@ pub proof fn order_agrees_with_ratios(a: Number, b: Number, ratio: Ratio) {
 
   order_against_ratio(a, ratio)
   order_against_ratio(b, ratio)
+}
+
+pub proof fn versus_without_root(x: Number, ratio: Ratio) {
+  require x.square == 0
+  claim x.versus(ratio) == (x.whole * ratio.below - ratio.above * x.scale).sign()
+
+  unfold x.versus(ratio)
 }
 
 // Whether whole + root(first) + root(second) is above 0, by squaring twice.

@@ -3,6 +3,7 @@
 import ./geometry { Part }
 import ./numbers { Ratio }
 import ./ordering
+import ./positions { is_in_part }
 import ./surd { Surd }
 
 // Includes both ends, which may be the same position.
@@ -14,6 +15,10 @@ pub spec fn Stretch.has(self, position: Ratio) -> Bool {
 
 // It's more than a point.
 pub spec fn Stretch.is_long(self) -> Bool { @start.value().is_below(@end.value()) }
+
+pub spec fn Stretch.starts_by(self, other: Stretch) -> Bool {
+  @start.value().is_at_most(other.start.value())
+}
 
 // There's a gap between them.
 pub spec fn Stretch.is_before(self, other: Stretch) -> Bool {
@@ -37,6 +42,12 @@ pub spec fn are_apart(pieces: [Stretch]) -> Bool {
 pub fn Stretch.at(position: Surd) -> Stretch { Stretch { start: position, end: position } }
 
 pub fn Stretch.of_part(leg: Int, part: Part) -> Stretch {
+  claim every at: Ratio { result.has(at) == is_in_part(at.minus(leg), part) } by {
+    numbers.versus_without_root(result.start.value(), at)
+    numbers.versus_without_root(result.end.value(), at)
+    unfold is_in_part(at.minus(leg), part)
+  }
+
   Stretch {
     start: Surd.ratio(part.first, part.scale).plus(leg),
     end: Surd.ratio(part.last, part.scale).plus(leg),
@@ -71,7 +82,7 @@ pub fn merged(pieces: [Stretch]) -> List<Stretch> {
     invariant every at: Ratio { covers(joined, at) == covers(sorted[..done], at) }
     invariant are_apart(joined)
     invariant every stretch in joined {
-      every i in done..sorted.size { stretch.start.value().is_at_most(sorted[i].start.value()) }
+      every i in done..sorted.size { stretch.starts_by(sorted[i]) }
     }
 
     invariant if have_length(sorted) { have_length(joined) }

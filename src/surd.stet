@@ -14,13 +14,21 @@ pub spec fn Surd.value(self) -> Number {
 }
 
 pub fn Surd.new(take whole: Integer, take square: Integer, take scale: Integer) -> Surd {
+  spec sign = (old scale).value().sign()
   require not scale.is_zero()
+  claim result.value() == Number {
+    whole: (old whole).value() * sign,
+    square: (old square).value() * sign,
+    scale: (old scale).value().abs(),
+  }
 
   if not scale.negative { return Surd { whole, square, scale } }
   Surd { whole: whole.neg(), square: square.neg(), scale: scale.neg() }
 }
 
 pub fn Surd.ratio(above: Int, below: Int) -> Surd {
+  claim result.value() == Number { whole: above * below.sign(), square: 0, scale: below.abs() }
+
   Surd(Integer.from_int(above), Integer.from_int(0), Integer.from_int(below))
 }
 
@@ -32,7 +40,11 @@ pub fn Surd.square_root(n: Int) -> Surd {
   Surd(Integer.from_int(0), Integer.from_int(n), Integer.from_int(1))
 }
 
-pub fn Surd.plus(self, n: Int) -> Surd { Surd { ..self, whole: @whole.add(@scale.mul_int(n)) } }
+pub fn Surd.plus(self, n: Int) -> Surd {
+  claim result.value() == Number { ..@value(), whole: @value().whole + @value().scale * n }
+
+  Surd { ..self, whole: @whole.add(@scale.mul_int(n)) }
+}
 
 pub fn Surd.times(self, n: Int) -> Surd {
   factor = Integer.from_int(n)

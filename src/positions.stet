@@ -1,0 +1,64 @@
+// What's true of a route at one position, in the words that the claims use. A position is a leg's
+// index plus any fraction of that leg, so a corner is on two legs.
+import ./geometry { Fraction, Part, Segment, Spot }
+import ./numbers { Ratio }
+
+pub spec fn is_on_leg(at: Ratio, index: Int) -> Bool { at.minus(index).is_fraction() }
+
+pub spec fn fraction(along: Ratio) -> Fraction {
+  require along.is_fraction()
+
+  Fraction { step: along.above, steps: along.below }
+}
+
+// `along` may be beyond the leg's ends.
+pub spec fn spot_along(leg: Segment, along: Ratio) -> Spot {
+  Spot {
+    x: leg.x_at(along.above, along.below),
+    y: leg.y_at(along.above, along.below),
+    scale: along.below,
+  }
+}
+
+pub spec fn leg_meets(leg: Segment, along: Ratio, segment: Segment) -> Bool {
+  opaque
+
+  along.is_fraction() and spot_along(leg, along).is_on(segment)
+}
+
+// The route is on `line` at this position.
+pub spec fn meets(route: [Segment], at: Ratio, line: [Segment]) -> Bool {
+  any index, leg in route {
+    any segment in line { leg_meets(leg, at.minus(index), segment) }
+  }
+}
+
+pub spec fn is_in_part(along: Ratio, part: Part) -> Bool {
+  opaque
+
+  part.first * along.below <= along.above * part.scale <= part.last * along.below
+}
+
+pub proof fn legs_meet_in_shared_part(leg: Segment, segment: Segment) {
+  claim every along: Ratio {
+    leg_meets(leg, along, segment)
+      == (leg.shared_with(segment) is some(part) and is_in_part(along, part))
+  } by {
+    meeting_is_shared(leg, along, segment)
+  }
+}
+
+proof fn meeting_is_shared(leg: Segment, along: Ratio, segment: Segment) {
+  claim leg_meets(leg, along, segment)
+    == (leg.shared_with(segment) is some(part) and is_in_part(along, part))
+
+  unfold leg_meets(leg, along, segment)
+  if leg.shared_with(segment) is some(part) { part_is_on_leg(along, part) }
+  if along.is_fraction() { geometry.meetings_are_exact(leg, segment, fraction(along)) }
+}
+
+proof fn part_is_on_leg(along: Ratio, part: Part) {
+  claim is_in_part(along, part) == (along.is_fraction() and part.has(fraction(along)))
+
+  unfold is_in_part(along, part)
+}
