@@ -15,6 +15,9 @@ pub fn bend(before: Vector, after: Vector) -> Angle {
 
 // The smaller angle between two lines, whichever way each one runs.
 pub fn between_lines(a: Vector, b: Vector) -> Angle {
+  claim if not a.is_zero() and not b.is_zero() { result.is_proper() }
+  claim every limit: Slope { result.reaches(limit) == cut_steeply(a, b, limit) }
+
   Angle { rise: cross(a, b).abs(), run: dot(a, b).abs() }
 }
 
@@ -26,14 +29,36 @@ pub fn Angle.is_at_least(self, limit: Slope) -> Bool {
   i128(@rise) * limit.run >= i128(limit.rise) * @run
 }
 
+// It's from 0° to 90°, and isn't 0/0.
+pub spec fn Angle.is_proper(self) -> Bool { @run >= 0 and @rise + @run > 0 }
+
+pub spec fn Angle.reaches(self, limit: Slope) -> Bool { @rise * limit.run >= limit.rise * @run }
+
+proof fn steeper_reaches_too(low: Angle, high: Angle, limit: Slope) {
+  claim if low.is_proper() and high.is_proper() and low.rise * high.run <= high.rise * low.run {
+    high.reaches(limit) or not low.reaches(limit)
+  }
+}
+
 pub fn shallower(a: Angle, b: Angle) -> Angle {
   require a.run >= 0, b.run >= 0
+  claim result == a or result == b
+  claim every limit: Slope {
+    if a.is_proper() and b.is_proper() {
+      result.reaches(limit) == (a.reaches(limit) and b.reaches(limit))
+    }
+  } by {
+    steeper_reaches_too(a, b, limit)
+    steeper_reaches_too(b, a, limit)
+  }
 
   if i128(b.rise) * a.run < i128(a.rise) * b.run { b } else { a }
 }
 
 pub fn Angle.in_lowest_terms(self) -> Angle {
   require @rise != 0 or @run != 0
+  claim result.is_proper() == @is_proper()
+  claim every limit: Slope { result.reaches(limit) == @reaches(limit) }
 
   common = @rise.gcd(@run)
   Angle { rise: @rise / common, run: @run / common }
@@ -56,9 +81,13 @@ pub proof fn bends_are_judged_exactly(a: Vector, b: Vector, limit: Slope) {
   claim bend(a, a).is_at_most(limit)
 }
 
+// Lines along `a` and `b` meet at `limit`, or more steeply.
+pub spec fn cut_steeply(a: Vector, b: Vector, limit: Slope) -> Bool {
+  sideways(a, b) * limit.run >= limit.rise * max(forward(a, b), -forward(a, b))
+}
+
 pub proof fn crossings_are_judged_exactly(a: Vector, b: Vector, limit: Slope) {
-  claim between_lines(a, b).is_at_least(limit)
-    == (sideways(a, b) * limit.run >= limit.rise * max(forward(a, b), -forward(a, b)))
+  claim between_lines(a, b).is_at_least(limit) == cut_steeply(a, b, limit)
 
   // A right angle is always steep enough, and it doesn't matter from which end a cable is entered.
   claim if forward(a, b) == 0 { between_lines(a, b).is_at_least(limit) }

@@ -1,9 +1,9 @@
 // Finds the places where a route meets a cable, and how it meets it there.
-import ./angles { Angle, Slope }
+import ./angles { Angle, Slope, cut_steeply }
 import ./geometry { Part, Polyline, Vector, cross }
 import ./numbers { Ratio }
 import ./ordering
-import ./positions { leg_meets, meets }
+import ./positions { is_steep, leg_is_steep, leg_meets, meets }
 import ./stretches { Stretch }
 import ./surd
 
@@ -19,7 +19,9 @@ pub spec fn Contact.position(self) -> Ratio {
   Ratio { above: @leg * @part.scale + @part.first, below: @part.scale }
 }
 
-pub spec fn Contact.is_placed(self) -> Bool { @stretch.has(@position()) }
+pub spec fn Contact.is_well_formed(self) -> Bool {
+  @stretch.has(@position()) and @manner.is_proper()
+}
 
 spec fn covers(met: [Contact], at: Ratio) -> Bool {
   any contact in met { contact.stretch.has(at) }
@@ -31,9 +33,23 @@ spec fn are_apart(met: [Contact]) -> Bool {
   }
 }
 
+// Each contact at this position is a crossing that passes.
+pub spec fn all_pass(met: [Contact], at: Ratio, limit: Slope) -> Bool {
+  every contact in met {
+    if contact.stretch.has(at) { contact.manner.is_steep_crossing(limit) }
+  }
+}
+
+pub spec fn Manner.is_steep_crossing(self, limit: Slope) -> Bool {
+  self is :crossing(angle) and angle.reaches(limit)
+}
+
+spec fn Manner.is_proper(self) -> Bool {
+  if self is :crossing(angle) { angle.is_proper() } else { true }
+}
+
 pub fn Manner.passes(self, min_crossing: Slope) -> Bool {
-  claim result
-    == (self is :crossing(angle) and angle.rise * min_crossing.run >= min_crossing.rise * angle.run)
+  claim result == @is_steep_crossing(min_crossing)
 
   self is :crossing(angle) and angle.is_at_least(min_crossing)
 }
@@ -48,7 +64,16 @@ pub fn find(route: Polyline, cable: Polyline) -> List<Contact> {
     covered_once(result, at)
   }
 
-  claim every contact in result { contact.is_placed() }
+  // A crossing at a corner only passes if every pair of legs there does.
+  claim every at: Ratio {
+    every limit: Slope {
+      if all_pass(result, at, limit) { is_steep(route, at, cable, limit) }
+    }
+  }
+
+  claim are_apart(result)
+
+  claim every contact in result { contact.is_well_formed() }
 
   joined(ordering.sorted_by(contacts_of_legs(route, cable), pair => pair.stretch.start))
 }
@@ -61,27 +86,36 @@ proof fn covered_once(met: [Contact], at: Ratio) {
 }
 
 fn joined(pairs: [Contact]) -> List<Contact> {
+  proved require every pair in pairs { pair.is_well_formed() }
   proved require every i in 0..pairs.size {
     every j in 0..i { pairs[j].stretch.starts_by(pairs[i].stretch) }
   }
 
   claim every at: Ratio { covers(result, at) == covers(pairs, at) }
-  claim are_apart(result)
-  claim if every pair in pairs { pair.is_placed() } {
-    every contact in result { contact.is_placed() }
+  claim every at: Ratio {
+    every limit: Slope {
+      if all_pass(result, at, limit) { all_pass(pairs, at, limit) }
+    }
   }
+
+  claim are_apart(result)
+  claim every contact in result { contact.is_well_formed() }
 
   var found = List<Contact>()
   for done, next in pairs {
     invariant every at: Ratio { covers(found, at) == covers(pairs[..done], at) }
+    invariant every at: Ratio {
+      every limit: Slope {
+        if all_pass(found, at, limit) { all_pass(pairs[..done], at, limit) }
+      }
+    }
+
     invariant are_apart(found)
     invariant every contact in found {
       every i in done..pairs.size { contact.stretch.starts_by(pairs[i].stretch) }
     }
 
-    invariant if every pair in pairs { pair.is_placed() } {
-      every contact in found { contact.is_placed() }
-    }
+    invariant every contact in found { contact.is_well_formed() }
 
     if found.is_empty() or found[found.size - 1].stretch.end.is_below(next.stretch.start) {
       found.push(next)
@@ -97,12 +131,24 @@ fn joined(pairs: [Contact]) -> List<Contact> {
 
 fn contacts_of_legs(route: Polyline, cable: Polyline) -> List<Contact> {
   claim every at: Ratio { covers(result, at) == meets(route, at, cable) }
-  claim every contact in result { contact.is_placed() }
+  claim every at: Ratio {
+    every limit: Slope {
+      if all_pass(result, at, limit) { is_steep(route, at, cable, limit) }
+    }
+  }
+
+  claim every contact in result { contact.is_well_formed() }
 
   var found = List<Contact>()
   for leg in 0..route.size {
     invariant every at: Ratio { covers(found, at) == meets(route[..leg], at, cable) }
-    invariant every contact in found { contact.is_placed() }
+    invariant every at: Ratio {
+      every limit: Slope {
+        if all_pass(found, at, limit) { is_steep(route[..leg], at, cable, limit) }
+      }
+    }
+
+    invariant every contact in found { contact.is_well_formed() }
 
     found.append(contacts_of_leg(route, leg, cable))
   }
@@ -113,20 +159,34 @@ fn contacts_of_legs(route: Polyline, cable: Polyline) -> List<Contact> {
 fn contacts_of_leg(route: Polyline, leg: Size, cable: Polyline) -> List<Contact> {
   require leg < route.size
   claim every at: Ratio {
+    every limit: Slope {
+      if all_pass(result, at, limit) { leg_is_steep(route[leg], at.minus(leg), cable, limit) }
+    }
+  }
+
+  claim every at: Ratio {
     covers(result, at) == any segment in cable { leg_meets(route[leg], at.minus(leg), segment) }
   }
 
-  claim every contact in result { contact.is_placed() }
+  claim every contact in result { contact.is_well_formed() }
 
   ours = route[leg]
   var found = List<Contact>()
   for cable_leg, theirs in cable {
     invariant every at: Ratio {
+      every limit: Slope {
+        if all_pass(found, at, limit) {
+          leg_is_steep(ours, at.minus(leg), cable[..cable_leg], limit)
+        }
+      }
+    }
+
+    invariant every at: Ratio {
       covers(found, at)
         == any segment in cable[..cable_leg] { leg_meets(ours, at.minus(leg), segment) }
     }
 
-    invariant every contact in found { contact.is_placed() }
+    invariant every contact in found { contact.is_well_formed() }
 
     proof positions.legs_meet_in_shared_part(ours, theirs)
     part = ours.shared_with(theirs) else continue
@@ -138,7 +198,8 @@ fn contacts_of_leg(route: Polyline, leg: Size, cable: Polyline) -> List<Contact>
 }
 
 fn Contact.new(manner: Manner, leg: Size, part: Part) -> Contact {
-  claim result.is_placed() by {
+  proved require manner.is_proper()
+  claim result.is_well_formed() by {
     unfold positions.is_in_part(result.position().minus(leg), part)
   }
 
@@ -153,9 +214,19 @@ fn manner_of_legs(
   cable: Polyline,
   cable_leg: Size,
 ) -> Manner {
+  require leg < route.size, cable_leg < cable.size
+  proved require route[leg].shared_with(cable[cable_leg]) == part
+  claim result.is_proper()
+  claim every limit: Slope {
+    if result.is_steep_crossing(limit) {
+      cut_steeply(cable[cable_leg].direction(), route[leg].direction(), limit)
+    }
+  }
+
   if part.first < part.last { return :overlap }
 
   their_part = cable[cable_leg].shared_with(route[leg]) else panic("meeting is mutual")
+  proof geometry.overlap_is_mutual(route[leg], cable[cable_leg])
   manner_at_point(passage(route, leg, part), passage(cable, cable_leg, their_part))
 }
 
@@ -168,15 +239,34 @@ table worse(a: Manner, b: Manner) -> Manner {
 
 // A line's headings as it reaches a point and as it leaves, which differ only at a corner.
 data Passage { arriving: Vector, leaving: Vector }
+  where not arriving.is_zero() and not leaving.is_zero()
+
+spec fn Passage.is_steep_to(self, heading: Vector, limit: Slope) -> Bool {
+  cut_steeply(@arriving, heading, limit) and cut_steeply(@leaving, heading, limit)
+}
 
 // How `line` goes through the point `at` of one of its legs. Returns none if it ends there.
 fn passage(line: Polyline, leg: Int, at: Part) -> Passage? {
+  proved require 0 <= leg < line.size, at.first == at.last
+  claim if result is some(found) {
+    found.arriving == line[leg].direction() or found.leaving == line[leg].direction()
+  }
+
   before = try line.get(if at.first == 0 { leg - 1 } else { leg })
   after = try line.get(if at.last == at.scale { leg + 1 } else { leg })
   Passage { arriving: before.direction(), leaving: after.direction() }
 }
 
 fn manner_at_point(route: Passage?, cable: Passage?) -> Manner {
+  claim result.is_proper()
+  claim every limit: Slope {
+    if result is :crossing(angle) {
+      (route, cable) is (some(ours), some(theirs))
+        and angle.reaches(limit)
+          == (theirs.is_steep_to(ours.arriving, limit) and theirs.is_steep_to(ours.leaving, limit))
+    }
+  }
+
   (some(ours), some(theirs)) = (route, cable) else return :touch
   came_from = Vector { x: -ours.arriving.x, y: -ours.arriving.y }
   if theirs.has_on_left(came_from) == theirs.has_on_left(ours.leaving) { return :touch }
@@ -196,6 +286,10 @@ fn Passage.has_on_left(self, ray: Vector) -> Bool {
 }
 
 fn Passage.angle_with(self, heading: Vector) -> Angle {
+  proved require not heading.is_zero()
+  claim result.is_proper()
+  claim every limit: Slope { result.reaches(limit) == @is_steep_to(heading, limit) }
+
   angles.shallower(
     angles.between_lines(@arriving, heading),
     angles.between_lines(@leaving, heading),

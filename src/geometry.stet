@@ -14,6 +14,8 @@ pub data Segment { start: Point, end: Point } where start != end
 
 pub fn Point.to(self, other: Point) -> Vector { Vector { x: other.x - @x, y: other.y - @y } }
 
+pub fn Vector.is_zero(self) -> Bool { @x == 0 and @y == 0 }
+
 pub fn dot(a: Vector, b: Vector) -> Int { a.x * b.x + a.y * b.y }
 
 // Positive if `b` points to the left of `a`, negative if to its right, and 0 if they're parallel.
@@ -204,6 +206,19 @@ pub proof fn meetings_are_exact(a: Segment, b: Segment, at: Fraction) {
   }
 
   if a.shared_with(b) is some(part) and part.has(at) { shared_point_is_common(a, b, at) }
+}
+
+pub proof fn overlap_is_mutual(a: Segment, b: Segment) {
+  claim if a.shared_with(b) is some(ours) and b.shared_with(a) is some(theirs) {
+    ours.first < ours.last or theirs.first == theirs.last
+  }
+
+  (h, e, gap) = (a.direction(), b.direction(), a.start.to(b.start))
+  if cross(h, e) == 0 {
+    prove dot(e, gap) * dot(h, h) == dot(h, gap) * dot(h, e)
+    prove dot(e, e) * dot(h, h) == dot(h, e) * dot(h, e)
+    ranges_overlap_both_ways(dot(h, h), dot(e, e), dot(h, e), dot(h, gap), dot(e, gap))
+  }
 }
 
 // Two segments count as near just if a point of one is less than `distance` from a point of the

@@ -1,5 +1,6 @@
 // What's true of a route at one position, in the words that the claims use. A position is a leg's
 // index plus any fraction of that leg, so a corner is on two legs.
+import ./angles { Slope, cut_steeply }
 import ./geometry { Fraction, Part, Segment, Spot }
 import ./numbers { Ratio }
 
@@ -30,6 +31,17 @@ pub spec fn leg_meets(leg: Segment, along: Ratio, segment: Segment) -> Bool {
 pub spec fn meets(route: [Segment], at: Ratio, line: [Segment]) -> Bool {
   any index, leg in route {
     any segment in line { leg_meets(leg, at.minus(index), segment) }
+  }
+}
+
+// Each leg that meets a segment of `line` at this position does so at `limit`, or more steeply.
+pub spec fn is_steep(route: [Segment], at: Ratio, line: [Segment], limit: Slope) -> Bool {
+  every index, leg in route { leg_is_steep(leg, at.minus(index), line, limit) }
+}
+
+pub spec fn leg_is_steep(leg: Segment, along: Ratio, line: [Segment], limit: Slope) -> Bool {
+  every segment in line {
+    if leg_meets(leg, along, segment) { cut_steeply(segment.direction(), leg.direction(), limit) }
   }
 }
 

@@ -88,6 +88,14 @@ proof fn shared_point_is_common(a: Segment, b: Segment, at: Fraction) {
   }
 }
 
+// Each number is the dot product of two of h, e and g, where h and e are parallel.
+proof fn ranges_overlap_both_ways(hh: Int, ee: Int, he: Int, hg: Int, eg: Int) {
+  require hh > 0, ee > 0, eg * hh == hg * he, ee * hh == he * he
+  claim if max(min(-eg, he - eg), 0) < min(max(-eg, he - eg), ee) {
+    max(min(hg, hg + he), 0) < min(max(hg, hg + he), hh)
+  }
+}
+
 proof fn between_ends(scale: Int, at_start: Int, at_end: Int, value: Int, d: Int) {
   require d > 0
   require max(min(at_start, at_end), 0) * d <= value <= min(max(at_start, at_end), scale) * d
