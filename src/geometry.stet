@@ -181,11 +181,14 @@ pub spec fn Spot.is_at(self, other: Spot) -> Bool {
   @x * other.scale == other.x * @scale and @y * other.scale == other.y * @scale
 }
 
-// A spot that's exactly `distance` away isn't within it.
-pub spec fn Spot.is_within(self, distance: Int, other: Spot) -> Bool {
-  squared(@x * other.scale - other.x * @scale) + squared(@y * other.scale - other.y * @scale)
-    < squared(distance * @scale * other.scale)
+// Positive if two spots are less than `distance` apart, and 0 if they're exactly that far apart.
+pub spec fn Spot.slack(self, distance: Int, other: Spot) -> Int {
+  squared(distance * @scale * other.scale)
+    - squared(@x * other.scale - other.x * @scale)
+    - squared(@y * other.scale - other.y * @scale)
 }
+
+pub spec fn Spot.is_within(self, distance: Int, other: Spot) -> Bool { @slack(distance, other) > 0 }
 
 pub spec fn Spot.is_on(self, segment: Segment) -> Bool {
   any at: Fraction { @is_at(segment.spot(at)) }
@@ -193,6 +196,11 @@ pub spec fn Spot.is_on(self, segment: Segment) -> Bool {
 
 pub spec fn Spot.is_near(self, segment: Segment, distance: Int) -> Bool {
   any at: Fraction { @is_within(distance, segment.spot(at)) }
+}
+
+// It's near, or exactly `distance` away.
+pub spec fn Spot.is_in_reach(self, segment: Segment, distance: Int) -> Bool {
+  any at: Fraction { @slack(distance, segment.spot(at)) >= 0 }
 }
 
 // The shared part has the points of `a` that are on `b`, and no others.

@@ -17,7 +17,7 @@ proof fn within_both_ranges(scale: Int, at_start: Int, at_end: Int, n: Int, m: I
 }
 
 // The point (vx, vy) is behind an end, so it's at least as near to that end as to the rest.
-proof fn end_is_nearest(hx: Int, hy: Int, vx: Int, vy: Int, r: Int, n: Int, d: Int) {
+pub proof fn end_is_nearest(hx: Int, hy: Int, vx: Int, vy: Int, r: Int, n: Int, d: Int) {
   require d > 0, n >= 0, squared(hx * n - vx * d) + squared(hy * n - vy * d) < squared(r * d)
   claim if hx * vx + hy * vy <= 0 { vx * vx + vy * vy < r * r }
 
@@ -28,7 +28,7 @@ proof fn end_is_nearest(hx: Int, hy: Int, vx: Int, vy: Int, r: Int, n: Int, d: I
 }
 
 // A point is at least as near to a line as to any point on it.
-proof fn line_is_nearest(hx: Int, hy: Int, vx: Int, vy: Int, r: Int, n: Int, d: Int) {
+pub proof fn line_is_nearest(hx: Int, hy: Int, vx: Int, vy: Int, r: Int, n: Int, d: Int) {
   require d > 0, hx != 0 or hy != 0
   require squared(hx * n - vx * d) + squared(hy * n - vy * d) < squared(r * d)
   claim squared(hx * vy - hy * vx) < r * r * (hx * hx + hy * hy)
@@ -331,7 +331,7 @@ proof fn near_end_is_near_pair(
 }
 
 // The point of `a` that's nearest to `point`.
-spec fn foot(a: Segment, point: Point, distance: Meters) -> Fraction {
+pub spec fn foot(a: Segment, point: Point, distance: Meters) -> Fraction {
   opaque
 
   require a.is_near_point(point, distance)
@@ -340,6 +340,20 @@ spec fn foot(a: Segment, point: Point, distance: Meters) -> Fraction {
   (h, v) = (a.direction(), a.start.to(point))
   if dot(h, v) <= 0 { return Fraction { step: 0, steps: 1 } }
   if dot(h, v) >= dot(h, h) { return Fraction { step: 1, steps: 1 } }
-  proof scale_strictly(squared(cross(h, v)), distance * distance * dot(h, h), dot(h, h))
-  Fraction { step: dot(h, v), steps: dot(h, h) }
+  at = Fraction { step: dot(h, v), steps: dot(h, h) }
+  proof foot_is_near(h.x, h.y, cross(h, v), distance, a.spot(at), point)
+  at
+}
+
+proof fn foot_is_near(hx: Int, hy: Int, aside: Int, r: Int, spot: Spot, point: Point) {
+  spec d = spot.scale
+
+  require d == hx * hx + hy * hy, d > 0, aside * aside < r * r * d
+  require spot.x == point.x * d + hy * aside, spot.y == point.y * d - hx * aside
+
+  claim spot.is_within(r, Spot { x: point.x, y: point.y, scale: 1 })
+
+  scale_strictly(aside * aside, r * r * d, d)
+  prove spot.slack(r, Spot { x: point.x, y: point.y, scale: 1 })
+    == r * r * d * d - aside * aside * d
 }
