@@ -5,6 +5,8 @@ part proofs/numbers
 // (whole + root(square)) / scale, where root(n) is √|n| with the sign of n.
 pub spec data Number { whole: Int, square: Int, scale: Int } where scale > 0
 
+pub spec fn integer(n: Int) -> Number { Number { whole: n, square: 0, scale: 1 } }
+
 pub spec data Ratio { above: Int, below: Int } where below > 0
 
 pub spec fn Ratio.minus(self, n: Int) -> Ratio {
@@ -81,6 +83,19 @@ pub proof fn versus_without_root(x: Number, ratio: Ratio) {
   claim x.versus(ratio) == (x.whole * ratio.below - ratio.above * x.scale).sign()
 
   unfold x.versus(ratio)
+}
+
+pub proof fn versus_shifted(x: Number, n: Int, ratio: Ratio) {
+  spec shifted = Number { ..x, whole: x.whole + x.scale * n }
+  claim shifted.versus(ratio) == x.versus(ratio.minus(n))
+
+  unfold shifted.versus(ratio)
+  unfold x.versus(ratio.minus(n))
+}
+
+// 1 if `ratio` is between the two numbers, 0 if it's at one end of that range, and else -1.
+pub spec fn depth_between(low: Number, high: Number, ratio: Ratio) -> Int {
+  min(-low.versus(ratio), high.versus(ratio))
 }
 
 // Whether whole + root(first) + root(second) is above 0, by squaring twice.

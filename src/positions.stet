@@ -34,6 +34,32 @@ pub spec fn meets(route: [Segment], at: Ratio, line: [Segment]) -> Bool {
   }
 }
 
+pub spec fn leg_is_near(leg: Segment, along: Ratio, segment: Segment, distance: Int) -> Bool {
+  opaque
+
+  along.is_fraction() and spot_along(leg, along).is_near(segment, distance)
+}
+
+// The route is less than `distance` from `line` at this position.
+pub spec fn is_near(route: [Segment], at: Ratio, line: [Segment], distance: Int) -> Bool {
+  any index, leg in route {
+    any segment in line { leg_is_near(leg, at.minus(index), segment, distance) }
+  }
+}
+
+pub spec fn leg_is_in_reach(leg: Segment, along: Ratio, segment: Segment, distance: Int) -> Bool {
+  opaque
+
+  along.is_fraction() and spot_along(leg, along).is_in_reach(segment, distance)
+}
+
+// The route is at most `distance` from `line` at this position.
+pub spec fn is_in_reach(route: [Segment], at: Ratio, line: [Segment], distance: Int) -> Bool {
+  any index, leg in route {
+    any segment in line { leg_is_in_reach(leg, at.minus(index), segment, distance) }
+  }
+}
+
 // Each leg that meets a segment of `line` at this position does so at `limit`, or more steeply.
 pub spec fn is_steep(route: [Segment], at: Ratio, line: [Segment], limit: Slope) -> Bool {
   every index, leg in route { leg_is_steep(leg, at.minus(index), line, limit) }

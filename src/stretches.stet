@@ -13,6 +13,13 @@ pub spec fn Stretch.has(self, position: Ratio) -> Bool {
   @start.value().versus(position) <= 0 <= @end.value().versus(position)
 }
 
+// It has this fraction of a leg, and what's next to it on that leg.
+pub spec fn Stretch.surrounds(self, along: Ratio) -> Bool {
+  @has(along)
+    and (along.above == 0 or @start.value().versus(along) < 0)
+    and (along.above == along.below or @end.value().versus(along) > 0)
+}
+
 // It's more than a point.
 pub spec fn Stretch.is_long(self) -> Bool { @start.value().is_below(@end.value()) }
 
@@ -55,10 +62,34 @@ pub fn Stretch.of_part(leg: Int, part: Part) -> Stretch {
 }
 
 // All of a leg, in fractions of that leg.
-pub fn Stretch.whole_leg() -> Stretch { Stretch { start: Surd.from_int(0), end: Surd.from_int(1) } }
+pub fn Stretch.whole_leg() -> Stretch {
+  claim every along: Ratio {
+    result.has(along) == along.is_fraction() and result.surrounds(along) == along.is_fraction()
+  } by {
+    numbers.versus_without_root(result.start.value(), along)
+    numbers.versus_without_root(result.end.value(), along)
+  }
+
+  claim result.is_long() by { prove result.surrounds(Ratio { above: 0, below: 1 }) }
+
+  Stretch { start: Surd.from_int(0), end: Surd.from_int(1) }
+}
 
 // Turns fractions of a leg into positions on the route.
 pub fn Stretch.on_leg(self, leg: Int) -> Stretch {
+  claim every at: Ratio {
+    result.start.value().versus(at) == @start.value().versus(at.minus(leg))
+      and result.end.value().versus(at) == @end.value().versus(at.minus(leg))
+  } by {
+    numbers.versus_shifted(@start.value(), leg, at)
+    numbers.versus_shifted(@end.value(), leg, at)
+  }
+
+  claim result.is_long() == @is_long() by {
+    numbers.order_is_decided_by_squaring(@start.value(), @end.value())
+    numbers.order_is_decided_by_squaring(result.start.value(), result.end.value())
+  }
+
   Stretch { start: @start.plus(leg), end: @end.plus(leg) }
 }
 
@@ -66,6 +97,16 @@ pub fn Stretch.has_length(self) -> Bool { @start.is_below(@end) }
 
 // Returns none if the two share at most a point.
 pub fn Stretch.overlap(self, other: Stretch) -> Stretch? {
+  claim if result is some(both) {
+    both.is_long() and every at: Ratio { both.has(at) == (@has(at) and other.has(at)) }
+  }
+
+  claim every along: Ratio {
+    if @surrounds(along) and other.surrounds(along) {
+      result is some(both) and both.surrounds(along)
+    }
+  }
+
   both = Stretch { start: surd.greater(@start, other.start), end: surd.lesser(@end, other.end) }
   if both.has_length() { both } else { none }
 }

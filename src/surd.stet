@@ -32,10 +32,15 @@ pub fn Surd.ratio(above: Int, below: Int) -> Surd {
   Surd(Integer.from_int(above), Integer.from_int(0), Integer.from_int(below))
 }
 
-pub fn Surd.from_int(n: Int) -> Surd { Surd.ratio(n, 1) }
+pub fn Surd.from_int(n: Int) -> Surd {
+  claim result.value() == numbers.integer(n)
+
+  Surd.ratio(n, 1)
+}
 
 pub fn Surd.square_root(n: Int) -> Surd {
   require n >= 0
+  claim result.value() == Number { whole: 0, square: n, scale: 1 }
 
   Surd(Integer.from_int(0), Integer.from_int(n), Integer.from_int(1))
 }
@@ -47,11 +52,20 @@ pub fn Surd.plus(self, n: Int) -> Surd {
 }
 
 pub fn Surd.times(self, n: Int) -> Surd {
+  claim result.value()
+    == Number { ..@value(), whole: @value().whole * n, square: @value().square * unroot(n) }
+
   factor = Integer.from_int(n)
   Surd { whole: @whole.mul(factor), square: @square.mul(signed_square(factor)), scale: @scale }
 }
 
-pub fn Surd.over(self, n: Int) -> Surd { Surd(@whole, @square, @scale.mul_int(n)) }
+pub fn Surd.over(self, n: Int) -> Surd {
+  claim result.value().whole == @value().whole * n.sign()
+  claim result.value().square == @value().square * n.sign()
+  claim result.value().scale == @value().scale * n.abs()
+
+  Surd(@whole, @square, @scale.mul_int(n))
+}
 
 // Returns -1, 0 or 1, as this number is less than, equal to or greater than `other`.
 pub fn Surd.compare(self, other: Surd) -> Int {

@@ -106,11 +106,14 @@ proof fn band_is_in_reach(spot: Spot, segment: Segment, reach: Int) {
   unfold band_depth(spot, segment, reach)
   foot = Fraction { step: ahead(segment, spot), steps: length_squared(segment) * spot.scale }
   chord_is_in_disc(segment, spot, reach, foot.step, foot.steps)
+  unfold half_chord_squared(segment, spot, reach)
   mul_nonnegative(half_chord_squared(segment, spot, reach), squared(foot.steps))
   reaches_at(spot, segment, reach, foot)
 }
 
 pub spec fn half_chord_squared(leg: Segment, center: Spot, radius: Int) -> Int {
+  opaque
+
   squared(radius * center.scale) * length_squared(leg) - squared(aside(leg, center))
 }
 
@@ -128,6 +131,7 @@ pub proof fn chord_is_in_disc(leg: Segment, center: Spot, radius: Int, n: Int, d
   (h, k) = (leg.direction(), center.scale)
   (x, y) = (leg.x_at(n, d) * k - center.x * d, leg.y_at(n, d) * k - center.y * d)
   along = n * length_squared(leg) * k - ahead(leg, center) * d
+  unfold half_chord_squared(leg, center, radius)
   pythagoras(h.x, h.y, x, y, along, aside(leg, center), d, radius * k)
 }
 
