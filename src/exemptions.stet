@@ -1,11 +1,38 @@
 // The stretches of a route that needn't keep their distance from one cable.
+part proofs/exemptions
+
 import big { Integer }
 import ./contacts { Contact }
-import ./geometry { Meters, Part, Polyline, cross, dot }
+import ./geometry { Meters, Part, Polyline, Spot, cross, dot }
+import ./numbers { Ratio }
+import ./positions { is_on_leg, is_steep, meets, spot_along }
 import ./site { Limits }
 import ./spacing { Center }
-import ./stretches { Stretch }
+import ./stretches { Stretch, covers }
 import ./surd { Surd }
+import ./zones { disc_depth }
+
+// All the way from `crossing` to `at`, the route is at most `radius` from where it was at
+// `crossing`.
+pub spec fn stays_within(route: Polyline, crossing: Ratio, at: Ratio, radius: Int) -> Bool {
+  opaque
+
+  any index, leg in route {
+    is_on_leg(crossing, index) and every between: Ratio {
+      if between.is_between(crossing, at) {
+        is_in_circle(route, between, spot_along(leg, crossing.minus(index)), radius)
+      }
+    }
+  }
+}
+
+spec fn is_in_circle(route: Polyline, at: Ratio, center: Spot, radius: Int) -> Bool {
+  every index, leg in route {
+    if is_on_leg(at, index) {
+      disc_depth(spot_along(leg, at.minus(index)), center, radius) >= 0
+    }
+  }
+}
 
 // `met` is the route's contacts with that cable.
 pub fn earned(route: Polyline, met: [Contact], limits: Limits) -> List<Stretch> {
@@ -24,6 +51,15 @@ pub fn earned(route: Polyline, met: [Contact], limits: Limits) -> List<Stretch> 
     }
   }
 
+  claim every at: Ratio {
+    if covers(result, at) {
+      any contact in met {
+        contact.manner.is_steep_crossing(limits.min_crossing)
+          and stays_within(route, contact.position(), at, limits.exempt)
+      }
+    }
+  }
+
   met
     .filter(contact => contact.manner.passes(limits.min_crossing))
     .map(crossing => around(route, crossing, limits.exempt))
@@ -32,29 +68,82 @@ pub fn earned(route: Polyline, met: [Contact], limits: Limits) -> List<Stretch> 
 // Follows the route both ways from a crossing, until it first gets more than `radius` away. A part
 // of the route that comes back into that circle later isn't exempt.
 fn around(route: Polyline, crossing: Contact, radius: Meters) -> Stretch {
-  var start = Surd.from_int(0), end = Surd.from_int(route.size)
-  for index in reverse 0..=crossing.leg {
-    entry = chord(route, index, crossing, radius).start
-    if Surd.from_int(index).is_below(entry) {
-      start = entry
-      break
+  claim every at: Ratio {
+    if result.has(at) { stays_within(route, crossing.position(), at, radius) }
+  } by {
+    stretch_stays_within(route, crossing, radius, result, at)
+  }
+
+  Stretch { start: last_entry(route, crossing, radius), end: first_exit(route, crossing, radius) }
+}
+
+fn last_entry(route: Polyline, crossing: Contact, radius: Meters) -> Surd {
+  claim crossing.leg < route.size, result.value().versus(crossing.position()) <= 0
+  claim every index in 0..=crossing.leg {
+    every at: Ratio {
+      if leads_to(crossing, index, at) and result.value().versus(at) <= 0 {
+        is_in_chord(route, index, crossing, radius, at)
+      }
+    }
+  }
+
+  for index in reverse 0..crossing.leg + 1 {
+    invariant index > crossing.leg
+      or (crossing.leg < route.size and is_in_chord(route, index, crossing, radius, corner(index)))
+    invariant every later in index..=crossing.leg {
+      every at: Ratio {
+        if leads_to(crossing, later, at) { is_in_chord(route, later, crossing, radius, at) }
+      }
+    }
+
+    inside = chord(route, index, crossing, radius)
+    proof step_back(route, index, crossing, radius, inside)
+    if Surd.from_int(index).is_below(inside.start) { return inside.start }
+  }
+
+  proof numbers.versus_without_root(numbers.integer(0), crossing.position())
+  Surd.from_int(0)
+}
+
+fn first_exit(route: Polyline, crossing: Contact, radius: Meters) -> Surd {
+  require crossing.leg < route.size
+  claim result.value().versus(crossing.position()) >= 0
+  claim every index in crossing.leg..route.size {
+    every at: Ratio {
+      if leads_from(crossing, index, at) and result.value().versus(at) >= 0 {
+        is_in_chord(route, index, crossing, radius, at)
+      }
     }
   }
 
   for index in crossing.leg..route.size {
-    exit = chord(route, index, crossing, radius).end
-    if exit.is_below(Surd.from_int(index + 1)) {
-      end = exit
-      break
+    invariant index == crossing.leg
+      or is_in_chord(route, index - 1, crossing, radius, corner(index))
+    invariant every earlier in crossing.leg..index {
+      every at: Ratio {
+        if leads_from(crossing, earlier, at) { is_in_chord(route, earlier, crossing, radius, at) }
+      }
     }
+
+    inside = chord(route, index, crossing, radius)
+    proof step_forward(route, index, crossing, radius, inside)
+    if inside.end.is_below(Surd.from_int(index + 1)) { return inside.end }
   }
 
-  Stretch { start, end }
+  proof crossing_is_on_its_leg(crossing, route.size)
+  Surd.from_int(route.size)
 }
 
 // Where the line of a leg enters and leaves the circle around a crossing. The crossing needn't be
 // at whole meters, so it's reached by way of the start of its own leg.
 fn chord(route: Polyline, index: Int, crossing: Contact, radius: Meters) -> Stretch {
+  claim 0 <= index < route.size, crossing.leg < route.size
+  claim every at: Ratio {
+    result.has(at) == is_in_chord(route, index, crossing, radius, at)
+  } by {
+    unfold is_in_chord(route, index, crossing, radius, at)
+  }
+
   leg = route[index]
   to_start = leg.start.to(route[crossing.leg].start)
   onward = route[crossing.leg].direction()
@@ -68,11 +157,14 @@ fn chord(route: Polyline, index: Int, crossing: Contact, radius: Meters) -> Stre
     scale: crossing.part.scale,
   }
 
+  prove center.is_at(spot_of(route, crossing), leg) by { unfold spot_of(route, crossing) }
   found = spacing.chord(leg, center, radius) else panic("the walk hasn't left the circle")
   found.on_leg(index)
 }
 
 // (initial + rate * part.first / part.scale) * part.scale
 fn scaled_sum(initial: Int, rate: Int, part: Part) -> Integer {
+  claim result.value() == initial * part.scale + rate * part.first
+
   Integer.from_i128(i128(initial) * part.scale + i128(rate) * part.first)
 }

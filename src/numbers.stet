@@ -13,6 +13,16 @@ pub spec fn Ratio.minus(self, n: Int) -> Ratio {
   Ratio { above: @above - n * @below, below: @below }
 }
 
+pub spec fn Ratio.is_at_most(self, other: Ratio) -> Bool {
+  @above * other.below <= other.above * @below
+}
+
+pub spec fn Ratio.is_between(self, a: Ratio, b: Ratio) -> Bool {
+  opaque
+
+  (a.is_at_most(self) and @is_at_most(b)) or (b.is_at_most(self) and @is_at_most(a))
+}
+
 pub spec fn Ratio.is_fraction(self) -> Bool { 0 <= @above <= @below }
 
 // The inverse of root, which keeps numbers in their order.
@@ -83,6 +93,16 @@ pub proof fn versus_without_root(x: Number, ratio: Ratio) {
   claim x.versus(ratio) == (x.whole * ratio.below - ratio.above * x.scale).sign()
 
   unfold x.versus(ratio)
+}
+
+pub proof fn versus_falls(x: Number, low: Ratio, high: Ratio) {
+  claim if low.is_at_most(high) { x.versus(low) >= x.versus(high) }
+
+  plain = Number { whole: low.above, square: 0, scale: low.below }
+  order_against_ratio(x, low)
+  versus_without_root(plain, high)
+  order_agrees_with_ratios(x, plain, high)
+  order_agrees_with_ratios(plain, x, high)
 }
 
 pub proof fn versus_shifted(x: Number, n: Int, ratio: Ratio) {

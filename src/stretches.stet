@@ -46,6 +46,15 @@ pub spec fn are_apart(pieces: [Stretch]) -> Bool {
   }
 }
 
+pub proof fn has_no_gaps(stretch: Stretch, a: Ratio, between: Ratio, b: Ratio) {
+  claim if stretch.has(a) and stretch.has(b) and between.is_between(a, b) { stretch.has(between) }
+
+  unfold between.is_between(a, b)
+  (first, last) = if a.is_at_most(between) and between.is_at_most(b) { (a, b) } else { (b, a) }
+  numbers.versus_falls(stretch.start.value(), first, between)
+  numbers.versus_falls(stretch.end.value(), between, last)
+}
+
 pub fn Stretch.at(position: Surd) -> Stretch { Stretch { start: position, end: position } }
 
 pub fn Stretch.of_part(leg: Int, part: Part) -> Stretch {
