@@ -1,19 +1,46 @@
 // Finds the stretches of a route that are in an anchorage.
 import ./geometry { Polyline, Segment, cross }
-import ./stretches { Stretch }
+import ./numbers { Ratio }
+import ./positions { leg_meets, meets }
+import ./stretches { Stretch, covers }
 import ./surd { Surd }
 
 // The outline counts as inside, so a route that only touches it gives a stretch with no length.
 pub fn stretches_inside(route: Polyline, outline: Polyline) -> List<Stretch> {
+  claim every at: Ratio {
+    if meets(route, at, outline) { covers(result, at) }
+  }
+
   var found = List<Stretch>()
   for index, leg in route {
-    for part in parts_inside(leg, outline) { found.push(part.on_leg(index)) }
-    for edge in outline {
-      if leg.shared_with(edge) is some(part) { found.push(Stretch.of_part(index, part)) }
+    invariant every at: Ratio {
+      if meets(route[..index], at, outline) { covers(found, at) }
     }
+
+    for part in parts_inside(leg, outline) { found.push(part.on_leg(index)) }
+    found.append(stretches_on_outline(leg, index, outline))
   }
 
   stretches.merged(found)
+}
+
+fn stretches_on_outline(leg: Segment, index: Int, outline: Polyline) -> List<Stretch> {
+  claim every at: Ratio {
+    covers(result, at) == any edge in outline { leg_meets(leg, at.minus(index), edge) }
+  }
+
+  var found = List<Stretch>()
+  for done, edge in outline {
+    invariant every at: Ratio {
+      covers(found, at)
+        == any earlier in outline[..done] { leg_meets(leg, at.minus(index), earlier) }
+    }
+
+    proof positions.legs_meet_in_shared_part(leg, edge)
+    if leg.shared_with(edge) is some(part) { found.push(Stretch.of_part(index, part)) }
+  }
+
+  found
 }
 
 // The leg's endless line goes in at one edge and out at the next. A corner that's on the line

@@ -34,7 +34,7 @@ spec fn are_apart(met: [Contact]) -> Bool {
 }
 
 // Each contact at this position is a crossing that passes.
-pub spec fn all_pass(met: [Contact], at: Ratio, limit: Slope) -> Bool {
+spec fn all_pass(met: [Contact], at: Ratio, limit: Slope) -> Bool {
   every contact in met {
     if contact.stretch.has(at) { contact.manner.is_steep_crossing(limit) }
   }
@@ -65,13 +65,19 @@ pub fn find(route: Polyline, cable: Polyline) -> List<Contact> {
   }
 
   // A crossing at a corner only passes if every pair of legs there does.
-  claim every at: Ratio {
-    every limit: Slope {
-      if all_pass(result, at, limit) { is_steep(route, at, cable, limit) }
+  claim every contact in result {
+    every at: Ratio {
+      every limit: Slope {
+        if contact.stretch.has(at) and contact.manner.is_steep_crossing(limit) {
+          is_steep(route, at, cable, limit)
+        }
+      }
+    }
+  } by {
+    prove if contact.stretch.has(at) and contact.manner.is_steep_crossing(limit) {
+      all_pass(result, at, limit)
     }
   }
-
-  claim are_apart(result)
 
   claim every contact in result { contact.is_well_formed() }
 

@@ -100,3 +100,7 @@ proof fn part_is_on_leg(along: Ratio, part: Part) {
 
   unfold is_in_part(along, part)
 }
+
+pub proof fn nothing_is_within_zero(route: [Segment], line: [Segment]) {
+  claim every at: Ratio { not is_near(route, at, line, 0) }
+}

@@ -1,10 +1,15 @@
 // Reviews one route against a site.
+part rules, proofs/review
+
 import ./anchorages
 import ./angles { Angle }
 import ./chainage { Location, Ruler }
 import ./contacts { Manner }
 import ./exemptions
 import ./geometry { Meters, Polyline }
+import ./numbers { Ratio }
+import ./ordering
+import ./positions { is_in_reach, is_near, is_steep, meets }
 import ./site { Anchorage, Cable, Limits, Site }
 import ./spacing
 import ./stretches { Stretch }
@@ -26,6 +31,13 @@ pub data Finding { kind: Kind, stretch: Stretch, location: Location }
 
 pub data Review { length: Int, findings: List<Finding> }
 
+// A finding before it's located.
+data Entry { kind: Kind, stretch: Stretch }
+
+spec fn Review.entries(self) -> [Entry] {
+  @findings.map(finding => Entry { kind: finding.kind, stretch: finding.stretch })
+}
+
 pub fn Review.passes(self) -> Bool {
   claim result == every finding in @findings { finding.kind is :steep_crossing(_, _) }
 
@@ -33,70 +45,185 @@ pub fn Review.passes(self) -> Bool {
 }
 
 pub fn review(route: Polyline, site: Site) -> Review {
+  spec entries = result.entries()
+  claim reports_bends_once(entries, route, site.limits)
+  claim reports_meetings_once(entries, route, site.cables)
+  claim every cable in site.cables { reports_spacing(entries, route, cable, site.limits) }
+  claim every area in site.anchorages { reports_outline(entries, route, area, site.limits) }
+  claim every area in site.anchorages {
+    if anchorages.stretches_inside(route, area.outline) returns inside {
+      reports_inside(entries, area, inside)
+    }
+  }
+
+  claim every entry in entries { entry.has_cause(route, site) }
+
+  // The findings are in route order.
+  claim every i in 0..entries.size {
+    every j in 0..i { entries[j].stretch.starts_by(entries[i].stretch) }
+  }
+
   // A route with a sharp bend never passes.
   claim if result.passes() {
     every corner in 1..route.size { is_gentle(route, corner, site.limits) }
   }
 
-  var found = sharp_bends(route, site.limits)
-  spec has_sharp_bend = not found.is_empty()
-  for cable in site.cables {
-    invariant if has_sharp_bend { found.size > 0 and found[0].0 is :sharp_bend(_) }
-
-    found.append(check_cable(route, cable, site.limits))
+  // Nor does one that's too close to a cable where it hasn't just crossed that cable.
+  claim if result.passes() {
+    every cable in site.cables {
+      every at: Ratio { not breaks_spacing(route, at, cable, site.limits) }
+    }
   }
 
-  for anchorage in site.anchorages { found.append(check_anchorage(route, anchorage, site.limits)) }
+  found = check_all(route, site)
+  sorted = ordering.sorted_by(found, entry => entry.stretch.start)
+  proof sorting_keeps_counts(sorted, found)
+  proof passing_has_no_bends(sorted)
+  locate(route, sorted)
+}
 
-  found.sort_with((a, b) => a.1.start.is_below(b.1.start))
+fn locate(route: Polyline, found: [Entry]) -> Review {
+  claim identical(result.entries(), found)
 
   ruler = Ruler(route)
-  findings =
-    found.map(((kind, stretch)) => Finding { kind, stretch, location: ruler.locate(stretch) })
+  findings = found.map(entry => Finding {
+    kind: entry.kind,
+    stretch: entry.stretch,
+    location: ruler.locate(entry.stretch),
+  })
+
   Review { length: ruler.route_length(), findings }
 }
 
-spec fn is_gentle(route: Polyline, corner: Int, limits: Limits) -> Bool {
-  0 < corner < route.size
-    and angles.bend(route[corner - 1].direction(), route[corner].direction())
-      .is_at_most(limits.max_bend)
-}
-
-fn sharp_bends(route: Polyline, limits: Limits) -> List<(Kind, Stretch)> {
-  claim every entry in result { entry.0 is :sharp_bend(_) }
-  claim if result.is_empty() {
-    every corner in 1..route.size { is_gentle(route, corner, limits) }
+fn check_all(route: Polyline, site: Site) -> List<Entry> {
+  claim reports_bends_once(result, route, site.limits)
+  claim reports_meetings_once(result, route, site.cables)
+  claim every cable in site.cables { reports_spacing(result, route, cable, site.limits) }
+  claim every area in site.anchorages { reports_outline(result, route, area, site.limits) }
+  claim every area in site.anchorages {
+    if anchorages.stretches_inside(route, area.outline) returns inside {
+      reports_inside(result, area, inside)
+    }
   }
 
-  var found = List<(Kind, Stretch)>()
+  claim every entry in result { entry.has_cause(route, site) }
+
+  bends = sharp_bends(route, site.limits)
+  of_cables = check_cables(route, site.cables, site.limits)
+  of_anchorages = check_anchorages(route, site.anchorages, site.limits)
+  proof {
+    others_add_no_meetings(bends, of_cables)
+    others_add_no_meetings(bends + of_cables, of_anchorages)
+    others_add_no_bends(bends, of_cables)
+    others_add_no_bends(bends + of_cables, of_anchorages)
+  }
+
+  bends + of_cables + of_anchorages
+}
+
+fn sharp_bends(route: Polyline, limits: Limits) -> List<Entry> {
+  claim every entry in result { entry.is_sharp_bend(route, limits) }
+  claim reports_bends_once(result, route, limits)
+
+  var found = List<Entry>()
   for index in 1..route.size {
+    invariant every entry in found { entry.is_sharp_bend(route, limits) }
+    invariant every corner in 1..route.size {
+      bend_count(found, corner)
+        == if corner >= index or is_gentle(route, corner, limits) { 0 } else { 1 }
+    }
+
     angle = angles.bend(route[index - 1].direction(), route[index].direction())
     if not angle.is_at_most(limits.max_bend) {
-      found.push((:sharp_bend(angle.in_lowest_terms()), Stretch.at(Surd.from_int(index))))
+      stretch = Stretch.at(Surd.from_int(index))
+      found.push(Entry { kind: :sharp_bend(angle.in_lowest_terms()), stretch })
     }
   }
 
   found
 }
 
-// Each cable is checked alone, so that its exemptions can't reach another cable or an anchorage.
-fn check_cable(route: Polyline, cable: Cable, limits: Limits) -> List<(Kind, Stretch)> {
-  met = contacts.find(route, cable.legs)
-  var found = met.map(contact => (judge(contact.manner, cable.name, limits), contact.stretch))
+fn check_cables(route: Polyline, cables: [Cable], limits: Limits) -> List<Entry> {
+  claim reports_meetings_once(result, route, cables)
+  claim every cable in cables { reports_spacing(result, route, cable, limits) }
+  claim every entry in result {
+    any cable in cables { entry.is_caused_by(cable, route, limits) }
+  }
 
-  close = spacing.close_stretches(route, cable.legs, limits.cable_spacing)
-  exempt = stretches.merged(exemptions.earned(route, met, limits))
-  for stretch in stretches.without(close, exempt) {
-    clearance = spacing.clearance(route, stretch, cable.legs, limits.cable_spacing)
-    found.push((:near_cable(cable.name, clearance), stretch))
+  var found = List<Entry>()
+  for done, next in cables {
+    invariant reports_meetings_once(found, route, cables[..done])
+    invariant every cable in cables[..done] { reports_spacing(found, route, cable, limits) }
+    invariant every entry in found {
+      any cable in cables { entry.is_caused_by(cable, route, limits) }
+    }
+
+    found.append(check_cable(route, next, limits))
   }
 
   found
 }
 
+// Each cable is checked alone, so that its exemptions can't reach another cable or an anchorage.
+fn check_cable(route: Polyline, cable: Cable, limits: Limits) -> List<Entry> {
+  claim reports_meetings_once(result, route, [cable])
+  claim reports_spacing(result, route, cable, limits)
+  claim every entry in result { entry.is_caused_by(cable, route, limits) }
+
+  met = contacts.find(route, cable.legs)
+  meetings = met.map(contact => Entry {
+    kind: judge(contact.manner, cable.name, limits),
+    stretch: contact.stretch,
+  })
+
+  prove every name: Text {
+    every at: Ratio {
+      meeting_count(meetings, name, at)
+        == if name == cable.name and meets(route, at, cable.legs) { 1 } else { 0 }
+    }
+  } by {
+    contacts_are_counted(met, meetings, cable.name, name, at)
+  }
+
+  prove every entry in meetings { entry.is_caused_by(cable, route, limits) } by {
+    unfold entry.is_caused_by(cable, route, limits)
+  }
+
+  too_close = check_spacing(route, cable, limits, exemptions.earned(route, met, limits))
+  proof others_add_no_meetings(meetings, too_close)
+  meetings + too_close
+}
+
+fn check_spacing(route: Polyline, cable: Cable, limits: Limits, exempt: [Stretch]) -> List<Entry> {
+  proved require every at: Ratio {
+    if stretches.covers(exempt, at) { may_be_exempt(route, at, cable, limits) }
+  }
+
+  claim reports_spacing(result, route, cable, limits)
+  claim every entry in result {
+    entry.kind is :near_cable(_, _) and entry.is_caused_by(cable, route, limits)
+  } by {
+    unfold entry.is_caused_by(cable, route, limits)
+  }
+
+  close = spacing.close_stretches(route, cable.legs, limits.cable_spacing)
+  unexcused = stretches.without(close, stretches.merged(exempt))
+  prove every at: Ratio {
+    if breaks_spacing(route, at, cable, limits) { stretches.covers(unexcused, at) }
+  } by {
+    unfold breaks_spacing(route, at, cable, limits)
+  }
+
+  unexcused.map(stretch => {
+    clearance = spacing.clearance(route, stretch, cable.legs, limits.cable_spacing)
+    Entry { kind: :near_cable(cable.name, clearance), stretch }
+  })
+}
+
 fn judge(manner: Manner, cable: Str, limits: Limits) -> Kind {
   // The contacts that the report accepts are just those that earn an exemption.
   claim result.passes() == manner.passes(limits.min_crossing)
+  claim result.is_meeting_with(cable)
 
   match manner {
     :crossing(angle) if manner.passes(limits.min_crossing) => :steep_crossing(cable, angle)
@@ -106,22 +233,59 @@ fn judge(manner: Manner, cable: Str, limits: Limits) -> Kind {
   }
 }
 
+fn check_anchorages(route: Polyline, areas: [Anchorage], limits: Limits) -> List<Entry> {
+  claim every area in areas { reports_outline(result, route, area, limits) }
+  claim every area in areas {
+    if anchorages.stretches_inside(route, area.outline) returns inside {
+      reports_inside(result, area, inside)
+    }
+  }
+
+  claim every entry in result {
+    any area in areas { entry.kind.names(area) }
+  }
+
+  var found = List<Entry>()
+  for done, next in areas {
+    invariant every area in areas[..done] { reports_outline(found, route, area, limits) }
+    invariant every area in areas[..done] {
+      if anchorages.stretches_inside(route, area.outline) returns inside {
+        reports_inside(found, area, inside)
+      }
+    }
+
+    invariant every entry in found {
+      any area in areas { entry.kind.names(area) }
+    }
+
+    found.append(check_anchorage(route, next, limits))
+  }
+
+  found
+}
+
 // The middle of an anchorage is too close to it, however far away the outline is.
-fn check_anchorage(route: Polyline, anchorage: Anchorage, limits: Limits) -> List<(Kind, Stretch)> {
+fn check_anchorage(route: Polyline, anchorage: Anchorage, limits: Limits) -> List<Entry> {
+  claim reports_outline(result, route, anchorage, limits)
+  claim if anchorages.stretches_inside(route, anchorage.outline) returns found {
+    reports_inside(result, anchorage, found)
+  }
+
+  claim every entry in result { entry.kind.names(anchorage) }
+
   inside = anchorages.stretches_inside(route, anchorage.outline)
-  var found = inside.map(stretch => (Kind.in_anchorage(anchorage.name), stretch))
-  if limits.anchorage_spacing == 0 { return found }
+  entered = inside.map(stretch => Entry { kind: :in_anchorage(anchorage.name), stretch })
+  proof positions.nothing_is_within_zero(route, anchorage.outline)
+  if limits.anchorage_spacing == 0 { return entered }
 
   close = spacing.close_stretches(route, anchorage.outline, limits.anchorage_spacing)
-  for stretch in stretches.merged(close + inside) {
+  entered + stretches.merged(close + inside).map(stretch => {
     clearance: Meters = if inside.any(part => part.overlap(stretch) is not none) {
       0
     } else {
       spacing.clearance(route, stretch, anchorage.outline, limits.anchorage_spacing)
     }
 
-    found.push((:near_anchorage(anchorage.name, clearance), stretch))
-  }
-
-  found
+    Entry { kind: :near_anchorage(anchorage.name, clearance), stretch }
+  })
 }

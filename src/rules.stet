@@ -1,0 +1,135 @@
+// The rules that a review's findings keep, for its claims. They speak of points of the route, and
+// not of how the findings were worked out.
+part of review
+
+// Each position has one meeting reported for each cable that's there, under that cable's name.
+spec fn reports_meetings_once(entries: [Entry], route: Polyline, cables: [Cable]) -> Bool {
+  every name: Text {
+    every at: Ratio {
+      meeting_count(entries, name, at)
+        == cables.count(cable => cable.name == name and meets(route, at, cable.legs))
+    }
+  }
+}
+
+spec fn meeting_count(entries: [Entry], name: Text, at: Ratio) -> Int {
+  entries.count(entry => entry.kind.is_meeting_with(name) and entry.stretch.has(at))
+}
+
+spec fn Kind.is_meeting_with(self, name: Text) -> Bool {
+  match self {
+    :steep_crossing(cable, _) | :shallow_crossing(cable, _) => cable == name
+    :touch(cable) | :overlap(cable) => cable == name
+    :sharp_bend(_) | :near_cable(_, _) | :near_anchorage(_, _) | :in_anchorage(_) => false
+  }
+}
+
+// Only a steep meeting with this very cable can excuse a position that's too close to it.
+spec fn may_be_exempt(route: Polyline, at: Ratio, cable: Cable, limits: Limits) -> Bool {
+  any crossing: Ratio {
+    meets(route, crossing, cable.legs)
+      and is_steep(route, crossing, cable.legs, limits.min_crossing)
+      and exemptions.stays_within(route, crossing, at, limits.exempt)
+  }
+}
+
+spec fn breaks_spacing(route: Polyline, at: Ratio, cable: Cable, limits: Limits) -> Bool {
+  opaque
+
+  is_near(route, at, cable.legs, limits.cable_spacing)
+    and not may_be_exempt(route, at, cable, limits)
+}
+
+spec fn reports_spacing(entries: [Entry], route: Polyline, cable: Cable, limits: Limits) -> Bool {
+  every at: Ratio {
+    if breaks_spacing(route, at, cable, limits) {
+      any entry in entries {
+        entry.kind is :near_cable(name, _) and name == cable.name and entry.stretch.has(at)
+      }
+    }
+  }
+}
+
+// This covers the outline and what's near it. It doesn't say what's inside.
+spec fn reports_outline(
+  entries: [Entry],
+  route: Polyline,
+  anchorage: Anchorage,
+  limits: Limits,
+) -> Bool {
+  every at: Ratio {
+    (if meets(route, at, anchorage.outline) {
+      any entry in entries {
+        entry.kind is :in_anchorage(name) and name == anchorage.name and entry.stretch.has(at)
+      }
+    })
+      and if is_near(route, at, anchorage.outline, limits.anchorage_spacing) {
+        any entry in entries {
+          entry.kind is :near_anchorage(name, _)
+            and name == anchorage.name
+            and entry.stretch.has(at)
+        }
+      }
+  }
+}
+
+spec fn reports_inside(entries: [Entry], anchorage: Anchorage, inside: [Stretch]) -> Bool {
+  every stretch in inside {
+    entries.has(Entry { kind: :in_anchorage(anchorage.name), stretch })
+  }
+}
+
+spec fn is_gentle(route: Polyline, corner: Int, limits: Limits) -> Bool {
+  0 < corner < route.size
+    and angles.bend(route[corner - 1].direction(), route[corner].direction())
+      .is_at_most(limits.max_bend)
+}
+
+spec fn reports_bends_once(entries: [Entry], route: Polyline, limits: Limits) -> Bool {
+  every corner in 1..route.size {
+    bend_count(entries, corner) == if is_gentle(route, corner, limits) { 0 } else { 1 }
+  }
+}
+
+spec fn bend_count(entries: [Entry], corner: Int) -> Int {
+  entries.count(entry => entry.is_bend_at(corner))
+}
+
+spec fn Entry.is_bend_at(self, corner: Int) -> Bool {
+  @kind is :sharp_bend(_)
+    and @stretch.start.value() == numbers.integer(corner)
+    and @stretch.end.value() == numbers.integer(corner)
+}
+
+// Nothing is reported without a cause. Of an anchorage's findings, this only checks the name.
+spec fn Entry.has_cause(self, route: Polyline, site: Site) -> Bool {
+  @is_sharp_bend(route, site.limits)
+    or (any cable in site.cables { @is_caused_by(cable, route, site.limits) })
+    or any anchorage in site.anchorages { @kind.names(anchorage) }
+}
+
+spec fn Entry.is_sharp_bend(self, route: Polyline, limits: Limits) -> Bool {
+  any corner in 1..route.size { @is_bend_at(corner) and not is_gentle(route, corner, limits) }
+}
+
+spec fn Entry.is_caused_by(self, cable: Cable, route: Polyline, limits: Limits) -> Bool {
+  opaque
+
+  claim if result { @kind is not :sharp_bend(_) }
+
+  if @kind is :near_cable(name, _) {
+    return name == cable.name and every at: Ratio {
+      if @stretch.has(at) { is_in_reach(route, at, cable.legs, limits.cable_spacing) }
+    }
+  }
+
+  @kind.is_meeting_with(cable.name) and every at: Ratio {
+    if @stretch.has(at) and @kind is :steep_crossing(_, _) {
+      is_steep(route, at, cable.legs, limits.min_crossing)
+    }
+  }
+}
+
+spec fn Kind.names(self, anchorage: Anchorage) -> Bool {
+  self is :in_anchorage(name) | :near_anchorage(name, _) and name == anchorage.name
+}
