@@ -1,6 +1,8 @@
 // Pairs a proposal's findings with the previous proposal's. That goes by their places on the
 // seabed, since one change near the shore shifts every later kilometer mark.
-import ./geometry { Point }
+part proofs/comparison
+
+import ./geometry { Point, squared }
 import ./review { Finding }
 
 pub data Comparison {
@@ -18,9 +20,132 @@ pub spec fn Comparison.accounts_for(self, previous_count: Int) -> Bool {
   }
 }
 
+pub spec fn Comparison.stays_below(self, previous_count: Int) -> Bool {
+  (every was in @gone { was < previous_count }) and every partner in @partners {
+    if partner is some(was) { was < previous_count }
+  }
+}
+
+pub spec fn Comparison.follows(self, now: Int, was: Int) -> Bool {
+  0 <= now < @partners.size and @partners[now] is some(index) and index == was
+}
+
+// A finding is open unless it's paired with one that it's unchanged from.
+spec fn Comparison.is_open(self, previous: [Finding], current: [Finding], now: Int) -> Bool {
+  0 <= now < current.size and every was, before in previous {
+    not (@follows(now, was) and are_alike(before, current[now]))
+  }
+}
+
+spec fn Comparison.was_open(self, previous: [Finding], current: [Finding], was: Int) -> Bool {
+  0 <= was < previous.size
+    and every now, after in current { not (@follows(now, was) and are_alike(previous[was], after)) }
+}
+
+// Both are open and about the same thing, and any rival is at least `margin` further away.
+spec fn Comparison.are_nearest(
+  self,
+  previous: [Finding],
+  current: [Finding],
+  was: Int,
+  now: Int,
+  margin: Int,
+) -> Bool {
+  @was_open(previous, current, was)
+    and @is_open(previous, current, now)
+    and have_same_subject(previous[was], current[now])
+    and (every other, rival in previous {
+      if other != was and @was_open(previous, current, other) {
+        prefers(current[now], previous[was], rival, margin)
+      }
+    })
+    and every other, rival in current {
+      if other != now and @is_open(previous, current, other) {
+        prefers(previous[was], current[now], rival, margin)
+      }
+    }
+}
+
+spec fn prefers(finding: Finding, partner: Finding, rival: Finding, margin: Int) -> Bool {
+  if have_same_subject(finding, rival) {
+    spread(finding, partner) + margin <= spread(finding, rival)
+  } else {
+    true
+  }
+}
+
+// The square of twice the distance between two findings' middles.
+spec fn spread(a: Finding, b: Finding) -> Int {
+  opaque
+
+  (here, there) = (a.location, b.location)
+  squared(here.start.point.x + here.end.point.x - there.start.point.x - there.end.point.x)
+    + squared(here.start.point.y + here.end.point.y - there.start.point.y - there.end.point.y)
+}
+
+spec fn have_same_subject(a: Finding, b: Finding) -> Bool {
+  opaque
+
+  match a.kind {
+    :sharp_bend(_) => b.kind is :sharp_bend(_) and a.location.start.point == b.location.start.point
+    :steep_crossing(name, _) | :shallow_crossing(name, _) => b.kind.is_meeting_with(name)
+    :touch(name) | :overlap(name) => b.kind.is_meeting_with(name)
+    :near_cable(name, _) => b.kind is :near_cable(other, _) and name == other
+    :near_anchorage(name, _) => b.kind is :near_anchorage(other, _) and name == other
+    :in_anchorage(name) => b.kind is :in_anchorage(other) and name == other
+  }
+}
+
+pub spec fn are_alike(before: Finding, after: Finding) -> Bool {
+  opaque
+
+  ends = [before.location.start.point, before.location.end.point]
+  (start, end) = (after.location.start.point, after.location.end.point)
+  before.kind == after.kind
+    and before.location.length == after.location.length
+    and (ends == [start, end] or ends == [end, start])
+}
+
 pub fn compare(previous: [Finding], current: [Finding]) -> Comparison {
   claim result.partners.size == current.size
   claim result.accounts_for(previous.size)
+  claim result.stays_below(previous.size)
+
+  // Findings that are alike are paired, until one proposal has none of them left.
+  claim every now, after in current {
+    every was, before in previous {
+      if are_alike(before, after) {
+        not (result.is_open(previous, current, now) and result.was_open(previous, current, was))
+      }
+    }
+  }
+
+  // Any other two that are paired are each other's nearest, and two that are, with no tie, are
+  // paired.
+  claim every now, after in current {
+    every was, before in previous {
+      if result.follows(now, was) {
+        are_alike(before, after) or result.are_nearest(previous, current, was, now, 0)
+      } else {
+        not result.are_nearest(previous, current, was, now, 1)
+      }
+    }
+  }
+
+  (alike, unpaired) = pair_unchanged(previous, current)
+  pairs = pair_nearest(alike, previous, current, unpaired)
+  prove every now in 0..current.size { pairs.is_open(previous, current, now) == unpaired.has(now) }
+  prove every was in 0..previous.size {
+    pairs.was_open(previous, current, was) == alike.gone.has(was)
+  }
+
+  pairs
+}
+
+// Also returns the current findings that are left.
+fn pair_unchanged(previous: [Finding], current: [Finding]) -> (Comparison, List<Size>) {
+  claim result.0.is_ready(previous.size, current.size, result.1)
+  claim result.0.has_paired_alike(previous, current, result.1, current.size)
 
   var pairs = Comparison {
     partners: List<Size?>.filled(current.size, none),
@@ -29,12 +154,10 @@ pub fn compare(previous: [Finding], current: [Finding]) -> Comparison {
 
   var unpaired = List<Size>()
   for index, finding in current {
-    invariant pairs.partners.size == current.size and pairs.accounts_for(previous.size)
+    invariant pairs.is_ready(previous.size, current.size, unpaired)
     invariant every later in index..current.size { pairs.partners[later] is none }
-    invariant every earlier in unpaired { earlier < index and pairs.partners[earlier] is none }
-    invariant every i in 0..unpaired.size {
-      every j in 0..i { unpaired[j] < unpaired[i] }
-    }
+    invariant every earlier in unpaired { earlier < index }
+    invariant pairs.has_paired_alike(previous, current, unpaired, index)
 
     if pairs.gone.first_where(was => is_unchanged(previous[was], finding)) is some(was) {
       pairs.pair(index, was)
@@ -43,18 +166,52 @@ pub fn compare(previous: [Finding], current: [Finding]) -> Comparison {
     }
   }
 
-  // Of the rest, two findings are one that has changed if each is the other's nearest.
-  candidates = copy pairs.gone
+  (pairs, unpaired)
+}
+
+// Of the rest, two findings are one that has changed if each is the other's nearest.
+fn pair_nearest(
+  alike: Comparison,
+  previous: [Finding],
+  current: [Finding],
+  unpaired: [Size],
+) -> Comparison {
+  proved require alike.is_ready(previous.size, current.size, unpaired)
+  claim result.is_ready(previous.size, current.size, [])
+  claim every now in 0..current.size {
+    every was in 0..previous.size {
+      result.follows(now, was)
+        == if unpaired.has(now) {
+          nearest(current[now], previous, alike.gone) == was
+            and nearest(previous[was], current, unpaired) == now
+        } else {
+          alike.follows(now, was)
+        }
+    }
+  }
+
+  var pairs = alike
   for done, index in unpaired {
-    invariant pairs.partners.size == current.size and pairs.accounts_for(previous.size)
-    invariant every i in done..unpaired.size { pairs.partners[unpaired[i]] is none }
-    invariant every old_index in candidates {
+    invariant pairs.is_ready(previous.size, current.size, unpaired[done..])
+    invariant every old_index in alike.gone {
       pairs.gone.has(old_index) or any i in 0..done {
         nearest(previous[old_index], current, unpaired) == unpaired[i]
       }
     }
 
-    was = nearest(current[index], previous, candidates) else continue
+    invariant every now in 0..current.size {
+      every old_index in 0..previous.size {
+        pairs.follows(now, old_index)
+          == if unpaired[..done].has(now) {
+            nearest(current[now], previous, alike.gone) == old_index
+              and nearest(previous[old_index], current, unpaired) == now
+          } else {
+            alike.follows(now, old_index)
+          }
+      }
+    }
+
+    was = nearest(current[index], previous, alike.gone) else continue
     if nearest(previous[was], current, unpaired) == index { pairs.pair(index, was) }
   }
 
@@ -70,6 +227,8 @@ fn Comparison.pair(edit self, current: Size, previous: Size) {
 
 // The two routes may run in opposite directions.
 pub fn is_unchanged(before: Finding, after: Finding) -> Bool {
+  claim result == are_alike(before, after) by { unfold are_alike(before, after) }
+
   (a, b) = (before.location, after.location)
   has_same_ends = (a.start.point == b.start.point and a.end.point == b.end.point)
     or (a.start.point == b.end.point and a.end.point == b.start.point)
@@ -97,7 +256,15 @@ fn topic(finding: Finding) -> Topic {
 
 // Of the `candidates` in `others`, returns the nearest one with this finding's topic.
 fn nearest(finding: Finding, others: [Finding], candidates: [Size]) -> Size? {
-  claim if result is some(index) { candidates.has(index) }
+  proved require every index in candidates { index < others.size }
+  claim if result is some(index) {
+    candidates.has(index)
+      and have_same_subject(finding, others[index])
+      and have_same_subject(others[index], finding)
+      and every rival in candidates { prefers(finding, others[index], others[rival], 0) }
+  } else {
+    every rival in candidates { not have_same_subject(finding, others[rival]) }
+  }
 
   wanted = topic(finding)
   candidates
@@ -107,6 +274,8 @@ fn nearest(finding: Finding, others: [Finding], candidates: [Size]) -> Size? {
 
 // Grows with the distance between two findings' middles.
 fn separation(a: Finding, b: Finding) -> i128 {
+  claim result == spread(a, b) by { unfold spread(a, b) }
+
   starts = a.location.start.point.to(b.location.start.point)
   ends = a.location.end.point.to(b.location.end.point)
   (x, y) = (i128(starts.x + ends.x), i128(starts.y + ends.y))

@@ -16,7 +16,7 @@ spec fn meeting_count(entries: [Entry], name: Text, at: Ratio) -> Int {
   entries.count(entry => entry.kind.is_meeting_with(name) and entry.stretch.has(at))
 }
 
-spec fn Kind.is_meeting_with(self, name: Text) -> Bool {
+pub spec fn Kind.is_meeting_with(self, name: Text) -> Bool {
   match self {
     :steep_crossing(cable, _) | :shallow_crossing(cable, _) => cable == name
     :touch(cable) | :overlap(cable) => cable == name
