@@ -30,6 +30,13 @@ fn load<T: Owned>(file: cli.File, parse: fn(Str) -> T fails Mistake) -> T {
 
 // Prints the report, and returns true if the route passes.
 fn run(options: Options) -> Bool {
+  // What's printed is the whole report, on the review whose verdict is returned.
+  claim if succeeds {
+    any report.render(_, reviewed, _) returned text {
+      io.printed() == text and result == reviewed.passes()
+    }
+  }
+
   site = load(options.site, input.read_site)
   current = review(load(options.route, input.read_route), site)
   previous = options.previous.map(file => review(load(file, input.read_route), site))
@@ -38,6 +45,9 @@ fn run(options: Options) -> Bool {
 }
 
 fn main() -> u8 {
+  // Apart from --help, only a route that passes exits with 0.
+  claim if run called { (result == 0) == (run returned true) }
+
   options = cli.read<Options>("cable-review") catch e { return cli.report(e) }
   passes = run(options) catch e {
     message = match e {

@@ -6,6 +6,14 @@ import ./review { Finding, Review }
 import ./site { Limits }
 
 pub fn render(limits: Limits, current: Review, previous: Review?) -> Text {
+  claim result
+    == heading(limits, current)
+      + "\n"
+      + findings_section(current)
+      + "\n"
+      + (if previous is some(before) { comparison_section(before, current) + "\n" } else { "" })
+      + verdict(current)
+
   var sections: List<Text> = [heading(limits, current), findings_section(current)]
   if previous is some(before) { sections.push(comparison_section(before, current)) }
   sections.push(verdict(current))
@@ -22,30 +30,48 @@ fn heading(limits: Limits, current: Review) -> Text {
 }
 
 fn findings_section(current: Review) -> Text {
-  if current.findings.is_empty() { return "No findings.\n" }
+  // Every finding is listed once, in its order.
+  claim if not current.findings.is_empty() {
+    result == "Findings, in route order:\n" + current.findings.map(listed).join("")
+  }
 
-  var text = "Findings, in route order:\n"
-  for finding in current.findings { text.add("  {entry(finding)}") }
-  text
+  if current.findings.is_empty() { return "No findings.\n" }
+  "Findings, in route order:\n" + current.findings.map(listed).join("")
 }
 
+fn listed(finding: Finding) -> Text { "  {entry(finding)}" }
+
 fn comparison_section(previous: Review, current: Review) -> Text {
-  pairs = comparison.compare(previous.findings, current.findings)
-  var text =
-    "Since the previous proposal ({kilometers(previous.length)} km, {failures(previous)}):\n"
-  for index, finding in current.findings {
-    text.add(match pairs.partners[index] {
-      none => "  new        {entry(finding)}"
-      some(was) => paired_entry(previous.findings[was], finding)
-    })
+  claim result.ends_with(changes(previous.findings, current.findings).join(""))
+
+  title = "Since the previous proposal ({kilometers(previous.length)} km, {failures(previous)}):\n"
+  rows = changes(previous.findings, current.findings)
+  title + if rows.is_empty() { "  Neither has findings.\n" } else { rows.join("") }
+}
+
+// A row for each current finding, and then one for each previous finding that's gone.
+fn changes(previous: [Finding], current: [Finding]) -> List<Text> {
+  claim if comparison.compare(previous, current) returns found {
+    result.size == current.size + found.gone.size
+      and (every now, after in current {
+        result[now] == match found.partners[now] {
+          none => "  new        " + entry(after)
+          some(was) if comparison.are_alike(previous[was], after) => "  unchanged  " + entry(after)
+          some(was) => "  changed    " + entry(after) + "    was      " + entry(previous[was])
+        }
+      })
+      and every i, was in found.gone {
+        result[current.size + i] == "  gone       " + entry(previous[was])
+      }
   }
 
-  for was in pairs.gone { text.add("  gone       {entry(previous.findings[was])}") }
-  if previous.findings.is_empty() and current.findings.is_empty() {
-    text.add("  Neither has findings.\n")
-  }
+  pairs = comparison.compare(previous, current)
+  rows = List.filled_by(current.size, now => match pairs.partners[now] {
+    none => "  new        {entry(current[now])}"
+    some(was) => paired_entry(previous[was], current[now])
+  })
 
-  text
+  rows + pairs.gone.map(was => "  gone       {entry(previous[was])}")
 }
 
 fn paired_entry(before: Finding, after: Finding) -> Text {
@@ -54,6 +80,9 @@ fn paired_entry(before: Finding, after: Finding) -> Text {
 }
 
 fn verdict(current: Review) -> Text {
+  claim (result == "The route passes.\n")
+    == every finding in current.findings { finding.kind is :steep_crossing(_, _) }
+
   if current.passes() {
     "The route passes.\n"
   } else {
@@ -67,6 +96,8 @@ fn failures(reviewed: Review) -> Text {
 }
 
 fn entry(finding: Finding) -> Text {
+  claim result.starts_with(if finding.kind is :steep_crossing(_, _) { "ok" } else { "FAIL" })
+
   status = if finding.kind.passes() { "ok  " } else { "FAIL" }
   "{status}  {describe(finding)}\n"
 }

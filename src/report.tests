@@ -148,3 +148,56 @@ test "the largest numbers are still exact" {
     == ["km 1000000.000: steep crossing of cable A, slope 3/4 (36.9°), at (0, 0)"]
   expect findings(route, seabed, huge.replace("exempt 1000000000", "exempt 999999999")).size == 3
 }
+
+// With so few places, two routes often share a finding.
+type Place = Int where 0 <= it <= 3
+type Waypoints = List<(Place, Place)> where it.size <= 4
+
+fn review_by_way_of(waypoints: Waypoints) -> Review {
+  seabed = "cable A; 1000 -900; 1000 2000; cable B; 0 3000; 3000 0; anchorage A; 2000 2000; 3000 2000; 3000 3000"
+  route = ["-1000 0"] + waypoints.map(((x, y)) => "{x * 1000} {y * 1000}") + ["4000 1000"]
+  review.review(
+    input.read_route(route.join("\n")),
+    input.read_site(limits + seabed.replace(";", "\n")),
+  )
+}
+
+fn sections(current: Review, previous: Review?) -> List<Text> {
+  render(input.read_site(limits).limits, current, previous)
+    .split_text("\n\n")
+    .map(section => "{section}")
+}
+
+fn rows_marked(section: Str, marks: [Str]) -> List<Text> {
+  section.lines().filter_map(line => {
+    (mark, row) = line.trim().cut(' ')
+    if marks.has(mark) { "{(try row).trim()}" } else { none }
+  })
+}
+
+// A row's verdict and wording, without its kilometer marks or its place.
+fn gist(row: Str) -> Text { row.cut(' ').0 + (row.cut(':').1 else "").cut('(').0 }
+
+test "the printed comparison has each row of both proposals' lists once" (
+  before: Waypoints,
+  after: Waypoints,
+) {
+  (previous, current) = (review_by_way_of(before), review_by_way_of(after))
+  [_, listing, compared, last] = sections(current, previous) else panic("there are four sections")
+  rows = listing.lines()[1..].map(line => "{line.trim()}")
+  expect rows.size == current.findings.size
+  expect rows_marked(compared, ["new", "changed", "unchanged"]) == rows
+
+  var left = sections(previous, none)[1].lines()[1..].map(line => "{line.trim()}")
+  for row in rows_marked(compared, ["was", "gone"]) {
+    left.remove(left.find(row) else panic("the previous proposal has no such row left"))
+  }
+
+  expect left.map(row => gist(row)).sorted()
+    == rows_marked(compared, ["unchanged"]).map(row => gist(row)).sorted()
+
+  failing = rows_marked(listing, ["FAIL"]).size
+  expect last.starts_with(
+    if failing == 0 { "The route passes" } else { "The route FAILS, with {failing} " }
+  )
+}
