@@ -103,6 +103,7 @@ pub spec fn are_alike(before: Finding, after: Finding) -> Bool {
   (start, end) = (after.location.start.point, after.location.end.point)
   before.kind == after.kind
     and before.location.length == after.location.length
+    and before.stretch.is_long() == after.stretch.is_long()
     and (ends == [start, end] or ends == [end, start])
 }
 
@@ -225,14 +226,18 @@ fn Comparison.pair(edit self, current: Size, previous: Size) {
   @gone.retain(index => index != previous)
 }
 
-// The two routes may run in opposite directions.
+// The two routes may run in opposite directions. A stretch of under half a meter has the same
+// location as a point, but the report words the two differently.
 pub fn is_unchanged(before: Finding, after: Finding) -> Bool {
   claim result == are_alike(before, after) by { unfold are_alike(before, after) }
 
   (a, b) = (before.location, after.location)
   has_same_ends = (a.start.point == b.start.point and a.end.point == b.end.point)
     or (a.start.point == b.end.point and a.end.point == b.start.point)
-  has_same_ends and a.length == b.length and before.kind == after.kind
+  has_same_ends
+    and a.length == b.length
+    and before.kind == after.kind
+    and before.stretch.has_length() == after.stretch.has_length()
 }
 
 // What a finding is about. It can only change into one with the same topic.

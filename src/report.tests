@@ -201,3 +201,13 @@ test "the printed comparison has each row of both proposals' lists once" (
     if failing == 0 { "The route passes" } else { "The route FAILS, with {failing} " }
   )
 }
+
+test "a touch of an anchorage that becomes a slight entry has changed" {
+  site = input.read_site(limits.replace("400", "0") + square.replace(";", "\n"))
+  touching = review.review(input.read_route("-10 10\n900 -900"), site)
+  entering = review.review(input.read_route("-10 10\n900 -899"), site)
+  expect changes(touching.findings, entering.findings) == [
+    "  changed    FAIL  km 0.014 to 0.014: in anchorage R, for under 1 m from (0, 0) to (0, 0)\n"
+      + "    was      FAIL  km 0.014: touches anchorage R, at (0, 0)\n",
+  ]
+}
