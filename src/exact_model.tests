@@ -183,3 +183,18 @@ fn depth_in_circle(route: [Segment], at: Position, center: Position, radius: Int
     .minus(way_to(route, center, home).times(at.below))
   at.below.mul(center.below).mul_int(radius).pow(2).compare(gap.dot(gap))
 }
+
+// `point` is the route's place between these close positions, to the nearest meter. If both its
+// coordinates are exact halves, one may be rounded toward each position.
+pub fn rounds_to(route: [Segment], around: [Position], point: Point) -> Bool {
+  around.any(at => way_to(route, at, point).x.abs().mul_int(2).compare(at.below) <= 0)
+    and around.any(at => way_to(route, at, point).y.abs().mul_int(2).compare(at.below) <= 0)
+}
+
+// Each corner is on two edges, and every other position on one.
+pub fn is_simple(outline: [Segment]) -> Bool {
+  walk(landmarks(outline, outline)).all(at => {
+    is_corner = at.above.div_rem_floor(at.below) is some(division) and division.remainder.is_zero()
+    outline.count(edge => is_on(outline, at, [edge])) == if is_corner { 2 } else { 1 }
+  })
+}

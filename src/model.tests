@@ -43,7 +43,7 @@ fn between(a: Spot, b: Spot, t: F64) -> Spot {
   Spot { x: a.x + (b.x - a.x) * t, y: a.y + (b.y - a.y) * t }
 }
 
-fn distance(a: Spot, b: Spot) -> F64 { ((a.x - b.x).powi(2) + (a.y - b.y).powi(2)).sqrt() }
+pub fn distance(a: Spot, b: Spot) -> F64 { ((a.x - b.x).powi(2) + (a.y - b.y).powi(2)).sqrt() }
 
 fn bearing(from: Spot, to: Spot) -> F64 { (to.y - from.y).atan2(to.x - from.x) }
 

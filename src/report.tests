@@ -137,6 +137,17 @@ test "a crossing earns no exemption from an anchorage, even one with the cable's
   ]
 }
 
+test "findings that start together go bends, cables, anchorages, each in the file's order" {
+  seabed = "anchorage Z; 0 0; 50 -10; 50 -20; cable Y; 0 0; 0 -50; anchorage B; 0 0; -50 -10; -50 -20; cable A; 0 0; 0 50"
+  expect contacts("-100 0; 0 0; -100 100", seabed) == [
+    "km 0.100: sharp bend, past a right angle (135.0°), at (0, 0)",
+    "km 0.100: touches cable Y without a clean crossing, at (0, 0)",
+    "km 0.100: touches cable A without a clean crossing, at (0, 0)",
+    "km 0.100: touches anchorage Z, at (0, 0)",
+    "km 0.100: touches anchorage B, at (0, 0)",
+  ]
+}
+
 test "the largest numbers are still exact" {
   huge = limits
     .replace("300", "600000000")
@@ -210,4 +221,13 @@ test "a touch of an anchorage that becomes a slight entry has changed" {
     "  changed    FAIL  km 0.014 to 0.014: in anchorage R, for under 1 m from (0, 0) to (0, 0)\n"
       + "    was      FAIL  km 0.014: touches anchorage R, at (0, 0)\n",
   ]
+}
+
+// The stretch is 374,999,999.03 m long.
+test "a stretch beside an almost parallel cable is measured to the meter" {
+  route = "-299999999 400000000; 499999998 1000000000"
+  expect findings(route, "cable A; 0 0; 800000001 600000001", limits.replace("300", "500000000"))
+    == [
+      "km 0.000 to 374999.999: too close to cable A, down to 499999999 m, for 374999999 m from (-299999999, 400000000) to (0, 625000000)",
+    ]
 }

@@ -289,11 +289,15 @@ fn just_around(end: Surd) -> List<Position> {
   [-1, 1].map(offset => Position { ..low, above: low.above.add_int(offset) })
 }
 
+fn is_on_route(route: Polyline, at: Position) -> Bool {
+  not at.above.negative and exactly(at).is_below(Surd.from_int(route.size))
+}
+
 // The landmarks show a stretch that was missed, and the rest one that ends in the wrong place.
 fn telling_steps(route: Polyline, line: Polyline, findings: [Finding]) -> List<Position> {
   near_ends = findings
     .flat_map(finding => just_around(finding.stretch.start) + just_around(finding.stretch.end))
-    .filter(at => not at.above.negative and exactly(at).is_below(Surd.from_int(route.size)))
+    .filter(at => is_on_route(route, at))
   exact_model.walk(exact_model.landmarks(route, line) + near_ends)
 }
 
@@ -395,4 +399,39 @@ test "in large worlds, just what's in an anchorage or too close to it is reporte
         == if exact_model.is_inside(route, at, outline) { 1 } else { 0 }
     }
   })
+}
+
+test "in large worlds, a finding's coordinates and meters are its stretch's, rounded" {
+  for_large_worlds((route, site) => {
+    for finding in review(route, site).findings {
+      (stretch, location) = (finding.stretch, finding.location)
+      for (position, mark) in [(stretch.start, location.start), (stretch.end, location.end)] {
+        around = just_around(position).filter(at => is_on_route(route, at))
+        expect exact_model.rounds_to(route, around, mark.point)
+        expect (F64(mark.chainage) - meters_to(route, position)).abs() < 0.501
+      }
+
+      length = meters_to(route, stretch.end) - meters_to(route, stretch.start)
+      expect (F64(location.length) - length).abs() < 0.501
+    }
+  })
+}
+
+fn meters_to(route: Polyline, position: Surd) -> F64 {
+  corners = spots(route)
+  List
+    .filled_by(
+      route.size,
+      i => model.distance(corners[i], corners[i + 1]) * (position.to_float() - F64(i)).clamp(0, 1),
+    )
+    .sum()
+}
+
+test "an outline is accepted just if it doesn't touch itself" {
+  var rng = random.new(u64(each(0..10)))
+  for _ in 0..200 {
+    corners = random_line(edit rng, 8).map(leg => leg.start)
+    outline = geometry.join(corners + [corners[0]]) else continue
+    expect geometry.is_simple(outline) == exact_model.is_simple(outline)
+  }
 }

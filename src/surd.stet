@@ -110,7 +110,11 @@ pub fn Surd.round(self) -> Int { @times(2).plus(1).floor().floor_div(2) }
 
 // Only for display.
 pub fn Surd.to_float(self) -> F64 {
-  (float(@whole) + F64(@square.sign()) * float(@square.abs()).sqrt()) / float(@scale)
+  root = F64(@square.sign()) * float(@square.abs()).sqrt()
+  if @whole.sign() * @square.sign() >= 0 { return (float(@whole) + root) / float(@scale) }
+
+  // The two terms may all but cancel, so their squares are subtracted exactly instead.
+  float(@whole.mul(@whole).sub(@square.abs())) / (float(@whole) - root) / float(@scale)
 }
 
 fn float(n: Integer) -> F64 {
