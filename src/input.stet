@@ -62,7 +62,7 @@ pub fn read_site(text: Str) -> Site {
 fn content_lines(text: Str) -> List<Line> {
   var lines = List<Line>()
   for index, line in text.lines() {
-    content = without_comment(line.trim())
+    content = without_comment(line.trim_start())
     if not content.is_empty() { lines.push(Line { number: index + 1, text: content }) }
   }
 

@@ -15,6 +15,10 @@ test "a route's points may be split by spaces, tabs or a comma" {
   expect corners(route) == [(0, 0), (10, -5), (20, 7)]
 }
 
+test "an empty comment is still a comment" {
+  expect read_site("{limits}cable A # \n0 0 # \n9 0").cables[0].name == "A"
+}
+
 test "a repeated point counts once" {
   expect corners(read_route("0 0\n0 0\n5 5\n5 5\n0 0")) == [(0, 0), (5, 5), (0, 0)]
   expect read_route(each("", "1 1", "1 1\n1 1")) fails Mistake { line: none, .. }
