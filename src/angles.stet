@@ -34,12 +34,6 @@ pub spec fn Angle.is_proper(self) -> Bool { @run >= 0 and @rise + @run > 0 }
 
 pub spec fn Angle.reaches(self, limit: Slope) -> Bool { @rise * limit.run >= limit.rise * @run }
 
-proof fn steeper_reaches_too(low: Angle, high: Angle, limit: Slope) {
-  claim if low.is_proper() and high.is_proper() and low.rise * high.run <= high.rise * low.run {
-    high.reaches(limit) or not low.reaches(limit)
-  }
-}
-
 pub fn shallower(a: Angle, b: Angle) -> Angle {
   require a.run >= 0, b.run >= 0
   claim result == a or result == b
@@ -47,9 +41,6 @@ pub fn shallower(a: Angle, b: Angle) -> Angle {
     if a.is_proper() and b.is_proper() {
       result.reaches(limit) == (a.reaches(limit) and b.reaches(limit))
     }
-  } by {
-    steeper_reaches_too(a, b, limit)
-    steeper_reaches_too(b, a, limit)
   }
 
   if i128(b.rise) * a.run < i128(a.rise) * b.run { b } else { a }

@@ -229,7 +229,7 @@ fn Comparison.pair(edit self, current: Size, previous: Size) {
 // The two routes may run in opposite directions. A stretch of under half a meter has the same
 // location as a point, but the report words the two differently.
 pub fn is_unchanged(before: Finding, after: Finding) -> Bool {
-  claim result == are_alike(before, after) by { unfold are_alike(before, after) }
+  claim result == are_alike(before, after)
 
   (a, b) = (before.location, after.location)
   has_same_ends = (a.start.point == b.start.point and a.end.point == b.end.point)
@@ -279,7 +279,7 @@ fn nearest(finding: Finding, others: [Finding], candidates: [Size]) -> Size? {
 
 // Grows with the distance between two findings' middles.
 fn separation(a: Finding, b: Finding) -> i128 {
-  claim result == spread(a, b) by { unfold spread(a, b) }
+  claim result == spread(a, b)
 
   starts = a.location.start.point.to(b.location.start.point)
   ends = a.location.end.point.to(b.location.end.point)

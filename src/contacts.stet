@@ -148,13 +148,6 @@ fn contacts_of_legs(route: Polyline, cable: Polyline) -> List<Contact> {
   var found = List<Contact>()
   for leg in 0..route.size {
     invariant every at: Ratio { covers(found, at) == meets(route[..leg], at, cable) }
-    invariant every at: Ratio {
-      every limit: Slope {
-        if all_pass(found, at, limit) { is_steep(route[..leg], at, cable, limit) }
-      }
-    }
-
-    invariant every contact in found { contact.is_well_formed() }
 
     found.append(contacts_of_leg(route, leg, cable))
   }
@@ -192,8 +185,6 @@ fn contacts_of_leg(route: Polyline, leg: Size, cable: Polyline) -> List<Contact>
         == any segment in cable[..cable_leg] { leg_meets(ours, at.minus(leg), segment) }
     }
 
-    invariant every contact in found { contact.is_well_formed() }
-
     proof positions.legs_meet_in_shared_part(ours, theirs)
     part = ours.shared_with(theirs) else continue
     manner = manner_of_legs(route, leg, part, cable, cable_leg)
@@ -205,9 +196,7 @@ fn contacts_of_leg(route: Polyline, leg: Size, cable: Polyline) -> List<Contact>
 
 fn Contact.new(manner: Manner, leg: Size, part: Part) -> Contact {
   proved require manner.is_proper()
-  claim result.is_well_formed() by {
-    unfold positions.is_in_part(result.position().minus(leg), part)
-  }
+  claim result.is_well_formed()
 
   Contact { manner, stretch: Stretch.of_part(leg, part), leg, part }
 }

@@ -88,6 +88,7 @@ fn last_entry(route: Polyline, crossing: Contact, radius: Meters) -> Surd {
   }
 
   for index in reverse 0..crossing.leg + 1 {
+    // The walk only goes on through a corner that's in the circle.
     invariant index > crossing.leg
       or (crossing.leg < route.size and is_in_chord(route, index, crossing, radius, corner(index)))
     invariant every later in index..=crossing.leg {
@@ -101,7 +102,6 @@ fn last_entry(route: Polyline, crossing: Contact, radius: Meters) -> Surd {
     if Surd.from_int(index).is_below(inside.start) { return inside.start }
   }
 
-  proof numbers.versus_without_root(numbers.integer(0), crossing.position())
   Surd.from_int(0)
 }
 
@@ -117,6 +117,7 @@ fn first_exit(route: Polyline, crossing: Contact, radius: Meters) -> Surd {
   }
 
   for index in crossing.leg..route.size {
+    // The walk only goes on through a corner that's in the circle.
     invariant index == crossing.leg
       or is_in_chord(route, index - 1, crossing, radius, corner(index))
     invariant every earlier in crossing.leg..index {
@@ -157,7 +158,7 @@ fn chord(route: Polyline, index: Int, crossing: Contact, radius: Meters) -> Stre
     scale: crossing.part.scale,
   }
 
-  prove center.is_at(spot_of(route, crossing), leg) by { unfold spot_of(route, crossing) }
+  prove center.is_at(spot_of(route, crossing), leg)
   found = spacing.chord(leg, center, radius) else panic("the walk hasn't left the circle")
   found.on_leg(index)
 }

@@ -223,8 +223,6 @@ pub proof fn overlap_is_mutual(a: Segment, b: Segment) {
 
   (h, e, gap) = (a.direction(), b.direction(), a.start.to(b.start))
   if cross(h, e) == 0 {
-    prove dot(e, gap) * dot(h, h) == dot(h, gap) * dot(h, e)
-    prove dot(e, e) * dot(h, h) == dot(h, e) * dot(h, e)
     ranges_overlap_both_ways(dot(h, h), dot(e, e), dot(h, e), dot(h, gap), dot(e, gap))
   }
 }

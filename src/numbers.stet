@@ -55,15 +55,12 @@ pub proof fn order_is_one_way(a: Number, b: Number) {
   about a.is_below(b)
   claim not (a.is_below(b) and b.is_below(a))
 
-  unfold a.is_below(b)
-  unfold b.is_below(a)
   prove every p: Ratio {
     every q: Ratio {
       not (b.exceeds(p) and not a.exceeds(p) and a.exceeds(q) and not b.exceeds(q))
     }
   } by {
     exceeded_is_lesser(a, q, p)
-    exceeded_is_lesser(b, p, q)
   }
 }
 
@@ -71,10 +68,6 @@ pub proof fn order_is_transitive(a: Number, b: Number, c: Number) {
   about a.is_below(c), a.is_below(b)
   about a.is_below(c), b.is_below(c)
   claim if a.is_below(c) { a.is_below(b) or b.is_below(c) }
-
-  unfold a.is_below(c)
-  unfold a.is_below(b)
-  unfold b.is_below(c)
 }
 
 pub proof fn order_agrees_with_ratios(a: Number, b: Number, ratio: Ratio) {
@@ -85,14 +78,11 @@ pub proof fn order_agrees_with_ratios(a: Number, b: Number, ratio: Ratio) {
   claim if a.versus(ratio) < 0 and b.versus(ratio) >= 0 { a.is_below(b) }
 
   order_against_ratio(a, ratio)
-  order_against_ratio(b, ratio)
 }
 
 pub proof fn versus_without_root(x: Number, ratio: Ratio) {
   require x.square == 0
   claim x.versus(ratio) == (x.whole * ratio.below - ratio.above * x.scale).sign()
-
-  unfold x.versus(ratio)
 }
 
 pub proof fn versus_falls(x: Number, low: Ratio, high: Ratio) {
@@ -101,16 +91,11 @@ pub proof fn versus_falls(x: Number, low: Ratio, high: Ratio) {
   plain = Number { whole: low.above, square: 0, scale: low.below }
   order_against_ratio(x, low)
   versus_without_root(plain, high)
-  order_agrees_with_ratios(x, plain, high)
-  order_agrees_with_ratios(plain, x, high)
 }
 
 pub proof fn versus_shifted(x: Number, n: Int, ratio: Ratio) {
   spec shifted = Number { ..x, whole: x.whole + x.scale * n }
   claim shifted.versus(ratio) == x.versus(ratio.minus(n))
-
-  unfold shifted.versus(ratio)
-  unfold x.versus(ratio.minus(n))
 }
 
 // 1 if `ratio` is between the two numbers, 0 if it's at one end of that range, and else -1.
@@ -151,10 +136,6 @@ pub proof fn signs_of_sum(whole: Int, first: Int, second: Int) {
   claim is_positive(whole, first, second) == (sign > 0)
   claim is_negative(whole, first, second) == (sign < 0)
 
-  unfold is_negative(whole, first, second)
-  unfold is_positive(whole, first, second)
-  unfold is_positive(-whole, -first, -second)
-  prove unroot(-whole) == -unroot(whole), excess(-whole, -first, -second) == squares
   if left == 0 and second != 0 { excess_of_nothing(whole, first, second) }
 }
 
@@ -166,8 +147,5 @@ pub proof fn order_is_decided_by_squaring(a: Number, b: Number) {
   claim b.is_below(a) == is_positive(whole, first, second)
 
   gap_decides_order(a, b)
-  gap_decides_order(b, a)
-  unfold is_negative(whole, first, second)
   roots_can_swap(whole, first, second)
-  roots_can_swap(whole, second, first)
 }

@@ -14,7 +14,6 @@ pub fn sorted_by<T: Copy>(items: [T], position: fn(T) -> Surd) -> List<T> {
   order = ascending(keys, 0, items.size)
   sorted = order.map(index => items[index])
   proof reordering_keeps_items(items, order, sorted)
-  prove every i in 0..sorted.size { identical(position(sorted[i]), keys[order[i]]) }
   sorted
 }
 
@@ -27,7 +26,6 @@ proof fn reordering_keeps_items<T: Exact>(items: [T], order: [Int], sorted: [T])
   claim is_permutation(sorted, items)
 
   if items.first() is some(first) {
-    permutation_map(order, range_list(0, items.size), index => items.get(index) else first)
     prove identical(range_list(0, items.size).map(index => items.get(index) else first), items)
     prove identical(order.map(index => items.get(index) else first), sorted)
   }

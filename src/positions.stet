@@ -90,15 +90,7 @@ proof fn meeting_is_shared(leg: Segment, along: Ratio, segment: Segment) {
   claim leg_meets(leg, along, segment)
     == (leg.shared_with(segment) is some(part) and is_in_part(along, part))
 
-  unfold leg_meets(leg, along, segment)
-  if leg.shared_with(segment) is some(part) { part_is_on_leg(along, part) }
   if along.is_fraction() { geometry.meetings_are_exact(leg, segment, fraction(along)) }
-}
-
-proof fn part_is_on_leg(along: Ratio, part: Part) {
-  claim is_in_part(along, part) == (along.is_fraction() and part.has(fraction(along)))
-
-  unfold is_in_part(along, part)
 }
 
 pub proof fn nothing_is_within_zero(route: [Segment], line: [Segment]) {

@@ -185,8 +185,9 @@ fn check_cable(route: Polyline, cable: Cable, limits: Limits) -> List<Entry> {
     contacts_are_counted(met, meetings, cable.name, name, at)
   }
 
-  prove every entry in meetings { entry.is_caused_by(cable, route, limits) } by {
-    unfold entry.is_caused_by(cable, route, limits)
+  // An exemption is earned at a contact with this cable, so it's at a real meeting.
+  prove every contact in met { meets(route, contact.position(), cable.legs) } by {
+    prove met.count(other => other.stretch.has(contact.position())) > 0
   }
 
   too_close = check_spacing(route, cable, limits, exemptions.earned(route, met, limits))
@@ -202,18 +203,10 @@ fn check_spacing(route: Polyline, cable: Cable, limits: Limits, exempt: [Stretch
   claim reports_spacing(result, route, cable, limits)
   claim every entry in result {
     entry.kind is :near_cable(_, _) and entry.is_caused_by(cable, route, limits)
-  } by {
-    unfold entry.is_caused_by(cable, route, limits)
   }
 
   close = spacing.close_stretches(route, cable.legs, limits.cable_spacing)
   unexcused = stretches.without(close, stretches.merged(exempt))
-  prove every at: Ratio {
-    if breaks_spacing(route, at, cable, limits) { stretches.covers(unexcused, at) }
-  } by {
-    unfold breaks_spacing(route, at, cable, limits)
-  }
-
   unexcused.map(stretch => {
     clearance = spacing.clearance(route, stretch, cable.legs, limits.cable_spacing)
     Entry { kind: :near_cable(cable.name, clearance), stretch }
@@ -246,21 +239,7 @@ fn check_anchorages(route: Polyline, areas: [Anchorage], limits: Limits) -> List
   }
 
   var found = List<Entry>()
-  for done, next in areas {
-    invariant every area in areas[..done] { reports_outline(found, route, area, limits) }
-    invariant every area in areas[..done] {
-      if anchorages.stretches_inside(route, area.outline) returns inside {
-        reports_inside(found, area, inside)
-      }
-    }
-
-    invariant every entry in found {
-      any area in areas { entry.kind.names(area) }
-    }
-
-    found.append(check_anchorage(route, next, limits))
-  }
-
+  for next in areas { found.append(check_anchorage(route, next, limits)) }
   found
 }
 

@@ -32,8 +32,6 @@ pub fn close_stretches(route: Polyline, line: Polyline, spacing: Meters) -> List
       if covers(found, at) { is_in_reach(route, at, line, spacing) }
     }
 
-    invariant have_length(found)
-
     parts = close_parts(leg, line, spacing)
     placed = parts.map(part => part.on_leg(index))
     prove every at: Ratio { covers(placed, at) == covers(parts, at.minus(index)) }
@@ -169,7 +167,6 @@ fn disc_part(leg: Segment, center: Point, radius: Meters) -> Stretch? {
     scale: 1,
   }
 
-  prove seen.is_at(spot, leg)
   (try chord(leg, seen, radius)).overlap(Stretch.whole_leg())
 }
 
@@ -210,10 +207,7 @@ fn part_between(initial: Int, rate: Int, low: Surd, high: Surd) -> Stretch? {
 
   if rate == 0 {
     value = Surd.from_int(initial)
-    prove every along: Ratio { value.value().versus(progress(initial, rate, along)) == 0 } by {
-      unfold progress(initial, rate, along)
-      numbers.versus_without_root(value.value(), progress(initial, rate, along))
-    }
+    prove every along: Ratio { value.value().versus(progress(initial, rate, along)) == 0 }
 
     return if low.is_below(value) and value.is_below(high) { Stretch.whole_leg() } else { none }
   }
@@ -277,8 +271,6 @@ pub fn chord(leg: Segment, center: Center, radius: Meters) -> Stretch? {
       scale.value() == zones.length_squared(leg) * spot.scale
         and half_squared.value() == zones.half_chord_squared(leg, spot, radius)
     }
-  } by {
-    unfold zones.half_chord_squared(leg, spot, radius)
   }
 
   prove half_squared.negative == (half_squared.value() < 0)

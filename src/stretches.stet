@@ -49,10 +49,8 @@ pub spec fn are_apart(pieces: [Stretch]) -> Bool {
 pub proof fn has_no_gaps(stretch: Stretch, a: Ratio, between: Ratio, b: Ratio) {
   claim if stretch.has(a) and stretch.has(b) and between.is_between(a, b) { stretch.has(between) }
 
-  unfold between.is_between(a, b)
   (first, last) = if a.is_at_most(between) and between.is_at_most(b) { (a, b) } else { (b, a) }
   numbers.versus_falls(stretch.start.value(), first, between)
-  numbers.versus_falls(stretch.end.value(), between, last)
 }
 
 pub fn Stretch.at(position: Surd) -> Stretch { Stretch { start: position, end: position } }
@@ -61,7 +59,6 @@ pub fn Stretch.of_part(leg: Int, part: Part) -> Stretch {
   claim every at: Ratio { result.has(at) == is_in_part(at.minus(leg), part) } by {
     numbers.versus_without_root(result.start.value(), at)
     numbers.versus_without_root(result.end.value(), at)
-    unfold is_in_part(at.minus(leg), part)
   }
 
   Stretch {
@@ -79,7 +76,7 @@ pub fn Stretch.whole_leg() -> Stretch {
     numbers.versus_without_root(result.end.value(), along)
   }
 
-  claim result.is_long() by { prove result.surrounds(Ratio { above: 0, below: 1 }) }
+  claim result.is_long()
 
   Stretch { start: Surd.from_int(0), end: Surd.from_int(1) }
 }
@@ -135,8 +132,6 @@ pub fn merged(pieces: [Stretch]) -> List<Stretch> {
       every i in done..sorted.size { stretch.starts_by(sorted[i]) }
     }
 
-    invariant if have_length(sorted) { have_length(joined) }
-
     if joined.is_empty() or joined[joined.size - 1].end.is_below(next.start) {
       joined.push(next)
     } else {
@@ -161,19 +156,7 @@ pub fn without(kept: [Stretch], removed: [Stretch]) -> List<Stretch> {
   }
 
   var left = List<Stretch>()
-  for done, stretch in kept {
-    invariant every at: Ratio {
-      if have_length(kept) and covers(kept[..done], at) and not covers(removed, at) {
-        covers(left, at)
-      }
-    }
-
-    invariant every at: Ratio {
-      if covers(left, at) { covers(kept, at) }
-    }
-
-    left.append(stretch.without(removed))
-  }
+  for stretch in kept { left.append(stretch.without(removed)) }
 
   left
 }
@@ -191,10 +174,6 @@ fn Stretch.without(self, removed: [Stretch]) -> List<Stretch> {
   var left = List<Stretch>(), start = @start
   first_gap = removed.partition_point(gap => not @start.is_below(gap.end))
   prove if first_gap < removed.size { @start.value().is_below(removed[first_gap].end.value()) }
-  prove every i in first_gap + 1..removed.size { removed[first_gap].is_before(removed[i]) }
-  prove every gap in removed[first_gap..] {
-    if gap.is_long() { @start.value().is_below(gap.end.value()) }
-  }
 
   for gap in removed[first_gap..] {
     invariant @start.value().is_at_most(start.value())

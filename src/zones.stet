@@ -55,8 +55,6 @@ pub proof fn zone_is_what_is_near(spot: Spot, segment: Segment, reach: Int) {
   claim if spot.is_near(segment, reach) { depth(spot, segment, reach) > 0 }
   claim if depth(spot, segment, reach) >= 0 { spot.is_in_reach(segment, reach) }
 
-  unfold disc_depth(spot, start_of(segment), reach)
-  unfold disc_depth(spot, end_of(segment), reach)
   prove every at: Fraction {
     if spot.is_within(reach, segment.spot(at)) { depth(spot, segment, reach) > 0 }
   } by {
@@ -78,7 +76,6 @@ proof fn near_spot_is_in_zone(spot: Spot, segment: Segment, reach: Int, at: Frac
 
   unfold disc_depth(spot, start_of(segment), reach)
   unfold disc_depth(spot, end_of(segment), reach)
-  unfold band_depth(spot, segment, reach)
   (h, k) = (segment.direction(), spot.scale)
   (x, y) = (spot.x - segment.start.x * k, spot.y - segment.start.y * k)
   geometry.end_is_nearest(h.x, h.y, x, y, reach * k, at.step * k, at.steps)
@@ -108,7 +105,6 @@ proof fn band_is_in_reach(spot: Spot, segment: Segment, reach: Int) {
   chord_is_in_disc(segment, spot, reach, foot.step, foot.steps)
   unfold half_chord_squared(segment, spot, reach)
   mul_nonnegative(half_chord_squared(segment, spot, reach), squared(foot.steps))
-  reaches_at(spot, segment, reach, foot)
 }
 
 pub spec fn half_chord_squared(leg: Segment, center: Spot, radius: Int) -> Int {
@@ -131,7 +127,6 @@ pub proof fn chord_is_in_disc(leg: Segment, center: Spot, radius: Int, n: Int, d
   (h, k) = (leg.direction(), center.scale)
   (x, y) = (leg.x_at(n, d) * k - center.x * d, leg.y_at(n, d) * k - center.y * d)
   along = n * length_squared(leg) * k - ahead(leg, center) * d
-  unfold half_chord_squared(leg, center, radius)
   pythagoras(h.x, h.y, x, y, along, aside(leg, center), d, radius * k)
 }
 
@@ -161,7 +156,6 @@ pub proof fn zone_is_convex(leg: Segment, segment: Segment, reach: Meters, at: F
   mul_nonnegative(at.steps - at.step, last.steps)
   mul_nonnegative(at.step, first.steps)
   mul_monotonic(first.step, first.steps, of_first)
-  mul_monotonic(last.step, last.steps, of_last)
   between = Fraction {
     step: first.step * of_first + last.step * of_last,
     steps: first.steps * last.steps * at.steps,
@@ -175,7 +169,6 @@ pub proof fn zone_is_convex(leg: Segment, segment: Segment, reach: Meters, at: F
     gap(segment.spot(between), leg.spot(at), reach),
   )
   slack_is_mutual(segment.spot(between), leg.spot(at), reach)
-  reaches_at(leg.spot(at), segment, reach, between)
 }
 
 // The way between two spots, and how long it may be, times both their scales.

@@ -39,6 +39,4 @@ spec fn Comparison.has_paired_alike(
 proof fn topics_are_subjects(a: Finding, b: Finding) {
   about have_same_subject(a, b)
   claim have_same_subject(a, b) == (topic(a) == topic(b))
-
-  unfold have_same_subject(a, b)
 }

@@ -48,8 +48,6 @@ proof fn crossing_is_on_its_leg(crossing: Contact, n: Int) {
   claim if n > crossing.leg {
     numbers.integer(n).versus(at) >= 0 and at.is_at_most(corner(n))
   }
-
-  corners_bound_leg(at, crossing.leg, n)
 }
 
 proof fn corners_bound_leg(at: Ratio, index: Int, n: Int) {
@@ -60,30 +58,17 @@ proof fn corners_bound_leg(at: Ratio, index: Int, n: Int) {
   claim if is_on_leg(at, index) and n > index {
     numbers.integer(n).versus(at) >= 0 and at.is_at_most(corner(n))
   }
-
-  numbers.versus_without_root(numbers.integer(n), at)
 }
 
 proof fn crossing_is_in_circle(route: Polyline, crossing: Contact, radius: Int) {
   require crossing.leg < route.size
   claim is_in_chord(route, crossing.leg, crossing, radius, crossing.position())
-
-  unfold is_in_chord(route, crossing.leg, crossing, radius, crossing.position())
-  prove disc_depth(spot_of(route, crossing), spot_of(route, crossing), radius) >= 0
-  prove crossing.position().minus(crossing.leg)
-    == Ratio { above: crossing.part.first, below: crossing.part.scale }
-  unfold spot_of(route, crossing)
 }
 
 proof fn legs_share_corner(route: Polyline, index: Int, crossing: Contact, radius: Int) {
   require 0 < index < route.size
   claim is_in_chord(route, index - 1, crossing, radius, corner(index))
     == is_in_chord(route, index, crossing, radius, corner(index))
-
-  unfold is_in_chord(route, index - 1, crossing, radius, corner(index))
-  unfold is_in_chord(route, index, crossing, radius, corner(index))
-  prove spot_along(route[index - 1], corner(index).minus(index - 1))
-    == spot_along(route[index], corner(index).minus(index))
 }
 
 proof fn step_back(route: Polyline, index: Int, crossing: Contact, radius: Int, inside: Stretch) {
@@ -116,7 +101,6 @@ proof fn step_back(route: Polyline, index: Int, crossing: Contact, radius: Int, 
   crossing_is_in_circle(route, crossing, radius)
   if index < crossing.leg { legs_share_corner(route, index + 1, crossing, radius) }
   prove inside.has(known)
-  crossing_is_on_its_leg(crossing, index)
   crossing_is_on_its_leg(crossing, index + 1)
   numbers.versus_falls(entry, known, crossing.position())
   numbers.versus_falls(inside.end.value(), corner(index), known)
@@ -125,7 +109,6 @@ proof fn step_back(route: Polyline, index: Int, crossing: Contact, radius: Int, 
     if leads_to(crossing, index, at) { leg_start.versus(at) <= 0 <= inside.end.value().versus(at) }
   } by {
     unfold leads_to(crossing, index, at)
-    corners_bound_leg(at, index, index)
     numbers.versus_falls(inside.end.value(), at, known)
   }
 }
@@ -169,7 +152,6 @@ proof fn step_forward(
   prove inside.has(known)
   crossing_is_on_its_leg(crossing, index)
   crossing_is_on_its_leg(crossing, index + 1)
-  numbers.versus_falls(exit, crossing.position(), known)
   numbers.versus_falls(inside.start.value(), known, corner(index + 1))
   numbers.versus_without_root(leg_end, corner(index + 1))
   prove every at: Ratio {
@@ -178,7 +160,6 @@ proof fn step_forward(
     }
   } by {
     unfold leads_from(crossing, index, at)
-    corners_bound_leg(at, index, index + 1)
     numbers.versus_falls(inside.start.value(), known, at)
   }
 }
@@ -216,12 +197,6 @@ proof fn stretch_stays_within(
       unfold leads_to(crossing, index, at)
       unfold leads_from(crossing, index, at)
       prove is_in_chord(route, index, crossing, radius, at)
-      unfold is_in_chord(route, index, crossing, radius, at)
     }
   }
-
-  prove crossing.position().minus(crossing.leg)
-    == Ratio { above: crossing.part.first, below: crossing.part.scale }
-  prove center == spot_along(route[crossing.leg], crossing.position().minus(crossing.leg))
-  unfold stays_within(route, crossing.position(), end, radius)
 }

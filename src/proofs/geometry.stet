@@ -57,15 +57,6 @@ proof fn common_point_is_shared(a: Segment, b: Segment, on_a: Fraction, on_b: Fr
     on_b.step * on_a.steps,
     on_a.steps * on_b.steps,
   )
-  if a.shared_with(b) is some(part) {
-    scale_order(part.first * on_a.steps, on_a.step * part.scale, on_b.steps)
-    scale_order(on_a.step * part.scale, part.last * on_a.steps, on_b.steps)
-  }
-}
-
-proof fn scale_order(a: Int, b: Int, factor: Int) {
-  require factor > 0
-  claim (a <= b) == (a * factor <= b * factor), (a < b) == (a * factor < b * factor)
 }
 
 proof fn shared_point_is_common(a: Segment, b: Segment, at: Fraction) {
@@ -77,11 +68,9 @@ proof fn shared_point_is_common(a: Segment, b: Segment, at: Fraction) {
   turn = cross(h, e)
   if turn != 0 {
     prove cross(gap, e) * d == n * turn
-    lines_cut(h.x, h.y, e.x, e.y, gap.x, gap.y, n, d)
     lies_on(a, at, b, cross(gap, h), turn)
   } else {
     (at_start, at_end) = (dot(h, gap), dot(h, a.start.to(b.end)))
-    prove at_end - at_start == dot(h, e)
     between_ends(dot(h, h), at_start, at_end, n * dot(h, h), d)
     lines_coincide(h.x, h.y, e.x, e.y, gap.x, gap.y, n, d)
     lies_on(a, at, b, n * dot(h, h) - at_start * d, dot(h, e) * d)
@@ -109,18 +98,12 @@ proof fn lies_on(a: Segment, at: Fraction, b: Segment, m: Int, k: Int) {
   require a.y_at(at.step, at.steps) * k == b.y_at(m, k) * at.steps
   claim a.spot(at).is_on(b)
 
+  // A fraction has a positive number of steps, so both signs may have to change.
   if k > 0 {
     prove a.spot(at).is_at(b.spot(Fraction { step: m, steps: k }))
   } else {
     prove a.spot(at).is_at(b.spot(Fraction { step: -m, steps: -k }))
   }
-}
-
-// Cramer's rule, for a line from the origin along h, and one from g along e.
-proof fn lines_cut(hx: Int, hy: Int, ex: Int, ey: Int, gx: Int, gy: Int, n: Int, d: Int) {
-  require (gx * ey - gy * ex) * d == n * (hx * ey - hy * ex)
-  claim (hx * n - gx * d) * (hx * ey - hy * ex) == ex * (gx * hy - gy * hx) * d
-  claim (hy * n - gy * d) * (hx * ey - hy * ex) == ey * (gx * hy - gy * hx) * d
 }
 
 proof fn lines_coincide(hx: Int, hy: Int, ex: Int, ey: Int, gx: Int, gy: Int, n: Int, d: Int) {
@@ -156,7 +139,6 @@ proof fn near_pair_is_found(
   claim a.is_near(b, distance)
 
   (n, m, d) = (on_a.step * on_b.steps, on_b.step * on_a.steps, on_a.steps * on_b.steps)
-  prove d > 0, 0 <= n <= d, 0 <= m <= d, are_within(a, b, distance, n, m, d), distance > 0
   boxes_are_near(a, b, distance, n, m, d)
   if a.shared_with(b) is none { apart_segments_have_near_end(a, b, distance, n, m, d) }
 }
@@ -178,9 +160,6 @@ proof fn ranges_are_near(a1: Int, a2: Int, b1: Int, b2: Int, r: Int, n: Int, m: 
 
   root_order(gap, r * d)
   prove min(a1, a2) * d <= a1 * d + (a2 - a1) * n <= max(a1, a2) * d
-  prove min(b1, b2) * d <= b1 * d + (b2 - b1) * m <= max(b1, b2) * d
-  scale_order(min(b1, b2) - max(a1, a2), r, d)
-  scale_order(min(a1, a2) - max(b1, b2), r, d)
 }
 
 proof fn root_order(a: Int, b: Int) {
@@ -309,10 +288,6 @@ proof fn near_pair_exists(a: Segment, b: Segment, distance: Meters) {
 proof fn on_is_near(spot: Spot, b: Segment, distance: Int) {
   require spot.is_on(b), spot.scale > 0, distance > 0
   claim spot.is_near(b, distance)
-
-  prove every at: Fraction {
-    if spot.is_at(b.spot(at)) { spot.is_within(distance, b.spot(at)) }
-  }
 }
 
 proof fn near_end_is_near_pair(
@@ -326,7 +301,6 @@ proof fn near_end_is_near_pair(
   claim has_near_pair(a, b, distance), has_near_pair(b, a, distance)
 
   on_a = foot(a, end, distance)
-  prove a.spot(on_a).is_within(distance, b.spot(on_b)), a.spot(on_a).is_near(b, distance)
   prove b.spot(on_b).is_within(distance, a.spot(on_a)), b.spot(on_b).is_near(a, distance)
 }
 
@@ -354,6 +328,4 @@ proof fn foot_is_near(hx: Int, hy: Int, aside: Int, r: Int, spot: Spot, point: P
   claim spot.is_within(r, Spot { x: point.x, y: point.y, scale: 1 })
 
   scale_strictly(aside * aside, r * r * d, d)
-  prove spot.slack(r, Spot { x: point.x, y: point.y, scale: 1 })
-    == r * r * d * d - aside * aside * d
 }

@@ -5,21 +5,10 @@ proof fn unroot_keeps_order(a: Int, b: Int) {
   claim (a < b) == (unroot(a) < unroot(b)), (b < a) == (unroot(b) < unroot(a))
 }
 
-proof fn unroot_of_product(a: Int, b: Int) { claim unroot(a * b) == unroot(a) * unroot(b) }
-
-proof fn square_keeps_sign(a: Int, k: Int) {
-  require k > 0
-  claim (a * k * k > 0) == (a > 0), (a * k * k < 0) == (a < 0)
-  claim (a * k * k).abs() == a.abs() * k * k
-}
-
 // Comparing root(f) with p is the same as comparing k times each.
 proof fn root_scales(f: Int, p: Int, k: Int, big_f: Int, big_p: Int) {
   require k > 0, big_f == f * k * k, big_p == p * k
   claim (big_f > unroot(big_p)) == (f > unroot(p)), (big_f < unroot(big_p)) == (f < unroot(p))
-
-  unroot_of_product(p, k)
-  square_keeps_sign(f - unroot(p), k)
 }
 
 proof fn exceeded_is_lesser(x: Number, p: Ratio, q: Ratio) {
@@ -64,14 +53,11 @@ proof fn excess_of_nothing(w: Int, f: Int, s: Int) {
   claim excess(w, f, s) < 0
 
   prove f.abs() == w * w, unroot(2 * w) * f == -unroot(2 * w * w)
-
-  unroot_keeps_order(w * w + f.abs() - s.abs(), 2 * w * w)
 }
 
 proof fn gap_decides_order(a: Number, b: Number) {
   claim a.is_below(b) == has_positive_gap(a, b)
 
-  unfold a.is_below(b)
   prove every ratio: Ratio {
     if not a.exceeds(ratio) and b.exceeds(ratio) { has_positive_gap(a, b) }
   } by {
@@ -113,10 +99,7 @@ proof fn positive_scales(w: Int, f: Int, s: Int, d: Int) {
   require d > 0
   claim is_positive(w * d, f * d * d, s * d * d) == is_positive(w, f, s)
 
-  square_keeps_sign(f, d)
-  square_keeps_sign(s, d)
   root_scales(-f, w, d, -(f * d * d), w * d)
-  unroot_of_product(2 * w, d)
   root_scales(
     -(unroot(2 * w) * f),
     w * w + f.abs() - s.abs(),
@@ -124,8 +107,6 @@ proof fn positive_scales(w: Int, f: Int, s: Int, d: Int) {
     -(unroot(2 * (w * d)) * (f * d * d)),
     (w * d) * (w * d) + (f * d * d).abs() - (s * d * d).abs(),
   )
-  unfold is_positive(w, f, s)
-  unfold is_positive(w * d, f * d * d, s * d * d)
 }
 
 // If p <= root(f) and -q < root(s), where q is w + p, the sum is positive.
@@ -133,7 +114,6 @@ proof fn bounds_show_positive(w: Int, f: Int, s: Int, p: Int, q: Int) {
   require q == w + p, unroot(p) <= f, unroot(q) + s > 0
   claim is_positive(w, f, s)
 
-  unfold is_positive(w, f, s)
   unroot_keeps_order(-w, p)
   unroot_keeps_order(w * w + f.abs() - q * q, w * w + f.abs() - s.abs())
   if q > 0 { square_grows(w, f, p, q) } else if unroot(w) + f <= 0 { square_shrinks(w, f, p, q) }
@@ -147,16 +127,15 @@ proof fn square_grows(w: Int, f: Int, p: Int, q: Int) {
   (level, slack) = (w * w + f.abs() - q * q, f.abs() - p * p)
   prove level * level - 4 * w * w * f.abs() == slack * (slack - 4 * w * q)
   if f < 0 {
+    // The root pulls the sum down, and `level` outweighs it.
     prove p < 0, w * q > 0, level >= 0
-    mul_nonnegative(-slack, 4 * w * q - slack)
   } else if p <= 0 {
+    // Neither term is negative.
     prove level >= 0, unroot(2 * w) * f >= 0
   } else if w < 0 {
-    prove w * q < 0, level >= 0
     mul_nonnegative(slack, slack - 4 * w * q)
   } else if level < 0 {
     prove slack <= 4 * w * q
-    mul_nonnegative(slack, 4 * w * q - slack)
   }
 }
 
@@ -168,24 +147,16 @@ proof fn square_shrinks(w: Int, f: Int, p: Int, q: Int) {
   (level, slack) = (w * w + f.abs() - q * q, f.abs() - p * p)
   prove level * level - 4 * w * w * f.abs() == slack * (slack - 4 * w * q)
   if w > 0 {
-    prove f < 0, p < 0, slack <= 0
-    if slack >= 4 * w * q {
-      mul_nonnegative(-slack, slack - 4 * w * q)
-    } else {
+    if slack < 4 * w * q {
       prove level <= 2 * w * w
       unroot_keeps_order(level, 2 * w * w)
-      mul_monotonic(w * w, -f, 4 * w * w)
     }
   } else if f < 0 {
-    prove p < 0, slack <= 0, w * q >= 0, level <= 0
     mul_nonnegative(-slack, 4 * w * q - slack)
   } else if p >= 0 {
-    prove slack <= 4 * w * q
     mul_nonnegative(slack, 4 * w * q - slack)
   } else {
     prove level <= f
-    unroot_keeps_order(level, f)
-    mul_monotonic(f, 4 * w * w, f)
   }
 }
 
@@ -211,7 +182,6 @@ proof fn gap_has_ratio(a: Number, b: Number) {
     above * b.scale - b.whole * below,
   )
   prove not a.exceeds(Ratio { above, below }), b.exceeds(Ratio { above, below })
-  unfold a.is_below(b)
 }
 
 // A ratio that's at most root(f), and so close to it that it keeps the sum positive.
@@ -281,25 +251,11 @@ spec fn with_margin(a: Int, b: Int, f: Int, margin: Int) -> Ratio {
 proof fn multiple_of_root(b: Int, n: Int, square: Int) {
   require is_floor_root(n, square)
   claim unroot(b) * square <= unroot(b * n + b.abs())
-
-  if b < 0 {
-    unroot_of_product(b, n)
-    mul_monotonic(unroot(n), square, b * b)
-    unroot_keeps_order(b * n, b * n + b.abs())
-  } else {
-    unroot_of_product(b, n + 1)
-    mul_monotonic(square, unroot(n + 1), b * b)
-  }
 }
 
 proof fn steps_are_fine_enough(a: Int, c: Int, d: Int) {
   require c >= 0, d > c + 2 * c * a.abs()
   claim unroot(c - a * d) + unroot(a) * d * d < d * d
-
-  mul_nonnegative(c, a.abs())
-  prove unroot(c - a * d) + unroot(a) * d * d <= c * c + 2 * c * a.abs() * d
-  mul_monotonic(c, d, c)
-  mul_monotonic(c + 2 * c * a.abs() + 1, d, d)
 }
 
 proof fn margin_covers_rounding(w: Int, f: Int, s: Int, n: Int, d: Int) {
@@ -310,24 +266,14 @@ proof fn margin_covers_rounding(w: Int, f: Int, s: Int, n: Int, d: Int) {
 
   claim unroot(w * d + n) + s * d * d > 0
 
-  prove if s < 0 { w * d + n >= 0 } by {
-    root_scales(f, -w, d, f * d * d, -(w * d))
-    unroot_keeps_order(-(w * d), n + 1)
-  }
+  prove if s < 0 { w * d + n >= 0 } by { root_scales(f, -w, d, f * d * d, -(w * d)) }
 
   rounding_error(f, n, d)
-  mul_monotonic(2 * f.abs() + 4, excess.abs(), d)
-  prove (w * d + n) * (w * d + n) - s.abs() * d * d == excess * d + n * n - f.abs() * d * d
 }
 
 proof fn rounding_error(f: Int, n: Int, d: Int) {
   require d > 0, is_floor_root(n, f * d * d)
   claim (n * n - f.abs() * d * d).abs() <= (2 * f.abs() + 3) * d
 
-  square_keeps_sign(f, d)
   prove (n * n - f.abs() * d * d).abs() <= 2 * n.abs() + 1
-  mul_monotonic(f.abs(), f.abs() * f.abs(), d * d)
-  mul_nonnegative(f.abs(), d)
-  unroot_keeps_order(n, f.abs() * d)
-  unroot_keeps_order(n + 1, -(f.abs() * d))
 }

@@ -19,7 +19,6 @@ proof fn chord_ends(leg: Segment, center: Spot, radius: Int, along: Ratio) {
       )
     }
 
-  unfold disc_depth(spot_along(leg, along), center, radius)
   zones.chord_is_in_disc(leg, center, radius, along.above, along.below)
   between_roots(
     whole,
@@ -43,10 +42,6 @@ proof fn between_roots(whole: Int, half: Int, scale: Int, at: Ratio, slack: Int)
         at,
       )
     }
-
-  unfold Number { whole, square: -half, scale }.versus(at)
-  unfold Number { whole, square: half, scale }.versus(at)
-  zones.factor_keeps_sign(half * at.below * at.below, half, at.below * at.below)
 }
 
 proof fn band_is_two_strips(leg: Segment, segment: Segment, spacing: Int, along: Ratio) {
@@ -65,8 +60,6 @@ proof fn band_is_two_strips(leg: Segment, segment: Segment, spacing: Int, along:
   )
 
   spot = spot_along(leg, along)
-  unfold progress(dot(heading, offset), dot(heading, leg.direction()), along)
-  unfold progress(cross(heading, offset), cross(heading, leg.direction()), along)
   strips_at_spot(spot, segment, spacing, ahead, aside, square)
 }
 
@@ -93,8 +86,6 @@ proof fn strips_at_spot(
     ),
   )
 
-  unfold band_depth(spot, segment, spacing)
-  mul_nonnegative(length_squared, squared(spacing))
   numbers.versus_without_root(numbers.integer(0), ahead)
   numbers.versus_without_root(numbers.integer(length_squared), ahead)
   between_roots(
@@ -127,8 +118,6 @@ proof fn nearness_by_depth(leg: Segment, along: Ratio, segment: Segment, spacing
   claim if leg_is_near(leg, along, segment, spacing) { along.is_fraction() and depth > 0 }
   claim if along.is_fraction() and depth >= 0 { leg_is_in_reach(leg, along, segment, spacing) }
 
-  unfold leg_is_near(leg, along, segment, spacing)
-  unfold leg_is_in_reach(leg, along, segment, spacing)
   zones.zone_is_what_is_near(spot_along(leg, along), segment, spacing)
 }
 
@@ -137,11 +126,7 @@ proof fn near_leg_is_found(leg: Segment, along: Ratio, segment: Segment, spacing
     along.is_fraction() and leg.is_near(segment, spacing)
   }
 
-  unfold leg_is_near(leg, along, segment, spacing)
-  if leg_is_near(leg, along, segment, spacing) {
-    prove leg.spot(positions.fraction(along)).is_near(segment, spacing)
-    geometry.nearness_is_exact(leg, segment, spacing)
-  }
+  if leg_is_near(leg, along, segment, spacing) { geometry.nearness_is_exact(leg, segment, spacing) }
 }
 
 proof fn whole_leg_is_in_reach(leg: Segment, along: Ratio, segment: Segment, spacing: Meters) {
@@ -149,6 +134,5 @@ proof fn whole_leg_is_in_reach(leg: Segment, along: Ratio, segment: Segment, spa
   require along.is_fraction()
   claim leg_is_in_reach(leg, along, segment, spacing)
 
-  unfold leg_is_in_reach(leg, along, segment, spacing)
   zones.zone_is_convex(leg, segment, spacing, positions.fraction(along))
 }
