@@ -3,12 +3,14 @@
 import ./surd { Surd }
 
 // Items that tie stay in the order that they had.
-pub fn sorted_by<T: Copy>(items: [T], position: fn(T) -> Surd) -> List<T> {
+pub fn sorted_by<T: Copy>(take items: List<T>, position: fn(T) -> Surd) -> List<T> {
   spec positions = result.map(position)
-  claim is_permutation(result, items)
+  claim is_permutation(result, old items)
   claim every i in 0..result.size {
     every j in 0..i { positions[j].value().is_at_most(positions[i].value()) }
   }
+
+  if items.size < 2 { return items }
 
   keys = items.map(position)
   order = ascending(keys, 0, items.size)
@@ -52,6 +54,12 @@ fn ascending(keys: [Surd], start: Int, end: Int) -> List<Int> {
 fn interleaved(keys: [Surd], left: [Int], right: [Int]) -> List<Int> {
   proved require is_ascending(keys, left), is_ascending(keys, right)
   claim is_permutation(result, left + right), is_ascending(keys, result)
+
+  // Most stretches are found in route order already.
+  if (left.last(), right.first()) is (some(last), some(first))
+      and not keys[first].is_below(keys[last]) {
+    return left + right
+  }
 
   var order = List<Int>(), i = 0, j = 0
   while i < left.size or j < right.size {

@@ -76,8 +76,9 @@ pub fn review(route: Polyline, site: Site) -> Review {
   }
 
   found = check_all(route, site)
+  spec unsorted = found
   sorted = ordering.sorted_by(found, entry => entry.stretch.start)
-  proof sorting_keeps_counts(sorted, found)
+  proof sorting_keeps_counts(sorted, unsorted)
   proof passing_has_no_bends(sorted)
   locate(route, sorted)
 }

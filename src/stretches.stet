@@ -118,10 +118,10 @@ pub fn Stretch.overlap(self, other: Stretch) -> Stretch? {
 }
 
 // Returns the same positions in route order, with stretches that overlap or touch joined into one.
-pub fn merged(pieces: [Stretch]) -> List<Stretch> {
-  claim every at: Ratio { covers(result, at) == covers(pieces, at) }
+pub fn merged(take pieces: List<Stretch>) -> List<Stretch> {
+  claim every at: Ratio { covers(result, at) == covers(old pieces, at) }
   claim are_apart(result)
-  claim if have_length(pieces) { have_length(result) }
+  claim if have_length(old pieces) { have_length(result) }
 
   sorted = ordering.sorted_by(pieces, piece => piece.start)
   var joined = List<Stretch>()
