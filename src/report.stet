@@ -42,11 +42,16 @@ fn findings_section(current: Review) -> Text {
 fn listed(finding: Finding) -> Text { "  {entry(finding)}" }
 
 fn comparison_section(previous: Review, current: Review) -> Text {
-  claim result.ends_with(changes(previous.findings, current.findings).join(""))
+  spec all_rows = changes(previous.findings, current.findings)
+  claim if all_rows.size > 0 { result == comparison_title(previous) + all_rows.join("") }
 
-  title = "Since the previous proposal ({kilometers(previous.length)} km, {failures(previous)}):\n"
   rows = changes(previous.findings, current.findings)
-  title + if rows.is_empty() { "  Neither has findings.\n" } else { rows.join("") }
+  comparison_title(previous)
+    + if rows.is_empty() { "  Neither has findings.\n" } else { rows.join("") }
+}
+
+fn comparison_title(previous: Review) -> Text {
+  "Since the previous proposal ({kilometers(previous.length)} km, {failures(previous)}):\n"
 }
 
 // A row for each current finding, and then one for each previous finding that's gone.
