@@ -38,4 +38,4 @@
 - A finding is unchanged if its kind, coordinates and measures are, whatever its kilometer mark. Of the
   rest, two are one changed finding if each is the other's nearest, at any distance, among those about
   the same thing: meeting one cable, entering one anchorage, the spacing from one of them, or the bend
-  at one point. All others are new or gone.
+  at one point. All others are new or gone. A point that becomes a stretch, however short, has changed.

@@ -74,20 +74,26 @@ for `cable-spacing / sin θ` on each side, so set `exempt` to at least that: 708
 
 Every verdict comes from exact arithmetic. Only what's printed is rounded.
 
-Proved, for every input:
-- The angle between two legs is tested exactly against its limit, as a bend or as a crossing.
-- A review never passes a route that has a bend past the limit. No limit lets a route double back.
-- If a leg of the route and a leg of a cable have a point in common, the test of that pair finds it.
-  If a point is too close to any part of a leg, the test of that pair finds that too.
-- Of the contacts that were found with a cable, each crossing that passes earns one exemption, and
-  nothing else earns any. Those are just the contacts that the review accepts.
-- In a comparison, each previous finding is either gone or paired with exactly one current finding.
+The proofs hold for every route and site, once those are read, and for every run that finishes. That
+no run panics is only tested. A "point" below is one at any fraction of a leg, not just a corner.
+src/rules.stet states the rules of a review.
 
-Only tested, by worked examples and against an independent model on 2,000 small seabeds:
-- Telling a crossing from a touch, choosing its angle at a corner, and reporting it once.
-- Where close stretches and exempt stretches begin and end, that an exemption covers only its own
-  cable, and what's inside an anchorage.
-- That nothing is reported wrongly, and that findings are in route order.
+| Proved | Where the proof stops, and tests take over |
+|-|-|
+| **Bends.** Each bend past the limit is reported once, and no other is. The test is exact, and no limit lets a route double back. | The slope that's printed. |
+| **Meetings.** Each point of the route that's on a cable is in exactly one crossing, touch or overlap of that cable, even at a shared corner. No other point is in any. | Telling those three apart. |
+| **Crossing angles.** Two legs are tested exactly against the limit. A crossing only passes if every pair of legs that meet there is steep enough. | That a crossing does pass if they all are. |
+| **Exemptions.** Each crossing that passes earns one, and nothing else earns any. It ends by the time that the route first gets more than `exempt` from the crossing. | That it doesn't end sooner, and that what's exempt isn't reported. |
+| **Cable spacing.** A point that's too close to a cable is reported under that cable's name, unless the route stays within `exempt` of a steep meeting with the same cable, all the way from there. No point further away than the spacing is reported. Two legs count as near just if some of their points are. | That running at exactly the spacing passes, that a close stretch is a single finding, and "down to N m". |
+| **Anchorages.** Every point that's on an outline, or too close to one, is reported, whatever is crossed. So is every stretch that was found to be inside. | Finding what's inside, that it also counts as too close, and that nothing is reported wrongly. |
+| **Order.** Findings are in route order, by their exact starts. | The order of those that start together. |
+| **Comparison.** Each previous finding is either gone or paired with exactly one current finding. Unchanged ones are paired first. Any other pair is about the same thing, and each is the other's nearest among the rest. Two that are so, with no tie, are always paired. | Nothing says which of two equally near findings is paired. |
+| **Report.** It lists each finding once, in order, as `ok` for a steep crossing and otherwise as `FAIL`. The comparison has one rightly marked row for each current finding and each one that's gone. The report says that the route passes just if no finding fails. A review exits with 0 just if that's so and the whole report was printed. | Reading the files, which route is the previous one, each finding's wording, coordinates and meters, the count of failures, and telling exit code 1 from 2. |
 
-Reading the files, choosing which findings to pair, the printed report and the exit code are tested by
-examples. Two routes of 10,000 points, against 50,000 points of cable, took about six seconds.
+Besides worked examples, the tests compare the review with two independent models:
+- One uses floats, on 2,000 seabeds of 4 by 4 points, where shared corners and exact ties are common.
+- One uses exact fractions, on 600 such seabeds that are turned and enlarged, up to the edges of the
+  grid, and then nudged by a meter, or by one part in 10^18 of a slope. It looks at points within
+  10^-20 m on each side of where a stretch ends.
+
+Two routes of 10,000 points, against 50,000 points of cable, take six to ten seconds.
