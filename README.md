@@ -94,6 +94,6 @@ Besides worked examples, the tests compare the review with two independent model
 - One uses floats, on 2,000 seabeds of 4 by 4 points, where shared corners and exact ties are common.
 - One uses exact fractions, on 600 such seabeds that are turned and enlarged, up to the edges of the
   grid, and then nudged by a meter, or by one part in 10^18 of a slope. It looks at points within
-  10^-20 m on each side of where a stretch ends.
+  10^-38 m on each side of where a stretch ends.
 
 Two routes of 10,000 points, against 50,000 points of cable, take six to ten seconds.

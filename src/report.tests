@@ -231,3 +231,11 @@ test "a stretch beside an almost parallel cable is measured to the meter" {
       "km 0.000 to 374999.999: too close to cable A, down to 499999999 m, for 374999999 m from (-299999999, 400000000) to (0, 625000000)",
     ]
 }
+
+// The two headings have a dot product of -1, so where the exemption ends, the route is still about
+// 10^-28 m too close.
+test "a crossing that's a hair off a right angle needs an exemption past the spacing" {
+  huge = limits.replace("500", "400000000").replace("300", "400000000")
+  found = findings("-999999980 0; 0 999999981", "cable A; 0 1; -999999980 999999980", huge)
+  expect found.count(line => line.contains("down to 399999999 m, for under 1 m")) == 2
+}

@@ -277,10 +277,10 @@ fn covers(finding: Finding, at: Position) -> Bool {
   not exactly(at).is_below(finding.stretch.start) and not finding.stretch.end.is_below(exactly(at))
 }
 
-// A position on each side of `end`, less than 10^-20 m from it.
+// A position on each side of `end`, less than 10^-38 m from it.
 fn just_around(end: Surd) -> List<Position> {
   var low = exact_model.corner(end.floor())
-  for _ in 0..100 {
+  for _ in 0..160 {
     low = Position { above: low.above.mul_int(2), below: low.below.mul_int(2) }
     middle = Position { ..low, above: low.above.add_int(1) }
     if not end.is_below(exactly(middle)) { low = middle }
