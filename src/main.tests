@@ -82,3 +82,9 @@ test "a mistake names its file and line, and nothing is reviewed" with scenarios
     expect run_command("site").exit_code == 2
   })
 }
+
+test "a cable isn't lost in a comment that ends with a lone carriage return" with scenarios {
+  with_files("# cables\rcable A\r0 -10\r9000 10\r", "0 0\n9000 0", () => {
+    expect run_command("site route") == refusal("site:6: lines have to end with LF or CR LF")
+  })
+}
