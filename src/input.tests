@@ -82,3 +82,54 @@ test "a damaged site is read or refused, without a panic" (position: u16, damage
   text.insert(Int(position) % text.size, damage)
   _ = site_mistake(text)
 }
+
+// All that Unicode counts as the end of a line.
+table Ending          | text: Str {
+  lf                  | "\n"
+  cr_lf               | "\r\n"
+  cr                  | "\r"
+  vertical_tab        | "\u{b}"
+  form_feed           | "\u{c}"
+  next_line           | "\u{85}"
+  line_separator      | "\u{2028}"
+  paragraph_separator | "\u{2029}"
+}
+
+// The lines from `seam` on come from another file, which begins with a comment.
+fn spliced(lines: [Text], seam: Int, comment: Str, ending: Ending) -> Text {
+  lines[..seam].join("\n") + comment + lines[seam..].map(line => ending.text + line).join("")
+}
+
+fn point_lines(points: [(Coordinate, Coordinate)]) -> List<Text> {
+  points.map(((x, y)) => "{x} {y}")
+}
+
+test "a route is read whole or refused, however its lines end" (
+  points: List<(Coordinate, Coordinate)>,
+  seam: u16,
+  ending: Ending,
+) {
+  lines = point_lines([(0, 0), (9, 0)] + points)
+  text = spliced(lines, Int(seam) % lines.size, each("\n# more", " # more"), ending)
+  route = read_route(text) catch _ {
+    expect ending is not :lf | :cr_lf
+    return
+  }
+
+  var expected = copy lines
+  expected.dedup()
+  expect corners(route).map(((x, y)) => "{x} {y}") == expected
+}
+
+test "a site is read whole or refused, however its lines end" {
+  plain = "{limits}cable A\n0 0\n9 0\n9 9\nanchorage B\n0 0\n4 0\n4 4\n0 4\ncable C\n1 1\n2 2"
+  lines = plain.lines().map(line => "{line}")
+  ending = each(Ending.all)
+  text = spliced(lines, each(0..lines.size), each("\n# more", " # more"), ending)
+  found = read_site(text) catch _ {
+    expect ending is not :lf | :cr_lf
+    return
+  }
+
+  expect found == read_site(plain)
+}
