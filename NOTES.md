@@ -23,6 +23,8 @@
 ## Other rules
 - Coordinates are within ±1,000,000,000 m, and so are the limits on distance.
 - A comment is a line that starts with `#`, or the rest of a line from `# `. So `Roads #2` is a name.
+- Lines end with LF or CR LF. Any other line break within a line's text, such as a lone CR, is refused,
+  even in a comment.
 - No two cables have the same name, nor two anchorages. Names are case-sensitive.
 - A point that repeats the one before it is ignored. An anchorage's first corner needn't be repeated.
 - An anchorage whose edges cross or touch each other is refused. Its outline counts as inside it.

@@ -16,6 +16,10 @@ type ShapeKind = cable | anchorage
 const limit_names = ["cable-spacing", "anchorage-spacing", "exempt", "max-bend", "min-crossing"]
 const blank = ascii_set(" \t")
 
+// Some editors start a new line at these, and others don't. They're refused, since a comment would
+// otherwise swallow what looks like the lines below it.
+const other_line_ends: List<Text> = ["\r", "\u{b}", "\u{c}", "\u{85}", "\u{2028}", "\u{2029}"]
+
 pub fn read_route(text: Str) -> Polyline {
   points = content_lines(text).map(line => line.point())
   geometry.join(points)
@@ -62,6 +66,10 @@ pub fn read_site(text: Str) -> Site {
 fn content_lines(text: Str) -> List<Line> {
   var lines = List<Line>()
   for index, line in text.lines() {
+    if other_line_ends.any(end => line.trim().contains(end)) {
+      fail Mistake { line: index + 1, message: "lines have to end with LF or CR LF" }
+    }
+
     content = without_comment(line.trim_start())
     if not content.is_empty() { lines.push(Line { number: index + 1, text: content }) }
   }
