@@ -239,3 +239,14 @@ test "a crossing that's a hair off a right angle needs an exemption past the spa
   found = findings("-999999980 0; 0 999999981", "cable A; 0 1; -999999980 999999980", huge)
   expect found.count(line => line.contains("down to 399999999 m, for under 1 m")) == 2
 }
+
+// The route is in the anchorage for 1,000.5 m.
+test "a finding doesn't change when the route is extended beyond it" {
+  seabed = "anchorage R\n1000 -100\n2000 -100\n2001 100\n1000 100"
+  site = input.read_site(limits.replace("400", "0") + seabed)
+  short = review.review(input.read_route("0 0\n5000 0"), site)
+  long = review.review(input.read_route("0 0\n6000 0"), site)
+  expect changes(short.findings, long.findings) == [
+    "  unchanged  FAIL  km 1.000 to 2.001: in anchorage R, for 1001 m from (1000, 0) to (2001, 0)\n",
+  ]
+}
