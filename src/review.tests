@@ -1,8 +1,9 @@
 import big { Integer }
 import random { Rng }
 import ./angles { Slope }
+import ./comparison
 import ./exact_model { Position }
-import ./geometry { Point, max_meters }
+import ./geometry { Point, Segment, max_meters }
 import ./model { Spot, Step, cell, tiny }
 
 fn random_line(edit rng: Rng, max_corners: Int) -> Polyline {
@@ -198,6 +199,53 @@ test "a route has the same findings in reverse" (
 
   expect review(forward, site).findings.map(finding => "{finding.kind}").sorted()
     == review(backward, site).findings.map(finding => "{finding.kind}").sorted()
+}
+
+// The same line, with one more point somewhere on each leg.
+fn with_more_points(edit rng: Rng, line: Polyline) -> Polyline {
+  var points: List<Point> = [line[0].start]
+  for leg in line {
+    heading = leg.direction()
+    steps = heading.x.gcd(heading.y)
+    step = rng.between(0, steps)
+    points.push(Point {
+      x: leg.start.x + heading.x / steps * step,
+      y: leg.start.y + heading.y / steps * step,
+    })
+
+    points.push(leg.end)
+  }
+
+  geometry.join(points) else panic("it has the same ends")
+}
+
+fn in_reverse(line: Polyline) -> Polyline {
+  line.reversed().map(leg => Segment { start: leg.end, end: leg.start })
+}
+
+fn expect_unchanged(previous: [Finding], current: [Finding]) {
+  pairs = comparison.compare(previous, current)
+  expect pairs.gone == []
+  for now, partner in pairs.partners {
+    expect partner is some(was) and comparison.is_unchanged(previous[was], current[now])
+  }
+}
+
+fn expect_same_when_redrawn(edit rng: Rng, route: Polyline, site: Site) {
+  findings = review(route, site).findings
+  finer = review(with_more_points(edit rng, route), site).findings
+  expect finer.map(finding => finding.location) == findings.map(finding => finding.location)
+  expect_unchanged(findings, finer)
+  expect_unchanged(findings, review(in_reverse(route), site).findings)
+}
+
+test "no finding changes if the same route has more points, or is reversed" {
+  var rng = random.new(0)
+  if each(true, false) {
+    for_small_worlds((route, site) => expect_same_when_redrawn(edit rng, route, site))
+  } else {
+    for_large_worlds((route, site) => expect_same_when_redrawn(edit rng, route, site))
+  }
 }
 
 // Turns a small world, enlarges it `scale` times and moves it. The turn is by an angle of a
