@@ -35,7 +35,8 @@
 - Bends that pass aren't listed. The route isn't checked against itself.
 - Findings are ordered by where they start. Ties go bends first, then cables, then anchorages, each in
   the site file's order.
-- "Down to N m" is a stretch's least distance, rounded down. Other meters are rounded to the nearest.
+- "Down to N m" is a stretch's least distance, rounded down. Other meters are rounded to the nearest,
+  and a half goes up. So does a length or a kilometer mark that's within about 0.1 mm of a half.
 - The previous route is reviewed against today's site and limits, and doesn't affect the verdict.
 - A finding is unchanged if its kind, coordinates and measures are, whatever its kilometer mark. Of the
   rest, two are one changed finding if each is the other's nearest, at any distance, among those about

@@ -56,4 +56,10 @@ fn Ruler.meters_into(self, index: Int, position: Surd) -> F64 {
   position.plus(-index).to_float() * @lengths[index]
 }
 
-fn whole_meters(meters: F64) -> Int { meters.round().to_int() else panic("a length fits an Int") }
+// Round coordinates often give a length that ends in exactly a half, which has to go up whichever
+// way the floats have erred. This is far above their error, and isn't a round number itself.
+const rounding_margin = 0.00009731
+
+fn whole_meters(meters: F64) -> Int {
+  (meters + rounding_margin).round().to_int() else panic("a length fits an Int")
+}
