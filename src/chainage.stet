@@ -1,5 +1,5 @@
 // Turns exact stretches into the whole meters that a report shows. No verdict depends on these.
-import ./geometry { Point, Polyline, dot }
+import ./geometry { Point, Polyline, Segment, dot }
 import ./stretches { Stretch }
 import ./surd { Surd }
 
@@ -30,14 +30,15 @@ pub fn Ruler.locate(self, stretch: Stretch) -> Location {
 
 fn Ruler.mark(self, position: Surd) -> Mark {
   index = @leg_at(position)
-  leg = @route[index]
-  fraction = position.plus(-index)
-  point = Point {
+  point = rounded_point(@route[index], position.plus(-index))
+  Mark { point, chainage: whole_meters(@starts[index] + @meters_into(index, position)) }
+}
+
+pub fn rounded_point(leg: Segment, fraction: Surd) -> Point {
+  Point {
     x: leg.start.x + fraction.times(leg.direction().x).round(),
     y: leg.start.y + fraction.times(leg.direction().y).round(),
   }
-
-  Mark { point, chainage: whole_meters(@starts[index] + @meters_into(index, position)) }
 }
 
 // Adds up the stretch's own legs, so that its rounding doesn't depend on the route before it.

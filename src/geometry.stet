@@ -68,7 +68,7 @@ pub fn Segment.is_near_point(self, point: Point, distance: Meters) -> Bool {
 
 // Returns true if some point of this segment is less than `distance` from some point of `other`.
 pub fn Segment.is_near(self, other: Segment, distance: Meters) -> Bool {
-  if @box_gap(other) >= distance { return false }
+  if @box_gap(other.start, other.end) >= distance { return false }
 
   @is_near_point(other.start, distance)
     or @is_near_point(other.end, distance)
@@ -77,13 +77,10 @@ pub fn Segment.is_near(self, other: Segment, distance: Meters) -> Bool {
     or (distance > 0 and @shared_with(other) is not none)
 }
 
-// The gap between the segments' bounding boxes, along the axis where it's wider. Most pairs are far
-// apart, and this shows it without multiplying.
-fn Segment.box_gap(self, other: Segment) -> Int {
-  max(
-    range_gap(@start.x, @end.x, other.start.x, other.end.x),
-    range_gap(@start.y, @end.y, other.start.y, other.end.y),
-  )
+// The gap between this segment's bounding box and that of two points, along the axis where it's
+// wider. Most pairs are far apart, and this shows it without multiplying.
+pub fn Segment.box_gap(self, a: Point, b: Point) -> Int {
+  max(range_gap(@start.x, @end.x, a.x, b.x), range_gap(@start.y, @end.y, a.y, b.y))
 }
 
 fn range_gap(a1: Coordinate, a2: Coordinate, b1: Coordinate, b2: Coordinate) -> Int {

@@ -2,6 +2,7 @@
 part proofs/spacing
 
 import big { Integer }
+import ./chainage { rounded_point }
 import ./geometry { Meters, Point, Polyline, Segment, Spot, cross, dot, squared }
 import ./numbers { Number, Ratio, depth_between }
 import ./positions { is_in_reach, is_near, leg_is_in_reach, leg_is_near, spot_along }
@@ -93,10 +94,17 @@ fn is_wholly_close(leg: Segment, segment: Segment, spacing: Meters) -> Bool {
 pub fn clearance(route: Polyline, stretch: Stretch, line: Polyline, spacing: Meters) -> Meters {
   var widest = spacing
   for index in stretch.start.floor()..min(stretch.end.floor() + 1, route.size) {
+    leg = route[index]
+    piece = stretch.on_leg(-index).overlap(Stretch.whole_leg()) else continue
+    (from, to) = (rounded_point(leg, piece.start), rounded_point(leg, piece.end))
     for segment in line {
+      // A long leg is near many segments that this piece isn't. Its ends are rounded, so a gap of
+      // just `widest` isn't enough.
+      if segment.box_gap(from, to) > widest { continue }
+
       widest = widest_passing(widest, distance => {
-        part = close_part(route[index], segment, distance) else return true
-        part.on_leg(index).overlap(stretch) is none
+        part = close_part(leg, segment, distance) else return true
+        part.overlap(piece) is none
       })
     }
   }

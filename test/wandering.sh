@@ -13,12 +13,12 @@ check() {
 
 # Each heading is 5 m long.
 for heading in '5 0' '0 -5' '-3 4'; do
-  echo "$heading" | awk '{ print 0, 0; print $1 * 200000, $2 * 200000 }' > straight
+  echo "$heading" | awk '{ print 0, 0; print $1 * 400000, $2 * 400000 }' > straight
   for least in 440 0; do
     echo "$heading" | awk -v least="$least" '{
       for (i = 0; i <= 50000; i++) {
         aside = int((least + (560 - least) * cos(i * 3.141592654 / 50) ^ 2) / 5)
-        print $1 * i * 4 - $2 * aside, $2 * i * 4 + $1 * aside
+        print $1 * i * 8 - $2 * aside, $2 * i * 8 + $1 * aside
       }
     }' > wandering
     check wandering straight "$least"

@@ -145,7 +145,7 @@ proof fn near_pair_is_found(
 
 proof fn boxes_are_near(a: Segment, b: Segment, distance: Meters, n: Int, m: Int, d: Int) {
   require d > 0, 0 <= n <= d, 0 <= m <= d, are_within(a, b, distance, n, m, d)
-  claim a.box_gap(b) < distance
+  claim a.box_gap(b.start, b.end) < distance
 
   ranges_are_near(a.start.x, a.end.x, b.start.x, b.end.x, distance, n, m, d)
   ranges_are_near(a.start.y, a.end.y, b.start.y, b.end.y, distance, n, m, d)
