@@ -2,9 +2,11 @@
 import cli
 import io
 import system
+import ./geometry { Polyline }
 import ./input { Mistake }
 import ./report
-import ./review { review }
+import ./review { Review, review }
+import ./site { Site }
 
 // Checks a proposed cable route against existing cables and anchorages. Exits with 0 if the route
 // passes, 1 if it fails, and 2 if it couldn't be reviewed.
@@ -28,6 +30,20 @@ fn load<T: Owned>(file: cli.File, parse: fn(Str) -> T fails Mistake) -> T {
   }
 }
 
+fn load_site(file: cli.File) -> Site { load(file, input.read_site) }
+
+fn load_route(file: cli.File) -> Polyline { load(file, input.read_route) }
+
+fn review_file(file: cli.File, site: Site) -> Review {
+  claim if succeeds {
+    any load_route(from) returned route {
+      identical(from, file) and identical(result, review(route, site))
+    }
+  }
+
+  review(load_route(file), site)
+}
+
 // Prints the report, and returns true if the route passes.
 fn run(options: Options) -> Bool {
   // What's printed is the whole report, on the review whose verdict is returned.
@@ -37,16 +53,34 @@ fn run(options: Options) -> Bool {
     }
   }
 
-  site = load(options.site, input.read_site)
-  current = review(load(options.route, input.read_route), site)
-  previous = options.previous.map(file => review(load(file, input.read_route), site))
+  // The report is on the routes that were named, each in its role, against all of the site.
+  claim before report.render(limits, reviewed, earlier) {
+    any load_site(from) returned loaded {
+      identical(from, options.site)
+        and limits == loaded.limits
+        and (any review_file(file, against) returned found {
+          identical((file, against, found), (options.route, loaded, reviewed))
+        })
+        and match (options.previous, earlier) {
+          (some(named), some(before)) => any review_file(file, against) returned found {
+            identical((file, against, found), (named, loaded, before))
+          }
+          (none, none) => true
+          else => false
+        }
+    }
+  }
+
+  site = load_site(options.site)
+  current = review_file(options.route, site)
+  previous = options.previous.map(file => review_file(file, site))
   io.write_stdout(report.render(site.limits, current, previous))
   current.passes()
 }
 
 fn main() -> u8 {
   // Apart from --help, only a route that passes exits with 0.
-  claim if run called { (result == 0) == (run returned true) }
+  claim (result == 0) == ((run returned true) or (cli.report returned 0))
 
   options = cli.read<Options>("cable-review") catch e { return cli.report(e) }
   passes = run(options) catch e {

@@ -39,7 +39,11 @@ fn findings_section(current: Review) -> Text {
   "Findings, in route order:\n" + current.findings.map(listed).join("")
 }
 
-fn listed(finding: Finding) -> Text { "  {entry(finding)}" }
+fn listed(finding: Finding) -> Text {
+  claim result == "  " + entry(finding)
+
+  "  {entry(finding)}"
+}
 
 fn comparison_section(previous: Review, current: Review) -> Text {
   spec all_rows = changes(previous.findings, current.findings)
