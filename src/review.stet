@@ -197,13 +197,16 @@ fn check_cable(route: Polyline, cable: Cable, limits: Limits) -> List<Entry> {
 }
 
 fn check_spacing(route: Polyline, cable: Cable, limits: Limits, exempt: [Stretch]) -> List<Entry> {
-  proved require every at: Ratio {
-    if stretches.covers(exempt, at) { may_be_exempt(route, at, cable, limits) }
+  claim every at: Ratio {
+    if is_near(route, at, cable.legs, limits.cable_spacing) and not stretches.covers(exempt, at) {
+      any entry in result { entry.stretch.has(at) }
+    }
   }
 
-  claim reports_spacing(result, route, cable, limits)
   claim every entry in result {
-    entry.kind is :near_cable(_, _) and entry.is_caused_by(cable, route, limits)
+    entry.kind is :near_cable(name, _)
+      and name == cable.name
+      and entry.is_caused_by(cable, route, limits)
   }
 
   close = spacing.close_stretches(route, cable.legs, limits.cable_spacing)

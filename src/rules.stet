@@ -25,28 +25,42 @@ pub spec fn Kind.is_meeting_with(self, name: Text) -> Bool {
 }
 
 // Only a steep meeting with this very cable can excuse a position that's too close to it.
-spec fn may_be_exempt(route: Polyline, at: Ratio, cable: Cable, limits: Limits) -> Bool {
-  any crossing: Ratio {
-    meets(route, crossing, cable.legs)
-      and is_steep(route, crossing, cable.legs, limits.min_crossing)
-      and exemptions.stays_within(route, crossing, at, limits.exempt)
-  }
+spec fn may_excuse(
+  route: Polyline,
+  crossing: Ratio,
+  at: Ratio,
+  cable: Cable,
+  limits: Limits,
+) -> Bool {
+  meets(route, crossing, cable.legs)
+    and is_steep(route, crossing, cable.legs, limits.min_crossing)
+    and exemptions.stays_within(route, crossing, at, limits.exempt)
 }
 
 spec fn breaks_spacing(route: Polyline, at: Ratio, cable: Cable, limits: Limits) -> Bool {
   opaque
 
   is_near(route, at, cable.legs, limits.cable_spacing)
-    and not may_be_exempt(route, at, cable, limits)
+    and not any crossing: Ratio { may_excuse(route, crossing, at, cable, limits) }
 }
 
 spec fn reports_spacing(entries: [Entry], route: Polyline, cable: Cable, limits: Limits) -> Bool {
   every at: Ratio {
-    if breaks_spacing(route, at, cable, limits) {
-      any entry in entries {
-        entry.kind is :near_cable(name, _) and name == cable.name and entry.stretch.has(at)
-      }
+    if is_near(route, at, cable.legs, limits.cable_spacing) {
+      any entry in entries { entry.answers_for(at, cable, route, limits) }
     }
+  }
+}
+
+// It reports a position as too close, or it's the crossing that excuses it. A touch can be steep
+// too, but excuses nothing.
+spec fn Entry.answers_for(self, at: Ratio, cable: Cable, route: Polyline, limits: Limits) -> Bool {
+  match @kind {
+    :near_cable(name, _) => name == cable.name and @stretch.has(at)
+    :steep_crossing(name, _) => name == cable.name and any crossing: Ratio {
+      @stretch.has(crossing) and may_excuse(route, crossing, at, cable, limits)
+    }
+    else => false
   }
 }
 
