@@ -2,14 +2,21 @@
 
 ## Open questions
 - **How is the exempt stretch measured?** It runs both ways from the crossing, until the route first
-  gets more than `exempt` meters from it in a straight line. That can be decided exactly. Where the
-  route bends within the stretch, it's a little more than `exempt` meters of cable.
+  gets more than `exempt` meters from it in a straight line. That can be decided exactly. But it puts no
+  limit on the cable laid inside that circle: with `exempt 750`, a route that crosses and then coils
+  10 km within 450 m of the cable passes. Measuring along the route would stop that, but not exactly.
+- **Should bends that are close together add up?** Each corner is judged alone. So with `max-bend 1/2`,
+  a U-turn that's 9 m wide passes, if it's drawn with eight corners. Stopping that needs a new limit,
+  such as a least distance between corners.
 - **How long must a close stretch be to count?** The brief speaks of "long stretches", but also tests
   the spacing "everywhere else". Any length fails, and the report gives the length.
 - **What's the angle of a crossing at a corner?** The shallowest between any leg of the route and any
-  leg of the cable that meet there.
+  leg of the cable that meet there, taken as endless lines. So two legs that leave the corner 140°
+  apart count as 40°. Taking them as 140° would pass more crossings.
 - **May the route share a landing point with a cable?** No. Meeting a cable without passing to its
   other side fails and earns no exemption, at the end of either one too.
+- **May a name end in two numbers?** Yes, as in `cable Link 2 1998`. So a first point that's typed on
+  the `cable` line becomes part of the name, and that leg isn't checked. Such names could be refused.
 
 ## Rules that must always hold
 1. Every place where the route meets a cable is reported, and only once, even at a shared corner.

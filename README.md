@@ -80,15 +80,15 @@ src/rules.stet states the rules of a review.
 
 | Proved | Where the proof stops, and tests take over |
 |-|-|
-| **Bends.** Each bend past the limit is reported once, and no other is. The test is exact, and no limit lets a route double back. | The slope that's printed. |
+| **Bends.** Each bend past the limit is reported once, and no other is. The test is exact, and no limit lets one corner turn past a right angle. | The slope that's printed. |
 | **Meetings.** Each point of the route that's on a cable is in exactly one crossing, touch or overlap of that cable, even at a shared corner. No other point is in any. | Telling those three apart. |
 | **Crossing angles.** Two legs are tested exactly against the limit. A crossing only passes if every pair of legs that meet there is steep enough. | That a crossing does pass if they all are. |
 | **Exemptions.** Each crossing that passes earns one, and nothing else earns any. It ends by the time that the route first gets more than `exempt` from the crossing. | That it doesn't end sooner, and that what's exempt isn't reported. |
-| **Cable spacing.** A point that's too close to a cable is reported under that cable's name, unless the route stays within `exempt` of a steep meeting with the same cable, all the way from there. No point further away than the spacing is reported. Two legs count as near just if some of their points are. | That running at exactly the spacing passes, that a close stretch is a single finding, and "down to N m". |
+| **Cable spacing.** A point that's too close to a cable is reported under that cable's name, unless the route stays within `exempt` of a crossing of the same cable that's reported as `ok`, all the way from there. No point further away than the spacing is reported. Two legs count as near just if some of their points are. | That running at exactly the spacing passes, that a close stretch is a single finding, and "down to N m". |
 | **Anchorages.** Every point that's on an outline, or too close to one, is reported, whatever is crossed. So is every stretch that was found to be inside. | Finding what's inside, that it also counts as too close, and that nothing is reported wrongly. |
 | **Order.** Findings are in route order, by their exact starts. | The order of those that start together. |
 | **Comparison.** Each previous finding is either gone or paired with exactly one current finding. Unchanged ones are paired first. Any other pair is about the same thing, and each is the other's nearest among the rest. Two that are so, with no tie, are always paired. | Nothing says which of two equally near findings is paired. |
-| **Report.** It lists each finding once, in order, as `ok` for a steep crossing and otherwise as `FAIL`. The comparison has one rightly marked row for each current finding and each one that's gone. The report says that the route passes just if no finding fails. A review exits with 0 just if that's so and the whole report was printed. | Reading the files, which route is the previous one, each finding's wording, coordinates and meters, the count of failures, and telling exit code 1 from 2. |
+| **Report.** It's of the route and the previous route that were named, against the site that was named. It lists each finding once, in order, as `ok` for a steep crossing and otherwise as `FAIL`. The comparison has one rightly marked row for each current finding and each one that's gone. The report says that the route passes just if no finding fails. A review exits with 0 just if that's so and the whole report was printed. | Reading the files, each finding's wording, coordinates and meters, the count of failures, and telling exit code 1 from 2. |
 
 Besides worked examples, the tests compare the review with two independent models:
 - One uses floats, on 2,000 seabeds of 4 by 4 points, where shared corners and exact ties are common.
@@ -96,4 +96,6 @@ Besides worked examples, the tests compare the review with two independent model
   grid, and then nudged by a meter, or by one part in 10^18 of a slope. It looks at points within
   10^-38 m on each side of where a stretch ends.
 
-Two routes of 10,000 points, against 50,000 points of cable, take six to ten seconds.
+Two routes of 10,000 points, against 50,000 points of cable, take six to ten seconds. The time grows
+with the route's points times the site's. It also grows with the square of one anchorage's corners,
+and of the findings: 50,000 corners or 10,000 crossings add about five seconds.
