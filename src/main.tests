@@ -9,9 +9,11 @@ const heading_limits = """
   Slopes:  bends at most 3/4, crossings at least 3/4
   """
 
-fn with_files(seabed: Str, route: Str, scene: fn()) {
+fn with_files(seabed: Str, route: Str, scene: fn()) { with_site(limits + seabed, route, scene) }
+
+fn with_site(site: Str, route: Str, scene: fn()) {
   scenarios.run(main, autostart: false, () => {
-    write_file("site", "{limits}{seabed}")
+    write_file("site", site)
     write_file("route", route)
     scene()
   })
@@ -86,5 +88,50 @@ test "a mistake names its file and line, and nothing is reviewed" with scenarios
 test "a cable isn't lost in a comment that ends with a lone carriage return" with scenarios {
   with_files("# cables\rcable A\r0 -10\r9000 10\r", "0 0\n9000 0", () => {
     expect run_command("site route") == refusal("site:6: lines have to end with LF or CR LF")
+  })
+}
+
+const island_limits =
+  "cable-spacing 500\nanchorage-spacing 1000\nexempt 750\nmax-bend 1/2\nmin-crossing 1/1\n"
+
+const point_in_name = "a name can't end in a point: points belong on the lines below"
+
+test "a cable's first point isn't lost in its name" with scenarios {
+  seabed = "cable Power Link 4000 -900\n9000 900\n9000 6000\n"
+  with_site(island_limits + seabed, "0 0\n12000 0\n", () => {
+    expect run_command("site route") == refusal("site:6: {point_in_name}")
+  })
+}
+
+test "an anchorage's first corner isn't lost in its name" with scenarios {
+  seabed = "\nanchorage Outer Roads 6000,-500 # south corner\n8000 2000\n6000 4000\n4000 2000\n"
+  with_site(island_limits + seabed, "0 0\n12000 0\n", () => {
+    expect run_command("site route") == refusal("site:7: {point_in_name}")
+  })
+}
+
+const island_heading = """
+  Spacing: 500 m from cables, 1000 m from anchorages, exempt for 750 m around a crossing that passes
+  Slopes:  bends at most 1/2, crossings at least 1/1
+  """
+
+test "a name may have numbers that aren't a point at its end" with scenarios {
+  seabed = "cable SEA-ME-WE 3\n3000 -4000\n3000 4000\n"
+    + "cable Link 2 (1998) # repaired 2004 2011\n6000 -4000\n6000 4000\n"
+    + "anchorage Roads #2 1998\n9000 600\n10000 600\n10000 2000\n9000 2000\n"
+  stdout = """
+    Route:   12.000 km
+    {island_heading}
+
+    Findings, in route order:
+      ok    km 3.000: steep crossing of cable SEA-ME-WE 3, slope 1/0 (90.0°), at (3000, 0)
+      ok    km 6.000: steep crossing of cable Link 2 (1998), slope 1/0 (90.0°), at (6000, 0)
+      FAIL  km 8.200 to 10.800: too close to anchorage Roads #2 1998, down to 600 m, for 2600 m from (8200, 0) to (10800, 0)
+
+    The route FAILS, with 1 failing finding.
+
+    """
+  with_site(island_limits + seabed, "0 0\n12000 0\n", () => {
+    expect run_command("site route") == CommandResult { exit_code: 1, stdout }
   })
 }
