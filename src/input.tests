@@ -133,3 +133,50 @@ test "a site is read whole or refused, however its lines end" {
 
   expect found == read_site(plain)
 }
+
+const point_in_name = "a name can't end in a point: points belong on the lines below"
+
+table Gap         | text: Str {
+  space           | " "
+  tab             | "\t"
+  comma           | ","
+  comma_and_space | ", "
+  wide_comma      | " \t,  "
+}
+
+test "no point that could be read on its own line is lost on a name's line" (
+  point: Point,
+  before: Gap,
+  between: Gap,
+) {
+  heading = "{limits}{each("cable", "anchorage")} {each("", "A", "Link 2", "Roads #2")}"
+  rest = "{point.x}{between.text}{point.y}{each("", " # first")}\n0 0\n4 0\n0 4"
+  expect read_route(rest)[0].start == point
+  expect site_mistake(heading + before.text + rest) == "6: {point_in_name}"
+}
+
+table Word  | text: Str                   | is_whole_number: Bool {
+  zero      | "0"                         | true
+  year      | "1998"                      | true
+  padded    | "007"                       | true
+  negative  | "-900"                      | true
+  positive  | "+900"                      | true
+  off_grid  | "1000000001"                | true
+  huge      | "-123456789012345678901234" | true
+  plain     | "Link"                      | false
+  bracketed | "(1998)"                    | false
+  numbered  | "#2"                        | false
+  dash      | "-"                         | false
+  two_signs | "+-9"                       | false
+  years     | "1998-99"                   | false
+  decimal   | "2.5"                       | false
+  serial    | "123456789012345678901234b" | false
+}
+
+test "a name is refused just if its last two words are whole numbers" (words: List<(Word, Gap)>) {
+  name = "A " + words.map(((word, gap)) => word.text + gap.text).join("")
+  ends_in_point = words.last_items(2).count(((word, _)) => word.is_whole_number) == 2
+  comment = each("", " # laid", " # 2004 2011")
+  expect site_mistake("{limits}{each("cable", "anchorage")} {name}{comment}\n0 0\n4 0\n0 4")
+    == if ends_in_point { "6: {point_in_name}" } else { "accepted" }
+}
