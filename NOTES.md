@@ -15,8 +15,6 @@
   apart count as 40°. Taking them as 140° would pass more crossings.
 - **May the route share a landing point with a cable?** No. Meeting a cable without passing to its
   other side fails and earns no exemption, at the end of either one too.
-- **May a name end in two numbers?** Yes, as in `cable Link 2 1998`. So a first point that's typed on
-  the `cable` line becomes part of the name, and that leg isn't checked. Such names could be refused.
 
 ## Rules that must always hold
 1. Every place where the route meets a cable is reported, and only once, even at a shared corner.
@@ -26,6 +24,7 @@
    is reported, and no part that keeps its distance is.
 5. Findings come in route order, and a route with a failing finding never passes.
 6. The comparison accounts for each finding of both proposals exactly once.
+7. A site with a name that ends in a point is refused, never reviewed.
 
 ## Other rules
 - Coordinates are within ±1,000,000,000 m, and so are the limits on distance.

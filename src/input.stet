@@ -15,6 +15,7 @@ type ShapeKind = cable | anchorage
 
 const limit_names = ["cable-spacing", "anchorage-spacing", "exempt", "max-bend", "min-crossing"]
 const blank = ascii_set(" \t")
+const blank_or_comma = ascii_set(" \t,")
 
 // Some editors start a new line at these, and others don't. They're refused, since a comment would
 // otherwise swallow what looks like the lines below it.
@@ -130,7 +131,24 @@ fn Line.name(self) -> Text {
     fail @mistake("a name can't hold control characters")
   }
 
+  if ends_in_point(name) {
+    fail @mistake("a name can't end in a point: points belong on the lines below")
+  }
+
   name
+}
+
+// This takes more for a point than `parse_point` does, so that one with a stray comma or too many
+// digits isn't lost in a name either.
+fn ends_in_point(name: Str) -> Bool {
+  words = name.split_in(blank_or_comma).filter(word => not word.is_empty())
+  words.last_items(2) is [x, y] and is_whole_number(x) and is_whole_number(y)
+}
+
+// It needn't fit an Int.
+fn is_whole_number(word: Str) -> Bool {
+  _ = word.parse_int() catch e { return e is not :malformed }
+  true
 }
 
 fn Line.meters(self) -> Meters {
