@@ -135,3 +135,72 @@ test "a name may have numbers that aren't a point at its end" with scenarios {
     expect run_command("site route") == CommandResult { exit_code: 1, stdout }
   })
 }
+
+const power_link = "cable Power Link\n-5000 0\n5000 0\n"
+
+fn expect_report(route: Str, length: Str, rows: [Str], passes: Bool) {
+  verdict = if passes { "The route passes." } else { "The route FAILS, with 1 failing finding." }
+  listing = "Findings, in route order:\n  {rows.join("\n  ")}"
+  with_site(island_limits + power_link, route, () => {
+    expect run_command("site route") == CommandResult {
+      exit_code: if passes { 0 } else { 1 },
+      stdout: "Route:   {length} km\n{island_heading}\n\n{listing}\n\n{verdict}\n",
+    }
+  })
+}
+
+test "an exemption doesn't cover a route that winds to and fro in its circle" with scenarios {
+  route = "0 -2000\n0 10\n10 30\n20 40\n40 50\n"
+    + "540 50\n560 60\n570 70\n580 90\n580 100\n570 120\n560 130\n540 140\n"
+    + "-540 140\n-560 150\n-570 160\n-580 180\n-580 190\n-570 210\n-560 220\n-540 230\n"
+    + "540 230\n560 240\n570 250\n580 270\n580 280\n570 300\n560 310\n540 320\n"
+    + "40 320\n20 330\n10 340\n0 360\n0 2000\n"
+  rows = [
+    "ok    km 2.000: steep crossing of cable Power Link, slope 1/0 (90.0°), at (0, 0)",
+    "FAIL  km 2.032 to 5.811: too close to cable Power Link, down to 30 m, for 3779 m from (10, 30) to (0, 500)",
+  ]
+  expect_report(route, "7.311", rows, passes: false)
+}
+
+const turn_at_limit = "-1000 -2100\n0 -100\n0 100\n25 200\n1025 2200\n"
+
+test "an exemption goes on through bends that add up to exactly max-bend" with scenarios {
+  rows = ["ok    km 2.336: steep crossing of cable Power Link, slope 1/0 (90.0°), at (0, 0)"]
+  expect_report(turn_at_limit, "4.775", rows, passes: true)
+}
+
+test "an exemption ends where bends add up to just past max-bend" with scenarios {
+  stdout = """
+    Route:   4.776 km
+    {island_heading}
+
+    Findings, in route order:
+      ok    km 2.336: steep crossing of cable Power Link, slope 1/0 (90.0°), at (0, 0)
+      FAIL  km 2.539 to 2.875: too close to cable Power Link, down to 200 m, for 335 m from (25, 200) to (175, 500)
+
+    Since the previous proposal (4.775 km, 0 failing findings):
+      unchanged  ok    km 2.336: steep crossing of cable Power Link, slope 1/0 (90.0°), at (0, 0)
+      new        FAIL  km 2.539 to 2.875: too close to cable Power Link, down to 200 m, for 335 m from (25, 200) to (175, 500)
+
+    The route FAILS, with 1 failing finding.
+
+    """
+  with_site(island_limits + power_link, turn_at_limit.replace("1025", "1026"), () => {
+    write_file("before", turn_at_limit)
+    expect run_command("site route --previous before") == CommandResult { exit_code: 1, stdout }
+  })
+}
+
+test "an exemption ends at a turn before the crossing, and doesn't start again" with scenarios {
+  route = "-150 -2000\n-150 -350\n-100 -250\n-50 -200\n0 -100\n0 2000\n"
+  rows = [
+    "FAIL  km 1.500 to 1.833: too close to cable Power Link, down to 200 m, for 333 m from (-150, -500) to (-50, -200)",
+    "ok    km 2.044: steep crossing of cable Power Link, slope 1/0 (90.0°), at (0, 0)",
+  ]
+  expect_report(route, "4.044", rows, passes: false)
+}
+
+test "each side of an exemption at a corner goes by its own leg" with scenarios {
+  rows = ["ok    km 2.336: steep crossing of cable Power Link, slope 2/1 (63.4°), at (0, 0)"]
+  expect_report("1000 -2100\n0 -100\n0 0\n100 200\n2100 2200\n", "5.388", rows, passes: true)
+}
