@@ -160,8 +160,9 @@ fn is_counterclockwise(a: Arrow, b: Arrow, c: Arrow) -> Bool {
   [a.cross(b), b.cross(c), c.cross(a)].count(turn => turn.sign() > 0) >= 2
 }
 
-// 1 inside an exempt stretch, 0 on the rim of its circle, and -1 where the route isn't exempt.
-pub fn depth_exempt(route: [Segment], at: Position, met: [Meeting], radius: Int) -> Int {
+// 1 inside an exempt stretch, 0 on the rim of its circle or at the corner that ends it, and -1 where
+// the route isn't exempt.
+pub fn depth_exempt(route: [Segment], at: Position, met: [Meeting], radius: Int, max_bend: Slope) -> Int {
   var deepest = -1
   for crossing in met.filter(meeting => meeting.verdict == "steep") {
     center = crossing.first
@@ -169,11 +170,28 @@ pub fn depth_exempt(route: [Segment], at: Position, met: [Meeting], radius: Int)
       .filter(between => between.is_before(at) != between.is_before(center))
       .any(between => depth_in_circle(route, between, center, radius) < 0)
     if not has_left_circle {
-      deepest = max(deepest, depth_in_circle(route, at, center, radius))
+      on_heading = depth_on_heading(route, at, center, max_bend)
+      deepest = max(deepest, min(depth_in_circle(route, at, center, radius), on_heading))
     }
   }
 
   deepest
+}
+
+// Coming from `center`, this is 1 before the first corner beyond which the route heads more than
+// `limit` away from how it set out, 0 at that corner, and -1 after it.
+fn depth_on_heading(route: [Segment], at: Position, center: Position, limit: Slope) -> Int {
+  way = if center.is_before(at) { 1 } else { -1 }
+  corners = List.filled_by(route.size + 1, i => i)
+  ahead = if way > 0 {
+    corners.filter(i => center.is_before(corner(i)))
+  } else {
+    corners.filter(i => corner(i).is_before(center)).reversed()
+  }
+
+  legs = ahead.map(i => route[min(i, i - way)])
+  turned = legs.find_where(leg => is_sharp(legs[0], leg, limit)) else return 1
+  way * at.below.mul_int(ahead[turned - 1]).compare(at.above)
 }
 
 fn depth_in_circle(route: [Segment], at: Position, center: Position, radius: Int) -> Int {

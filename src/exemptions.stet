@@ -2,6 +2,7 @@
 part proofs/exemptions
 
 import big { Integer }
+import ./angles { Slope }
 import ./contacts { Contact }
 import ./geometry { Meters, Part, Polyline, Spot, cross, dot }
 import ./numbers { Ratio }
@@ -34,6 +35,27 @@ spec fn is_in_circle(route: Polyline, at: Ratio, center: Spot, radius: Int) -> B
   }
 }
 
+// All the way from `crossing` to `at`, the route heads at most `max_bend` away from the leg that
+// reaches `crossing` on that side.
+pub spec fn keeps_heading(route: Polyline, crossing: Ratio, at: Ratio, max_bend: Slope) -> Bool {
+  opaque
+
+  every own in 0..route.size {
+    every other in 0..route.size {
+      if goes_by(crossing, own, other, at) {
+        angles.bend(route[own].direction(), route[other].direction()).is_at_most(max_bend)
+      }
+    }
+  }
+}
+
+// The way from `from` to `to` sets out along leg `first`, and later takes some length of leg `then`.
+spec fn goes_by(from: Ratio, first: Int, then: Int, to: Ratio) -> Bool {
+  (start, end) = (from.minus(first), to.minus(then))
+  (first < then and 0 <= start.above < start.below and end.above > 0)
+    or (then < first and 0 < start.above <= start.below and end.above < end.below)
+}
+
 // `met` is the route's contacts with that cable.
 pub fn earned(route: Polyline, met: [Contact], limits: Limits) -> List<Stretch> {
   // Each crossing that passes earns one exemption, and nothing else earns any.
@@ -56,6 +78,7 @@ pub fn earned(route: Polyline, met: [Contact], limits: Limits) -> List<Stretch> 
       any contact in met {
         contact.manner.is_steep_crossing(limits.min_crossing)
           and stays_within(route, contact.position(), at, limits.exempt)
+          and keeps_heading(route, contact.position(), at, limits.max_bend)
       }
     }
   }

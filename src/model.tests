@@ -62,12 +62,14 @@ pub fn distance_to_line(spot: Spot, line: [Spot]) -> F64 {
 pub fn sharp_corners(route: [Spot], limit: F64) -> List<F64> {
   var found = List<F64>()
   for i in 1..route.size - 1 {
-    turn = counterclockwise(bearing(route[i - 1], route[i]), bearing(route[i], route[i + 1]))
-    if min(turn, tau - turn) > limit + tiny { found.push(F64(i)) }
+    turn = angle_between(bearing(route[i - 1], route[i]), bearing(route[i], route[i + 1]))
+    if turn > limit + tiny { found.push(F64(i)) }
   }
 
   found
 }
+
+fn angle_between(a: F64, b: F64) -> F64 { min(counterclockwise(a, b), counterclockwise(b, a)) }
 
 fn counterclockwise(from: F64, to: F64) -> F64 {
   if to < from { to - from + tau } else { to - from }
@@ -117,15 +119,19 @@ fn verdict_at(steps: [Step], i: Int, cable: [Spot], min_angle: F64) -> Text {
 }
 
 // How far inside an exempt stretch each step is. That's below 0 for a step that isn't exempt.
-pub fn exempt_depths(steps: [Step], met: [Meeting], radius: F64) -> List<F64> {
+pub fn exempt_depths(steps: [Step], met: [Meeting], radius: F64, max_bend: F64) -> List<F64> {
   var depths = List.filled(steps.size, -F64.infinity())
   for crossing in met.filter(meeting => meeting.verdict == "steep") {
     for way in [-1, 1] {
       var i = crossing.first
+      heading = bearing(steps[i].spot, steps[i + way].spot)
       while 0 <= i < steps.size {
         away = distance(steps[i].spot, steps[crossing.first].spot)
         if away > radius + tiny { break }
-        depths[i] = max(depths[i], radius - away)
+        turns_away = steps.get(i + way) is some(next)
+          and angle_between(heading, bearing(steps[i].spot, next.spot)) > max_bend + tiny
+        depths[i] = max(depths[i], if turns_away { 0 } else { radius - away })
+        if turns_away { break }
         i += way
       }
     }

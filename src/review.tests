@@ -50,6 +50,42 @@ fn for_small_worlds(check: fn(Polyline, Site)) {
   for _ in 0..200 { check(random_line(edit rng, 6), random_site(edit rng)) }
 }
 
+// Sixteen headings, in order around the compass.
+const compass: List<(Int, Int)> = [(1, 0), (0, 1), (-1, 0), (0, -1)].flat_map(
+  ((cos, sin)) => [(1, 0), (2, 1), (1, 1), (1, 2)].map(
+    ((x, y)) => (x * cos - y * sin, x * sin + y * cos)
+  )
+)
+
+fn winding_line(edit rng: Rng) -> Polyline {
+  var points: List<Point> = [Point { x: 0, y: 0 }], heading = rng.below(compass.size), turn = 0
+  for i in 0..16 {
+    if rng.below(2) == 0 { turn = rng.between(-1, 1) }
+    heading = (heading + turn).floor_mod(compass.size)
+    (x, y) = compass[heading]
+    steps = rng.between(1, 2)
+    points.push(Point { x: points[i].x + x * steps, y: points[i].y + y * steps })
+  }
+
+  geometry.join(points) else panic("each step moves")
+}
+
+// These routes have short legs and gentle bends, so that many bends add up within one exemption.
+fn for_winding_worlds(check: fn(Polyline, Site)) {
+  var rng = random.new(u64(each(0..10)))
+  for _ in 0..30 { check(winding_line(edit rng), random_site(edit rng)) }
+}
+
+type Worlds = small | winding | large
+
+fn for_worlds(kind: Worlds, check: fn(Polyline, Site)) {
+  match kind {
+    :small => for_small_worlds(check)
+    :winding => for_winding_worlds(check)
+    :large => for_large_worlds(check)
+  }
+}
+
 fn spots(line: Polyline) -> List<Spot> {
   ([line[0].start] + line.map(leg => leg.end)).map(point => Spot {
     x: F64(point.x),
@@ -140,7 +176,8 @@ test "a step is reported just if it's too close to a cable, and not exempt for t
       line = spots(cable.legs)
       distances = steps.map(step => model.distance_to_line(step.spot, line))
       met = model.meetings(steps, line, radians(site.limits.min_crossing))
-      exempt = model.exempt_depths(steps, met, F64(site.limits.exempt))
+      exempt =
+        model.exempt_depths(steps, met, F64(site.limits.exempt), radians(site.limits.max_bend))
       depths = List.filled_by(
         steps.size,
         i => min(F64(site.limits.cable_spacing) - distances[i], -exempt[i]),
@@ -241,11 +278,37 @@ fn expect_same_when_redrawn(edit rng: Rng, route: Polyline, site: Site) {
 
 test "no finding changes if the same route has more points, or is reversed" {
   var rng = random.new(0)
-  if each(true, false) {
-    for_small_worlds((route, site) => expect_same_when_redrawn(edit rng, route, site))
-  } else {
-    for_large_worlds((route, site) => expect_same_when_redrawn(edit rng, route, site))
-  }
+  for_worlds(each(Worlds.all), (route, site) => expect_same_when_redrawn(edit rng, route, site))
+}
+
+fn exempt_stretches(route: Polyline, cable: Cable, limits: Limits) -> List<Stretch> {
+  exemptions.earned(route, contacts.find(route, cable.legs), limits)
+}
+
+test "the same parts are exempt whichever end the route is entered from" {
+  for_worlds(each(Worlds.all), (route, site) => {
+    for cable in site.cables {
+      forward = exempt_stretches(route, cable, site.limits)
+      backward = exempt_stretches(in_reverse(route), cable, site.limits).reversed()
+      expect forward.size == backward.size
+      for i, stretch in forward {
+        expect stretch.start.compare(backward[i].end.times(-1).plus(route.size)) == 0
+        expect stretch.end.compare(backward[i].start.times(-1).plus(route.size)) == 0
+      }
+    }
+  })
+}
+
+test "no side of an exemption is longer than exempt / cos(max-bend)" {
+  for_worlds(each(Worlds.all), (route, site) => {
+    for crossing in site.cables.flat_map(cable => contacts.find(route, cable.legs)) {
+      [exempt] = exemptions.earned(route, [crossing], site.limits) else continue
+      for end in [exempt.start, exempt.end] {
+        length = (meters_to(route, end) - meters_to(route, crossing.stretch.start)).abs()
+        expect length * radians(site.limits.max_bend).cos() < F64(site.limits.exempt) + 0.001
+      }
+    }
+  })
 }
 
 // Turns a small world, enlarges it `scale` times and moves it. The turn is by an angle of a
@@ -395,8 +458,8 @@ test "in large worlds, bends and contacts are the exact model's, each once" {
   })
 }
 
-test "in large worlds, a close stretch ends just where the spacing or an exemption does" {
-  for_large_worlds((route, site) => {
+test "a close stretch ends just where the spacing or an exemption does" {
+  for_worlds(each(Worlds.large, Worlds.winding), (route, site) => {
     findings = review(route, site).findings
     for cable in site.cables {
       near = findings.filter(found => found.kind is :near_cable(name, _) and name == cable.name)
@@ -405,7 +468,7 @@ test "in large worlds, a close stretch ends just where the spacing or an exempti
       depths = steps.map(
         at => min(
           exact_model.depth_near(route, at, cable.legs, site.limits.cable_spacing),
-          -exact_model.depth_exempt(route, at, met, site.limits.exempt),
+          -exact_model.depth_exempt(route, at, met, site.limits.exempt, site.limits.max_bend),
         )
       )
       expect_reported_exactly(near, steps, depths)

@@ -35,6 +35,7 @@ spec fn may_excuse(
   meets(route, crossing, cable.legs)
     and is_steep(route, crossing, cable.legs, limits.min_crossing)
     and exemptions.stays_within(route, crossing, at, limits.exempt)
+    and exemptions.keeps_heading(route, crossing, at, limits.max_bend)
 }
 
 spec fn breaks_spacing(route: Polyline, at: Ratio, cable: Cable, limits: Limits) -> Bool {
