@@ -1,10 +1,6 @@
 # Notes
 
 ## Open questions
-- **How is the exempt stretch measured?** It runs both ways from the crossing, until the route first
-  gets more than `exempt` meters from it in a straight line. That can be decided exactly. But it puts no
-  limit on the cable laid inside that circle: with `exempt 750`, a route that crosses and then coils
-  10 km within 450 m of the cable passes. Measuring along the route would stop that, but not exactly.
 - **Should bends that are close together add up?** Each corner is judged alone. So with `max-bend 1/2`,
   a U-turn that's 9 m wide passes, if it's drawn with eight corners. Stopping that needs a new limit,
   such as a least distance between corners.
@@ -25,6 +21,9 @@
 5. Findings come in route order, and a route with a failing finding never passes.
 6. The comparison accounts for each finding of both proposals exactly once.
 7. A site with a name that ends in a point is refused, never reviewed.
+8. A crossing exempts nothing beyond where the route first leaves its circle, or first heads more than
+   `max-bend` away from that side's leg at the crossing.
+9. The same parts are exempt whichever end the route is entered from.
 
 ## Other rules
 - Coordinates are within ±1,000,000,000 m, and so are the limits on distance.

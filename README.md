@@ -71,9 +71,18 @@ and commas, and a comment isn't part of the name. So `SEA-ME-WE 3`, `Link 2 (199
 A slope is `RISE/RUN`, from `0/1` to a right angle, `1/0`. A bend is the change of heading at a
 corner. An angle or a distance that's exactly at its limit passes.
 
-A crossing that passes exempts the route from that one cable's spacing, both ways, until the route
-first gets more than `exempt` meters from the crossing. A straight crossing at an angle θ is too close
-for `cable-spacing / sin θ` on each side, so set `exempt` to at least that: 708 m for 500 m at 45°.
+A crossing that passes exempts the route from that one cable's spacing. On each side, the exemption
+ends at whichever of these comes first:
+- Where the route first gets more than `exempt` meters from the crossing, in a straight line.
+- The first corner beyond which the heading differs by more than `max-bend` from that of the leg that
+  reaches the crossing on that side. If the crossing is at a corner, each side has its own leg.
+
+It doesn't start again if the route comes back or turns back, though another crossing that passes earns
+its own. So one side is at most `exempt / cos(max-bend)` long, which is 839 m with the limits above.
+`max-bend 1/0` sets no such bound.
+
+A straight crossing at an angle θ is too close for `cable-spacing / sin θ` on each side, so set
+`exempt` to at least that: 708 m for 500 m at 45°.
 
 ## What's proved, and what's only tested
 
@@ -88,8 +97,8 @@ src/rules.stet states the rules of a review.
 | **Bends.** Each bend past the limit is reported once, and no other is. The test is exact, and no limit lets one corner turn past a right angle. | The slope that's printed. |
 | **Meetings.** Each point of the route that's on a cable is in exactly one crossing, touch or overlap of that cable, even at a shared corner. No other point is in any. | Telling those three apart. |
 | **Crossing angles.** Two legs are tested exactly against the limit. A crossing only passes if every pair of legs that meet there is steep enough. | That a crossing does pass if they all are. |
-| **Exemptions.** Each crossing that passes earns one, and nothing else earns any. It ends by the time that the route first gets more than `exempt` from the crossing. | That it doesn't end sooner, and that what's exempt isn't reported. |
-| **Cable spacing.** A point that's too close to a cable is reported under that cable's name, unless the route stays within `exempt` of a crossing of the same cable that's reported as `ok`, all the way from there. No point further away than the spacing is reported. Two legs count as near just if some of their points are. | That running at exactly the spacing passes, that a close stretch is a single finding, and "down to N m". |
+| **Exemptions.** Each crossing that passes earns one, and nothing else earns any. It ends by the time that the route first gets more than `exempt` from the crossing, or first heads more than `max-bend` away from that side's leg at the crossing. | That it doesn't end sooner, that it's the same from either end of the route, the bound on its length, and that what's exempt isn't reported. |
+| **Cable spacing.** A point that's too close to a cable is reported under that cable's name, unless the route stays within `exempt` of a crossing of the same cable that's reported as `ok`, and within `max-bend` of that side's leg, all the way from there. No point further away than the spacing is reported. Two legs count as near just if some of their points are. | That running at exactly the spacing passes, that a close stretch is a single finding, and "down to N m". |
 | **Anchorages.** Every point that's on an outline, or too close to one, is reported, whatever is crossed. So is every stretch that was found to be inside. | Finding what's inside, that it also counts as too close, and that nothing is reported wrongly. |
 | **Order.** Findings are in route order, by their exact starts. | The order of those that start together. |
 | **Comparison.** Each previous finding is either gone or paired with exactly one current finding. Unchanged ones are paired first. Any other pair is about the same thing, and each is the other's nearest among the rest. Two that are so, with no tie, are always paired. | Nothing says which of two equally near findings is paired. |
@@ -99,7 +108,8 @@ Besides worked examples, the tests compare the review with two independent model
 - One uses floats, on 2,000 seabeds of 4 by 4 points, where shared corners and exact ties are common.
 - One uses exact fractions, on 600 such seabeds that are turned and enlarged, up to the edges of the
   grid, and then nudged by a meter, or by one part in 10^18 of a slope. It looks at points within
-  10^-38 m on each side of where a stretch ends.
+  10^-38 m on each side of where a stretch ends. It also checks the cable spacing of 300 routes that
+  wind by many gentle bends.
 
 Two routes of 10,000 points, against 50,000 points of cable, take six to ten seconds. The time grows
 with the route's points times the site's. It also grows with the square of one anchorage's corners,

@@ -15,6 +15,16 @@ pub type Manner =
 // The contact begins with `part` of the route's leg number `leg`.
 pub data Contact { manner: Manner, stretch: Stretch, leg: Size, part: Part }
 
+// The route's legs on each side of where the contact begins, which differ only at a corner. A
+// crossing is never at an end of the route, so it has both.
+pub fn Contact.arriving_leg(self) -> Int {
+  if @part.first == 0 { @leg - 1 } else { @leg }
+}
+
+pub fn Contact.leaving_leg(self) -> Int {
+  if @part.first == @part.scale { @leg + 1 } else { @leg }
+}
+
 pub spec fn Contact.position(self) -> Ratio {
   Ratio { above: @leg * @part.scale + @part.first, below: @part.scale }
 }

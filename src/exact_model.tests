@@ -160,9 +160,15 @@ fn is_counterclockwise(a: Arrow, b: Arrow, c: Arrow) -> Bool {
   [a.cross(b), b.cross(c), c.cross(a)].count(turn => turn.sign() > 0) >= 2
 }
 
-// 1 inside an exempt stretch, 0 on the rim of its circle or at the corner that ends it, and -1 where
-// the route isn't exempt.
-pub fn depth_exempt(route: [Segment], at: Position, met: [Meeting], radius: Int, max_bend: Slope) -> Int {
+// 1 inside an exempt stretch, 0 on the rim of its circle or at the corner that ends it, and -1
+// where the route isn't exempt.
+pub fn depth_exempt(
+  route: [Segment],
+  at: Position,
+  met: [Meeting],
+  radius: Int,
+  max_bend: Slope,
+) -> Int {
   var deepest = -1
   for crossing in met.filter(meeting => meeting.verdict == "steep") {
     center = crossing.first

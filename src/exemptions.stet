@@ -4,7 +4,7 @@ part proofs/exemptions
 import big { Integer }
 import ./angles { Slope }
 import ./contacts { Contact }
-import ./geometry { Meters, Part, Polyline, Spot, cross, dot }
+import ./geometry { Meters, Part, Polyline, Segment, Spot, cross, dot }
 import ./numbers { Ratio }
 import ./positions { is_on_leg, is_steep, meets, spot_along }
 import ./site { Limits }
@@ -49,7 +49,8 @@ pub spec fn keeps_heading(route: Polyline, crossing: Ratio, at: Ratio, max_bend:
   }
 }
 
-// The way from `from` to `to` sets out along leg `first`, and later takes some length of leg `then`.
+// The way from `from` to `to` sets out along leg `first`, and later takes some length of leg
+// `then`.
 spec fn goes_by(from: Ratio, first: Int, then: Int, to: Ratio) -> Bool {
   (start, end) = (from.minus(first), to.minus(then))
   (first < then and 0 <= start.above < start.below and end.above > 0)
@@ -61,15 +62,12 @@ pub fn earned(route: Polyline, met: [Contact], limits: Limits) -> List<Stretch> 
   // Each crossing that passes earns one exemption, and nothing else earns any.
   claim result.size == met.count(contact => contact.manner.passes(limits.min_crossing))
   claim every contact in met {
-    if contact.manner.passes(limits.min_crossing) {
-      result.has(around(route, contact, limits.exempt))
-    }
+    if contact.manner.passes(limits.min_crossing) { result.has(around(route, contact, limits)) }
   }
 
   claim every stretch in result {
     any contact in met {
-      contact.manner.passes(limits.min_crossing)
-        and stretch == around(route, contact, limits.exempt)
+      contact.manner.passes(limits.min_crossing) and stretch == around(route, contact, limits)
     }
   }
 
@@ -85,22 +83,34 @@ pub fn earned(route: Polyline, met: [Contact], limits: Limits) -> List<Stretch> 
 
   met
     .filter(contact => contact.manner.passes(limits.min_crossing))
-    .map(crossing => around(route, crossing, limits.exempt))
+    .map(crossing => around(route, crossing, limits))
 }
 
-// Follows the route both ways from a crossing, until it first gets more than `radius` away. A part
-// of the route that comes back into that circle later isn't exempt.
-fn around(route: Polyline, crossing: Contact, radius: Meters) -> Stretch {
+// Follows the route both ways from a crossing, until it first gets more than `exempt` away, or
+// heads more than `max_bend` away from that side's leg at the crossing. A part of the route that
+// later comes back into that circle, or to that heading, isn't exempt.
+fn around(route: Polyline, crossing: Contact, limits: Limits) -> Stretch {
   claim every at: Ratio {
-    if result.has(at) { stays_within(route, crossing.position(), at, radius) }
+    if result.has(at) { stays_within(route, crossing.position(), at, limits.exempt) }
   } by {
-    stretch_stays_within(route, crossing, radius, result, at)
+    stretch_stays_within(route, crossing, limits.exempt, result, at)
   }
 
-  Stretch { start: last_entry(route, crossing, radius), end: first_exit(route, crossing, radius) }
+  claim every at: Ratio {
+    if result.has(at) {
+      keeps_heading(route, crossing.position(), at, limits.max_bend)
+    }
+  } by {
+    stretch_keeps_heading(route, crossing, limits.max_bend, result, at)
+  }
+
+  Stretch {
+    start: last_entry(route, crossing, limits.exempt, limits.max_bend),
+    end: first_exit(route, crossing, limits.exempt, limits.max_bend),
+  }
 }
 
-fn last_entry(route: Polyline, crossing: Contact, radius: Meters) -> Surd {
+fn last_entry(route: Polyline, crossing: Contact, radius: Meters, max_bend: Slope) -> Surd {
   claim crossing.leg < route.size, result.value().versus(crossing.position()) <= 0
   claim every index in 0..=crossing.leg {
     every at: Ratio {
@@ -109,6 +119,8 @@ fn last_entry(route: Polyline, crossing: Contact, radius: Meters) -> Surd {
       }
     }
   }
+
+  claim starts_after_turns(route, crossing, max_bend, result)
 
   for index in reverse 0..crossing.leg + 1 {
     // The walk only goes on through a corner that's in the circle.
@@ -120,15 +132,23 @@ fn last_entry(route: Polyline, crossing: Contact, radius: Meters) -> Surd {
       }
     }
 
+    invariant every later in max(index - 1, 0)..crossing.arriving_leg() {
+      is_aligned(route, crossing.arriving_leg(), later, max_bend)
+    }
+
     inside = chord(route, index, crossing, radius)
     proof step_back(route, index, crossing, radius, inside)
+    proof stop_at_leg_start(route, index, crossing, radius)
     if Surd.from_int(index).is_below(inside.start) { return inside.start }
+    if index > 0 and turns_away(route[crossing.arriving_leg()], route[index - 1], max_bend) {
+      return Surd.from_int(index)
+    }
   }
 
   Surd.from_int(0)
 }
 
-fn first_exit(route: Polyline, crossing: Contact, radius: Meters) -> Surd {
+fn first_exit(route: Polyline, crossing: Contact, radius: Meters, max_bend: Slope) -> Surd {
   require crossing.leg < route.size
   claim result.value().versus(crossing.position()) >= 0
   claim every index in crossing.leg..route.size {
@@ -138,6 +158,8 @@ fn first_exit(route: Polyline, crossing: Contact, radius: Meters) -> Surd {
       }
     }
   }
+
+  claim ends_before_turns(route, crossing, max_bend, result)
 
   for index in crossing.leg..route.size {
     // The walk only goes on through a corner that's in the circle.
@@ -149,13 +171,26 @@ fn first_exit(route: Polyline, crossing: Contact, radius: Meters) -> Surd {
       }
     }
 
+    invariant every earlier in crossing.leaving_leg() + 1..min(index + 1, route.size) {
+      is_aligned(route, crossing.leaving_leg(), earlier, max_bend)
+    }
+
     inside = chord(route, index, crossing, radius)
     proof step_forward(route, index, crossing, radius, inside)
+    proof stop_at_leg_end(route, index, crossing, radius)
     if inside.end.is_below(Surd.from_int(index + 1)) { return inside.end }
+    if index + 1 < route.size
+        and turns_away(route[crossing.leaving_leg()], route[index + 1], max_bend) {
+      return Surd.from_int(index + 1)
+    }
   }
 
   proof crossing_is_on_its_leg(crossing, route.size)
   Surd.from_int(route.size)
+}
+
+fn turns_away(from: Segment, leg: Segment, max_bend: Slope) -> Bool {
+  not angles.bend(from.direction(), leg.direction()).is_at_most(max_bend)
 }
 
 // Where the line of a leg enters and leaves the circle around a crossing. The crossing needn't be

@@ -1,4 +1,4 @@
-// Why the walk from a crossing stays in its circle.
+// Why the walk from a crossing stays in its circle, and keeps its heading.
 part of exemptions
 
 spec fn corner(index: Int) -> Ratio { Ratio { above: index, below: 1 } }
@@ -65,10 +65,10 @@ proof fn crossing_is_in_circle(route: Polyline, crossing: Contact, radius: Int) 
   claim is_in_chord(route, crossing.leg, crossing, radius, crossing.position())
 }
 
-proof fn legs_share_corner(route: Polyline, index: Int, crossing: Contact, radius: Int) {
-  require 0 < index < route.size
-  claim is_in_chord(route, index - 1, crossing, radius, corner(index))
-    == is_in_chord(route, index, crossing, radius, corner(index))
+proof fn legs_share_corner(route: Polyline, index: Int, crossing: Contact, radius: Int, at: Ratio) {
+  require 0 < index < route.size, at.above == index * at.below
+  claim is_in_chord(route, index - 1, crossing, radius, at)
+    == is_in_chord(route, index, crossing, radius, at)
 }
 
 proof fn step_back(route: Polyline, index: Int, crossing: Contact, radius: Int, inside: Stretch) {
@@ -99,7 +99,7 @@ proof fn step_back(route: Polyline, index: Int, crossing: Contact, radius: Int, 
 
   known = if index == crossing.leg { crossing.position() } else { corner(index + 1) }
   crossing_is_in_circle(route, crossing, radius)
-  if index < crossing.leg { legs_share_corner(route, index + 1, crossing, radius) }
+  if index < crossing.leg { legs_share_corner(route, index + 1, crossing, radius, known) }
   prove inside.has(known)
   crossing_is_on_its_leg(crossing, index + 1)
   numbers.versus_falls(entry, known, crossing.position())
@@ -148,7 +148,7 @@ proof fn step_forward(
 
   known = if index == crossing.leg { crossing.position() } else { corner(index) }
   crossing_is_in_circle(route, crossing, radius)
-  if index > crossing.leg { legs_share_corner(route, index, crossing, radius) }
+  if index > crossing.leg { legs_share_corner(route, index, crossing, radius, known) }
   prove inside.has(known)
   crossing_is_on_its_leg(crossing, index)
   crossing_is_on_its_leg(crossing, index + 1)
@@ -161,6 +161,55 @@ proof fn step_forward(
   } by {
     unfold leads_from(crossing, index, at)
     numbers.versus_falls(inside.start.value(), known, at)
+  }
+}
+
+// A walk back that stops at the start of leg `index` has only that corner of the legs before it.
+proof fn stop_at_leg_start(route: Polyline, index: Int, crossing: Contact, radius: Int) {
+  spec leg_start = numbers.integer(index)
+
+  require 0 <= index <= crossing.leg < route.size
+
+  claim leg_start.versus(crossing.position()) <= 0 by { crossing_is_on_its_leg(crossing, index) }
+  claim every earlier in 0..index { leg_start.versus(corner(earlier + 1)) >= 0 }
+  claim every earlier in 0..index {
+    every at: Ratio {
+      if leads_to(crossing, earlier, at) and leg_start.versus(at) <= 0 {
+        leads_to(crossing, index, at)
+          and is_in_chord(route, earlier, crossing, radius, at)
+            == is_in_chord(route, index, crossing, radius, at)
+      }
+    }
+  } by {
+    unfold leads_to(crossing, earlier, at)
+    unfold leads_to(crossing, index, at)
+    numbers.versus_without_root(leg_start, at)
+    prove earlier == index - 1 and at.above == index * at.below
+    legs_share_corner(route, index, crossing, radius, at)
+  }
+}
+
+proof fn stop_at_leg_end(route: Polyline, index: Int, crossing: Contact, radius: Int) {
+  spec leg_end = numbers.integer(index + 1)
+
+  require crossing.leg <= index < route.size
+
+  claim leg_end.versus(crossing.position()) >= 0 by { crossing_is_on_its_leg(crossing, index + 1) }
+  claim every later in index + 1..route.size { leg_end.versus(corner(later)) <= 0 }
+  claim every later in index + 1..route.size {
+    every at: Ratio {
+      if leads_from(crossing, later, at) and leg_end.versus(at) >= 0 {
+        leads_from(crossing, index, at)
+          and is_in_chord(route, later, crossing, radius, at)
+            == is_in_chord(route, index, crossing, radius, at)
+      }
+    }
+  } by {
+    unfold leads_from(crossing, later, at)
+    unfold leads_from(crossing, index, at)
+    numbers.versus_without_root(leg_end, at)
+    prove later == index + 1 and at.above == later * at.below
+    legs_share_corner(route, later, crossing, radius, at)
   }
 }
 
@@ -197,6 +246,63 @@ proof fn stretch_stays_within(
       unfold leads_to(crossing, index, at)
       unfold leads_from(crossing, index, at)
       prove is_in_chord(route, index, crossing, radius, at)
+    }
+  }
+}
+
+spec fn is_aligned(route: Polyline, own: Int, other: Int, max_bend: Slope) -> Bool {
+  0 <= own < route.size
+    and 0 <= other < route.size
+    and angles.bend(route[own].direction(), route[other].direction()).is_at_most(max_bend)
+}
+
+// Each leg before the crossing that heads too far away has ended by `start`.
+spec fn starts_after_turns(
+  route: Polyline,
+  crossing: Contact,
+  max_bend: Slope,
+  start: Surd,
+) -> Bool {
+  every index in 0..crossing.arriving_leg() {
+    is_aligned(route, crossing.arriving_leg(), index, max_bend)
+      or start.value().versus(corner(index + 1)) >= 0
+  }
+}
+
+spec fn ends_before_turns(route: Polyline, crossing: Contact, max_bend: Slope, end: Surd) -> Bool {
+  every index in crossing.leaving_leg() + 1..route.size {
+    is_aligned(route, crossing.leaving_leg(), index, max_bend)
+      or end.value().versus(corner(index)) <= 0
+  }
+}
+
+proof fn stretch_keeps_heading(
+  route: Polyline,
+  crossing: Contact,
+  max_bend: Slope,
+  exempt: Stretch,
+  end: Ratio,
+) {
+  require crossing.leg < route.size, exempt.has(end)
+  require starts_after_turns(route, crossing, max_bend, exempt.start)
+  require ends_before_turns(route, crossing, max_bend, exempt.end)
+  claim keeps_heading(route, crossing.position(), end, max_bend)
+
+  prove every own in 0..route.size {
+    every other in 0..route.size {
+      if goes_by(crossing.position(), own, other, end) { is_aligned(route, own, other, max_bend) }
+    }
+  } by {
+    if own < other {
+      prove own == crossing.leaving_leg()
+      numbers.versus_without_root(numbers.integer(other), end)
+      numbers.versus_without_root(numbers.integer(other), corner(other))
+      prove numbers.integer(other).is_below(exempt.end.value())
+    } else {
+      prove own == crossing.arriving_leg()
+      numbers.versus_without_root(numbers.integer(other + 1), end)
+      numbers.versus_without_root(numbers.integer(other + 1), corner(other + 1))
+      prove exempt.start.value().is_below(numbers.integer(other + 1))
     }
   }
 }
