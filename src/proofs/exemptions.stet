@@ -102,13 +102,11 @@ proof fn step_back(route: Polyline, index: Int, crossing: Contact, radius: Int, 
   if index < crossing.leg { legs_share_corner(route, index + 1, crossing, radius, known) }
   prove inside.has(known)
   crossing_is_on_its_leg(crossing, index + 1)
-  numbers.versus_falls(entry, known, crossing.position())
   numbers.versus_falls(inside.end.value(), corner(index), known)
   numbers.versus_without_root(leg_start, corner(index))
   prove every at: Ratio {
     if leads_to(crossing, index, at) { leg_start.versus(at) <= 0 <= inside.end.value().versus(at) }
   } by {
-    unfold leads_to(crossing, index, at)
     numbers.versus_falls(inside.end.value(), at, known)
   }
 }
@@ -152,14 +150,12 @@ proof fn step_forward(
   prove inside.has(known)
   crossing_is_on_its_leg(crossing, index)
   crossing_is_on_its_leg(crossing, index + 1)
-  numbers.versus_falls(inside.start.value(), known, corner(index + 1))
   numbers.versus_without_root(leg_end, corner(index + 1))
   prove every at: Ratio {
     if leads_from(crossing, index, at) {
       inside.start.value().versus(at) <= 0 <= leg_end.versus(at)
     }
   } by {
-    unfold leads_from(crossing, index, at)
     numbers.versus_falls(inside.start.value(), known, at)
   }
 }
@@ -184,7 +180,6 @@ proof fn stop_at_leg_start(route: Polyline, index: Int, crossing: Contact, radiu
     unfold leads_to(crossing, earlier, at)
     unfold leads_to(crossing, index, at)
     numbers.versus_without_root(leg_start, at)
-    prove earlier == index - 1 and at.above == index * at.below
     legs_share_corner(route, index, crossing, radius, at)
   }
 }
@@ -205,10 +200,8 @@ proof fn stop_at_leg_end(route: Polyline, index: Int, crossing: Contact, radius:
       }
     }
   } by {
-    unfold leads_from(crossing, later, at)
     unfold leads_from(crossing, index, at)
     numbers.versus_without_root(leg_end, at)
-    prove later == index + 1 and at.above == later * at.below
     legs_share_corner(route, later, crossing, radius, at)
   }
 }
@@ -294,15 +287,14 @@ proof fn stretch_keeps_heading(
     }
   } by {
     if own < other {
+      // `end` is after the crossing, and the stretch goes on past the start of `other`.
       prove own == crossing.leaving_leg()
       numbers.versus_without_root(numbers.integer(other), end)
-      numbers.versus_without_root(numbers.integer(other), corner(other))
       prove numbers.integer(other).is_below(exempt.end.value())
     } else {
+      // `end` is before the crossing, and the stretch starts before the end of `other`.
       prove own == crossing.arriving_leg()
       numbers.versus_without_root(numbers.integer(other + 1), end)
-      numbers.versus_without_root(numbers.integer(other + 1), corner(other + 1))
-      prove exempt.start.value().is_below(numbers.integer(other + 1))
     }
   }
 }
