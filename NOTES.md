@@ -1,16 +1,7 @@
 # Notes
 
 ## Open questions
-- **Should bends that are close together add up?** Each corner is judged alone. So with `max-bend 1/2`,
-  a U-turn that's 9 m wide passes, if it's drawn with eight corners. Stopping that needs a new limit,
-  such as a least distance between corners.
-- **How long must a close stretch be to count?** The brief speaks of "long stretches", but also tests
-  the spacing "everywhere else". Any length fails, and the report gives the length.
-- **What's the angle of a crossing at a corner?** The shallowest between any leg of the route and any
-  leg of the cable that meet there, taken as endless lines. So two legs that leave the corner 140°
-  apart count as 40°. Taking them as 140° would pass more crossings.
-- **May the route share a landing point with a cable?** No. Meeting a cable without passing to its
-  other side fails and earns no exemption, at the end of either one too.
+None.
 
 ## Rules that must always hold
 1. Every place where the route meets a cable is reported, and only once, even at a shared corner.
@@ -28,12 +19,18 @@
 ## Other rules
 - Coordinates are within ±1,000,000,000 m, and so are the limits on distance.
 - A comment is a line that starts with `#`, or the rest of a line from `# `. So `Roads #2` is a name.
+  So is all of `Roads 4000 -900 #south`, which doesn't end in a point.
 - Lines end with LF or CR LF. Any other line break within a line's text, such as a lone CR, is refused,
   even in a comment.
 - No two cables have the same name, nor two anchorages. Names are case-sensitive.
 - A point that repeats the one before it is ignored. An anchorage's first corner needn't be repeated.
 - An anchorage whose edges cross or touch each other is refused. Its outline counts as inside it.
 - A line's first and last points are its ends, even if they're the same point.
+- Each corner is judged alone against `max-bend`, however close the next one is.
+- A close stretch of any length fails.
+- A crossing at a corner has the shallowest angle of any pair of legs, one of the route and one of the
+  cable, taken as endless lines. So two legs that leave the corner 140° apart count as 40°.
+- Meeting a cable without crossing it fails, at either one's end too.
 - Lying on a cable for any length is one failing finding, even if the route leaves on the other side.
 - Shallow crossings, touches, overlaps and entering an anchorage fail even with a spacing of 0, or
   within an exempt stretch. The close stretch around one is a finding of its own.

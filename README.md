@@ -71,6 +71,9 @@ and commas, and a comment isn't part of the name. So `SEA-ME-WE 3`, `Link 2 (199
 A slope is `RISE/RUN`, from `0/1` to a right angle, `1/0`. A bend is the change of heading at a
 corner. An angle or a distance that's exactly at its limit passes.
 
+**A tight turn passes if it's drawn with many small corners,** since each corner is judged alone
+against `max-bend`. With `1/2`, eight corners can make a U-turn that's 9 m wide.
+
 A crossing that passes exempts the route from that one cable's spacing. On each side, the exemption
 ends at whichever of these comes first:
 - Where the route first gets more than `exempt` meters from the crossing, in a straight line.
