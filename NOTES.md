@@ -1,20 +1,26 @@
 # Notes
 
 ## Open questions
-None.
+- A route can loop back through the very spot where it starts or ends. If a cable ends there too, in a
+  landing, does that second touch also share the landing? We took it that it doesn't, since the route
+  doesn't end there that time. So it fails.
 
 ## Rules that must always hold
 1. Every place where the route meets a cable is reported, and only once, even at a shared corner.
 2. An angle exactly at our limit passes, and one past it fails, however slightly.
 3. Only a crossing that passes earns an exemption from spacing, and only for the cable it crosses.
 4. Every other part of the route that's too close to a cable or an anchorage, or is in an anchorage,
-   is reported, and no part that keeps its distance is.
+   is reported, and no part that keeps its distance is. A shape's own limit replaces the site's.
 5. Findings come in route order, and a route with a failing finding never passes.
 6. The comparison accounts for each finding of both proposals exactly once.
 7. A site with a name that ends in a point is refused, never reviewed.
 8. A crossing exempts nothing beyond where the route first leaves its circle, or first heads more than
    `max-bend` away from that side's leg at the crossing.
 9. The same parts are exempt whichever end the route is entered from.
+10. A landing eases spacing only on the route's shore ends in it, and only from cables that land in it.
+11. A landing hides nothing: whatever would be too close without it is still listed, as `ok` or `FAIL`,
+    never both.
+12. A cable's or an anchorage's own limits change no finding about anything else.
 
 ## Other rules
 - Coordinates are within ±1,000,000,000 m, and so are the limits on distance.
@@ -22,21 +28,28 @@ None.
   So is all of `Roads 4000 -900 #south`, which doesn't end in a point.
 - Lines end with LF or CR LF. Any other line break within a line's text, such as a lone CR, is refused,
   even in a comment.
-- No two cables have the same name, nor two anchorages. Names are case-sensitive.
-- A point that repeats the one before it is ignored. An anchorage's first corner needn't be repeated.
-- An anchorage whose edges cross or touch each other is refused. Its outline counts as inside it.
+- No two cables have the same name, nor two anchorages, nor two landings. Names are case-sensitive.
+- A site limit's line ends the shape above it, so a point or an `own` line just below it is refused.
+- An own limit is printed even if it's the same as the site's, or changes nothing.
+- A point that repeats the one before it is ignored. An outline's first corner needn't be repeated.
+- An anchorage or a landing whose edges cross or touch each other is refused. Its outline counts as
+  inside it.
 - A line's first and last points are its ends, even if they're the same point.
 - Each corner is judged alone against `max-bend`, however close the next one is.
-- A close stretch of any length fails.
+- A close stretch of any length fails, unless a landing eases it.
+- A shore end goes on where the route touches the landing's outline, or runs along it.
+- Where an `ok` shore end and a failing stretch meet, that one point is an end of both. A lone point
+  that keeps a landing's spacing doesn't split a failing stretch.
 - A crossing at a corner has the shallowest angle of any pair of legs, one of the route and one of the
   cable, taken as endless lines. So two legs that leave the corner 140° apart count as 40°.
-- Meeting a cable without crossing it fails, at either one's end too.
+- Meeting a cable without crossing it fails, at either one's end too, unless the two share a landing
+  there.
 - Lying on a cable for any length is one failing finding, even if the route leaves on the other side.
-- Shallow crossings, touches, overlaps and entering an anchorage fail even with a spacing of 0, or
-  within an exempt stretch. The close stretch around one is a finding of its own.
+- Shallow crossings, other touches, overlaps and entering an anchorage fail even with a spacing of 0,
+  within an exempt stretch or on a shore end. The close stretch around one is a finding of its own.
 - Bends that pass aren't listed. The route isn't checked against itself.
 - Findings are ordered by where they start. Ties go bends first, then cables, then anchorages, each in
-  the site file's order.
+  the site file's order. A meeting with a cable comes before the spacing from it.
 - "Down to N m" is a stretch's least distance, rounded down. Other meters are rounded to the nearest,
   and a half goes up. So does a length or a kilometer mark that's within about 0.1 mm of a half.
 - The previous route is reviewed against today's site and limits, and doesn't affect the verdict.
@@ -44,3 +57,5 @@ None.
   rest, two are one changed finding if each is the other's nearest, at any distance, among those about
   the same thing: meeting one cable, entering one anchorage, the spacing from one of them, or the bend
   at one point. All others are new or gone. A point that becomes a stretch, however short, has changed.
+- In order and in the comparison, a shared landing is a meeting with its cable, and a shore end is about
+  the spacing from it.
