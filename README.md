@@ -87,6 +87,20 @@ its own. So one side is at most `exempt / cos(max-bend)` long, which is 839 m wi
 A straight crossing at an angle θ is too close for `cable-spacing / sin θ` on each side, so set
 `exempt` to at least that: 708 m for 500 m at 45°.
 
+### Own limits
+
+A line `own LIMIT VALUE`, before, among or after a shape's points, replaces that limit for that shape
+alone. It may be stricter or looser. A cable may have its own `cable-spacing`, `exempt` and
+`min-crossing`, and an anchorage its own `anchorage-spacing`. The report lists them below `Slopes:`.
+
+```text
+cable Power Link
+  own cable-spacing 1000
+  own exempt        1500   # a wider spacing needs a longer exemption
+  5000 -6000
+  6500 7000
+```
+
 ## What's proved, and what's only tested
 
 Every verdict comes from exact arithmetic. Only what's printed is rounded.

@@ -1,7 +1,7 @@
 // Reads site files and route files, whose format is in README.md.
 import ./angles { Slope }
 import ./geometry { Coordinate, Meters, Point, Polyline, max_meters }
-import ./site { Anchorage, Cable, Limits, Site }
+import ./site { Anchorage, Cable, Limits, OwnLimits, Site }
 
 // `line` is none if the mistake isn't on any one line.
 pub data Mistake { line: Int?, message: Text }
@@ -9,9 +9,21 @@ pub data Mistake { line: Int?, message: Text }
 // A line that isn't blank, without its comment or the spaces around it.
 data Line { number: Int, text: Str }
 
-// A `cable` or `anchorage` line, and the points below it.
-data Shape { line: Int, kind: ShapeKind, name: Text, points: List<Point> }
+// A `cable` or `anchorage` line, and the points and own limits below it.
+data Shape {
+  line: Int,
+  kind: ShapeKind,
+  name: Text,
+  points: List<Point> = [],
+  own: OwnLimits = OwnLimits {},
+}
+
 type ShapeKind = cable | anchorage
+
+table own_limit_names(kind: ShapeKind) -> List<Text> {
+  :cable     => ["cable-spacing", "exempt", "min-crossing"]
+  :anchorage => ["anchorage-spacing"]
+}
 
 const limit_names = ["cable-spacing", "anchorage-spacing", "exempt", "max-bend", "min-crossing"]
 const blank = ascii_set(" \t")
@@ -42,10 +54,18 @@ pub fn read_site(text: Str) -> Site {
     } else if ShapeKind.from_name(keyword) is some(kind) {
       name = line.name()
       if not names.add((kind, name)) { fail line.mistake("{keyword} {name} is given twice") }
-      shapes.push(Shape { line: line.number, kind, name, points: [] })
+      shapes.push(Shape { line: line.number, kind, name })
       is_in_shape = true
+    } else if keyword == "own" {
+      if not is_in_shape {
+        fail line.mistake("own limits belong below a cable or an anchorage")
+      }
+
+      shapes[shapes.size - 1].add_own_limit(Line { ..line, text: line.value() })
     } else if keyword[0].is_letter() {
-      fail line.mistake("expected a point, cable, anchorage or a limit ({limit_names.join(", ")})")
+      fail line.mistake(
+        "expected a point, cable, anchorage, own or a limit ({limit_names.join(", ")})"
+      )
     } else if is_in_shape {
       shapes[shapes.size - 1].points.push(line.point())
     } else {
@@ -100,9 +120,30 @@ fn limit_line(lines: [Line], name: Str) -> Line {
     else fail Mistake { line: none, message: "the limit {name} is missing" }
 }
 
+// `line` is what follows the word `own`.
+fn Shape.add_own_limit(edit self, line: Line) {
+  limit = line.keyword()
+  allowed = own_limit_names(@kind)
+  if not allowed.has(limit) {
+    fail line.mistake("{@kind.name} {@name} can only have its own {allowed.join(", ")}")
+  }
+
+  is_repeated = match limit {
+    "cable-spacing" => replace(edit @own.cable_spacing, line.meters()) is not none
+    "anchorage-spacing" => replace(edit @own.anchorage_spacing, line.meters()) is not none
+    "exempt" => replace(edit @own.exempt, line.meters()) is not none
+    "min-crossing" => replace(edit @own.min_crossing, line.slope()) is not none
+    else => panic("a shape can have no other limit")
+  }
+
+  if is_repeated {
+    fail line.mistake("{@kind.name} {@name} has its own {limit} twice")
+  }
+}
+
 fn Shape.cable(self) -> Cable {
   legs = geometry.join(@points) else fail @mistake("needs two different points")
-  Cable { name: @name, legs }
+  Cable { name: @name, legs, own: @own }
 }
 
 // An outline that touches itself is refused, since its corners are probably out of order, and it
@@ -111,7 +152,7 @@ fn Shape.anchorage(self) -> Anchorage {
   if Set.of(@points).size < 3 { fail @mistake("needs three different corners") }
   outline = geometry.join(@points + [@points[0]]) else panic("the corners differ")
   if not geometry.is_simple(outline) { fail @mistake("has edges that cross or touch each other") }
-  Anchorage { name: @name, outline }
+  Anchorage { name: @name, outline, own: @own }
 }
 
 fn Shape.mistake(self, message: Str) -> Mistake {

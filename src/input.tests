@@ -78,7 +78,7 @@ test "an anchorage is a simple polygon" {
 }
 
 test "a damaged site is read or refused, without a panic" (position: u16, damage: Text) {
-  var text = "{limits}cable A\n0 0\n9,0\nanchorage B\n0 0\n4 0\n0 4\n"
+  var text = "{limits}cable A\n0 0\nown exempt 5\n9,0\nanchorage B\n0 0\n4 0\n0 4\n"
   text.insert(Int(position) % text.size, damage)
   _ = site_mistake(text)
 }
@@ -179,4 +179,56 @@ test "a name is refused just if its last two words are whole numbers" (words: Li
   comment = each("", " # laid", " # 2004 2011")
   expect site_mistake("{limits}{each("cable", "anchorage")} {name}{comment}\n0 0\n4 0\n0 4")
     == if ends_in_point { "6: {point_in_name}" } else { "accepted" }
+}
+
+test "an own limit may be before, among or after its shape's points, and is for that shape alone" {
+  var lines: List<Text> = ["0 0", "4 0", "0 4"]
+  lines.insert(each(0..=3), "  own\tmin-crossing  4 / 2  # steep")
+  found = read_site("{limits}cable A\n0 0\n1 1\ncable B\n{lines.join("\n")}\ncable C\n0 0\n1 1")
+  expect found.limits == read_site(limits).limits
+  expect corners(found.cables[1].legs) == [(0, 0), (4, 0), (0, 4)]
+  expect found.cables.map(cable => cable.own)
+    == [OwnLimits {}, OwnLimits { min_crossing: Slope { rise: 4, run: 2 } }, OwnLimits {}]
+}
+
+test "an own limit is in a shape, and doesn't stand in for the site's" {
+  stray = "own limits belong below a cable or an anchorage"
+  expect site_mistake("own exempt 1\n{limits}") == "1: {stray}"
+  expect site_mistake("cable A\n0 0\n1 1\n{limits}own exempt 1") == "9: {stray}"
+  expect site_mistake("{limits.replace("exempt 700", "")}cable A\nown exempt 1\n0 0\n1 1")
+    == "0: the limit exempt is missing"
+}
+
+const triangle = "0 0\n4 0\n0 4\n"
+
+test "a shape has only its kind's own limits, each once" {
+  (kind, allowed) =
+    each(("cable", "cable-spacing, exempt, min-crossing"), ("anchorage", "anchorage-spacing"))
+  (limit, value) = each(
+    ("cable-spacing", "0"),
+    ("anchorage-spacing", "1000000000"),
+    ("exempt", "7"),
+    ("max-bend", "1/2"),
+    ("min-crossing", "1/0"),
+    ("own", "exempt 7"),
+    ("5", "5"),
+    ("", ""),
+  )
+  line = "own {limit} {value}\n"
+  text = "{limits}{kind} A\n{line}{triangle}"
+  if allowed.split_text(", ").has(limit) {
+    expect site_mistake("{text}{kind} B\n{triangle}{line}") == "accepted"
+    expect site_mistake(text + line) == "11: {kind} A has its own {limit} twice"
+  } else {
+    expect site_mistake(text) == "7: {kind} A can only have its own {allowed}"
+  }
+}
+
+test "an own limit takes the same values as the site's" {
+  (kind, limit) =
+    each(("cable", "cable-spacing"), ("cable", "exempt"), ("anchorage", "anchorage-spacing"))
+  expect site_mistake("{limits}{kind} A\nown {limit} {each("", "-1", "7 m", "1/2", "1000000001")}")
+    == "7: {limit} needs whole meters, from 0 to 1000000000"
+  expect site_mistake("{limits}cable A\nown min-crossing {each("", "45", "0/0", "-1/2")}")
+    == "7: min-crossing needs a slope as RISE/RUN in whole numbers, such as 3/4"
 }

@@ -54,10 +54,10 @@ fn run(options: Options) -> Bool {
   }
 
   // The report is on the routes that were named, each in its role, against all of the site.
-  claim before report.render(limits, reviewed, earlier) {
+  claim before report.render(shown, reviewed, earlier) {
     any load_site(from) returned loaded {
       identical(from, options.site)
-        and limits == loaded.limits
+        and identical(shown, loaded)
         and (any review_file(file, against) returned found {
           identical((file, against, found), (options.route, loaded, reviewed))
         })
@@ -74,7 +74,7 @@ fn run(options: Options) -> Bool {
   site = load_site(options.site)
   current = review_file(options.route, site)
   previous = options.previous.map(file => review_file(file, site))
-  io.write_stdout(report.render(site.limits, current, previous))
+  io.write_stdout(report.render(site, current, previous))
   current.passes()
 }
 

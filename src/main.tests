@@ -204,3 +204,41 @@ test "each side of an exemption at a corner goes by its own leg" with scenarios 
   rows = ["ok    km 2.336: steep crossing of cable Power Link, slope 2/1 (63.4°), at (0, 0)"]
   expect_report("1000 -2100\n0 -100\n0 0\n100 200\n2100 2200\n", "5.388", rows, passes: true)
 }
+
+test "cables and anchorages are judged by their own limits" with scenarios {
+  seabed =
+    "anchorage Yacht Bay\nown anchorage-spacing 200\n14000 200\n15000 200\n15000 900\n14000 900\n"
+      + "cable Power Link\nown min-crossing 4/2\nown exempt 1200\nown cable-spacing 1000\n3000 -5000\n3000 5000\n"
+      + "cable Old Telegraph\n5000 -1000\nown cable-spacing 0\n11000 1000\nown min-crossing 0/1\n"
+      + "cable Wind Farm\nown min-crossing 2/1\n17000 -4000\n23000 4000\n"
+      + "cable East Link\n25000 -4000\n31000 4000\n"
+  stdout = """
+    Route:   32.000 km
+    {island_heading}
+    Own:     cable Power Link: cable-spacing 1000, exempt 1200, min-crossing 4/2
+    Own:     cable Old Telegraph: cable-spacing 0, min-crossing 0/1
+    Own:     cable Wind Farm: min-crossing 2/1
+    Own:     anchorage Yacht Bay: anchorage-spacing 200
+
+    Findings, in route order:
+      ok    km 3.000: steep crossing of cable Power Link, slope 1/0 (90.0°), at (3000, 0)
+      ok    km 8.000: steep crossing of cable Old Telegraph, slope 1/3 (18.4°), at (8000, 0)
+      FAIL  km 19.375 to 20.625: too close to cable Wind Farm, down to 0 m, for 1250 m from (19375, 0) to (20625, 0)
+      FAIL  km 20.000: shallow crossing of cable Wind Farm, slope 4/3 (53.1°), at (20000, 0)
+      ok    km 28.000: steep crossing of cable East Link, slope 4/3 (53.1°), at (28000, 0)
+
+    The route FAILS, with 2 failing findings.
+
+    """
+  with_site(island_limits + seabed, "0 0\n32000 0\n", () => {
+    expect run_command("site route") == CommandResult { exit_code: 1, stdout }
+  })
+}
+
+test "a cable can't have its own max-bend" with scenarios {
+  seabed = "cable Old Link\nown exempt 900\nown max-bend 1/1\n0 0\n20000 0\n"
+  with_site(island_limits + seabed, "0 0\n12000 5000\n", () => {
+    expect run_command("site route")
+      == refusal("site:8: cable Old Link can only have its own cable-spacing, exempt, min-crossing")
+  })
+}

@@ -3,18 +3,22 @@ import ./angles { Angle }
 import ./comparison
 import ./geometry { Point }
 import ./review { Finding, Review }
-import ./site { Limits }
+import ./site { Limits, OwnLimits, Site }
 
-pub fn render(limits: Limits, current: Review, previous: Review?) -> Text {
+pub fn render(site: Site, current: Review, previous: Review?) -> Text {
   claim result
-    == heading(limits, current)
+    == heading(site.limits, current)
+      + own_limits(site)
       + "\n"
       + findings_section(current)
       + "\n"
       + (if previous is some(before) { comparison_section(before, current) + "\n" } else { "" })
       + verdict(current)
 
-  var sections: List<Text> = [heading(limits, current), findings_section(current)]
+  var sections: List<Text> = [
+    heading(site.limits, current) + own_limits(site),
+    findings_section(current),
+  ]
   if previous is some(before) { sections.push(comparison_section(before, current)) }
   sections.push(verdict(current))
   sections.join("\n")
@@ -27,6 +31,22 @@ fn heading(limits: Limits, current: Review) -> Text {
     Slopes:  bends at most {limits.max_bend.rise}/{limits.max_bend.run}, crossings at least {limits.min_crossing.rise}/{limits.min_crossing.run}
 
     """
+}
+
+fn own_limits(site: Site) -> Text {
+  cables = site.cables.map(cable => own_line("cable {cable.name}", cable.own))
+  anchorages = site.anchorages.map(area => own_line("anchorage {area.name}", area.own))
+  (cables + anchorages).join("")
+}
+
+fn own_line(shape: Str, own: OwnLimits) -> Text {
+  given = [
+    own.cable_spacing.map(meters => "cable-spacing {meters}"),
+    own.anchorage_spacing.map(meters => "anchorage-spacing {meters}"),
+    own.exempt.map(meters => "exempt {meters}"),
+    own.min_crossing.map(limit => "min-crossing {limit.rise}/{limit.run}"),
+  ].filter_map(limit => limit)
+  if given.is_empty() { "" } else { "Own:     {shape}: {given.join(", ")}\n" }
 }
 
 fn findings_section(current: Review) -> Text {

@@ -174,9 +174,7 @@ fn review_by_way_of(waypoints: Waypoints) -> Review {
 }
 
 fn sections(current: Review, previous: Review?) -> List<Text> {
-  render(input.read_site(limits).limits, current, previous)
-    .split_text("\n\n")
-    .map(section => "{section}")
+  render(input.read_site(limits), current, previous).split_text("\n\n").map(section => "{section}")
 }
 
 fn rows_marked(section: Str, marks: [Str]) -> List<Text> {

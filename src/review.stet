@@ -48,8 +48,14 @@ pub fn review(route: Polyline, site: Site) -> Review {
   spec entries = result.entries()
   claim reports_bends_once(entries, route, site.limits)
   claim reports_meetings_once(entries, route, site.cables)
-  claim every cable in site.cables { reports_spacing(entries, route, cable, site.limits) }
-  claim every area in site.anchorages { reports_outline(entries, route, area, site.limits) }
+  claim every cable in site.cables {
+    reports_spacing(entries, route, cable, site.limits.replaced_by(cable.own))
+  }
+
+  claim every area in site.anchorages {
+    reports_outline(entries, route, area, site.limits.replaced_by(area.own))
+  }
+
   claim every area in site.anchorages {
     if anchorages.stretches_inside(route, area.outline) returns inside {
       reports_inside(entries, area, inside)
@@ -71,7 +77,9 @@ pub fn review(route: Polyline, site: Site) -> Review {
   // Nor does one that's too close to a cable where it hasn't just crossed that cable.
   claim if result.passes() {
     every cable in site.cables {
-      every at: Ratio { not breaks_spacing(route, at, cable, site.limits) }
+      every at: Ratio {
+        not breaks_spacing(route, at, cable, site.limits.replaced_by(cable.own))
+      }
     }
   }
 
@@ -99,8 +107,14 @@ fn locate(route: Polyline, found: [Entry]) -> Review {
 fn check_all(route: Polyline, site: Site) -> List<Entry> {
   claim reports_bends_once(result, route, site.limits)
   claim reports_meetings_once(result, route, site.cables)
-  claim every cable in site.cables { reports_spacing(result, route, cable, site.limits) }
-  claim every area in site.anchorages { reports_outline(result, route, area, site.limits) }
+  claim every cable in site.cables {
+    reports_spacing(result, route, cable, site.limits.replaced_by(cable.own))
+  }
+
+  claim every area in site.anchorages {
+    reports_outline(result, route, area, site.limits.replaced_by(area.own))
+  }
+
   claim every area in site.anchorages {
     if anchorages.stretches_inside(route, area.outline) returns inside {
       reports_inside(result, area, inside)
@@ -146,26 +160,36 @@ fn sharp_bends(route: Polyline, limits: Limits) -> List<Entry> {
 
 fn check_cables(route: Polyline, cables: [Cable], limits: Limits) -> List<Entry> {
   claim reports_meetings_once(result, route, cables)
-  claim every cable in cables { reports_spacing(result, route, cable, limits) }
+  claim every cable in cables {
+    reports_spacing(result, route, cable, limits.replaced_by(cable.own))
+  }
+
   claim every entry in result {
-    any cable in cables { entry.is_caused_by(cable, route, limits) }
+    any cable in cables {
+      entry.is_caused_by(cable, route, limits.replaced_by(cable.own))
+    }
   }
 
   var found = List<Entry>()
   for done, next in cables {
     invariant reports_meetings_once(found, route, cables[..done])
-    invariant every cable in cables[..done] { reports_spacing(found, route, cable, limits) }
-    invariant every entry in found {
-      any cable in cables { entry.is_caused_by(cable, route, limits) }
+    invariant every cable in cables[..done] {
+      reports_spacing(found, route, cable, limits.replaced_by(cable.own))
     }
 
-    found.append(check_cable(route, next, limits))
+    invariant every entry in found {
+      any cable in cables {
+        entry.is_caused_by(cable, route, limits.replaced_by(cable.own))
+      }
+    }
+
+    found.append(check_cable(route, next, limits.replaced_by(next.own)))
   }
 
   found
 }
 
-// Each cable is checked alone, so that its exemptions can't reach another cable or an anchorage.
+// Each cable is checked alone, so that its limits and exemptions can't reach any other shape.
 fn check_cable(route: Polyline, cable: Cable, limits: Limits) -> List<Entry> {
   claim reports_meetings_once(result, route, [cable])
   claim reports_spacing(result, route, cable, limits)
@@ -231,7 +255,10 @@ fn judge(manner: Manner, cable: Str, limits: Limits) -> Kind {
 }
 
 fn check_anchorages(route: Polyline, areas: [Anchorage], limits: Limits) -> List<Entry> {
-  claim every area in areas { reports_outline(result, route, area, limits) }
+  claim every area in areas {
+    reports_outline(result, route, area, limits.replaced_by(area.own))
+  }
+
   claim every area in areas {
     if anchorages.stretches_inside(route, area.outline) returns inside {
       reports_inside(result, area, inside)
@@ -243,7 +270,10 @@ fn check_anchorages(route: Polyline, areas: [Anchorage], limits: Limits) -> List
   }
 
   var found = List<Entry>()
-  for next in areas { found.append(check_anchorage(route, next, limits)) }
+  for next in areas {
+    found.append(check_anchorage(route, next, limits.replaced_by(next.own)))
+  }
+
   found
 }
 

@@ -119,7 +119,9 @@ spec fn Entry.is_bend_at(self, corner: Int) -> Bool {
 // Nothing is reported without a cause. Of an anchorage's findings, this only checks the name.
 spec fn Entry.has_cause(self, route: Polyline, site: Site) -> Bool {
   @is_sharp_bend(route, site.limits)
-    or (any cable in site.cables { @is_caused_by(cable, route, site.limits) })
+    or (any cable in site.cables {
+      @is_caused_by(cable, route, site.limits.replaced_by(cable.own))
+    })
     or any anchorage in site.anchorages { @kind.names(anchorage) }
 }
 

@@ -10,9 +10,34 @@ pub data Limits {
   min_crossing: Slope,
 }
 
-pub data Cable { name: Text, legs: Polyline }
+// The limits that one shape has in place of the site's.
+pub data OwnLimits {
+  cable_spacing: Meters? = none,
+  anchorage_spacing: Meters? = none,
+  exempt: Meters? = none,
+  min_crossing: Slope? = none,
+}
+
+pub fn Limits.replaced_by(self, own: OwnLimits) -> Limits {
+  // An own limit counts whether it's stricter or looser, and leaves the other limits alone.
+  claim result.cable_spacing == (own.cable_spacing else @cable_spacing)
+  claim result.anchorage_spacing == (own.anchorage_spacing else @anchorage_spacing)
+  claim result.exempt == (own.exempt else @exempt)
+  claim result.min_crossing == (own.min_crossing else @min_crossing)
+  claim result.max_bend == @max_bend
+
+  Limits {
+    ..self,
+    cable_spacing: own.cable_spacing else @cable_spacing,
+    anchorage_spacing: own.anchorage_spacing else @anchorage_spacing,
+    exempt: own.exempt else @exempt,
+    min_crossing: own.min_crossing else @min_crossing,
+  }
+}
+
+pub data Cable { name: Text, legs: Polyline, own: OwnLimits = OwnLimits {} }
 
 // The outline is closed, and doesn't touch itself.
-pub data Anchorage { name: Text, outline: Polyline }
+pub data Anchorage { name: Text, outline: Polyline, own: OwnLimits = OwnLimits {} }
 
 pub data Site { limits: Limits, cables: List<Cable>, anchorages: List<Anchorage> }
