@@ -5,6 +5,7 @@ import ./comparison
 import ./exact_model { Position }
 import ./geometry { Point, Segment, max_meters }
 import ./model { Spot, Step, cell, tiny }
+import ./site { OwnLimits }
 
 fn random_line(edit rng: Rng, max_corners: Int) -> Polyline {
   loop {
@@ -31,6 +32,35 @@ fn random_slope(edit rng: Rng) -> Slope {
   Slope { rise, run: rng.between(if rise == 0 { 1 } else { 0 }, 3) }
 }
 
+fn sometimes<T>(edit rng: Rng, take value: T) -> T? {
+  if rng.below(3) == 0 { value } else { none }
+}
+
+fn random_cable(edit rng: Rng, name: Str) -> Cable {
+  own = OwnLimits {
+    cable_spacing: sometimes<Meters>(edit rng, rng.between(0, 12)),
+    exempt: sometimes<Meters>(edit rng, rng.between(0, 20)),
+    min_crossing: sometimes(edit rng, random_slope(edit rng)),
+  }
+
+  Cable { name, legs: random_line(edit rng, 5), own }
+}
+
+fn random_anchorage(edit rng: Rng) -> Anchorage {
+  own = OwnLimits { anchorage_spacing: sometimes<Meters>(edit rng, rng.between(0, 12)) }
+  Anchorage { name: "A", outline: random_outline(edit rng), own }
+}
+
+// The limits that the models are given for a shape. This is apart from the program's `replaced_by`.
+fn limits_for(own: OwnLimits, site: Site) -> Limits {
+  var limits = site.limits
+  if own.cable_spacing is some(meters) { limits.cable_spacing = meters }
+  if own.anchorage_spacing is some(meters) { limits.anchorage_spacing = meters }
+  if own.exempt is some(meters) { limits.exempt = meters }
+  if own.min_crossing is some(slope) { limits.min_crossing = slope }
+  limits
+}
+
 fn random_site(edit rng: Rng) -> Site {
   limits = Limits {
     cable_spacing: rng.between(0, 12),
@@ -40,8 +70,8 @@ fn random_site(edit rng: Rng) -> Site {
     min_crossing: random_slope(edit rng),
   }
 
-  cables = ["A", "B"].map(name => Cable { name, legs: random_line(edit rng, 5) })
-  Site { limits, cables, anchorages: [Anchorage { name: "A", outline: random_outline(edit rng) }] }
+  cables = ["A", "B"].map(name => random_cable(edit rng, name))
+  Site { limits, cables, anchorages: [random_anchorage(edit rng)] }
 }
 
 // On so small a grid, shared corners, overlaps and exact ties are common.
@@ -119,7 +149,8 @@ test "bends and contacts are the model's, each once" {
     var expected = model.sharp_corners(spots(route), radians(site.limits.max_bend))
       .map(position => "bend {span(position, position)}")
     for cable in site.cables {
-      for met in model.meetings(steps, spots(cable.legs), radians(site.limits.min_crossing)) {
+      limits = limits_for(cable.own, site)
+      for met in model.meetings(steps, spots(cable.legs), radians(limits.min_crossing)) {
         place = span(steps[met.first].position, steps[met.last].position)
         expected.push("{met.verdict} {cable.name} {place}")
       }
@@ -173,15 +204,13 @@ test "a step is reported just if it's too close to a cable, and not exempt for t
     steps = model.walk(spots(route))
     findings = review(route, site).findings
     for cable in site.cables {
+      limits = limits_for(cable.own, site)
       line = spots(cable.legs)
       distances = steps.map(step => model.distance_to_line(step.spot, line))
-      met = model.meetings(steps, line, radians(site.limits.min_crossing))
-      exempt =
-        model.exempt_depths(steps, met, F64(site.limits.exempt), radians(site.limits.max_bend))
-      depths = List.filled_by(
-        steps.size,
-        i => min(F64(site.limits.cable_spacing) - distances[i], -exempt[i]),
-      )
+      met = model.meetings(steps, line, radians(limits.min_crossing))
+      exempt = model.exempt_depths(steps, met, F64(limits.exempt), radians(limits.max_bend))
+      depths =
+        List.filled_by(steps.size, i => min(F64(limits.cable_spacing) - distances[i], -exempt[i]))
       near = findings.filter(found => found.kind is :near_cable(name, _) and name == cable.name)
       expect_reported(near, steps, depths)
       for finding in near { expect_clearance(finding, steps, distances) }
@@ -195,7 +224,8 @@ test "a step is reported just if it's in an anchorage or too close to it, whatev
     findings = review(route, site).findings
     outline = spots(site.anchorages[0].outline)
     distances = steps.map(step => model.distance_to_area(step.spot, outline))
-    depths = distances.map(distance => F64(site.limits.anchorage_spacing) - distance)
+    limits = limits_for(site.anchorages[0].own, site)
+    depths = distances.map(distance => F64(limits.anchorage_spacing) - distance)
     near = findings.filter(found => found.kind is :near_anchorage(_, _))
     expect_reported(near, steps, depths)
     for finding in near { expect_clearance(finding, steps, distances) }
@@ -355,16 +385,30 @@ fn Enlargement.site(self, edit rng: Rng, small: Site) -> Site {
     min_crossing: nudged_slope(edit rng, small.limits.min_crossing),
   }
 
-  cables = small.cables.map(cable => Cable { ..cable, legs: @line(edit rng, cable.legs) })
+  cables = small.cables.map(cable => Cable {
+    ..cable,
+    legs: @line(edit rng, cable.legs),
+    own: @own(edit rng, cable.own),
+  })
 
   // A nudge can make an outline touch itself, and a site file with one of those is refused.
   areas = small.anchorages.filter_map(anchorage => {
     corners = @corners(edit rng, anchorage.outline)
     outline = try geometry.join(corners[1..] + [corners[1]])
-    if geometry.is_simple(outline) { Anchorage { ..anchorage, outline } } else { none }
+    own = @own(edit rng, anchorage.own)
+    if geometry.is_simple(outline) { Anchorage { ..anchorage, outline, own } } else { none }
   })
 
   Site { limits, cables, anchorages: areas }
+}
+
+fn Enlargement.own(self, edit rng: Rng, small: OwnLimits) -> OwnLimits {
+  OwnLimits {
+    cable_spacing: small.cable_spacing.map(_ => @random_meters(edit rng)),
+    anchorage_spacing: small.anchorage_spacing.map(_ => @random_meters(edit rng)),
+    exempt: small.exempt.map(_ => @random_meters(edit rng)),
+    min_crossing: small.min_crossing.map(slope => nudged_slope(edit rng, slope)),
+  }
 }
 
 fn Enlargement.line(self, edit rng: Rng, small: Polyline) -> Polyline {
@@ -441,7 +485,7 @@ test "in large worlds, bends and contacts are the exact model's, each once" {
     }
 
     for cable in site.cables {
-      for met in exact_model.meetings(route, cable.legs, site.limits.min_crossing) {
+      for met in exact_model.meetings(route, cable.legs, limits_for(cable.own, site).min_crossing) {
         expected.push(("{met.verdict} {cable.name}", met.first, met.last))
       }
     }
@@ -464,11 +508,12 @@ test "a close stretch ends just where the spacing or an exemption does" {
     for cable in site.cables {
       near = findings.filter(found => found.kind is :near_cable(name, _) and name == cable.name)
       steps = telling_steps(route, cable.legs, near)
-      met = exact_model.meetings(route, cable.legs, site.limits.min_crossing)
+      limits = limits_for(cable.own, site)
+      met = exact_model.meetings(route, cable.legs, limits.min_crossing)
       depths = steps.map(
         at => min(
-          exact_model.depth_near(route, at, cable.legs, site.limits.cable_spacing),
-          -exact_model.depth_exempt(route, at, met, site.limits.exempt, site.limits.max_bend),
+          exact_model.depth_near(route, at, cable.legs, limits.cable_spacing),
+          -exact_model.depth_exempt(route, at, met, limits.exempt, limits.max_bend),
         )
       )
       expect_reported_exactly(near, steps, depths)
@@ -493,9 +538,10 @@ test "in large worlds, just what's in an anchorage or too close to it is reporte
     findings = review(route, site).findings
     near = findings.filter(found => found.kind is :near_anchorage(_, _))
     inside = findings.filter(found => found.kind is :in_anchorage(_))
-    [Anchorage { outline, .. }] = site.anchorages else return
+    [Anchorage { outline, own, .. }] = site.anchorages else return
     steps = telling_steps(route, outline, near + inside)
-    depths = steps.map(at => depth_near_area(route, at, outline, site.limits.anchorage_spacing))
+    depths =
+      steps.map(at => depth_near_area(route, at, outline, limits_for(own, site).anchorage_spacing))
     expect_reported_exactly(near, steps, depths)
     for finding in near {
       expect_exact_clearance(
@@ -545,4 +591,30 @@ test "an outline is accepted just if it doesn't touch itself" {
     outline = geometry.join(corners + [corners[0]]) else continue
     expect geometry.is_simple(outline) == exact_model.is_simple(outline)
   }
+}
+
+fn is_about_cable(finding: Finding, cable: Str) -> Bool {
+  match finding.kind {
+    :steep_crossing(name, _) | :shallow_crossing(name, _) => name == cable
+    :touch(name) | :overlap(name) | :near_cable(name, _) => name == cable
+    :sharp_bend(_) | :near_anchorage(_, _) | :in_anchorage(_) => false
+  }
+}
+
+fn expect_same_except(route: Polyline, a: Site, b: Site, may_differ: fn(Finding) -> Bool) {
+  expect review(route, a).findings.filter(finding => not may_differ(finding))
+    == review(route, b).findings.filter(finding => not may_differ(finding))
+}
+
+// Cable A and the anchorage have the same name.
+test "a shape's own limits change no finding about anything else" {
+  for_small_worlds((route, site) => {
+    var other = site
+    other.cables[0].own = OwnLimits {}
+    expect_same_except(route, site, other, finding => is_about_cable(finding, "A"))
+
+    other = site
+    other.anchorages[0].own = OwnLimits {}
+    expect_same_except(route, site, other, finding => finding.kind is :near_anchorage(_, _))
+  })
 }
