@@ -1,7 +1,7 @@
 // Reads site files and route files, whose format is in README.md.
 import ./angles { Slope }
 import ./geometry { Coordinate, Meters, Point, Polyline, max_meters }
-import ./site { Anchorage, Cable, Limits, OwnLimits, Site }
+import ./site { Anchorage, Cable, Landing, Limits, OwnLimits, Site }
 
 // `line` is none if the mistake isn't on any one line.
 pub data Mistake { line: Int?, message: Text }
@@ -9,7 +9,7 @@ pub data Mistake { line: Int?, message: Text }
 // A line that isn't blank, without its comment or the spaces around it.
 data Line { number: Int, text: Str }
 
-// A `cable` or `anchorage` line, and the points and own limits below it.
+// A `cable`, `anchorage` or `landing` line, and the points and own limits below it.
 data Shape {
   line: Int,
   kind: ShapeKind,
@@ -18,11 +18,12 @@ data Shape {
   own: OwnLimits = OwnLimits {},
 }
 
-type ShapeKind = cable | anchorage
+type ShapeKind = cable | anchorage | landing
 
 table own_limit_names(kind: ShapeKind) -> List<Text> {
   :cable     => ["cable-spacing", "exempt", "min-crossing"]
   :anchorage => ["anchorage-spacing"]
+  :landing   => ["cable-spacing"]
 }
 
 const limit_names = ["cable-spacing", "anchorage-spacing", "exempt", "max-bend", "min-crossing"]
@@ -58,18 +59,18 @@ pub fn read_site(text: Str) -> Site {
       is_in_shape = true
     } else if keyword == "own" {
       if not is_in_shape {
-        fail line.mistake("own limits belong below a cable or an anchorage")
+        fail line.mistake("own limits belong below a cable, an anchorage or a landing")
       }
 
       shapes[shapes.size - 1].add_own_limit(Line { ..line, text: line.value() })
     } else if keyword[0].is_letter() {
       fail line.mistake(
-        "expected a point, cable, anchorage, own or a limit ({limit_names.join(", ")})"
+        "expected a point, cable, anchorage, landing, own or a limit ({limit_names.join(", ")})"
       )
     } else if is_in_shape {
       shapes[shapes.size - 1].points.push(line.point())
     } else {
-      fail line.mistake("points belong below a cable or an anchorage")
+      fail line.mistake("points belong below a cable, an anchorage or a landing")
     }
   }
 
@@ -78,6 +79,7 @@ pub fn read_site(text: Str) -> Site {
     match shape.kind {
       :cable => result.cables.push(shape.cable())
       :anchorage => result.anchorages.push(shape.anchorage())
+      :landing => result.landings.push(shape.landing())
     }
   }
 
@@ -146,13 +148,20 @@ fn Shape.cable(self) -> Cable {
   Cable { name: @name, legs, own: @own }
 }
 
+fn Shape.anchorage(self) -> Anchorage { Anchorage { name: @name, outline: @outline(), own: @own } }
+
+fn Shape.landing(self) -> Landing {
+  cable_spacing = @own.cable_spacing else fail @mistake("needs its own cable-spacing")
+  Landing { name: @name, outline: @outline(), cable_spacing }
+}
+
 // An outline that touches itself is refused, since its corners are probably out of order, and it
-// would leave out part of the anchorage.
-fn Shape.anchorage(self) -> Anchorage {
+// would leave out part of the area.
+fn Shape.outline(self) -> Polyline {
   if Set.of(@points).size < 3 { fail @mistake("needs three different corners") }
   outline = geometry.join(@points + [@points[0]]) else panic("the corners differ")
   if not geometry.is_simple(outline) { fail @mistake("has edges that cross or touch each other") }
-  Anchorage { name: @name, outline, own: @own }
+  outline
 }
 
 fn Shape.mistake(self, message: Str) -> Mistake {

@@ -66,7 +66,7 @@ test "a cable has its own name and two points" {
 test "points never end up on the wrong cable" {
   expect site_mistake("{limits}cable A\n0 0\n1 1\ncabel B\n5 5").starts_with("9: expected a point")
   expect site_mistake("cable A\n0 0\n1 1\n{limits}5 5")
-    == "9: points belong below a cable or an anchorage"
+    == "9: points belong below a cable, an anchorage or a landing"
 }
 
 test "an anchorage is a simple polygon" {
@@ -79,6 +79,7 @@ test "an anchorage is a simple polygon" {
 
 test "a damaged site is read or refused, without a panic" (position: u16, damage: Text) {
   var text = "{limits}cable A\n0 0\nown exempt 5\n9,0\nanchorage B\n0 0\n4 0\n0 4\n"
+    + "landing C\nown cable-spacing 1\n0 0\n4 0\n0 4\n"
   text.insert(Int(position) % text.size, damage)
   _ = site_mistake(text)
 }
@@ -149,7 +150,7 @@ test "no point that could be read on its own line is lost on a name's line" (
   before: Gap,
   between: Gap,
 ) {
-  heading = "{limits}{each("cable", "anchorage")} {each("", "A", "Link 2", "Roads #2")}"
+  heading = "{limits}{each("cable", "anchorage", "landing")} {each("", "A", "Link 2", "Roads #2")}"
   rest = "{point.x}{between.text}{point.y}{each("", " # first")}\n0 0\n4 0\n0 4"
   expect read_route(rest)[0].start == point
   expect site_mistake(heading + before.text + rest) == "6: {point_in_name}"
@@ -192,7 +193,7 @@ test "an own limit may be before, among or after its shape's points, and is for 
 }
 
 test "an own limit is in a shape, and doesn't stand in for the site's" {
-  stray = "own limits belong below a cable or an anchorage"
+  stray = "own limits belong below a cable, an anchorage or a landing"
   expect site_mistake("own exempt 1\n{limits}") == "1: {stray}"
   expect site_mistake("cable A\n0 0\n1 1\n{limits}own exempt 1") == "9: {stray}"
   expect site_mistake("{limits.replace("exempt 700", "")}cable A\nown exempt 1\n0 0\n1 1")
@@ -202,8 +203,11 @@ test "an own limit is in a shape, and doesn't stand in for the site's" {
 const triangle = "0 0\n4 0\n0 4\n"
 
 test "a shape has only its kind's own limits, each once" {
-  (kind, allowed) =
-    each(("cable", "cable-spacing, exempt, min-crossing"), ("anchorage", "anchorage-spacing"))
+  (kind, allowed) = each(
+    ("cable", "cable-spacing, exempt, min-crossing"),
+    ("anchorage", "anchorage-spacing"),
+    ("landing", "cable-spacing"),
+  )
   (limit, value) = each(
     ("cable-spacing", "0"),
     ("anchorage-spacing", "1000000000"),
@@ -231,4 +235,17 @@ test "an own limit takes the same values as the site's" {
     == "7: {limit} needs whole meters, from 0 to 1000000000"
   expect site_mistake("{limits}cable A\nown min-crossing {each("", "45", "0/0", "-1/2")}")
     == "7: min-crossing needs a slope as RISE/RUN in whole numbers, such as 3/4"
+}
+
+test "a landing has a name, an outline and its own spacing" {
+  beach = "landing A\n{triangle}own cable-spacing 20\n"
+  found = read_site("{limits}cable A\n{triangle}{beach}anchorage A\n{triangle}")
+  expect found.landings
+    == [Landing { name: "A", outline: found.anchorages[0].outline, cable_spacing: 20 }]
+  expect site_mistake(limits + beach + beach) == "11: landing A is given twice"
+  expect site_mistake("{limits}landing") == "6: this landing needs a name"
+  expect site_mistake("{limits}landing A\nown cable-spacing 0\n0 0\n1 1")
+    == "6: landing A needs three different corners"
+  expect site_mistake("{limits}landing A\nown cable-spacing 0\n0 0\n4 4\n4 0\n0 4")
+    == "6: landing A has edges that cross or touch each other"
 }

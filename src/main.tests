@@ -242,3 +242,31 @@ test "a cable can't have its own max-bend" with scenarios {
       == refusal("site:8: cable Old Link can only have its own cable-spacing, exempt, min-crossing")
   })
 }
+
+test "a landing needs its own spacing" with scenarios {
+  seabed = "cable Old Link\n0 0\n20000 0\nlanding Beach\n-240 -240\n240 -240\n240 240\n-240 240\n"
+  with_site(island_limits + seabed, "0 0\n12000 5000\n", () => {
+    expect run_command("site route") == refusal("site:9: landing Beach needs its own cable-spacing")
+  })
+}
+
+test "landings are listed last, and being in or near one is no finding" with scenarios {
+  seabed = "landing Z\nown cable-spacing 0\n-9 -9\n90 -9\n0 90\n"
+    + "anchorage Roads\nown anchorage-spacing 1000\n0 5000\n90 5000\n0 5090\n"
+    + "landing A\nown cable-spacing 900\n20 -9\n90 -9\n20 90\n"
+  stdout = """
+    Route:   1.000 km
+    {island_heading}
+    Own:     anchorage Roads: anchorage-spacing 1000
+    Own:     landing Z: cable-spacing 0
+    Own:     landing A: cable-spacing 900
+
+    No findings.
+
+    The route passes.
+
+    """
+  with_site(island_limits + seabed, "0 0\n1000 0\n", () => {
+    expect run_command("site route") == CommandResult { stdout }
+  })
+}

@@ -36,7 +36,11 @@ fn heading(limits: Limits, current: Review) -> Text {
 fn own_limits(site: Site) -> Text {
   cables = site.cables.map(cable => own_line("cable {cable.name}", cable.own))
   anchorages = site.anchorages.map(area => own_line("anchorage {area.name}", area.own))
-  (cables + anchorages).join("")
+  landings = site.landings.map(area => own_line("landing {area.name}", OwnLimits {
+    cable_spacing: area.cable_spacing,
+  }))
+
+  (cables + anchorages + landings).join("")
 }
 
 fn own_line(shape: Str, own: OwnLimits) -> Text {

@@ -40,4 +40,12 @@ pub data Cable { name: Text, legs: Polyline, own: OwnLimits = OwnLimits {} }
 // The outline is closed, and doesn't touch itself.
 pub data Anchorage { name: Text, outline: Polyline, own: OwnLimits = OwnLimits {} }
 
-pub data Site { limits: Limits, cables: List<Cable>, anchorages: List<Anchorage> }
+// A beach or its approach. The outline is as an anchorage's.
+pub data Landing { name: Text, outline: Polyline, cable_spacing: Meters }
+
+pub data Site {
+  limits: Limits,
+  cables: List<Cable>,
+  anchorages: List<Anchorage>,
+  landings: List<Landing> = [],
+}
