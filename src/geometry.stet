@@ -105,6 +105,25 @@ pub fn join(points: [Point]) -> Polyline? {
   segments
 }
 
+pub fn ends(line: Polyline) -> [Point; 2] { [line[0].start, line[line.size - 1].end] }
+
+// Returns true if a point is inside a closed outline, or on it. From inside, a ray to the east cuts
+// the outline an odd number of times.
+pub fn encloses(outline: Polyline, point: Point) -> Bool {
+  var is_inside = false
+  for edge in outline {
+    side = cross(edge.direction(), edge.start.to(point))
+    if side == 0 and edge.box_gap(point, point) <= 0 { return true }
+
+    ends_above = edge.end.y > point.y
+    if (edge.start.y > point.y) != ends_above and (side > 0) == ends_above {
+      is_inside = not is_inside
+    }
+  }
+
+  is_inside
+}
+
 // Returns true if a closed outline's edges meet only their two neighbors, and only at the corners.
 pub fn is_simple(outline: Polyline) -> Bool {
   for i, edge in outline {

@@ -270,3 +270,56 @@ test "landings are listed last, and being in or near one is no finding" with sce
     expect run_command("site route") == CommandResult { stdout }
   })
 }
+
+test "a shore end stops where it first leaves, and eases only a cable that lands" with scenarios {
+  seabed = "landing Bay\nown cable-spacing 100\n-500 -1000\n1000 -1000\n1000 500\n2000 500\n2000 -1000\n3000 -1000\n3000 1000\n-500 1000\n"
+    + "cable Old Link\n0 200\n4000 200\n"
+    + "cable Coastal\n-2000 -300\n1100 -300\n"
+    + "anchorage Moorings\nown anchorage-spacing 500\n200 400\n400 400\n400 600\n200 600\n"
+  stdout = """
+    Route:   8.000 km
+    {island_heading}
+    Own:     anchorage Moorings: anchorage-spacing 500
+    Own:     landing Bay: cable-spacing 100
+
+    Findings, in route order:
+      ok    km 0.000 to 1.000: shore end beside cable Old Link, down to 200 m, for 1000 m from (0, 0) to (1000, 0)
+      FAIL  km 0.000 to 1.500: too close to cable Coastal, down to 300 m, for 1500 m from (0, 0) to (1500, 0)
+      FAIL  km 0.000 to 0.700: too close to anchorage Moorings, down to 400 m, for 700 m from (0, 0) to (700, 0)
+      FAIL  km 1.000 to 4.458: too close to cable Old Link, down to 200 m, for 3458 m from (1000, 0) to (4458, 0)
+
+    The route FAILS, with 3 failing findings.
+
+    """
+  with_site(island_limits + seabed, "0 0\n8000 0\n", () => {
+    expect run_command("site route") == CommandResult { exit_code: 1, stdout }
+  })
+}
+
+test "a landing changes nothing about exemptions, crossings or other touches" with scenarios {
+  seabed = "landing Harbor\nown cable-spacing 0\n-1000 -3000\n9000 -3000\n9000 3000\n-1000 3000\n"
+    + "cable A\n0 -2000\n0 2000\n"
+    + "cable B\nown exempt 200\n3000 -2000\n3000 5000\n"
+    + "cable C\n4800 -500\n8400 1000\n"
+  stdout = """
+    Route:   12.000 km
+    {island_heading}
+    Own:     cable B: exempt 200
+    Own:     landing Harbor: cable-spacing 0
+
+    Findings, in route order:
+      FAIL  km 0.000: touches cable A without a clean crossing, at (0, 0)
+      ok    km 0.000 to 0.500: shore end beside cable A, down to 0 m, for 500 m from (0, 0) to (500, 0)
+      ok    km 2.500 to 2.800: shore end beside cable B, down to 200 m, for 300 m from (2500, 0) to (2800, 0)
+      ok    km 3.000: steep crossing of cable B, slope 1/0 (90.0°), at (3000, 0)
+      ok    km 3.200 to 3.500: shore end beside cable B, down to 200 m, for 300 m from (3200, 0) to (3500, 0)
+      ok    km 4.700 to 7.300: shore end beside cable C, down to 0 m, for 2600 m from (4700, 0) to (7300, 0)
+      FAIL  km 6.000: shallow crossing of cable C, slope 5/12 (22.6°), at (6000, 0)
+
+    The route FAILS, with 2 failing findings.
+
+    """
+  with_site(island_limits + seabed, "0 0\n12000 0\n", () => {
+    expect run_command("site route") == CommandResult { exit_code: 1, stdout }
+  })
+}

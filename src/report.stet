@@ -114,7 +114,7 @@ fn paired_entry(before: Finding, after: Finding) -> Text {
 
 fn verdict(current: Review) -> Text {
   claim (result == "The route passes.\n")
-    == every finding in current.findings { finding.kind is :steep_crossing(_, _) }
+    == every finding in current.findings { finding.kind.is_acceptable() }
 
   if current.passes() {
     "The route passes.\n"
@@ -129,7 +129,7 @@ fn failures(reviewed: Review) -> Text {
 }
 
 fn entry(finding: Finding) -> Text {
-  claim result.starts_with(if finding.kind is :steep_crossing(_, _) { "ok" } else { "FAIL" })
+  claim result.starts_with(if finding.kind.is_acceptable() { "ok" } else { "FAIL" })
 
   status = if finding.kind.passes() { "ok  " } else { "FAIL" }
   "{status}  {describe(finding)}\n"
@@ -155,6 +155,7 @@ fn what(finding: Finding) -> Text {
     :touch(cable) => "touches cable {cable} without a clean crossing"
     :overlap(cable) => "lies on cable {cable}"
     :near_cable(cable, clearance) => "too close to cable {cable}, down to {clearance} m"
+    :shore_end(cable, clearance) => "shore end beside cable {cable}, down to {clearance} m"
     :near_anchorage(name, clearance) => "too close to anchorage {name}, down to {clearance} m"
     :in_anchorage(name) if finding.stretch.has_length() => "in anchorage {name}"
     :in_anchorage(name) => "touches anchorage {name}"

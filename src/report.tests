@@ -248,3 +248,57 @@ test "a finding doesn't change when the route is extended beyond it" {
     "  unchanged  FAIL  km 1.000 to 2.001: in anchorage R, for 1001 m from (1000, 0) to (2001, 0)\n",
   ]
 }
+
+fn landing(name: Str, spacing: Int, west: Int, east: Int) -> Text {
+  "landing {name}; own cable-spacing {spacing}; {west} -900; {east} -900; {east} 900; {west} 900;"
+}
+
+test "a shore end at exactly the landing's spacing passes, and one a meter closer fails" {
+  cable = "cable A; 0 180; 1000 180"
+  place = "down to 180 m, for 1240 m from (0, 0) to (1240, 0)"
+  expect findings("0 0; 9000 0", landing("L", 180, 0, 2000) + cable)
+    == ["km 0.000 to 1.240: shore end beside cable A, {place}"]
+  expect findings("0 0; 9000 0", landing("L", 181, 0, 2000) + cable) == [
+    "km 0.000 to 1.019: too close to cable A, down to 180 m, for 1019 m from (0, 0) to (1019, 0)",
+    "km 1.019 to 1.240: shore end beside cable A, down to 181 m, for 221 m from (1019, 0) to (1240, 0)",
+  ]
+}
+
+test "a landing never asks for more than the usual spacing" {
+  expect findings("0 0; 9000 0", landing("L", 800, 0, 2000) + "cable A; 0 300; 1000 300") == []
+}
+
+test "both ends have shore ends, each for the cables that land there" {
+  beaches = landing("West", 0, 0, 1000) + landing("East", 0, 8000, 9000)
+  expect findings(
+    "0 0; 9000 0",
+    beaches + "cable A; 0 100; 9000 100; 9000 901; cable B; 0 -100; 9000 -100",
+  )
+    == [
+      "km 0.000 to 1.000: shore end beside cable A, down to 100 m, for 1000 m from (0, 0) to (1000, 0)",
+      "km 0.000 to 1.000: shore end beside cable B, down to 100 m, for 1000 m from (0, 0) to (1000, 0)",
+      "km 1.000 to 9.000: too close to cable A, down to 100 m, for 8000 m from (1000, 0) to (9000, 0)",
+      "km 1.000 to 8.000: too close to cable B, down to 100 m, for 7000 m from (1000, 0) to (8000, 0)",
+      "km 8.000 to 9.000: shore end beside cable B, down to 100 m, for 1000 m from (8000, 0) to (9000, 0)",
+    ]
+}
+
+test "a landing that the route only passes through, or leaves at once, eases nothing" {
+  beach = each(landing("L", 0, 1, 2000), landing("L", 0, -2000, 0))
+  expect findings("0 0; 9000 0", beach + "cable A; 0 180; 1000 180") == [
+    "km 0.000 to 1.240: too close to cable A, down to 180 m, for 1240 m from (0, 0) to (1240, 0)",
+  ]
+}
+
+test "a shore end goes on along the outline" {
+  seabed = landing("L", 0, 0, 2000) + "cable A; 0 720; 1000 720"
+  expect findings("0 900; 9000 900", seabed) == [
+    "km 0.000 to 1.240: shore end beside cable A, down to 180 m, for 1240 m from (0, 900) to (1240, 900)",
+  ]
+}
+
+test "a lone point that keeps the landing's spacing isn't listed, and splits nothing" {
+  expect findings("0 50; 120 100; 240 50", landing("L", 100, 0, 2000) + "cable A; 0 0; 1000 0") == [
+    "km 0.000 to 0.260: too close to cable A, down to 50 m, for 260 m from (0, 50) to (240, 50)",
+  ]
+}

@@ -7,6 +7,7 @@ import ./chainage { Location, Ruler }
 import ./contacts { Manner }
 import ./exemptions
 import ./geometry { Meters, Polyline }
+import ./landings { ShoreEnd }
 import ./numbers { Ratio }
 import ./ordering
 import ./positions { is_in_reach, is_near, is_steep, meets }
@@ -22,10 +23,11 @@ pub type Kind =
   | touch(cable: Text)
   | overlap(cable: Text)
   | near_cable(cable: Text, clearance: Meters)
+  | shore_end(cable: Text, clearance: Meters)
   | near_anchorage(anchorage: Text, clearance: Meters)
   | in_anchorage(anchorage: Text)
 
-pub fn Kind.passes(self) -> Bool { self is :steep_crossing(_, _) }
+pub fn Kind.passes(self) -> Bool { self is :steep_crossing(_, _) | :shore_end(_, _) }
 
 pub data Finding { kind: Kind, stretch: Stretch, location: Location }
 
@@ -39,17 +41,18 @@ spec fn Review.entries(self) -> [Entry] {
 }
 
 pub fn Review.passes(self) -> Bool {
-  claim result == every finding in @findings { finding.kind is :steep_crossing(_, _) }
+  claim result == every finding in @findings { finding.kind.is_acceptable() }
 
   @findings.all(finding => finding.kind.passes())
 }
 
 pub fn review(route: Polyline, site: Site) -> Review {
   spec entries = result.entries()
+  spec ends = landings.shore_ends(route, site.landings)
   claim reports_bends_once(entries, route, site.limits)
   claim reports_meetings_once(entries, route, site.cables)
   claim every cable in site.cables {
-    reports_spacing(entries, route, cable, site.limits.replaced_by(cable.own))
+    reports_spacing(entries, route, cable, site.limits.replaced_by(cable.own), ends)
   }
 
   claim every area in site.anchorages {
@@ -74,16 +77,17 @@ pub fn review(route: Polyline, site: Site) -> Review {
     every corner in 1..route.size { is_gentle(route, corner, site.limits) }
   }
 
-  // Nor does one that's too close to a cable where it hasn't just crossed that cable.
+  // Nor does one that's too close to a cable where it hasn't just crossed that cable, and no
+  // landing of theirs allows it.
   claim if result.passes() {
     every cable in site.cables {
       every at: Ratio {
-        not breaks_spacing(route, at, cable, site.limits.replaced_by(cable.own))
+        not breaks_spacing(route, at, cable, site.limits.replaced_by(cable.own), ends)
       }
     }
   }
 
-  found = check_all(route, site)
+  found = check_all(route, site, landings.shore_ends(route, site.landings))
   spec unsorted = found
   sorted = ordering.sorted_by(found, entry => entry.stretch.start)
   proof sorting_keeps_counts(sorted, unsorted)
@@ -104,11 +108,11 @@ fn locate(route: Polyline, found: [Entry]) -> Review {
   Review { length: ruler.route_length(), findings }
 }
 
-fn check_all(route: Polyline, site: Site) -> List<Entry> {
+fn check_all(route: Polyline, site: Site, ends: [ShoreEnd]) -> List<Entry> {
   claim reports_bends_once(result, route, site.limits)
   claim reports_meetings_once(result, route, site.cables)
   claim every cable in site.cables {
-    reports_spacing(result, route, cable, site.limits.replaced_by(cable.own))
+    reports_spacing(result, route, cable, site.limits.replaced_by(cable.own), ends)
   }
 
   claim every area in site.anchorages {
@@ -124,7 +128,7 @@ fn check_all(route: Polyline, site: Site) -> List<Entry> {
   claim every entry in result { entry.has_cause(route, site) }
 
   bends = sharp_bends(route, site.limits)
-  of_cables = check_cables(route, site.cables, site.limits)
+  of_cables = check_cables(route, site.cables, site.limits, ends)
   of_anchorages = check_anchorages(route, site.anchorages, site.limits)
   proof {
     others_add_no_meetings(bends, of_cables)
@@ -158,10 +162,10 @@ fn sharp_bends(route: Polyline, limits: Limits) -> List<Entry> {
   found
 }
 
-fn check_cables(route: Polyline, cables: [Cable], limits: Limits) -> List<Entry> {
+fn check_cables(route: Polyline, cables: [Cable], limits: Limits, ends: [ShoreEnd]) -> List<Entry> {
   claim reports_meetings_once(result, route, cables)
   claim every cable in cables {
-    reports_spacing(result, route, cable, limits.replaced_by(cable.own))
+    reports_spacing(result, route, cable, limits.replaced_by(cable.own), ends)
   }
 
   claim every entry in result {
@@ -174,7 +178,7 @@ fn check_cables(route: Polyline, cables: [Cable], limits: Limits) -> List<Entry>
   for done, next in cables {
     invariant reports_meetings_once(found, route, cables[..done])
     invariant every cable in cables[..done] {
-      reports_spacing(found, route, cable, limits.replaced_by(cable.own))
+      reports_spacing(found, route, cable, limits.replaced_by(cable.own), ends)
     }
 
     invariant every entry in found {
@@ -183,16 +187,16 @@ fn check_cables(route: Polyline, cables: [Cable], limits: Limits) -> List<Entry>
       }
     }
 
-    found.append(check_cable(route, next, limits.replaced_by(next.own)))
+    found.append(check_cable(route, next, limits.replaced_by(next.own), ends))
   }
 
   found
 }
 
 // Each cable is checked alone, so that its limits and exemptions can't reach any other shape.
-fn check_cable(route: Polyline, cable: Cable, limits: Limits) -> List<Entry> {
+fn check_cable(route: Polyline, cable: Cable, limits: Limits, ends: [ShoreEnd]) -> List<Entry> {
   claim reports_meetings_once(result, route, [cable])
-  claim reports_spacing(result, route, cable, limits)
+  claim reports_spacing(result, route, cable, limits, ends)
   claim every entry in result { entry.is_caused_by(cable, route, limits) }
 
   met = contacts.find(route, cable.legs)
@@ -215,29 +219,42 @@ fn check_cable(route: Polyline, cable: Cable, limits: Limits) -> List<Entry> {
     prove met.count(other => other.stretch.has(contact.position())) > 0
   }
 
-  too_close = check_spacing(route, cable, limits, exemptions.earned(route, met, limits))
+  too_close = check_spacing(route, cable, limits, exemptions.earned(route, met, limits), ends)
   proof others_add_no_meetings(meetings, too_close)
   meetings + too_close
 }
 
-fn check_spacing(route: Polyline, cable: Cable, limits: Limits, exempt: [Stretch]) -> List<Entry> {
+fn check_spacing(
+  route: Polyline,
+  cable: Cable,
+  limits: Limits,
+  exempt: [Stretch],
+  ends: [ShoreEnd],
+) -> List<Entry> {
   claim every at: Ratio {
     if is_near(route, at, cable.legs, limits.cable_spacing) and not stretches.covers(exempt, at) {
-      any entry in result { entry.stretch.has(at) }
+      any entry in result { entry.lists_as_close(at, cable, route, ends) }
     }
   }
 
   claim every entry in result {
-    entry.kind is :near_cable(name, _)
+    entry.kind is :near_cable(name, _) | :shore_end(name, _)
       and name == cable.name
       and entry.is_caused_by(cable, route, limits)
   }
 
   close = spacing.close_stretches(route, cable.legs, limits.cable_spacing)
   unexcused = stretches.without(close, stretches.merged(exempt))
-  unexcused.map(stretch => {
+  eased = landings.eased(route, ends, cable.legs, limits.cable_spacing)
+  failing = stretches.without(unexcused, eased)
+  too_close = failing.map(stretch => {
     clearance = spacing.clearance(route, stretch, cable.legs, limits.cable_spacing)
     Entry { kind: :near_cable(cable.name, clearance), stretch }
+  })
+
+  too_close + stretches.without(unexcused, stretches.merged(failing)).map(stretch => {
+    clearance = spacing.clearance(route, stretch, cable.legs, limits.cable_spacing)
+    Entry { kind: :shore_end(cable.name, clearance), stretch }
   })
 }
 

@@ -2,6 +2,9 @@
 // not of how the findings were worked out.
 part of review
 
+// These are the only findings that a route may pass with.
+pub spec fn Kind.is_acceptable(self) -> Bool { self is :steep_crossing(_, _) | :shore_end(_, _) }
+
 // Each position has one meeting reported for each cable that's there, under that cable's name.
 spec fn reports_meetings_once(entries: [Entry], route: Polyline, cables: [Cable]) -> Bool {
   every name: Text {
@@ -20,7 +23,8 @@ pub spec fn Kind.is_meeting_with(self, name: Text) -> Bool {
   match self {
     :steep_crossing(cable, _) | :shallow_crossing(cable, _) => cable == name
     :touch(cable) | :overlap(cable) => cable == name
-    :sharp_bend(_) | :near_cable(_, _) | :near_anchorage(_, _) | :in_anchorage(_) => false
+    :near_cable(_, _) | :shore_end(_, _) => false
+    :sharp_bend(_) | :near_anchorage(_, _) | :in_anchorage(_) => false
   }
 }
 
@@ -38,29 +42,63 @@ spec fn may_excuse(
     and exemptions.keeps_heading(route, crossing, at, limits.max_bend)
 }
 
-spec fn breaks_spacing(route: Polyline, at: Ratio, cable: Cable, limits: Limits) -> Bool {
+spec fn breaks_spacing(
+  route: Polyline,
+  at: Ratio,
+  cable: Cable,
+  limits: Limits,
+  ends: [ShoreEnd],
+) -> Bool {
   opaque
 
   is_near(route, at, cable.legs, limits.cable_spacing)
+    and not landings.eases(route, at, cable.legs, ends)
     and not any crossing: Ratio { may_excuse(route, crossing, at, cable, limits) }
 }
 
-spec fn reports_spacing(entries: [Entry], route: Polyline, cable: Cable, limits: Limits) -> Bool {
+spec fn reports_spacing(
+  entries: [Entry],
+  route: Polyline,
+  cable: Cable,
+  limits: Limits,
+  ends: [ShoreEnd],
+) -> Bool {
   every at: Ratio {
     if is_near(route, at, cable.legs, limits.cable_spacing) {
-      any entry in entries { entry.answers_for(at, cable, route, limits) }
+      any entry in entries { entry.answers_for(at, cable, route, limits, ends) }
     }
   }
 }
 
-// It reports a position as too close, or it's the crossing that excuses it. A touch can be steep
+// It lists a position as close, or it's the crossing that excuses it. A touch can be steep
 // too, but excuses nothing.
-spec fn Entry.answers_for(self, at: Ratio, cable: Cable, route: Polyline, limits: Limits) -> Bool {
+spec fn Entry.answers_for(
+  self,
+  at: Ratio,
+  cable: Cable,
+  route: Polyline,
+  limits: Limits,
+  ends: [ShoreEnd],
+) -> Bool {
   match @kind {
-    :near_cable(name, _) => name == cable.name and @stretch.has(at)
     :steep_crossing(name, _) => name == cable.name and any crossing: Ratio {
       @stretch.has(crossing) and may_excuse(route, crossing, at, cable, limits)
     }
+    else => @lists_as_close(at, cable, route, ends)
+  }
+}
+
+// Listing a position as a shore end only counts if a landing allows it.
+spec fn Entry.lists_as_close(
+  self,
+  at: Ratio,
+  cable: Cable,
+  route: Polyline,
+  ends: [ShoreEnd],
+) -> Bool {
+  @stretch.has(at) and match @kind {
+    :near_cable(name, _) => name == cable.name
+    :shore_end(name, _) => name == cable.name and landings.eases(route, at, cable.legs, ends)
     else => false
   }
 }
@@ -134,7 +172,7 @@ spec fn Entry.is_caused_by(self, cable: Cable, route: Polyline, limits: Limits) 
 
   claim if result { @kind is not :sharp_bend(_) }
 
-  if @kind is :near_cable(name, _) {
+  if @kind is :near_cable(name, _) | :shore_end(name, _) {
     return name == cable.name and every at: Ratio {
       if @stretch.has(at) { is_in_reach(route, at, cable.legs, limits.cable_spacing) }
     }

@@ -78,6 +78,23 @@ fn close_parts(leg: Segment, line: Polyline, spacing: Meters) -> List<Stretch> {
   stretches.merged(parts)
 }
 
+// Returns the parts of `stretch` that are at least `spacing` from `line`, without lone points.
+pub fn clear_stretches(
+  route: Polyline,
+  stretch: Stretch,
+  line: Polyline,
+  spacing: Meters,
+) -> List<Stretch> {
+  var found = List<Stretch>()
+  for index in stretch.start.floor()..min(stretch.end.floor() + 1, route.size) {
+    for part in stretches.without([Stretch.whole_leg()], close_parts(route[index], line, spacing)) {
+      if part.on_leg(index).overlap(stretch) is some(clear) { found.push(clear) }
+    }
+  }
+
+  found
+}
+
 // The usual case on a finely surveyed route, where a leg is near many segments. It needs no roots.
 fn is_wholly_close(leg: Segment, segment: Segment, spacing: Meters) -> Bool {
   claim every along: Ratio {

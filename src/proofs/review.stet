@@ -39,7 +39,11 @@ proof fn sorting_keeps_counts(sorted: [Entry], found: [Entry]) {
 
 spec fn has_no_meetings(entries: [Entry]) -> Bool {
   every entry in entries {
-    entry.kind is :sharp_bend(_) | :near_cable(_, _) | :near_anchorage(_, _) | :in_anchorage(_)
+    entry.kind is :sharp_bend(_)
+      | :near_cable(_, _)
+      | :shore_end(_, _)
+      | :near_anchorage(_, _)
+      | :in_anchorage(_)
   }
 }
 
@@ -54,7 +58,7 @@ proof fn others_add_no_bends(a: [Entry], b: [Entry]) {
 }
 
 proof fn passing_has_no_bends(entries: [Entry]) {
-  claim if every entry in entries { entry.kind is :steep_crossing(_, _) } {
+  claim if every entry in entries { entry.kind.is_acceptable() } {
     every corner: Int { bend_count(entries, corner) == 0 }
   }
 }

@@ -1,0 +1,58 @@
+// Where landings let a route come closer to a cable than the cable's usual spacing.
+import ./anchorages
+import ./geometry { Meters, Polyline }
+import ./numbers { Ratio }
+import ./positions { is_near }
+import ./site { Landing }
+import ./spacing
+import ./stretches { Stretch }
+import ./surd { Surd }
+
+// From an end of the route until it first leaves the landing. That may be a single point.
+pub data ShoreEnd { landing: Landing, stretch: Stretch }
+
+// Returns them with the smallest spacing first.
+pub fn shore_ends(route: Polyline, landings: [Landing]) -> List<ShoreEnd> {
+  landings
+    .filter(landing => lands_in(route, landing))
+    .sorted_by(landing => landing.cable_spacing)
+    .flat_map(landing => shore_ends_in(route, landing))
+}
+
+fn shore_ends_in(route: Polyline, landing: Landing) -> List<ShoreEnd> {
+  (first, last) = (Surd.from_int(0), Surd.from_int(route.size))
+  anchorages.stretches_inside(route, landing.outline)
+    .filter(stretch => stretch.start.compare(first) == 0 or stretch.end.compare(last) == 0)
+    .map(stretch => ShoreEnd { landing, stretch })
+}
+
+pub fn lands_in(line: Polyline, landing: Landing) -> Bool {
+  geometry.ends(line).any(end => geometry.encloses(landing.outline, end))
+}
+
+// This position is on a shore end in a landing where the cable lands, and keeps its spacing.
+pub spec fn eases(route: Polyline, at: Ratio, cable: Polyline, ends: [ShoreEnd]) -> Bool {
+  any end in ends {
+    end.stretch.has(at)
+      and lands_in(cable, end.landing)
+      and not is_near(route, at, cable, end.landing.cable_spacing)
+  }
+}
+
+// Returns the stretches where a landing's spacing from `cable` replaces the `usual` one, and the
+// route keeps it. `ends` is as `shore_ends` gives it.
+pub fn eased(route: Polyline, ends: [ShoreEnd], cable: Polyline, usual: Meters) -> List<Stretch> {
+  var found = List<Stretch>(), measured = List<Stretch>()
+  for end in ends {
+    if end.landing.cable_spacing >= usual or not lands_in(cable, end.landing) { continue }
+
+    // The smallest spacing counts, so each part of the route is only measured once.
+    for stretch in stretches.without([end.stretch], measured) {
+      found.append(spacing.clear_stretches(route, stretch, cable, end.landing.cable_spacing))
+    }
+
+    measured = stretches.merged(measured + [end.stretch])
+  }
+
+  stretches.merged(found)
+}
