@@ -1,5 +1,6 @@
 // Where landings let a route come closer to a cable than the cable's usual spacing.
 import ./anchorages
+import ./contacts { Contact }
 import ./geometry { Meters, Polyline }
 import ./numbers { Ratio }
 import ./positions { is_near }
@@ -28,6 +29,15 @@ fn shore_ends_in(route: Polyline, landing: Landing) -> List<ShoreEnd> {
 
 pub fn lands_in(line: Polyline, landing: Landing) -> Bool {
   geometry.ends(line).any(end => geometry.encloses(landing.outline, end))
+}
+
+// Returns true if the contact begins at an end of the route that's an end of the cable too, and is
+// in a landing. Passing through that spot later doesn't count.
+pub fn is_shared_at(contact: Contact, route: Polyline, cable: Polyline, ends: [ShoreEnd]) -> Bool {
+  if contact.arriving_leg() >= 0 and contact.leaving_leg() < route.size { return false }
+
+  point = geometry.ends(route)[if contact.arriving_leg() < 0 { 0 } else { 1 }]
+  geometry.ends(cable).has(point) and ends.any(end => geometry.encloses(end.landing.outline, point))
 }
 
 // This position is on a shore end in a landing where the cable lands, and keeps its spacing.

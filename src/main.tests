@@ -323,3 +323,79 @@ test "a landing changes nothing about exemptions, crossings or other touches" wi
     expect run_command("site route") == CommandResult { exit_code: 1, stdout }
   })
 }
+
+const shared_beach = "cable Old Link\n0 0\n20000 0\n"
+  + "landing Corridor\nown cable-spacing 100\n-600 -600\n2400 -600\n2400 1500\n-600 1500\n"
+  + "landing Beach\nown cable-spacing 0\n-240 -240\n240 -240\n240 240\n-240 240\n"
+
+test "a route may share a beach with a cable" with scenarios {
+  stdout = """
+    Route:   13.000 km
+    {island_heading}
+    Own:     landing Corridor: cable-spacing 100
+    Own:     landing Beach: cable-spacing 0
+
+    Findings, in route order:
+      ok    km 0.000: shares a landing with cable Old Link, at (0, 0)
+      ok    km 0.000 to 1.300: shore end beside cable Old Link, down to 0 m, for 1300 m from (0, 0) to (1200, 500)
+
+    The route passes.
+
+    """
+  with_site(island_limits + shared_beach, "0 0\n12000 5000\n", () => {
+    expect run_command("site route") == CommandResult { stdout }
+  })
+}
+
+test "a shared landing follows a touch, and a shore end a close stretch" with scenarios {
+  stdout = """
+    Route:   13.000 km
+    {island_heading}
+    Own:     landing Corridor: cable-spacing 100
+    Own:     landing Beach: cable-spacing 0
+
+    Findings, in route order:
+      ok    km 0.000: shares a landing with cable Old Link, at (0, 0)
+      ok    km 0.000 to 1.300: shore end beside cable Old Link, down to 0 m, for 1300 m from (0, 0) to (1200, 500)
+
+    Since the previous proposal (5.000 km, 2 failing findings):
+      changed    ok    km 0.000: shares a landing with cable Old Link, at (0, 0)
+        was      FAIL  km 0.000: touches cable Old Link without a clean crossing, at (300, 0)
+      changed    ok    km 0.000 to 1.300: shore end beside cable Old Link, down to 0 m, for 1300 m from (0, 0) to (1200, 500)
+        was      ok    km 0.100 to 0.500: shore end beside cable Old Link, down to 100 m, for 400 m from (300, 100) to (300, 500)
+      gone       FAIL  km 0.000 to 0.100: too close to cable Old Link, down to 0 m, for 100 m from (300, 0) to (300, 100)
+
+    The route passes.
+
+    """
+  with_site(island_limits + shared_beach, "0 0\n12000 5000\n", () => {
+    write_file("before", "300 0\n300 5000\n")
+    expect run_command("site route --previous before") == CommandResult { stdout }
+  })
+}
+
+test "the smallest spacing that applies counts, at the route's far end too" with scenarios {
+  seabed = "landing Beach\nown cable-spacing 0\n-240 -240\n240 -240\n240 240\n-240 240\n"
+    + "landing Corridor\nown cable-spacing 150\n-600 -600\n960 -600\n960 1500\n-600 1500\n"
+    + "cable Old Link\nown cable-spacing 600\n20000 0\n0 0\n"
+  stdout = """
+    Route:   13.000 km
+    {island_heading}
+    Own:     cable Old Link: cable-spacing 600
+    Own:     landing Beach: cable-spacing 0
+    Own:     landing Corridor: cable-spacing 150
+
+    Findings, in route order:
+      FAIL  km 11.440 to 11.960: too close to cable Old Link, down to 400 m, for 520 m from (1440, 600) to (960, 400)
+      ok    km 11.960 to 12.610: shore end beside cable Old Link, down to 150 m, for 650 m from (960, 400) to (360, 150)
+      FAIL  km 12.610 to 12.740: too close to cable Old Link, down to 100 m, for 130 m from (360, 150) to (240, 100)
+      ok    km 12.740 to 13.000: shore end beside cable Old Link, down to 0 m, for 260 m from (240, 100) to (0, 0)
+      ok    km 13.000: shares a landing with cable Old Link, at (0, 0)
+
+    The route FAILS, with 2 failing findings.
+
+    """
+  with_site(island_limits + seabed, "12000 5000\n0 0\n", () => {
+    expect run_command("site route") == CommandResult { exit_code: 1, stdout }
+  })
+}

@@ -153,6 +153,7 @@ fn what(finding: Finding) -> Text {
     :steep_crossing(cable, angle) => "steep crossing of cable {cable}, {slope(angle)}"
     :shallow_crossing(cable, angle) => "shallow crossing of cable {cable}, {slope(angle)}"
     :touch(cable) => "touches cable {cable} without a clean crossing"
+    :shared_landing(cable) => "shares a landing with cable {cable}"
     :overlap(cable) => "lies on cable {cable}"
     :near_cable(cable, clearance) => "too close to cable {cable}, down to {clearance} m"
     :shore_end(cable, clearance) => "shore end beside cable {cable}, down to {clearance} m"

@@ -302,3 +302,31 @@ test "a lone point that keeps the landing's spacing isn't listed, and splits not
     "km 0.000 to 0.260: too close to cable A, down to 50 m, for 260 m from (0, 50) to (240, 50)",
   ]
 }
+
+test "a touch only shares a landing at an end of both lines, and in a landing" {
+  beach = landing("L", 0, 0, 2000)
+  touch = "km 0.000: touches cable A without a clean crossing, at (0, 0)"
+  expect contacts("0 0; 1000 0", beach + "cable A; {each("0 0; 0 50", "0 50; 0 0")}")
+    == ["km 0.000: shares a landing with cable A, at (0, 0)"]
+  expect contacts("0 0; 1000 0", beach + "cable A; 0 -50; 0 0; 0 50") == [touch]
+  expect contacts("0 0; 1000 0", landing("L", 0, 1, 2000) + "cable A; 0 0; 0 50") == [touch]
+  expect contacts("0 0; 500 0; 1000 0", beach + "cable A; 500 0; 500 50")
+    == ["km 0.500: touches cable A without a clean crossing, at (500, 0)"]
+  expect contacts("0 0; 1000 0", beach + "cable A; 0 0; 50 0")
+    == ["km 0.000 to 0.050: lies on cable A, for 50 m from (0, 0) to (50, 0)"]
+}
+
+test "a route that comes back through its shared landing touches the cable" {
+  route = "0 0; 100 0; 100 100; 0 100; 0 -100"
+  expect contacts(route, landing("L", 0, 0, 2000) + "cable A; 0 0; -50 0") == [
+    "km 0.000: shares a landing with cable A, at (0, 0)",
+    "km 0.400: touches cable A without a clean crossing, at (0, 0)",
+  ]
+}
+
+test "a shared landing earns no exemption" {
+  expect findings("0 0; 1000 0", landing("L", 300, 0, 2000) + "cable A; 0 0; 0 500") == [
+    "km 0.000: shares a landing with cable A, at (0, 0)",
+    "km 0.000 to 0.300: too close to cable A, down to 0 m, for 300 m from (0, 0) to (300, 0)",
+  ]
+}

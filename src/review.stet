@@ -21,13 +21,16 @@ pub type Kind =
   | steep_crossing(cable: Text, Angle)
   | shallow_crossing(cable: Text, Angle)
   | touch(cable: Text)
+  | shared_landing(cable: Text)
   | overlap(cable: Text)
   | near_cable(cable: Text, clearance: Meters)
   | shore_end(cable: Text, clearance: Meters)
   | near_anchorage(anchorage: Text, clearance: Meters)
   | in_anchorage(anchorage: Text)
 
-pub fn Kind.passes(self) -> Bool { self is :steep_crossing(_, _) | :shore_end(_, _) }
+pub fn Kind.passes(self) -> Bool {
+  self is :steep_crossing(_, _) | :shared_landing(_) | :shore_end(_, _)
+}
 
 pub data Finding { kind: Kind, stretch: Stretch, location: Location }
 
@@ -201,7 +204,12 @@ fn check_cable(route: Polyline, cable: Cable, limits: Limits, ends: [ShoreEnd]) 
 
   met = contacts.find(route, cable.legs)
   meetings = met.map(contact => Entry {
-    kind: judge(contact.manner, cable.name, limits),
+    kind: judge(
+      contact.manner,
+      cable.name,
+      limits,
+      landings.is_shared_at(contact, route, cable.legs, ends),
+    ),
     stretch: contact.stretch,
   })
 
@@ -258,14 +266,16 @@ fn check_spacing(
   })
 }
 
-fn judge(manner: Manner, cable: Str, limits: Limits) -> Kind {
-  // The contacts that the report accepts are just those that earn an exemption.
-  claim result.passes() == manner.passes(limits.min_crossing)
+fn judge(manner: Manner, cable: Str, limits: Limits, is_at_landing: Bool) -> Kind {
+  // Apart from a shared landing, the report accepts just the contacts that earn an exemption.
+  claim result.passes()
+    == (manner.passes(limits.min_crossing) or (manner is :touch and is_at_landing))
   claim result.is_meeting_with(cable)
 
   match manner {
     :crossing(angle) if manner.passes(limits.min_crossing) => :steep_crossing(cable, angle)
     :crossing(angle) => :shallow_crossing(cable, angle)
+    :touch if is_at_landing => :shared_landing(cable)
     :touch => :touch(cable)
     :overlap => :overlap(cable)
   }

@@ -133,6 +133,7 @@ fn bend_or_contact_label(kind: Kind) -> Text? {
     :steep_crossing(cable, _) => "steep {cable}"
     :shallow_crossing(cable, _) => "shallow {cable}"
     :touch(cable) => "touch {cable}"
+    :shared_landing(cable) => "shared {cable}"
     :overlap(cable) => "overlap {cable}"
     :near_cable(_, _) | :shore_end(_, _) | :near_anchorage(_, _) | :in_anchorage(_) => none
   }
@@ -596,7 +597,8 @@ test "an outline is accepted just if it doesn't touch itself" {
 fn is_about_cable(finding: Finding, cable: Str) -> Bool {
   match finding.kind {
     :steep_crossing(name, _) | :shallow_crossing(name, _) => name == cable
-    :touch(name) | :overlap(name) | :near_cable(name, _) | :shore_end(name, _) => name == cable
+    :touch(name) | :shared_landing(name) | :overlap(name) => name == cable
+    :near_cable(name, _) | :shore_end(name, _) => name == cable
     :sharp_bend(_) | :near_anchorage(_, _) | :in_anchorage(_) => false
   }
 }

@@ -3,7 +3,9 @@
 part of review
 
 // These are the only findings that a route may pass with.
-pub spec fn Kind.is_acceptable(self) -> Bool { self is :steep_crossing(_, _) | :shore_end(_, _) }
+pub spec fn Kind.is_acceptable(self) -> Bool {
+  self is :steep_crossing(_, _) | :shared_landing(_) | :shore_end(_, _)
+}
 
 // Each position has one meeting reported for each cable that's there, under that cable's name.
 spec fn reports_meetings_once(entries: [Entry], route: Polyline, cables: [Cable]) -> Bool {
@@ -22,7 +24,7 @@ spec fn meeting_count(entries: [Entry], name: Text, at: Ratio) -> Int {
 pub spec fn Kind.is_meeting_with(self, name: Text) -> Bool {
   match self {
     :steep_crossing(cable, _) | :shallow_crossing(cable, _) => cable == name
-    :touch(cable) | :overlap(cable) => cable == name
+    :touch(cable) | :shared_landing(cable) | :overlap(cable) => cable == name
     :near_cable(_, _) | :shore_end(_, _) => false
     :sharp_bend(_) | :near_anchorage(_, _) | :in_anchorage(_) => false
   }
