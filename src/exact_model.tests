@@ -3,6 +3,7 @@
 import big { Integer }
 import ./angles { Slope }
 import ./geometry { Point, Segment }
+import ./site { Landing }
 
 // `above / below` is a leg's index plus a fraction of that leg. `below` is positive.
 pub data Position { above: Integer, below: Integer }
@@ -206,6 +207,46 @@ fn depth_in_circle(route: [Segment], at: Position, center: Position, radius: Int
     .times(center.below)
     .minus(way_to(route, center, home).times(at.below))
   at.below.mul(center.below).mul_int(radius).pow(2).compare(gap.dot(gap))
+}
+
+pub fn shares_landing(
+  route: [Segment],
+  met: Meeting,
+  cable: [Segment],
+  landings: [Landing],
+) -> Bool {
+  at = met.first
+  met.verdict == "touch"
+    and not (corner(0).is_before(at) and at.is_before(corner(route.size)))
+    and [cable[0].start, cable[cable.size - 1].end].any(end => way_to(route, at, end).is_zero())
+    and landings.any(landing => is_inside(route, at, landing.outline))
+}
+
+// For each step, 1 on a shore end that's further from the cable than its landing's spacing, 0 if
+// it's just that far or the shore end stops there, and else -1. The steps have to be a `walk` that
+// has each outline's landmarks.
+pub fn depths_eased(
+  route: [Segment],
+  steps: [Position],
+  cable: [Segment],
+  landings: [Landing],
+) -> List<Int> {
+  var depths = List.filled(steps.size, -1)
+  for landing in landings {
+    if not [0, cable.size].any(end => is_inside(cable, corner(end), landing.outline)) { continue }
+
+    for (end, way) in [(0, 1), (steps.size - 1, -1)] {
+      var i = end
+      while 0 <= i < steps.size and is_inside(route, steps[i], landing.outline) {
+        room = -depth_near(route, steps[i], cable, landing.cable_spacing)
+        leaves = steps.get(i + way) is some(next) and not is_inside(route, next, landing.outline)
+        depths[i] = max(depths[i], if leaves { min(room, 0) } else { room })
+        i += way
+      }
+    }
+  }
+
+  depths
 }
 
 // `point` is the route's place between these close positions, to the nearest meter. If both its

@@ -150,3 +150,34 @@ pub fn distance_to_area(spot: Spot, outline: [Spot]) -> F64 {
 
   if swept.abs() > pi { 0 } else { distance_to_line(spot, outline) }
 }
+
+pub data Beach { outline: List<Spot>, spacing: F64 }
+
+fn Beach.has(self, spot: Spot) -> Bool { distance_to_area(spot, @outline) < tiny }
+
+pub fn shares_landing(steps: [Step], met: Meeting, cable: [Spot], beaches: [Beach]) -> Bool {
+  spot = steps[met.first].spot
+  met.verdict == "touch"
+    and (met.first == 0 or met.first == steps.size - 1)
+    and [cable[0], cable[cable.size - 1]].any(end => distance(spot, end) < tiny)
+    and beaches.any(beach => beach.has(spot))
+}
+
+// How far each step is on the right side of a landing's spacing from the cable. That's below 0 off
+// the shore ends, and at most 0 where one stops.
+pub fn eased_depths(steps: [Step], cable: [Spot], beaches: [Beach]) -> List<F64> {
+  var depths = List.filled(steps.size, -F64.infinity())
+  for beach in beaches.filter(area => area.has(cable[0]) or area.has(cable[cable.size - 1])) {
+    for (end, way) in [(0, 1), (steps.size - 1, -1)] {
+      var i = end
+      while 0 <= i < steps.size and beach.has(steps[i].spot) {
+        room = distance_to_line(steps[i].spot, cable) - beach.spacing
+        leaves = steps.get(i + way) is some(next) and not beach.has(next.spot)
+        depths[i] = max(depths[i], if leaves { min(room, 0) } else { room })
+        i += way
+      }
+    }
+  }
+
+  depths
+}

@@ -4,8 +4,8 @@ import ./angles { Slope }
 import ./comparison
 import ./exact_model { Position }
 import ./geometry { Point, Segment, max_meters }
-import ./model { Spot, Step, cell, tiny }
-import ./site { OwnLimits }
+import ./model { Beach, Spot, Step, cell, tiny }
+import ./site { Landing, OwnLimits }
 
 fn random_line(edit rng: Rng, max_corners: Int) -> Polyline {
   loop {
@@ -71,7 +71,13 @@ fn random_site(edit rng: Rng) -> Site {
   }
 
   cables = ["A", "B"].map(name => random_cable(edit rng, name))
-  Site { limits, cables, anchorages: [random_anchorage(edit rng)] }
+  beaches = List.filled_by(rng.between(0, 4), i => Landing {
+    name: "{i}",
+    outline: random_outline(edit rng),
+    cable_spacing: rng.between(0, 6),
+  })
+
+  Site { limits, cables, anchorages: [random_anchorage(edit rng)], landings: beaches }
 }
 
 // On so small a grid, shared corners, overlaps and exact ties are common.
@@ -123,6 +129,13 @@ fn spots(line: Polyline) -> List<Spot> {
   })
 }
 
+fn beaches_of(site: Site) -> List<Beach> {
+  site.landings.map(area => Beach {
+    outline: spots(area.outline),
+    spacing: F64(area.cable_spacing),
+  })
+}
+
 fn radians(slope: Slope) -> F64 { F64(slope.rise).atan2(F64(slope.run)) }
 
 fn span(start: F64, end: F64) -> Text { "{start.to_fixed(6)} to {end.to_fixed(6)}" }
@@ -153,7 +166,9 @@ test "bends and contacts are the model's, each once" {
       limits = limits_for(cable.own, site)
       for met in model.meetings(steps, spots(cable.legs), radians(limits.min_crossing)) {
         place = span(steps[met.first].position, steps[met.last].position)
-        expected.push("{met.verdict} {cable.name} {place}")
+        is_shared = model.shares_landing(steps, met, spots(cable.legs), beaches_of(site))
+        verdict = if is_shared { "shared" } else { met.verdict }
+        expected.push("{verdict} {cable.name} {place}")
       }
     }
 
@@ -183,9 +198,17 @@ fn expect_reported(findings: [Finding], steps: [Step], depths: [F64]) {
 
 fn clearance_of(finding: Finding) -> Int {
   match finding.kind {
-    :near_cable(_, meters) | :near_anchorage(_, meters) => meters
+    :near_cable(_, meters) | :shore_end(_, meters) | :near_anchorage(_, meters) => meters
     else => panic("only close stretches have a clearance")
   }
+}
+
+// Those that fail, and those that a landing allows.
+fn close_findings(findings: [Finding], cable: Cable) -> (List<Finding>, List<Finding>) {
+  (
+    findings.filter(found => found.kind is :near_cable(name, _) and name == cable.name),
+    findings.filter(found => found.kind is :shore_end(name, _) and name == cable.name),
+  )
 }
 
 // Steps are at most 1.2 m apart, so the nearest one to the line is about as near as the stretch.
@@ -200,7 +223,7 @@ fn expect_clearance(finding: Finding, steps: [Step], distances: [F64]) {
   if least < F64.infinity() { expect F64(clearance) - tiny < least < F64(clearance) + 2.2 }
 }
 
-test "a step is reported just if it's too close to a cable, and not exempt for that cable" {
+test "a step fails just if it's too close to a cable, and not exempt or eased for that cable" {
   for_small_worlds((route, site) => {
     steps = model.walk(spots(route))
     findings = review(route, site).findings
@@ -210,11 +233,14 @@ test "a step is reported just if it's too close to a cable, and not exempt for t
       distances = steps.map(step => model.distance_to_line(step.spot, line))
       met = model.meetings(steps, line, radians(limits.min_crossing))
       exempt = model.exempt_depths(steps, met, F64(limits.exempt), radians(limits.max_bend))
-      depths =
-        List.filled_by(steps.size, i => min(F64(limits.cable_spacing) - distances[i], -exempt[i]))
-      near = findings.filter(found => found.kind is :near_cable(name, _) and name == cable.name)
+      eased = model.eased_depths(steps, line, beaches_of(site))
+      depths = List.filled_by(
+        steps.size,
+        i => min(F64(limits.cable_spacing) - distances[i], -max(exempt[i], eased[i])),
+      )
+      (near, on_shore) = close_findings(findings, cable)
       expect_reported(near, steps, depths)
-      for finding in near { expect_clearance(finding, steps, distances) }
+      for finding in near + on_shore { expect_clearance(finding, steps, distances) }
     }
   })
 }
@@ -392,15 +418,26 @@ fn Enlargement.site(self, edit rng: Rng, small: Site) -> Site {
     own: @own(edit rng, cable.own),
   })
 
-  // A nudge can make an outline touch itself, and a site file with one of those is refused.
-  areas = small.anchorages.filter_map(anchorage => {
-    corners = @corners(edit rng, anchorage.outline)
-    outline = try geometry.join(corners[1..] + [corners[1]])
-    own = @own(edit rng, anchorage.own)
-    if geometry.is_simple(outline) { Anchorage { ..anchorage, outline, own } } else { none }
+  areas = small.anchorages.filter_map(anchorage => Anchorage {
+    ..anchorage,
+    outline: try @outline(edit rng, anchorage.outline),
+    own: @own(edit rng, anchorage.own),
   })
 
-  Site { limits, cables, anchorages: areas }
+  beaches = small.landings.filter_map(landing => Landing {
+    ..landing,
+    outline: try @outline(edit rng, landing.outline),
+    cable_spacing: @random_meters(edit rng) / 2,
+  })
+
+  Site { limits, cables, anchorages: areas, landings: beaches }
+}
+
+// A nudge can make an outline touch itself, and a site file with one of those is refused.
+fn Enlargement.outline(self, edit rng: Rng, small: Polyline) -> Polyline? {
+  corners = @corners(edit rng, small)
+  outline = try geometry.join(corners[1..] + [corners[1]])
+  if geometry.is_simple(outline) { outline } else { none }
 }
 
 fn Enlargement.own(self, edit rng: Rng, small: OwnLimits) -> OwnLimits {
@@ -450,7 +487,7 @@ fn is_on_route(route: Polyline, at: Position) -> Bool {
 }
 
 // The landmarks show a stretch that was missed, and the rest one that ends in the wrong place.
-fn telling_steps(route: Polyline, line: Polyline, findings: [Finding]) -> List<Position> {
+fn telling_steps(route: Polyline, line: [Segment], findings: [Finding]) -> List<Position> {
   near_ends = findings
     .flat_map(finding => just_around(finding.stretch.start) + just_around(finding.stretch.end))
     .filter(at => is_on_route(route, at))
@@ -487,7 +524,9 @@ test "in large worlds, bends and contacts are the exact model's, each once" {
 
     for cable in site.cables {
       for met in exact_model.meetings(route, cable.legs, limits_for(cable.own, site).min_crossing) {
-        expected.push(("{met.verdict} {cable.name}", met.first, met.last))
+        is_shared = exact_model.shares_landing(route, met, cable.legs, site.landings)
+        verdict = if is_shared { "shared" } else { met.verdict }
+        expected.push(("{verdict} {cable.name}", met.first, met.last))
       }
     }
 
@@ -503,12 +542,14 @@ test "in large worlds, bends and contacts are the exact model's, each once" {
   })
 }
 
-test "a close stretch ends just where the spacing or an exemption does" {
+test "a close stretch ends just where a spacing, an exemption or a shore end does" {
   for_worlds(each(Worlds.large, Worlds.winding), (route, site) => {
     findings = review(route, site).findings
     for cable in site.cables {
-      near = findings.filter(found => found.kind is :near_cable(name, _) and name == cable.name)
-      steps = telling_steps(route, cable.legs, near)
+      (near, on_shore) = close_findings(findings, cable)
+      edges = site.landings.flat_map(landing => landing.outline)
+      steps = telling_steps(route, edges + cable.legs, near + on_shore)
+      eased = exact_model.depths_eased(route, steps, cable.legs, site.landings)
       limits = limits_for(cable.own, site)
       met = exact_model.meetings(route, cable.legs, limits.min_crossing)
       depths = steps.map(
@@ -517,8 +558,12 @@ test "a close stretch ends just where the spacing or an exemption does" {
           -exact_model.depth_exempt(route, at, met, limits.exempt, limits.max_bend),
         )
       )
-      expect_reported_exactly(near, steps, depths)
-      for finding in near {
+      expect_reported_exactly(
+        near,
+        steps,
+        List.filled_by(steps.size, i => min(depths[i], -eased[i])),
+      )
+      for finding in near + on_shore {
         expect_exact_clearance(
           finding,
           steps,
@@ -618,5 +663,61 @@ test "a shape's own limits change no finding about anything else" {
     other = site
     other.anchorages[0].own = OwnLimits {}
     expect_same_except(route, site, other, finding => finding.kind is :near_anchorage(_, _))
+  })
+}
+
+// The models say what fails, so this settles what's listed as a shore end.
+test "landings only cut close stretches into pieces that pass and fail by turns" {
+  for_worlds(each(Worlds.all), (route, site) => {
+    findings = review(route, site).findings
+    without_landings = review(route, Site { ..site, landings: [] }).findings
+    for cable in site.cables {
+      pieces = findings.filter(
+        found => found.kind is :near_cable(name, _) | :shore_end(name, _) and name == cable.name
+      )
+
+      var joined = List<Stretch>()
+      for i, piece in pieces {
+        expect piece.stretch.has_length()
+        if i > 0 and pieces[i - 1].stretch.end.compare(piece.stretch.start) == 0 {
+          expect pieces[i - 1].kind.passes() != piece.kind.passes()
+          joined[joined.size - 1].end = piece.stretch.end
+        } else {
+          joined.push(piece.stretch)
+        }
+      }
+
+      (whole, _) = close_findings(without_landings, cable)
+      expect joined.size == whole.size
+      for i, stretch in joined {
+        expect stretch.start.compare(whole[i].stretch.start) == 0
+        expect stretch.end.compare(whole[i].stretch.end) == 0
+      }
+    }
+  })
+}
+
+test "landings change no other finding than touches and close stretches of cables" {
+  for_small_worlds((route, site) => {
+    expect_same_except(
+      route,
+      site,
+      Site { ..site, landings: [] },
+      finding => finding.kind is :touch(_)
+        | :shared_landing(_)
+        | :near_cable(_, _)
+        | :shore_end(_, _),
+    )
+  })
+}
+
+test "a point is found to be in an outline just if the exact model has it there" {
+  for_worlds(each(Worlds.small, Worlds.large), (route, site) => {
+    for landing in site.landings {
+      for i, leg in route {
+        expect geometry.encloses(landing.outline, leg.start)
+          == exact_model.is_inside(route, exact_model.corner(i), landing.outline)
+      }
+    }
   })
 }
