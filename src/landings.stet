@@ -2,7 +2,7 @@
 import ./anchorages
 import ./contacts { Contact }
 import ./geometry { Meters, Polyline }
-import ./numbers { Ratio }
+import ./numbers { Ratio, integer }
 import ./positions { is_near }
 import ./site { Landing }
 import ./spacing
@@ -12,8 +12,18 @@ import ./surd { Surd }
 // From an end of the route until it first leaves the landing. That may be a single point.
 pub data ShoreEnd { landing: Landing, stretch: Stretch }
 
+// It reaches an end of the route, and is one unbroken stretch that was found to be in the landing.
+pub spec fn ShoreEnd.is_of(self, route: Polyline) -> Bool {
+  (@stretch.start.value().equals(integer(0)) or @stretch.end.value().equals(integer(route.size)))
+    and if anchorages.stretches_inside(route, @landing.outline) returns inside {
+      inside.has(@stretch)
+    }
+}
+
 // Returns them with the smallest spacing first.
 pub fn shore_ends(route: Polyline, landings: [Landing]) -> List<ShoreEnd> {
+  claim every end in result { landings.has(end.landing) and end.is_of(route) }
+
   landings
     .filter(landing => lands_in(route, landing))
     .sorted_by(landing => landing.cable_spacing)
@@ -21,6 +31,8 @@ pub fn shore_ends(route: Polyline, landings: [Landing]) -> List<ShoreEnd> {
 }
 
 fn shore_ends_in(route: Polyline, landing: Landing) -> List<ShoreEnd> {
+  claim every end in result { end.landing == landing and end.is_of(route) }
+
   (first, last) = (Surd.from_int(0), Surd.from_int(route.size))
   anchorages.stretches_inside(route, landing.outline)
     .filter(stretch => stretch.start.compare(first) == 0 or stretch.end.compare(last) == 0)
@@ -52,8 +64,18 @@ pub spec fn eases(route: Polyline, at: Ratio, cable: Polyline, ends: [ShoreEnd])
 // Returns the stretches where a landing's spacing from `cable` replaces the `usual` one, and the
 // route keeps it. `ends` is as `shore_ends` gives it.
 pub fn eased(route: Polyline, ends: [ShoreEnd], cable: Polyline, usual: Meters) -> List<Stretch> {
+  claim stretches.are_apart(result)
+  claim every at: Ratio {
+    if stretches.covers(result, at) { eases(route, at, cable, ends) }
+  }
+
   var found = List<Stretch>(), measured = List<Stretch>()
   for end in ends {
+    invariant stretches.are_apart(measured)
+    invariant every at: Ratio {
+      if stretches.covers(found, at) { eases(route, at, cable, ends) }
+    }
+
     if end.landing.cable_spacing >= usual or not lands_in(cable, end.landing) { continue }
 
     // The smallest spacing counts, so each part of the route is only measured once.

@@ -51,6 +51,10 @@ pub spec fn Number.is_below(self, other: Number) -> Bool {
 
 pub spec fn Number.is_at_most(self, other: Number) -> Bool { not other.is_below(self) }
 
+pub spec fn Number.equals(self, other: Number) -> Bool {
+  @is_at_most(other) and other.is_at_most(self)
+}
+
 pub proof fn order_is_one_way(a: Number, b: Number) {
   about a.is_below(b)
   claim not (a.is_below(b) and b.is_below(a))

@@ -6,7 +6,7 @@ import ./chainage { rounded_point }
 import ./geometry { Meters, Point, Polyline, Segment, Spot, cross, dot, squared }
 import ./numbers { Number, Ratio, depth_between }
 import ./positions { is_in_reach, is_near, leg_is_in_reach, leg_is_near, spot_along }
-import ./stretches { Stretch, covers, have_length }
+import ./stretches { Stretch, covers, have_length, surround }
 import ./surd { Surd }
 import ./zones { band_depth, disc_depth }
 
@@ -46,7 +46,7 @@ pub fn close_stretches(route: Polyline, line: Polyline, spacing: Meters) -> List
 fn close_parts(leg: Segment, line: Polyline, spacing: Meters) -> List<Stretch> {
   claim every along: Ratio {
     every segment in line {
-      if leg_is_near(leg, along, segment, spacing) { covers(result, along) }
+      if leg_is_near(leg, along, segment, spacing) { surround(result, along) }
     }
   }
 
@@ -56,7 +56,7 @@ fn close_parts(leg: Segment, line: Polyline, spacing: Meters) -> List<Stretch> {
     }
   }
 
-  claim have_length(result)
+  claim have_length(result), stretches.are_apart(result)
 
   nearby = line.filter(segment => leg.is_near(segment, spacing))
   prove every along: Ratio {
@@ -75,6 +75,12 @@ fn close_parts(leg: Segment, line: Polyline, spacing: Meters) -> List<Stretch> {
   }
 
   prove every segment in nearby { line.has(segment) }
+  prove every along: Ratio {
+    every segment in nearby {
+      if leg_is_near(leg, along, segment, spacing) { surround(parts, along) }
+    }
+  }
+
   stretches.merged(parts)
 }
 
@@ -85,14 +91,49 @@ pub fn clear_stretches(
   line: Polyline,
   spacing: Meters,
 ) -> List<Stretch> {
+  claim every at: Ratio {
+    if covers(result, at) { stretch.has(at) and not is_near(route, at, line, spacing) }
+  }
+
   var found = List<Stretch>()
   for index in stretch.start.floor()..min(stretch.end.floor() + 1, route.size) {
-    for part in stretches.without([Stretch.whole_leg()], close_parts(route[index], line, spacing)) {
-      if part.on_leg(index).overlap(stretch) is some(clear) { found.push(clear) }
+    for part in clear_parts(route, index, line, spacing) {
+      if part.overlap(stretch) is some(clear) { found.push(clear) }
     }
   }
 
   found
+}
+
+// The same for all of one leg.
+fn clear_parts(route: Polyline, index: Int, line: Polyline, spacing: Meters) -> List<Stretch> {
+  require 0 <= index < route.size
+  claim every at: Ratio {
+    if covers(result, at) { not is_near(route, at, line, spacing) }
+  } by {
+    nearness_is_on_each_leg(route, index, at, line, spacing)
+  }
+
+  close = close_parts(route[index], line, spacing)
+  parts = stretches.without([Stretch.whole_leg()], close)
+  prove every part in parts {
+    every gap in close {
+      every along: Ratio { not (part.has(along) and gap.surrounds(along)) }
+    }
+  } by {
+    stretches.beside_is_outside(part, gap, along)
+  }
+
+  prove every along: Ratio {
+    if covers(parts, along) {
+      along.is_fraction()
+        and every segment in line { not leg_is_near(route[index], along, segment, spacing) }
+    }
+  }
+
+  placed = parts.map(part => part.on_leg(index))
+  prove every at: Ratio { covers(placed, at) == covers(parts, at.minus(index)) }
+  placed
 }
 
 // The usual case on a finely surveyed route, where a leg is near many segments. It needs no roots.
@@ -146,7 +187,7 @@ fn widest_passing(most: Meters, passes: fn(Meters) -> Bool) -> Meters {
 // convex, so a leg has at most one part in them. It's given in fractions of the leg.
 fn close_part(leg: Segment, segment: Segment, spacing: Meters) -> Stretch? {
   claim every along: Ratio {
-    if leg_is_near(leg, along, segment, spacing) { result is some(part) and part.has(along) }
+    if leg_is_near(leg, along, segment, spacing) { result is some(part) and part.surrounds(along) }
   } by {
     near_leg_is_found(leg, along, segment, spacing)
     nearness_by_depth(leg, along, segment, spacing)

@@ -32,8 +32,21 @@ pub spec fn Stretch.is_before(self, other: Stretch) -> Bool {
   @end.value().is_below(other.start.value())
 }
 
+// They have at most an end in common.
+pub spec fn Stretch.is_beside(self, other: Stretch) -> Bool {
+  @end.value().is_at_most(other.start.value()) or other.end.value().is_at_most(@start.value())
+}
+
+pub spec fn Stretch.is_within(self, other: Stretch) -> Bool {
+  other.starts_by(self) and @end.value().is_at_most(other.end.value())
+}
+
 pub spec fn covers(pieces: [Stretch], position: Ratio) -> Bool {
   any piece in pieces { piece.has(position) }
+}
+
+pub spec fn surround(pieces: [Stretch], along: Ratio) -> Bool {
+  any piece in pieces { piece.surrounds(along) }
 }
 
 pub spec fn have_length(pieces: [Stretch]) -> Bool {
@@ -46,11 +59,24 @@ pub spec fn are_apart(pieces: [Stretch]) -> Bool {
   }
 }
 
+pub spec fn Stretch.avoids(self, gaps: [Stretch]) -> Bool {
+  every gap in gaps { @is_beside(gap) }
+}
+
 pub proof fn has_no_gaps(stretch: Stretch, a: Ratio, between: Ratio, b: Ratio) {
   claim if stretch.has(a) and stretch.has(b) and between.is_between(a, b) { stretch.has(between) }
 
   (first, last) = if a.is_at_most(between) and between.is_at_most(b) { (a, b) } else { (b, a) }
   numbers.versus_falls(stretch.start.value(), first, between)
+}
+
+// What's left of a leg beside a stretch has no fraction that the stretch surrounds.
+pub proof fn beside_is_outside(piece: Stretch, gap: Stretch, along: Ratio) {
+  require piece.is_long(), piece.is_within(Stretch.whole_leg()), piece.is_beside(gap)
+  claim not (piece.has(along) and gap.surrounds(along))
+
+  numbers.versus_without_root(Stretch.whole_leg().start.value(), along)
+  numbers.versus_without_root(Stretch.whole_leg().end.value(), along)
 }
 
 pub fn Stretch.at(position: Surd) -> Stretch { Stretch { start: position, end: position } }
@@ -122,12 +148,19 @@ pub fn merged(take pieces: List<Stretch>) -> List<Stretch> {
   claim every at: Ratio { covers(result, at) == covers(old pieces, at) }
   claim are_apart(result)
   claim if have_length(old pieces) { have_length(result) }
+  claim every along: Ratio {
+    if surround(old pieces, along) { surround(result, along) }
+  }
 
   sorted = ordering.sorted_by(pieces, piece => piece.start)
   var joined = List<Stretch>()
   for done, next in sorted {
     invariant every at: Ratio { covers(joined, at) == covers(sorted[..done], at) }
     invariant are_apart(joined)
+    invariant every along: Ratio {
+      if surround(sorted[..done], along) { surround(joined, along) }
+    }
+
     invariant every stretch in joined {
       every i in done..sorted.size { stretch.starts_by(sorted[i]) }
     }
@@ -155,6 +188,15 @@ pub fn without(kept: [Stretch], removed: [Stretch]) -> List<Stretch> {
     if covers(result, at) { covers(kept, at) }
   }
 
+  claim have_length(result)
+  claim every piece in result {
+    any whole in kept { piece.is_within(whole) }
+  }
+
+  claim if have_length(removed) {
+    every piece in result { piece.avoids(removed) }
+  }
+
   var left = List<Stretch>()
   for stretch in kept { left.append(stretch.without(removed)) }
 
@@ -171,11 +213,25 @@ fn Stretch.without(self, removed: [Stretch]) -> List<Stretch> {
     if covers(result, at) { @has(at) }
   }
 
+  claim every piece in result { piece.is_long() and piece.is_within(self) }
+  claim if have_length(removed) {
+    every piece in result { piece.avoids(removed) }
+  }
+
   var left = List<Stretch>(), start = @start
   first_gap = removed.partition_point(gap => not @start.is_below(gap.end))
   prove if first_gap < removed.size { @start.value().is_below(removed[first_gap].end.value()) }
 
-  for gap in removed[first_gap..] {
+  for done, gap in removed[first_gap..] {
+    invariant every piece in left { piece.is_long() and piece.is_within(self) }
+    invariant if have_length(removed) {
+      every piece in left { piece.avoids(removed) }
+    }
+
+    invariant if have_length(removed) {
+      every i in 0..first_gap + done { removed[i].end.value().is_at_most(start.value()) }
+    }
+
     invariant @start.value().is_at_most(start.value())
     invariant every at: Ratio {
       if covers(left, at) { @has(at) }

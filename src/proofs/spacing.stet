@@ -136,3 +136,25 @@ proof fn whole_leg_is_in_reach(leg: Segment, along: Ratio, segment: Segment, spa
 
   zones.zone_is_convex(leg, segment, spacing, positions.fraction(along))
 }
+
+// A corner is on two legs, and is as near on one as on the other.
+proof fn nearness_is_on_each_leg(
+  route: Polyline,
+  index: Int,
+  at: Ratio,
+  line: Polyline,
+  spacing: Int,
+) {
+  require 0 <= index < route.size
+  claim if at.minus(index).is_fraction() and is_near(route, at, line, spacing) {
+    any segment in line { leg_is_near(route[index], at.minus(index), segment, spacing) }
+  }
+
+  prove every other, leg in route {
+    if at.minus(index).is_fraction() and at.minus(other).is_fraction() {
+      spot_along(leg, at.minus(other)) == spot_along(route[index], at.minus(index))
+    }
+  } by {
+    prove index - 1 <= other <= index + 1
+  }
+}
