@@ -40,15 +40,33 @@ fn shore_ends_in(route: Polyline, landing: Landing) -> List<ShoreEnd> {
 }
 
 pub fn lands_in(line: Polyline, landing: Landing) -> Bool {
+  claim result
+    == (geometry.encloses(landing.outline, line[0].start)
+      or geometry.encloses(landing.outline, line[line.size - 1].end))
+
   geometry.ends(line).any(end => geometry.encloses(landing.outline, end))
 }
 
-// Returns true if the contact begins at an end of the route that's an end of the cable too, and is
-// in a landing. Passing through that spot later doesn't count.
-pub fn is_shared_at(contact: Contact, route: Polyline, cable: Polyline, ends: [ShoreEnd]) -> Bool {
-  if contact.arriving_leg() >= 0 and contact.leaving_leg() < route.size { return false }
+// This position is an end of the route and of the cable, and is in a landing.
+pub spec fn is_shared(route: Polyline, at: Ratio, cable: Polyline, ends: [ShoreEnd]) -> Bool {
+  point = if at.above == 0 { route[0].start } else { route[route.size - 1].end }
+  (at.above == 0 or at.minus(route.size).above == 0)
+    and (point == cable[0].start or point == cable[cable.size - 1].end)
+    and any end in ends { geometry.encloses(end.landing.outline, point) }
+}
 
-  point = geometry.ends(route)[if contact.arriving_leg() < 0 { 0 } else { 1 }]
+// A route that only passes through the spot where it starts or ends doesn't share it that time.
+pub fn is_shared_at(contact: Contact, route: Polyline, cable: Polyline, ends: [ShoreEnd]) -> Bool {
+  claim if result { is_shared(route, contact.position(), cable, ends) }
+
+  point = if contact.leg == 0 and contact.part.first == 0 {
+    route[0].start
+  } else if contact.leg == route.size - 1 and contact.part.first == contact.part.scale {
+    route[contact.leg].end
+  } else {
+    return false
+  }
+
   geometry.ends(cable).has(point) and ends.any(end => geometry.encloses(end.landing.outline, point))
 }
 

@@ -68,7 +68,8 @@ pub fn review(route: Polyline, site: Site) -> Review {
     }
   }
 
-  claim every entry in entries { entry.has_cause(route, site) }
+  claim if have_distinct_names(site.cables) { is_never_both(entries) }
+  claim every entry in entries { entry.has_cause(route, site, ends) }
 
   // The findings are in route order.
   claim every i in 0..entries.size {
@@ -128,7 +129,8 @@ fn check_all(route: Polyline, site: Site, ends: [ShoreEnd]) -> List<Entry> {
     }
   }
 
-  claim every entry in result { entry.has_cause(route, site) }
+  claim if have_distinct_names(site.cables) { is_never_both(result) }
+  claim every entry in result { entry.has_cause(route, site, ends) }
 
   bends = sharp_bends(route, site.limits)
   of_cables = check_cables(route, site.cables, site.limits, ends)
@@ -167,26 +169,28 @@ fn sharp_bends(route: Polyline, limits: Limits) -> List<Entry> {
 
 fn check_cables(route: Polyline, cables: [Cable], limits: Limits, ends: [ShoreEnd]) -> List<Entry> {
   claim reports_meetings_once(result, route, cables)
+  claim if have_distinct_names(cables) { is_never_both(result) }
   claim every cable in cables {
     reports_spacing(result, route, cable, limits.replaced_by(cable.own), ends)
   }
 
   claim every entry in result {
     any cable in cables {
-      entry.is_caused_by(cable, route, limits.replaced_by(cable.own))
+      entry.is_caused_by(cable, route, limits.replaced_by(cable.own), ends)
     }
   }
 
   var found = List<Entry>()
   for done, next in cables {
     invariant reports_meetings_once(found, route, cables[..done])
+    invariant if have_distinct_names(cables) { is_never_both(found) }
     invariant every cable in cables[..done] {
       reports_spacing(found, route, cable, limits.replaced_by(cable.own), ends)
     }
 
     invariant every entry in found {
-      any cable in cables {
-        entry.is_caused_by(cable, route, limits.replaced_by(cable.own))
+      any cable in cables[..done] {
+        entry.is_caused_by(cable, route, limits.replaced_by(cable.own), ends)
       }
     }
 
@@ -199,8 +203,8 @@ fn check_cables(route: Polyline, cables: [Cable], limits: Limits, ends: [ShoreEn
 // Each cable is checked alone, so that its limits and exemptions can't reach any other shape.
 fn check_cable(route: Polyline, cable: Cable, limits: Limits, ends: [ShoreEnd]) -> List<Entry> {
   claim reports_meetings_once(result, route, [cable])
-  claim reports_spacing(result, route, cable, limits, ends)
-  claim every entry in result { entry.is_caused_by(cable, route, limits) }
+  claim reports_spacing(result, route, cable, limits, ends), is_never_both(result)
+  claim every entry in result { entry.is_caused_by(cable, route, limits, ends) }
 
   met = contacts.find(route, cable.legs)
   meetings = met.map(contact => Entry {
@@ -248,8 +252,10 @@ fn check_spacing(
   claim every entry in result {
     entry.kind is :near_cable(name, _) | :shore_end(name, _)
       and name == cable.name
-      and entry.is_caused_by(cable, route, limits)
+      and entry.is_caused_by(cable, route, limits, ends)
   }
+
+  claim is_never_both(result)
 
   close = spacing.close_stretches(route, cable.legs, limits.cable_spacing)
   unexcused = stretches.without(close, stretches.merged(exempt))
@@ -271,6 +277,7 @@ fn judge(manner: Manner, cable: Str, limits: Limits, is_at_landing: Bool) -> Kin
   claim result.passes()
     == (manner.passes(limits.min_crossing) or (manner is :touch and is_at_landing))
   claim result.is_meeting_with(cable)
+  claim (result is :shared_landing(_)) == (manner is :touch and is_at_landing)
 
   match manner {
     :crossing(angle) if manner.passes(limits.min_crossing) => :steep_crossing(cable, angle)

@@ -105,6 +105,25 @@ spec fn Entry.lists_as_close(
   }
 }
 
+// No length of the route is listed both as too close to a cable and as a shore end beside it.
+spec fn is_never_both(entries: [Entry]) -> Bool {
+  every failing in entries {
+    every allowed in entries {
+      if failing.kind is :near_cable(name, _)
+          and allowed.kind is :shore_end(other, _)
+          and name == other {
+        allowed.stretch.is_beside(failing.stretch)
+      }
+    }
+  }
+}
+
+spec fn have_distinct_names(cables: [Cable]) -> Bool {
+  every i in 0..cables.size {
+    every j in 0..i { cables[j].name != cables[i].name }
+  }
+}
+
 // This covers the outline and what's near it. It doesn't say what's inside.
 spec fn reports_outline(
   entries: [Entry],
@@ -157,10 +176,10 @@ spec fn Entry.is_bend_at(self, corner: Int) -> Bool {
 }
 
 // Nothing is reported without a cause. Of an anchorage's findings, this only checks the name.
-spec fn Entry.has_cause(self, route: Polyline, site: Site) -> Bool {
+spec fn Entry.has_cause(self, route: Polyline, site: Site, ends: [ShoreEnd]) -> Bool {
   @is_sharp_bend(route, site.limits)
     or (any cable in site.cables {
-      @is_caused_by(cable, route, site.limits.replaced_by(cable.own))
+      @is_caused_by(cable, route, site.limits.replaced_by(cable.own), ends)
     })
     or any anchorage in site.anchorages { @kind.names(anchorage) }
 }
@@ -169,14 +188,27 @@ spec fn Entry.is_sharp_bend(self, route: Polyline, limits: Limits) -> Bool {
   any corner in 1..route.size { @is_bend_at(corner) and not is_gentle(route, corner, limits) }
 }
 
-spec fn Entry.is_caused_by(self, cable: Cable, route: Polyline, limits: Limits) -> Bool {
+spec fn Entry.is_caused_by(
+  self,
+  cable: Cable,
+  route: Polyline,
+  limits: Limits,
+  ends: [ShoreEnd],
+) -> Bool {
   opaque
 
   claim if result { @kind is not :sharp_bend(_) }
+  claim if result and @kind is :near_cable(name, _) | :shore_end(name, _) { name == cable.name }
 
   if @kind is :near_cable(name, _) | :shore_end(name, _) {
     return name == cable.name and every at: Ratio {
       if @stretch.has(at) { is_in_reach(route, at, cable.legs, limits.cable_spacing) }
+    }
+  }
+
+  if @kind is :shared_landing(name) {
+    return name == cable.name and any at: Ratio {
+      @stretch.has(at) and landings.is_shared(route, at, cable.legs, ends)
     }
   }
 

@@ -148,6 +148,10 @@ pub fn merged(take pieces: List<Stretch>) -> List<Stretch> {
   claim every at: Ratio { covers(result, at) == covers(old pieces, at) }
   claim are_apart(result)
   claim if have_length(old pieces) { have_length(result) }
+  claim every piece in old pieces {
+    any whole in result { piece.is_within(whole) }
+  }
+
   claim every along: Ratio {
     if surround(old pieces, along) { surround(result, along) }
   }
@@ -157,6 +161,10 @@ pub fn merged(take pieces: List<Stretch>) -> List<Stretch> {
   for done, next in sorted {
     invariant every at: Ratio { covers(joined, at) == covers(sorted[..done], at) }
     invariant are_apart(joined)
+    invariant every piece in sorted[..done] {
+      any whole in joined { piece.is_within(whole) }
+    }
+
     invariant every along: Ratio {
       if surround(sorted[..done], along) { surround(joined, along) }
     }
