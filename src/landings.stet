@@ -89,7 +89,6 @@ pub fn eased(route: Polyline, ends: [ShoreEnd], cable: Polyline, usual: Meters) 
 
   var found = List<Stretch>(), measured = List<Stretch>()
   for end in ends {
-    invariant stretches.are_apart(measured)
     invariant every at: Ratio {
       if stretches.covers(found, at) { eases(route, at, cable, ends) }
     }

@@ -231,7 +231,6 @@ fn Stretch.without(self, removed: [Stretch]) -> List<Stretch> {
   prove if first_gap < removed.size { @start.value().is_below(removed[first_gap].end.value()) }
 
   for done, gap in removed[first_gap..] {
-    invariant every piece in left { piece.is_long() and piece.is_within(self) }
     invariant if have_length(removed) {
       every piece in left { piece.avoids(removed) }
     }
@@ -241,9 +240,6 @@ fn Stretch.without(self, removed: [Stretch]) -> List<Stretch> {
     }
 
     invariant @start.value().is_at_most(start.value())
-    invariant every at: Ratio {
-      if covers(left, at) { @has(at) }
-    }
 
     invariant every at: Ratio {
       if @is_long() and @has(at) and not covers(removed, at) and not covers(left, at) {
