@@ -38,7 +38,7 @@ be reviewed.
 ## The files
 
 A **route** file has one point on each line, as `X Y` or `X,Y`, in whole meters on a flat grid such
-as UTM. A **site** file has all five limits, and any number of cables and anchorages:
+as UTM. A **site** file has all five limits, and any number of cables, anchorages and landings:
 
 ```text
 cable-spacing      500   # meters
@@ -101,27 +101,81 @@ cable Power Link
   6500 7000
 ```
 
+### Landings
+
+A `landing` is the area of a beach or its approach. It's drawn as an anchorage is, and its outline counts
+as inside. It needs its own `cable-spacing`, and can have no other limit. Landings may overlap anything,
+and being in or near one is no finding.
+
+- A cable *lands* in a landing if either of its ends is in it.
+- If an end of the route is in a landing, its *shore end* there runs until the route first leaves that
+  landing. Coming back doesn't start it again.
+- On a shore end, the spacing from a cable that lands in the same landing is the smaller of the
+  landing's and the cable's usual one. Where several landings apply, the smallest counts.
+
+What only passes because of a landing is still listed, as `ok`. So is a touch at an end of both the
+route and a cable, in a landing, though that earns no exemption. Landings change nothing about other
+touches, lying on a cable, crossings, bends or anchorages.
+
+Two cables that start at one point are closer than any spacing but 0. So for a shared beach, put a
+landing of spacing 0 inside a wider one:
+
+```text
+cable Old Link
+  0 0
+  20000 0
+
+landing Corridor
+  own cable-spacing 100
+  -600 -600
+  2400 -600
+  2400 1500
+  -600 1500
+
+landing Beach
+  own cable-spacing 0
+  -240 -240
+  240 -240
+  240 240
+  -240 240
+```
+
+With the site limits above, a route from (0, 0) to (12000, 5000) passes. It's 100 m from the cable as it
+leaves the beach:
+
+```text
+Own:     landing Corridor: cable-spacing 100
+Own:     landing Beach: cable-spacing 0
+
+Findings, in route order:
+  ok    km 0.000: shares a landing with cable Old Link, at (0, 0)
+  ok    km 0.000 to 1.300: shore end beside cable Old Link, down to 0 m, for 1300 m from (0, 0) to (1200, 500)
+```
+
 ## What's proved, and what's only tested
 
 Every verdict comes from exact arithmetic. Only what's printed is rounded.
 
 The proofs hold for every route and site, once those are read, and for every run that finishes. That
 no run panics is only tested. A "point" below is one at any fraction of a leg, not just a corner.
-src/rules.stet states the rules of a review.
+src/rules.stet states the rules of a review. A limit below is the shape's own, if it has one. That it
+changes no finding about anything else is only tested.
 
 | Proved | Where the proof stops, and tests take over |
 |-|-|
 | **Bends.** Each bend past the limit is reported once, and no other is. The test is exact, and no limit lets one corner turn past a right angle. | The slope that's printed. |
-| **Meetings.** Each point of the route that's on a cable is in exactly one crossing, touch or overlap of that cable, even at a shared corner. No other point is in any. | Telling those three apart. |
+| **Meetings.** Each point of the route that's on a cable is in exactly one crossing, touch, shared landing or overlap of that cable, even at a shared corner. No other point is in any. | Telling those four apart. |
 | **Crossing angles.** Two legs are tested exactly against the limit. A crossing only passes if every pair of legs that meet there is steep enough. | That a crossing does pass if they all are. |
 | **Exemptions.** Each crossing that passes earns one, and nothing else earns any. It ends by the time that the route first gets more than `exempt` from the crossing, or first heads more than `max-bend` away from that side's leg at the crossing. | That it doesn't end sooner, that it's the same from either end of the route, the bound on its length, and that what's exempt isn't reported. |
-| **Cable spacing.** A point that's too close to a cable is reported under that cable's name, unless the route stays within `exempt` of a crossing of the same cable that's reported as `ok`, and within `max-bend` of that side's leg, all the way from there. No point further away than the spacing is reported. Two legs count as near just if some of their points are. | That running at exactly the spacing passes, that a close stretch is a single finding, and "down to N m". |
+| **Cable spacing.** A point that's too close to a cable is reported under that cable's name, unless the route stays within `exempt` of a crossing of the same cable that's reported as `ok`, and within `max-bend` of that side's leg, all the way from there. No point further away than the cable's usual spacing is reported. Two legs count as near just if some of their points are. | That running at exactly the spacing passes, that a close stretch is a single finding, and "down to N m". |
+| **Landings.** A point that has to be reported without landings still is. It's reported as `FAIL` unless it's on a shore end, in a landing where that cable lands, and keeps that landing's spacing. No length of the route is listed as both too close to a cable and a shore end beside it. A shared landing is at an end of the route that's an end of that cable and is in a landing. | Finding what's in a landing, and so which cables land and where a shore end stops. That all that a landing allows does pass, that parts which join are one finding, that no two cables are given one name, and that a shared landing is a single point. |
 | **Anchorages.** Every point that's on an outline, or too close to one, is reported, whatever is crossed. So is every stretch that was found to be inside. | Finding what's inside, that it also counts as too close, and that nothing is reported wrongly. |
 | **Order.** Findings are in route order, by their exact starts. | The order of those that start together. |
 | **Comparison.** Each previous finding is either gone or paired with exactly one current finding. Unchanged ones are paired first. Any other pair is about the same thing, and each is the other's nearest among the rest. Two that are so, with no tie, are always paired. | Nothing says which of two equally near findings is paired. |
-| **Report.** It's of the route and the previous route that were named, against the site that was named. It lists each finding once, in order, as `ok` for a steep crossing and otherwise as `FAIL`. The comparison has one rightly marked row for each current finding and each one that's gone. The report says that the route passes just if no finding fails. A review exits with 0 just if that's so and the whole report was printed. | Reading the files, each finding's wording, coordinates and meters, the count of failures, and telling exit code 1 from 2. |
+| **Report.** It's of the route and the previous route that were named, against the site that was named. It lists each finding once, in order, as `ok` for a steep crossing, a shared landing or a shore end, and otherwise as `FAIL`. The comparison has one rightly marked row for each current finding and each one that's gone. The report says that the route passes just if no finding fails. A review exits with 0 just if that's so and the whole report was printed. | Reading the files, the `Own:` lines, each finding's wording, coordinates and meters, the count of failures, and telling exit code 1 from 2. |
 
-Besides worked examples, the tests compare the review with two independent models:
+Besides worked examples, the tests compare the review with two independent models, on seabeds that have
+own limits and landings too:
 - One uses floats, on 2,000 seabeds of 4 by 4 points, where shared corners and exact ties are common.
 - One uses exact fractions, on 600 such seabeds that are turned and enlarged, up to the edges of the
   grid, and then nudged by a meter, or by one part in 10^18 of a slope. It looks at points within
@@ -130,4 +184,5 @@ Besides worked examples, the tests compare the review with two independent model
 
 Two routes of 10,000 points, against 50,000 points of cable, take six to ten seconds. The time grows
 with the route's points times the site's. It also grows with the square of one anchorage's corners,
-and of the findings: 50,000 corners or 10,000 crossings add about five seconds.
+and of the findings: 50,000 corners or 10,000 crossings add about five seconds. Landings that
+overlap don't multiply the time: 200 around all of such a route about double it.
