@@ -1,9 +1,9 @@
 # Notes
 
 ## Open questions
-- A route can loop back through the very spot where it starts or ends. If a cable ends there too, in a
-  landing, does that second touch also share the landing? We took it that it doesn't, since the route
-  doesn't end there that time. So it fails.
+- A steep crossing that's too near a repeater is "still one finding". Is the close stretch around it
+  meant to be listed too? We took it that it is, as around a shallow crossing: the crossing fails, so
+  by rule 3 it earns no exemption.
 
 ## Rules that must always hold
 1. Every place where the route meets a cable is reported, and only once, even at a shared corner.
@@ -21,6 +21,9 @@
 11. A landing hides nothing: whatever would be too close without it is still listed, as `ok` or `FAIL`,
     never both.
 12. A cable's or an anchorage's own limits change no finding about anything else.
+13. A crossing that's too near a repeater of the cable it crosses is never `ok`, however slightly too
+    near. Exactly the repeater's distance passes.
+14. A cable's repeaters change no finding about another cable, an anchorage or a bend.
 
 ## Other rules
 - Coordinates are within ±1,000,000,000 m, and so are the limits on distance.
@@ -29,7 +32,9 @@
 - Lines end with LF or CR LF. Any other line break within a line's text, such as a lone CR, is refused,
   even in a comment.
 - No two cables have the same name, nor two anchorages, nor two landings. Names are case-sensitive.
-- A site limit's line ends the shape above it, so a point or an `own` line just below it is refused.
+- A site limit's line ends the shape above it, so a point, an `own` line or a `repeater` line just below
+  it is refused.
+- A repeater's numbers are split by spaces or tabs, and never by commas. It may be given twice.
 - An own limit is printed even if it's the same as the site's, or changes nothing.
 - A point that repeats the one before it is ignored. An outline's first corner needn't be repeated.
 - An anchorage or a landing whose edges cross or touch each other is refused. Its outline counts as
@@ -43,10 +48,11 @@
 - A crossing at a corner has the shallowest angle of any pair of legs, one of the route and one of the
   cable, taken as endless lines. So two legs that leave the corner 140° apart count as 40°.
 - Meeting a cable without crossing it fails, at either one's end too, unless the two share a landing
-  there.
+  there. A route that loops back through its own end doesn't share the landing that time.
 - Lying on a cable for any length is one failing finding, even if the route leaves on the other side.
-- Shallow crossings, other touches, overlaps and entering an anchorage fail even with a spacing of 0,
-  within an exempt stretch or on a shore end. The close stretch around one is a finding of its own.
+- Shallow crossings, crossings too near a repeater, other touches, overlaps and entering an anchorage
+  fail even with a spacing of 0, within an exempt stretch or on a shore end. The close stretch around
+  one is a finding of its own.
 - Bends that pass aren't listed. The route isn't checked against itself.
 - Findings are ordered by where they start. Ties go bends first, then cables, then anchorages, each in
   the site file's order. A meeting with a cable comes before the spacing from it.
@@ -59,3 +65,5 @@
   at one point. All others are new or gone. A point that becomes a stretch, however short, has changed.
 - In order and in the comparison, a shared landing is a meeting with its cable, and a shore end is about
   the spacing from it.
+- In the comparison, a crossing that's too near a repeater is a meeting with its cable, and the printed
+  distance from the repeater is one of its measures.
