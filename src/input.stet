@@ -1,7 +1,7 @@
 // Reads site files and route files, whose format is in README.md.
 import ./angles { Slope }
 import ./geometry { Coordinate, Meters, Point, Polyline, max_meters }
-import ./site { Anchorage, Cable, Landing, Limits, OwnLimits, Site }
+import ./site { Anchorage, Cable, Landing, Limits, OwnLimits, Repeater, Site }
 
 // `line` is none if the mistake isn't on any one line.
 pub data Mistake { line: Int?, message: Text }
@@ -9,13 +9,14 @@ pub data Mistake { line: Int?, message: Text }
 // A line that isn't blank, without its comment or the spaces around it.
 data Line { number: Int, text: Str }
 
-// A `cable`, `anchorage` or `landing` line, and the points and own limits below it.
+// A `cable`, `anchorage` or `landing` line, and the points, own limits and repeaters below it.
 data Shape {
   line: Int,
   kind: ShapeKind,
   name: Text,
   points: List<Point> = [],
   own: OwnLimits = OwnLimits {},
+  repeaters: List<Repeater> = [],
 }
 
 type ShapeKind = cable | anchorage | landing
@@ -63,9 +64,15 @@ pub fn read_site(text: Str) -> Site {
       }
 
       shapes[shapes.size - 1].add_own_limit(Line { ..line, text: line.value() })
+    } else if keyword == "repeater" {
+      if not is_in_shape or shapes[shapes.size - 1].kind is not :cable {
+        fail line.mistake("repeaters belong below a cable")
+      }
+
+      shapes[shapes.size - 1].repeaters.push(line.repeater())
     } else if keyword[0].is_letter() {
       fail line.mistake(
-        "expected a point, cable, anchorage, landing, own or a limit ({limit_names.join(", ")})"
+        "expected a point, cable, anchorage, landing, repeater, own or a limit ({limit_names.join(", ")})"
       )
     } else if is_in_shape {
       shapes[shapes.size - 1].points.push(line.point())
@@ -145,7 +152,7 @@ fn Shape.add_own_limit(edit self, line: Line) {
 
 fn Shape.cable(self) -> Cable {
   legs = geometry.join(@points) else fail @mistake("needs two different points")
-  Cable { name: @name, legs, own: @own }
+  Cable { name: @name, legs, own: @own, repeaters: @repeaters }
 }
 
 fn Shape.anchorage(self) -> Anchorage { Anchorage { name: @name, outline: @outline(), own: @own } }
@@ -216,6 +223,13 @@ fn Line.point(self) -> Point {
     else fail @mistake("expected X Y in whole meters, from -{max_meters} to {max_meters}")
 }
 
+fn Line.repeater(self) -> Repeater {
+  parse_repeater(@value()) else fail @mistake(
+    "expected repeater X Y METERS in whole meters, with X and Y from -{max_meters} to "
+      + "{max_meters}, and METERS from 0 to {max_meters}"
+  )
+}
+
 fn parse_meters(text: Str) -> Meters? { Meters.of(try text.to_int()) }
 
 fn parse_slope(text: Str) -> Slope? {
@@ -230,6 +244,12 @@ fn parse_point(text: Str) -> Point? {
   fields = if text.has(',') { text.split(',').list() } else { text.words().list() }
   [x, y] = fields else return none
   Point { x: try parse_coordinate(x), y: try parse_coordinate(y) }
+}
+
+fn parse_repeater(text: Str) -> Repeater? {
+  [x, y, meters] = text.words().list() else return none
+  point = Point { x: try parse_coordinate(x), y: try parse_coordinate(y) }
+  Repeater { point, spacing: try parse_meters(meters) }
 }
 
 fn parse_coordinate(text: Str) -> Coordinate? { Coordinate.of(try text.trim().to_int()) }

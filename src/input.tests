@@ -78,7 +78,7 @@ test "an anchorage is a simple polygon" {
 }
 
 test "a damaged site is read or refused, without a panic" (position: u16, damage: Text) {
-  var text = "{limits}cable A\n0 0\nown exempt 5\n9,0\nanchorage B\n0 0\n4 0\n0 4\n"
+  var text = "{limits}cable A\n0 0\nown exempt 5\nrepeater 1 2 3\n9,0\nanchorage B\n0 0\n4 0\n0 4\n"
     + "landing C\nown cable-spacing 1\n0 0\n4 0\n0 4\n"
   text.insert(Int(position) % text.size, damage)
   _ = site_mistake(text)
@@ -248,4 +248,38 @@ test "a landing has a name, an outline and its own spacing" {
     == "6: landing A needs three different corners"
   expect site_mistake("{limits}landing A\nown cable-spacing 0\n0 0\n4 4\n4 0\n0 4")
     == "6: landing A has edges that cross or touch each other"
+}
+
+test "a repeater may be before, among or after its cable's points, and isn't one of them" (
+  repeater: Repeater,
+) {
+  var lines: List<Text> = ["0 0", "4 0", "0 4"]
+  Point { x, y } = repeater.point
+  lines.insert(each(0..=3), "  repeater\t{x}  {y} \t{repeater.spacing} # R1")
+  found = read_site("{limits}cable A\n{triangle}cable B\n{lines.join("\n")}\ncable C\n{triangle}")
+  expect corners(found.cables[1].legs) == [(0, 0), (4, 0), (0, 4)]
+  expect found.cables.map(cable => cable.repeaters) == [[], [repeater], []]
+}
+
+test "a cable keeps all its repeaters, even at one point" {
+  lines = ["0", "1000000000", "0"].map(meters => "repeater -1000000000 1000000000 {meters}\n")
+  found = read_site("{limits}cable A\n{triangle}{lines.join("")}")
+  expect found.cables[0].repeaters.map(repeater => repeater.spacing) == [0, max_meters, 0]
+}
+
+test "a repeater is in a cable" {
+  line = "repeater 1 2 3\n"
+  stray = "repeaters belong below a cable"
+  expect site_mistake(line + limits) == "1: {stray}"
+  expect site_mistake("cable A\n{triangle}{limits}{line}") == "10: {stray}"
+  expect site_mistake("{limits}cable A\n{triangle}{each("anchorage", "landing")} A\n{line}")
+    == "11: {stray}"
+  expect read_route(triangle + line) fails Mistake { line: some(4), .. }
+}
+
+test "a repeater is three whole numbers in range, without commas" {
+  malformed = ["", "1 2", "1 2 3 4", "1 2 3 m", "1,2 3", "1, 2, 3", "1 2 3.5", "x 2 3", "1 2 3 #4"]
+  out_of_range = ["1 2 -1", "1 2 1000000001", "1000000001 2 3", "1 -1000000001 3"]
+  expect site_mistake("{limits}cable A\nrepeater {each(malformed[..] + out_of_range)}\n{triangle}")
+    .starts_with("7: expected repeater X Y METERS")
 }

@@ -399,3 +399,20 @@ test "the smallest spacing that applies counts, at the route's far end too" with
     expect run_command("site route") == CommandResult { exit_code: 1, stdout }
   })
 }
+
+test "an anchorage can't have a repeater" with scenarios {
+  seabed = "cable Old Link\n0 0\n20000 0\n"
+    + "anchorage Roads\n9000 2000\n11000 2000\n11000 4000\nrepeater 5000 0 1000\n"
+  with_site(island_limits + seabed, "5000 -3000\n5000 3000\n", () => {
+    expect run_command("site route") == refusal("site:13: repeaters belong below a cable")
+  })
+}
+
+test "a repeater needs its distance" with scenarios {
+  seabed = "cable Old Link\n0 0\nrepeater 5000 0\n20000 0\n"
+  message = "expected repeater X Y METERS in whole meters, with X and Y from -1000000000 to "
+    + "1000000000, and METERS from 0 to 1000000000"
+  with_site(island_limits + seabed, "5000 -3000\n5000 3000\n", () => {
+    expect run_command("site route") == refusal("site:8: {message}")
+  })
+}

@@ -1,6 +1,6 @@
 // What a route is reviewed against: the engineers' limits, and what's already on the seabed.
 import ./angles { Slope }
-import ./geometry { Meters, Polyline }
+import ./geometry { Meters, Point, Polyline }
 
 pub data Limits {
   cable_spacing: Meters,
@@ -35,7 +35,15 @@ pub fn Limits.replaced_by(self, own: OwnLimits) -> Limits {
   }
 }
 
-pub data Cable { name: Text, legs: Polyline, own: OwnLimits = OwnLimits {} }
+// Crossings of its cable have to be at least `spacing` from `point`, which needn't be on the cable.
+pub data Repeater { point: Point, spacing: Meters }
+
+pub data Cable {
+  name: Text,
+  legs: Polyline,
+  own: OwnLimits = OwnLimits {},
+  repeaters: List<Repeater> = [],
+}
 
 // The outline is closed, and doesn't touch itself.
 pub data Anchorage { name: Text, outline: Polyline, own: OwnLimits = OwnLimits {} }
