@@ -89,6 +89,7 @@ spec fn have_same_subject(a: Finding, b: Finding) -> Bool {
   match a.kind {
     :sharp_bend(_) => b.kind is :sharp_bend(_) and a.location.start.point == b.location.start.point
     :steep_crossing(name, _) | :shallow_crossing(name, _) => b.kind.is_meeting_with(name)
+    :crossing_near_repeater(name, _, _) => b.kind.is_meeting_with(name)
     :touch(name) | :shared_landing(name) | :overlap(name) => b.kind.is_meeting_with(name)
     :near_cable(name, _) | :shore_end(name, _) => {
       b.kind is :near_cable(other, _) | :shore_end(other, _) and name == other
@@ -254,6 +255,7 @@ fn topic(finding: Finding) -> Topic {
   match finding.kind {
     :sharp_bend(_) => :corner(finding.location.start.point)
     :steep_crossing(cable, _) | :shallow_crossing(cable, _) => :meeting_cable(cable)
+    :crossing_near_repeater(cable, _, _) => :meeting_cable(cable)
     :touch(cable) | :shared_landing(cable) | :overlap(cable) => :meeting_cable(cable)
     :near_cable(cable, _) | :shore_end(cable, _) => :cable_spacing(cable)
     :near_anchorage(anchorage, _) => :anchorage_spacing(anchorage)

@@ -33,6 +33,15 @@ test "a crossing that moved follows the nearest one of the same cable" {
   expect compare(previous, current) == Comparison { partners: [none, 2], gone: [0, 1] }
 }
 
+test "a crossing near a repeater is a meeting with its cable, and its distance is a measure" {
+  before = finding(:crossing_near_repeater("A", angle, 300), 10, 10)
+  expect is_unchanged(before, finding(:crossing_near_repeater("A", angle, 300), 10, 10, shift: 7))
+  expect not is_unchanged(before, finding(:crossing_near_repeater("A", angle, 299), 10, 10))
+
+  current = [finding(:crossing_near_repeater("B", angle, 300), 10, 10), finding(:touch("A"), 0, 0)]
+  expect compare([before], current) == Comparison { partners: [none, 0], gone: [] }
+}
+
 test "a bend at another corner is a new finding" {
   expect compare([finding(:sharp_bend(angle), 5, 5)], [finding(:sharp_bend(angle), 6, 6)])
     == Comparison { partners: [none], gone: [0] }

@@ -43,7 +43,7 @@ spec fn are_apart(met: [Contact]) -> Bool {
   }
 }
 
-// Each contact at this position is a crossing that passes.
+// Each contact at this position is a steep crossing.
 spec fn all_pass(met: [Contact], at: Ratio, limit: Slope) -> Bool {
   every contact in met {
     if contact.stretch.has(at) { contact.manner.is_steep_crossing(limit) }
@@ -58,7 +58,7 @@ spec fn Manner.is_proper(self) -> Bool {
   if self is :crossing(angle) { angle.is_proper() } else { true }
 }
 
-pub fn Manner.passes(self, min_crossing: Slope) -> Bool {
+pub fn Manner.is_steep(self, min_crossing: Slope) -> Bool {
   claim result == @is_steep_crossing(min_crossing)
 
   self is :crossing(angle) and angle.is_at_least(min_crossing)
@@ -74,7 +74,7 @@ pub fn find(route: Polyline, cable: Polyline) -> List<Contact> {
     covered_once(result, at)
   }
 
-  // A crossing at a corner only passes if every pair of legs there does.
+  // A crossing at a corner is only steep if every pair of legs there is.
   claim every contact in result {
     every at: Ratio {
       every limit: Slope {

@@ -7,7 +7,8 @@ import ./contacts { Contact }
 import ./geometry { Meters, Part, Polyline, Segment, Spot, cross, dot }
 import ./numbers { Ratio }
 import ./positions { is_on_leg, is_steep, meets, spot_along }
-import ./site { Limits }
+import ./repeaters
+import ./site { Cable, Limits }
 import ./spacing { Center }
 import ./stretches { Stretch, covers }
 import ./surd { Surd }
@@ -57,24 +58,29 @@ spec fn goes_by(from: Ratio, first: Int, then: Int, to: Ratio) -> Bool {
     or (then < first and 0 < start.above <= start.below and end.above < end.below)
 }
 
+// Only a crossing that passes earns an exemption.
+pub fn is_earned_by(route: Polyline, contact: Contact, cable: Cable, limits: Limits) -> Bool {
+  contact.manner.is_steep(limits.min_crossing) and repeaters.too_near(route, contact, cable) is none
+}
+
 // `met` is the route's contacts with that cable.
-pub fn earned(route: Polyline, met: [Contact], limits: Limits) -> List<Stretch> {
+pub fn earned(route: Polyline, met: [Contact], cable: Cable, limits: Limits) -> List<Stretch> {
   // Each crossing that passes earns one exemption, and nothing else earns any.
-  claim result.size == met.count(contact => contact.manner.passes(limits.min_crossing))
+  claim result.size == met.count(contact => is_earned_by(route, contact, cable, limits))
   claim every contact in met {
-    if contact.manner.passes(limits.min_crossing) { result.has(around(route, contact, limits)) }
+    if is_earned_by(route, contact, cable, limits) { result.has(around(route, contact, limits)) }
   }
 
   claim every stretch in result {
     any contact in met {
-      contact.manner.passes(limits.min_crossing) and stretch == around(route, contact, limits)
+      is_earned_by(route, contact, cable, limits) and stretch == around(route, contact, limits)
     }
   }
 
   claim every at: Ratio {
     if covers(result, at) {
       any contact in met {
-        contact.manner.is_steep_crossing(limits.min_crossing)
+        is_earned_by(route, contact, cable, limits)
           and stays_within(route, contact.position(), at, limits.exempt)
           and keeps_heading(route, contact.position(), at, limits.max_bend)
       }
@@ -82,7 +88,7 @@ pub fn earned(route: Polyline, met: [Contact], limits: Limits) -> List<Stretch> 
   }
 
   met
-    .filter(contact => contact.manner.passes(limits.min_crossing))
+    .filter(contact => is_earned_by(route, contact, cable, limits))
     .map(crossing => around(route, crossing, limits))
 }
 

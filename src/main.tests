@@ -416,3 +416,115 @@ test "a repeater needs its distance" with scenarios {
     expect run_command("site route") == refusal("site:8: {message}")
   })
 }
+
+test "a crossing at exactly a repeater's distance passes" with scenarios {
+  seabed = "cable Old Link\n0 0\nrepeater 5400 300 500\nrepeater 5000 0 0\n20000 0\n"
+  stdout = """
+    Route:   6.000 km
+    {island_heading}
+
+    Findings, in route order:
+      ok    km 3.000: steep crossing of cable Old Link, slope 1/0 (90.0°), at (5000, 0)
+
+    The route passes.
+
+    """
+  with_site(island_limits + seabed, "5000 -3000\n5000 3000\n", () => {
+    expect run_command("site route") == CommandResult { stdout }
+  })
+}
+
+test "a crossing is measured to the nearest repeater that it's too near" with scenarios {
+  seabed = "cable Old Link\nrepeater 5900 0 1000\nown cable-spacing 0\n0 0\n20000 0\n"
+    + "repeater 5100 0 100\nrepeater 4700 0 400\n"
+  stdout = """
+    Route:   6.000 km
+    {island_heading}
+    Own:     cable Old Link: cable-spacing 0
+
+    Findings, in route order:
+      FAIL  km 3.000: steep crossing of cable Old Link, slope 1/0 (90.0°), only 300 m from a repeater, at (5000, 0)
+
+    The route FAILS, with 1 failing finding.
+
+    """
+  with_site(island_limits + seabed, "5000 -3000\n5000 3000\n", () => {
+    expect run_command("site route") == CommandResult { exit_code: 1, stdout }
+  })
+}
+
+test "a repeater is measured from the exact crossing, not the printed one" with scenarios {
+  seabed = "cable Old Link\nown cable-spacing 0\n0 0\n20000 0\nrepeater 4000 0 1000\n"
+  stdout = """
+    Route:   3.000 km
+    {island_heading}
+    Own:     cable Old Link: cable-spacing 0
+
+    Findings, in route order:
+      FAIL  km 2.000: steep crossing of cable Old Link, slope 3000/1 (90.0°), only 999 m from a repeater, at (5000, 0)
+
+    The route FAILS, with 1 failing finding.
+
+    """
+  with_site(island_limits + seabed, "4999 -2000\n5000 1000\n", () => {
+    expect run_command("site route") == CommandResult { exit_code: 1, stdout }
+  })
+}
+
+test "passing near another cable's repeater is no finding" with scenarios {
+  seabed = "cable Old Link\n0 0\n20000 0\ncable Spur\n5600 -4000\n5600 4000\nrepeater 5600 0 2000\n"
+  stdout = """
+    Route:   6.000 km
+    {island_heading}
+
+    Findings, in route order:
+      ok    km 3.000: steep crossing of cable Old Link, slope 1/0 (90.0°), at (5000, 0)
+
+    The route passes.
+
+    """
+  with_site(island_limits + seabed, "5000 -3000\n5000 3000\n", () => {
+    expect run_command("site route") == CommandResult { stdout }
+  })
+}
+
+test "a shallow crossing at a repeater is just a shallow crossing" with scenarios {
+  seabed = "cable Old Link\n0 0\n20000 0\nrepeater 6000 0 1000\n"
+  stdout = """
+    Route:   13.000 km
+    {island_heading}
+
+    Findings, in route order:
+      FAIL  km 5.200 to 7.800: too close to cable Old Link, down to 0 m, for 2600 m from (4800, -500) to (7200, 500)
+      FAIL  km 6.500: shallow crossing of cable Old Link, slope 5/12 (22.6°), at (6000, 0)
+
+    The route FAILS, with 2 failing findings.
+
+    """
+  with_site(island_limits + seabed, "0 -2500\n12000 2500\n", () => {
+    expect run_command("site route") == CommandResult { exit_code: 1, stdout }
+  })
+}
+
+test "a crossing that moves clear of a repeater has changed" with scenarios {
+  seabed = "cable Old Link\nown cable-spacing 0\n0 0\n20000 0\nrepeater 5000 0 1000\n"
+  stdout = """
+    Route:   6.000 km
+    {island_heading}
+    Own:     cable Old Link: cable-spacing 0
+
+    Findings, in route order:
+      ok    km 3.000: steep crossing of cable Old Link, slope 1/0 (90.0°), at (6000, 0)
+
+    Since the previous proposal (6.000 km, 1 failing finding):
+      changed    ok    km 3.000: steep crossing of cable Old Link, slope 1/0 (90.0°), at (6000, 0)
+        was      FAIL  km 3.000: steep crossing of cable Old Link, slope 1/0 (90.0°), only 0 m from a repeater, at (5000, 0)
+
+    The route passes.
+
+    """
+  with_site(island_limits + seabed, "6000 -3000\n6000 3000\n", () => {
+    write_file("before", "5000 -3000\n5000 3000\n")
+    expect run_command("site route --previous before") == CommandResult { stdout }
+  })
+}

@@ -151,6 +151,9 @@ fn what(finding: Finding) -> Text {
   match finding.kind {
     :sharp_bend(angle) => "sharp bend, {slope(angle)}"
     :steep_crossing(cable, angle) => "steep crossing of cable {cable}, {slope(angle)}"
+    :crossing_near_repeater(cable, angle, distance) => {
+      "steep crossing of cable {cable}, {slope(angle)}, only {distance} m from a repeater"
+    }
     :shallow_crossing(cable, angle) => "shallow crossing of cable {cable}, {slope(angle)}"
     :touch(cable) => "touches cable {cable} without a clean crossing"
     :shared_landing(cable) => "shares a landing with cable {cable}"

@@ -330,3 +330,37 @@ test "a shared landing earns no exemption" {
     "km 0.000 to 0.300: too close to cable A, down to 0 m, for 300 m from (0, 0) to (300, 0)",
   ]
 }
+
+test "a crossing that's too near a repeater earns no exemption, but the next one does" {
+  seabed = "cable A; 1000 -900; 1000 900; 5000 900; 5000 -900; repeater 1000 400 401"
+  expect findings("0 0; 9000 0", seabed) == [
+    "km 0.700 to 1.300: too close to cable A, down to 0 m, for 600 m from (700, 0) to (1300, 0)",
+    "km 1.000: steep crossing of cable A, slope 1/0 (90.0°), only 400 m from a repeater, at (1000, 0)",
+    "km 5.000: steep crossing of cable A, slope 1/0 (90.0°), at (5000, 0)",
+  ]
+}
+
+test "a crossing near repeaters is one finding, at a corner or in a landing too" {
+  route = each("-100 0; 100 0", "-100 0; 0 0; 100 0")
+  cable = each("0 -50; 0 50", "0 -50; 0 0; 0 50")
+  beach = each("", landing("L", 0, -200, 200))
+  expect contacts(route, "{beach}cable A; repeater 0 60 99; {cable}; repeater 30 -40 51") == [
+    "km 0.100: steep crossing of cable A, slope 1/0 (90.0°), only 50 m from a repeater, at (0, 0)",
+  ]
+}
+
+test "a touch, a shared landing and lying on a cable read the same at a repeater" {
+  seabed = landing("L", 0, 0, 2000) + "cable A; 0 0; 900 0"
+  route = each("100 0; 100 500", "0 0; 0 500", "100 -50; 100 0; 200 0; 200 50")
+  expect findings(route, "{seabed}; repeater 100 0 1000") == findings(route, seabed)
+}
+
+// The crossing is a nanometer east of (0, 0).
+test "a crossing that's a hair too near a repeater fails, and one that's a hair clear passes" {
+  route = "0 -1; 1 1000000000"
+  cable = "cable A; -1000000000 0; 1000000000 0"
+  expect contacts(route, "{cable}; repeater 600000000 800000000 1000000000")[0]
+    .ends_with("°), only 999999999 m from a repeater, at (0, 0)")
+  expect contacts(route, "{cable}; repeater -600000000 800000000 1000000000")[0]
+    .ends_with("°), at (0, 0)")
+}

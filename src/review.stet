@@ -4,13 +4,14 @@ part rules, proofs/review
 import ./anchorages
 import ./angles { Angle }
 import ./chainage { Location, Ruler }
-import ./contacts { Manner }
+import ./contacts { Contact }
 import ./exemptions
 import ./geometry { Meters, Polyline }
 import ./landings { ShoreEnd }
 import ./numbers { Ratio }
 import ./ordering
 import ./positions { is_in_reach, is_near, is_steep, meets }
+import ./repeaters
 import ./site { Anchorage, Cable, Limits, Site }
 import ./spacing
 import ./stretches { Stretch }
@@ -19,6 +20,7 @@ import ./surd { Surd }
 pub type Kind =
   | sharp_bend(Angle)
   | steep_crossing(cable: Text, Angle)
+  | crossing_near_repeater(cable: Text, Angle, distance: Meters)
   | shallow_crossing(cable: Text, Angle)
   | touch(cable: Text)
   | shared_landing(cable: Text)
@@ -209,8 +211,9 @@ fn check_cable(route: Polyline, cable: Cable, limits: Limits, ends: [ShoreEnd]) 
   met = contacts.find(route, cable.legs)
   meetings = met.map(contact => Entry {
     kind: judge(
-      contact.manner,
-      cable.name,
+      route,
+      contact,
+      cable,
       limits,
       landings.is_shared_at(contact, route, cable.legs, ends),
     ),
@@ -231,7 +234,8 @@ fn check_cable(route: Polyline, cable: Cable, limits: Limits, ends: [ShoreEnd]) 
     prove met.count(other => other.stretch.has(contact.position())) > 0
   }
 
-  too_close = check_spacing(route, cable, limits, exemptions.earned(route, met, limits), ends)
+  exempt = exemptions.earned(route, met, cable, limits)
+  too_close = check_spacing(route, cable, limits, exempt, ends)
   proof others_add_no_meetings(meetings, too_close)
   meetings + too_close
 }
@@ -272,19 +276,31 @@ fn check_spacing(
   })
 }
 
-fn judge(manner: Manner, cable: Str, limits: Limits, is_at_landing: Bool) -> Kind {
-  // Apart from a shared landing, the report accepts just the contacts that earn an exemption.
-  claim result.passes()
-    == (manner.passes(limits.min_crossing) or (manner is :touch and is_at_landing))
-  claim result.is_meeting_with(cable)
-  claim (result is :shared_landing(_)) == (manner is :touch and is_at_landing)
+fn judge(
+  route: Polyline,
+  contact: Contact,
+  cable: Cable,
+  limits: Limits,
+  is_at_landing: Bool,
+) -> Kind {
+  spec is_shared = contact.manner is :touch and is_at_landing
 
-  match manner {
-    :crossing(angle) if manner.passes(limits.min_crossing) => :steep_crossing(cable, angle)
-    :crossing(angle) => :shallow_crossing(cable, angle)
-    :touch if is_at_landing => :shared_landing(cable)
-    :touch => :touch(cable)
-    :overlap => :overlap(cable)
+  // Apart from a shared landing, the report accepts just the contacts that earn an exemption.
+  claim result.passes() == (exemptions.is_earned_by(route, contact, cable, limits) or is_shared)
+  claim result.is_meeting_with(cable.name)
+  claim (result is :shared_landing(_)) == is_shared
+
+  match contact.manner {
+    :crossing(angle) if contact.manner.is_steep(limits.min_crossing) => {
+      match repeaters.too_near(route, contact, cable) {
+        some(distance) => :crossing_near_repeater(cable.name, angle, distance)
+        none => :steep_crossing(cable.name, angle)
+      }
+    }
+    :crossing(angle) => :shallow_crossing(cable.name, angle)
+    :touch if is_at_landing => :shared_landing(cable.name)
+    :touch => :touch(cable.name)
+    :overlap => :overlap(cable.name)
   }
 }
 

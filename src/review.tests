@@ -144,6 +144,7 @@ fn bend_or_contact_label(kind: Kind) -> Text? {
   match kind {
     :sharp_bend(_) => "bend"
     :steep_crossing(cable, _) => "steep {cable}"
+    :crossing_near_repeater(cable, _, meters) => "{meters} m from a repeater of {cable}"
     :shallow_crossing(cable, _) => "shallow {cable}"
     :touch(cable) => "touch {cable}"
     :shared_landing(cable) => "shared {cable}"
@@ -339,7 +340,7 @@ test "no finding changes if the same route has more points, or is reversed" {
 }
 
 fn exempt_stretches(route: Polyline, cable: Cable, limits: Limits) -> List<Stretch> {
-  exemptions.earned(route, contacts.find(route, cable.legs), limits)
+  exemptions.earned(route, contacts.find(route, cable.legs), cable, limits)
 }
 
 test "the same parts are exempt whichever end the route is entered from" {
@@ -358,11 +359,13 @@ test "the same parts are exempt whichever end the route is entered from" {
 
 test "no side of an exemption is longer than exempt / cos(max-bend)" {
   for_worlds(each(Worlds.all), (route, site) => {
-    for crossing in site.cables.flat_map(cable => contacts.find(route, cable.legs)) {
-      [exempt] = exemptions.earned(route, [crossing], site.limits) else continue
-      for end in [exempt.start, exempt.end] {
-        length = (meters_to(route, end) - meters_to(route, crossing.stretch.start)).abs()
-        expect length * radians(site.limits.max_bend).cos() < F64(site.limits.exempt) + 0.001
+    for cable in site.cables {
+      for crossing in contacts.find(route, cable.legs) {
+        [exempt] = exemptions.earned(route, [crossing], cable, site.limits) else continue
+        for end in [exempt.start, exempt.end] {
+          length = (meters_to(route, end) - meters_to(route, crossing.stretch.start)).abs()
+          expect length * radians(site.limits.max_bend).cos() < F64(site.limits.exempt) + 0.001
+        }
       }
     }
   })
@@ -642,6 +645,7 @@ test "an outline is accepted just if it doesn't touch itself" {
 fn is_about_cable(finding: Finding, cable: Str) -> Bool {
   match finding.kind {
     :steep_crossing(name, _) | :shallow_crossing(name, _) => name == cable
+    :crossing_near_repeater(name, _, _) => name == cable
     :touch(name) | :shared_landing(name) | :overlap(name) => name == cable
     :near_cable(name, _) | :shore_end(name, _) => name == cable
     :sharp_bend(_) | :near_anchorage(_, _) | :in_anchorage(_) => false

@@ -24,6 +24,7 @@ spec fn meeting_count(entries: [Entry], name: Text, at: Ratio) -> Int {
 pub spec fn Kind.is_meeting_with(self, name: Text) -> Bool {
   match self {
     :steep_crossing(cable, _) | :shallow_crossing(cable, _) => cable == name
+    :crossing_near_repeater(cable, _, _) => cable == name
     :touch(cable) | :shared_landing(cable) | :overlap(cable) => cable == name
     :near_cable(_, _) | :shore_end(_, _) => false
     :sharp_bend(_) | :near_anchorage(_, _) | :in_anchorage(_) => false
