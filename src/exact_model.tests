@@ -3,7 +3,7 @@
 import big { Integer }
 import ./angles { Slope }
 import ./geometry { Point, Segment }
-import ./site { Landing }
+import ./site { Landing, Repeater }
 
 // `above / below` is a leg's index plus a fraction of that leg. `below` is positive.
 pub data Position { above: Integer, below: Integer }
@@ -120,19 +120,34 @@ pub fn is_sharp(before: Segment, after: Segment, limit: Slope) -> Bool {
 
 pub data Meeting { first: Position, last: Position, verdict: Text }
 
-pub fn meetings(route: [Segment], cable: [Segment], limit: Slope) -> List<Meeting> {
+pub fn meetings(
+  route: [Segment],
+  cable: [Segment],
+  repeaters: [Repeater],
+  limit: Slope,
+) -> List<Meeting> {
   walk(landmarks(route, cable))
     .chunks_by(at => is_on(route, at, cable))
     .filter(run => is_on(route, run[0], cable))
     .map(run => Meeting {
       first: run[0],
       last: run[run.size - 1],
-      verdict: if run.size > 1 { "overlap" } else { verdict_at(route, run[0], cable, limit) },
+      verdict: if run.size > 1 {
+        "overlap"
+      } else {
+        verdict_at(route, run[0], cable, repeaters, limit)
+      },
     })
 }
 
 // The route crosses if its two arms and the cable's alternate around the spot.
-fn verdict_at(route: [Segment], at: Position, cable: [Segment], limit: Slope) -> Text {
+fn verdict_at(
+  route: [Segment],
+  at: Position,
+  cable: [Segment],
+  repeaters: [Repeater],
+  limit: Slope,
+) -> Text {
   var ours = List<Arrow>()
   for index, leg in route {
     (start, end) = (corner(index), corner(index + 1))
@@ -153,7 +168,23 @@ fn verdict_at(route: [Segment], at: Position, cable: [Segment], limit: Slope) ->
   }
 
   is_steep = theirs.all(arm => ours.all(our_arm => steepness(arm, our_arm, limit) >= 0))
-  if is_steep { "steep" } else { "shallow" }
+  if not is_steep { return "shallow" }
+
+  too_near = repeaters.filter(repeater => is_within(route, at, repeater.point, repeater.spacing))
+  if too_near.is_empty() { return "steep" }
+
+  var meters = 0
+  for bit in reverse 0..30 {
+    further = meters + (1 << bit)
+    if not too_near.any(near => is_within(route, at, near.point, further)) { meters = further }
+  }
+
+  "{meters} m from a repeater of"
+}
+
+fn is_within(route: [Segment], at: Position, point: Point, meters: Int) -> Bool {
+  way = way_to(route, at, point)
+  way.dot(way).compare(at.below.mul_int(meters).pow(2)) < 0
 }
 
 // Three turns that go once around have at most one among them that's a half turn or more.

@@ -78,14 +78,22 @@ fn counterclockwise(from: F64, to: F64) -> F64 {
 // A run of steps that are all on a cable.
 pub data Meeting { first: Int, last: Int, verdict: Text }
 
-pub fn meetings(steps: [Step], cable: [Spot], min_angle: F64) -> List<Meeting> {
+pub data Circle { center: Spot, radius: F64 }
+
+pub fn meetings(
+  steps: [Step],
+  cable: [Spot],
+  repeaters: [Circle],
+  min_angle: F64,
+) -> List<Meeting> {
   var found = List<Meeting>()
   for i, step in steps {
     if distance_to_line(step.spot, cable) > tiny { continue }
     if found.last() is some(run) and run.last == i - 1 {
       found[found.size - 1] = Meeting { first: run.first, last: i, verdict: "overlap" }
     } else {
-      found.push(Meeting { first: i, last: i, verdict: verdict_at(steps, i, cable, min_angle) })
+      verdict = verdict_at(steps, i, cable, repeaters, min_angle)
+      found.push(Meeting { first: i, last: i, verdict })
     }
   }
 
@@ -93,7 +101,7 @@ pub fn meetings(steps: [Step], cable: [Spot], min_angle: F64) -> List<Meeting> {
 }
 
 // The route crosses if its two arms and the cable's alternate around the spot.
-fn verdict_at(steps: [Step], i: Int, cable: [Spot], min_angle: F64) -> Text {
+fn verdict_at(steps: [Step], i: Int, cable: [Spot], repeaters: [Circle], min_angle: F64) -> Text {
   spot = steps[i].spot
   if i == 0 or i == steps.size - 1 { return "touch" }
   if [cable[0], cable[cable.size - 1]].any(end => distance(spot, end) < tiny) { return "touch" }
@@ -115,7 +123,11 @@ fn verdict_at(steps: [Step], i: Int, cable: [Spot], min_angle: F64) -> Text {
 
   is_steep =
     arms.all(arm => [back, ahead].all(ours => (arm - ours).sin().abs() > min_angle.sin() - tiny))
-  if is_steep { "steep" } else { "shallow" }
+  if not is_steep { return "shallow" }
+
+  too_near = repeaters.filter(circle => distance(spot, circle.center) < circle.radius - tiny)
+  least = too_near.map(circle => distance(spot, circle.center)).min() else return "steep"
+  "{(least + tiny).floor()} m from a repeater of"
 }
 
 // How far inside an exempt stretch each step is. That's below 0 for a step that isn't exempt.

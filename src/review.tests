@@ -4,8 +4,8 @@ import ./angles { Slope }
 import ./comparison
 import ./exact_model { Position }
 import ./geometry { Point, Segment, max_meters }
-import ./model { Beach, Spot, Step, cell, tiny }
-import ./site { Landing, OwnLimits }
+import ./model { Beach, Circle, Spot, Step, cell, tiny }
+import ./site { Landing, OwnLimits, Repeater }
 
 fn random_line(edit rng: Rng, max_corners: Int) -> Polyline {
   loop {
@@ -36,6 +36,11 @@ fn sometimes<T>(edit rng: Rng, take value: T) -> T? {
   if rng.below(3) == 0 { value } else { none }
 }
 
+fn random_repeater(edit rng: Rng) -> Repeater {
+  point = Point { x: rng.between(-2, 4) * cell / 2, y: rng.between(-2, 4) * cell / 2 }
+  Repeater { point, spacing: rng.between(0, 3) * cell / 2 }
+}
+
 fn random_cable(edit rng: Rng, name: Str) -> Cable {
   own = OwnLimits {
     cable_spacing: sometimes<Meters>(edit rng, rng.between(0, 12)),
@@ -43,7 +48,12 @@ fn random_cable(edit rng: Rng, name: Str) -> Cable {
     min_crossing: sometimes(edit rng, random_slope(edit rng)),
   }
 
-  Cable { name, legs: random_line(edit rng, 5), own }
+  Cable {
+    name,
+    legs: random_line(edit rng, 5),
+    own,
+    repeaters: List.filled_by(rng.between(0, 2), _ => random_repeater(edit rng)),
+  }
 }
 
 fn random_anchorage(edit rng: Rng) -> Anchorage {
@@ -122,10 +132,14 @@ fn for_worlds(kind: Worlds, check: fn(Polyline, Site)) {
   }
 }
 
-fn spots(line: Polyline) -> List<Spot> {
-  ([line[0].start] + line.map(leg => leg.end)).map(point => Spot {
-    x: F64(point.x),
-    y: F64(point.y),
+fn spot_at(point: Point) -> Spot { Spot { x: F64(point.x), y: F64(point.y) } }
+
+fn spots(line: Polyline) -> List<Spot> { ([line[0].start] + line.map(leg => leg.end)).map(spot_at) }
+
+fn circles_of(cable: Cable) -> List<Circle> {
+  cable.repeaters.map(repeater => Circle {
+    center: spot_at(repeater.point),
+    radius: F64(repeater.spacing),
   })
 }
 
@@ -164,8 +178,8 @@ test "bends and contacts are the model's, each once" {
     var expected = model.sharp_corners(spots(route), radians(site.limits.max_bend))
       .map(position => "bend {span(position, position)}")
     for cable in site.cables {
-      limits = limits_for(cable.own, site)
-      for met in model.meetings(steps, spots(cable.legs), radians(limits.min_crossing)) {
+      limit = radians(limits_for(cable.own, site).min_crossing)
+      for met in model.meetings(steps, spots(cable.legs), circles_of(cable), limit) {
         place = span(steps[met.first].position, steps[met.last].position)
         is_shared = model.shares_landing(steps, met, spots(cable.legs), beaches_of(site))
         verdict = if is_shared { "shared" } else { met.verdict }
@@ -232,7 +246,7 @@ test "a step fails just if it's too close to a cable, and not exempt or eased fo
       limits = limits_for(cable.own, site)
       line = spots(cable.legs)
       distances = steps.map(step => model.distance_to_line(step.spot, line))
-      met = model.meetings(steps, line, radians(limits.min_crossing))
+      met = model.meetings(steps, line, circles_of(cable), radians(limits.min_crossing))
       exempt = model.exempt_depths(steps, met, F64(limits.exempt), radians(limits.max_bend))
       eased = model.eased_depths(steps, line, beaches_of(site))
       depths = List.filled_by(
@@ -387,10 +401,14 @@ fn random_enlargement(edit rng: Rng) -> Enlargement {
 fn nudge(edit rng: Rng) -> Int { [-1, 0, 0, 0, 0, 1][rng.below(6)] }
 
 fn Enlargement.corners(self, edit rng: Rng, line: Polyline) -> List<Point> {
-  ([line[0].start] + line.map(leg => leg.end)).map(point => Point {
+  ([line[0].start] + line.map(leg => leg.end)).map(point => @point(edit rng, point))
+}
+
+fn Enlargement.point(self, edit rng: Rng, point: Point) -> Point {
+  Point {
     x: point.x * @cos - point.y * @sin + @shift + nudge(edit rng),
     y: point.x * @sin + point.y * @cos - @shift + nudge(edit rng),
-  })
+  }
 }
 
 // Within a meter of a whole number of half cells, as the grid's own distances often are.
@@ -419,6 +437,10 @@ fn Enlargement.site(self, edit rng: Rng, small: Site) -> Site {
     ..cable,
     legs: @line(edit rng, cable.legs),
     own: @own(edit rng, cable.own),
+    repeaters: cable.repeaters.map(repeater => Repeater {
+      point: @point(edit rng, repeater.point),
+      spacing: (repeater.spacing * @scale + nudge(edit rng)).abs(),
+    }),
   })
 
   areas = small.anchorages.filter_map(anchorage => Anchorage {
@@ -526,7 +548,8 @@ test "in large worlds, bends and contacts are the exact model's, each once" {
     }
 
     for cable in site.cables {
-      for met in exact_model.meetings(route, cable.legs, limits_for(cable.own, site).min_crossing) {
+      limit = limits_for(cable.own, site).min_crossing
+      for met in exact_model.meetings(route, cable.legs, cable.repeaters, limit) {
         is_shared = exact_model.shares_landing(route, met, cable.legs, site.landings)
         verdict = if is_shared { "shared" } else { met.verdict }
         expected.push(("{verdict} {cable.name}", met.first, met.last))
@@ -554,7 +577,7 @@ test "a close stretch ends just where a spacing, an exemption or a shore end doe
       steps = telling_steps(route, edges + cable.legs, near + on_shore)
       eased = exact_model.depths_eased(route, steps, cable.legs, site.landings)
       limits = limits_for(cable.own, site)
-      met = exact_model.meetings(route, cable.legs, limits.min_crossing)
+      met = exact_model.meetings(route, cable.legs, cable.repeaters, limits.min_crossing)
       depths = steps.map(
         at => min(
           exact_model.depth_near(route, at, cable.legs, limits.cable_spacing),
@@ -667,6 +690,18 @@ test "a shape's own limits change no finding about anything else" {
     other = site
     other.anchorages[0].own = OwnLimits {}
     expect_same_except(route, site, other, finding => finding.kind is :near_anchorage(_, _))
+  })
+}
+
+test "a cable's repeaters only change its own steep crossings and close stretches" {
+  for_worlds(each(Worlds.all), (route, site) => {
+    var other = site
+    other.cables[0].repeaters = []
+    expect_same_except(route, site, other, finding => match finding.kind {
+      :steep_crossing(name, _) | :crossing_near_repeater(name, _, _) => name == "A"
+      :near_cable(name, _) | :shore_end(name, _) => name == "A"
+      else => false
+    })
   })
 }
 
