@@ -30,7 +30,9 @@ pub spec fn Contact.position(self) -> Ratio {
 }
 
 pub spec fn Contact.is_well_formed(self) -> Bool {
-  @stretch.has(@position()) and @manner.is_proper()
+  @stretch.has(@position())
+    and @manner.is_proper()
+    and not (@manner is :crossing(_) and @stretch.is_long())
 }
 
 spec fn covers(met: [Contact], at: Ratio) -> Bool {
@@ -90,6 +92,17 @@ pub fn find(route: Polyline, cable: Polyline) -> List<Contact> {
   }
 
   claim every contact in result { contact.is_well_formed() }
+
+  // A crossing is a single point.
+  claim every contact in result {
+    every at: Ratio {
+      if contact.manner is :crossing(_) and contact.stretch.has(at) {
+        at.equals(contact.position())
+      }
+    }
+  } by {
+    stretches.point_has_one_position(contact.stretch, at, contact.position())
+  }
 
   joined(ordering.sorted_by(contacts_of_legs(route, cable), pair => pair.stretch.start))
 }
@@ -205,7 +218,7 @@ fn contacts_of_leg(route: Polyline, leg: Size, cable: Polyline) -> List<Contact>
 }
 
 fn Contact.new(manner: Manner, leg: Size, part: Part) -> Contact {
-  proved require manner.is_proper()
+  proved require manner.is_proper(), manner is not :crossing(_) or part.first == part.last
   claim result.is_well_formed()
 
   Contact { manner, stretch: Stretch.of_part(leg, part), leg, part }
@@ -222,6 +235,7 @@ fn manner_of_legs(
   require leg < route.size, cable_leg < cable.size
   proved require route[leg].shared_with(cable[cable_leg]) == part
   claim result.is_proper()
+  claim if result is :crossing(_) { part.first == part.last }
   claim every limit: Slope {
     if result.is_steep_crossing(limit) {
       cut_steeply(cable[cable_leg].direction(), route[leg].direction(), limit)

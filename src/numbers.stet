@@ -17,6 +17,10 @@ pub spec fn Ratio.is_at_most(self, other: Ratio) -> Bool {
   @above * other.below <= other.above * @below
 }
 
+pub spec fn Ratio.equals(self, other: Ratio) -> Bool {
+  @above * other.below == other.above * @below
+}
+
 pub spec fn Ratio.is_between(self, a: Ratio, b: Ratio) -> Bool {
   opaque
 

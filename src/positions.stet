@@ -1,7 +1,7 @@
 // What's true of a route at one position, in the words that the claims use. A position is a leg's
 // index plus any fraction of that leg, so a corner is on two legs.
 import ./angles { Slope, cut_steeply }
-import ./geometry { Fraction, Part, Segment, Spot }
+import ./geometry { Fraction, Part, Point, Polyline, Segment, Spot }
 import ./numbers { Ratio }
 
 pub spec fn is_on_leg(at: Ratio, index: Int) -> Bool { at.minus(index).is_fraction() }
@@ -60,6 +60,18 @@ pub spec fn is_in_reach(route: [Segment], at: Ratio, line: [Segment], distance: 
   }
 }
 
+pub spec fn leg_is_near_point(leg: Segment, along: Ratio, point: Point, distance: Int) -> Bool {
+  opaque
+
+  along.is_fraction()
+    and spot_along(leg, along).is_within(distance, Spot { x: point.x, y: point.y, scale: 1 })
+}
+
+// The route is less than `distance` from `point` at this position.
+pub spec fn is_near_point(route: [Segment], at: Ratio, point: Point, distance: Int) -> Bool {
+  any index, leg in route { leg_is_near_point(leg, at.minus(index), point, distance) }
+}
+
 // Each leg that meets a segment of `line` at this position does so at `limit`, or more steeply.
 pub spec fn is_steep(route: [Segment], at: Ratio, line: [Segment], limit: Slope) -> Bool {
   every index, leg in route { leg_is_steep(leg, at.minus(index), line, limit) }
@@ -95,4 +107,22 @@ proof fn meeting_is_shared(leg: Segment, along: Ratio, segment: Segment) {
 
 pub proof fn nothing_is_within_zero(route: [Segment], line: [Segment]) {
   claim every at: Ratio { not is_near(route, at, line, 0) }
+}
+
+pub proof fn either_leg_measures_alike(route: Polyline, index: Int, at: Ratio) {
+  require 0 <= index < route.size, is_on_leg(at, index)
+  claim every point: Point {
+    every distance: Int {
+      is_near_point(route, at, point, distance)
+        == leg_is_near_point(route[index], at.minus(index), point, distance)
+    }
+  }
+
+  prove every other, leg in route {
+    if is_on_leg(at, other) {
+      spot_along(leg, at.minus(other)) == spot_along(route[index], at.minus(index))
+    }
+  } by {
+    prove index - 1 <= other <= index + 1
+  }
 }

@@ -73,6 +73,13 @@ pub fn review(route: Polyline, site: Site) -> Review {
   claim if have_distinct_names(site.cables) { is_never_both(entries) }
   claim every entry in entries { entry.has_cause(route, site, ends) }
 
+  // A crossing that's too near a repeater of its cable is never ok.
+  claim every cable in site.cables {
+    if have_distinct_names(site.cables) { ok_crossings_are_clear(entries, route, cable) }
+  } by {
+    causes_keep_crossings_clear(entries, route, site, ends, cable)
+  }
+
   // The findings are in route order.
   claim every i in 0..entries.size {
     every j in 0..i { entries[j].stretch.starts_by(entries[i].stretch) }
@@ -91,6 +98,15 @@ pub fn review(route: Polyline, site: Site) -> Review {
         not breaks_spacing(route, at, cable, site.limits.replaced_by(cable.own), ends)
       }
     }
+  }
+
+  // Nor does one that's on a cable too near a repeater, unless the two share a landing there.
+  claim every cable in site.cables {
+    if result.passes() and have_distinct_names(site.cables) {
+      leaves_repeaters_free(entries, route, cable)
+    }
+  } by {
+    passing_leaves_repeaters_free(entries, route, site.cables, cable)
   }
 
   found = check_all(route, site, landings.shore_ends(route, site.landings))

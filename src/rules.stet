@@ -31,7 +31,8 @@ pub spec fn Kind.is_meeting_with(self, name: Text) -> Bool {
   }
 }
 
-// Only a steep meeting with this very cable can excuse a position that's too close to it.
+// Only a steep meeting with this very cable, clear of its repeaters, can excuse a position that's
+// too close to it.
 spec fn may_excuse(
   route: Polyline,
   crossing: Ratio,
@@ -41,6 +42,7 @@ spec fn may_excuse(
 ) -> Bool {
   meets(route, crossing, cable.legs)
     and is_steep(route, crossing, cable.legs, limits.min_crossing)
+    and repeaters.is_clear(route, crossing, cable)
     and exemptions.stays_within(route, crossing, at, limits.exempt)
     and exemptions.keeps_heading(route, crossing, at, limits.max_bend)
 }
@@ -122,6 +124,30 @@ spec fn is_never_both(entries: [Entry]) -> Bool {
 spec fn have_distinct_names(cables: [Cable]) -> Bool {
   every i in 0..cables.size {
     every j in 0..i { cables[j].name != cables[i].name }
+  }
+}
+
+spec fn ok_crossings_are_clear(entries: [Entry], route: Polyline, cable: Cable) -> Bool {
+  opaque
+
+  every entry in entries {
+    every at: Ratio {
+      if entry.kind is :steep_crossing(name, _) and name == cable.name and entry.stretch.has(at) {
+        repeaters.is_clear(route, at, cable)
+      }
+    }
+  }
+}
+
+spec fn leaves_repeaters_free(entries: [Entry], route: Polyline, cable: Cable) -> Bool {
+  opaque
+
+  every at: Ratio {
+    if meets(route, at, cable.legs) and not repeaters.is_clear(route, at, cable) {
+      any entry in entries {
+        entry.kind is :shared_landing(name) and name == cable.name and entry.stretch.has(at)
+      }
+    }
   }
 }
 
@@ -214,8 +240,11 @@ spec fn Entry.is_caused_by(
   }
 
   @kind.is_meeting_with(cable.name) and every at: Ratio {
-    if @stretch.has(at) and @kind is :steep_crossing(_, _) {
-      is_steep(route, at, cable.legs, limits.min_crossing)
+    if @stretch.has(at) and @kind is :steep_crossing(_, _) | :crossing_near_repeater(_, _, _) {
+      is_steep(route, at, cable.legs, limits.min_crossing) and match @kind {
+        :crossing_near_repeater(_, _, distance) => repeaters.nearest_is(route, at, cable, distance)
+        else => repeaters.is_clear(route, at, cable)
+      }
     }
   }
 }

@@ -70,6 +70,16 @@ pub proof fn has_no_gaps(stretch: Stretch, a: Ratio, between: Ratio, b: Ratio) {
   numbers.versus_falls(stretch.start.value(), first, between)
 }
 
+pub proof fn point_has_one_position(stretch: Stretch, a: Ratio, b: Ratio) {
+  claim if not stretch.is_long() and stretch.has(a) and stretch.has(b) { a.equals(b) }
+
+  plain = numbers.Number { whole: a.above, square: 0, scale: a.below }
+  numbers.versus_without_root(plain, a)
+  numbers.versus_without_root(plain, b)
+  numbers.order_agrees_with_ratios(plain, stretch.start.value(), b)
+  numbers.order_agrees_with_ratios(stretch.end.value(), plain, b)
+}
+
 // What's left of a leg beside a stretch has no fraction that the stretch surrounds.
 pub proof fn beside_is_outside(piece: Stretch, gap: Stretch, along: Ratio) {
   require piece.is_long(), piece.is_within(Stretch.whole_leg()), piece.is_beside(gap)
@@ -86,6 +96,8 @@ pub fn Stretch.of_part(leg: Int, part: Part) -> Stretch {
     numbers.versus_without_root(result.start.value(), at)
     numbers.versus_without_root(result.end.value(), at)
   }
+
+  claim if part.first == part.last { not result.is_long() }
 
   Stretch {
     start: Surd.ratio(part.first, part.scale).plus(leg),

@@ -1,4 +1,4 @@
-// How counts of findings carry through a review.
+// How the counts and causes of findings carry through a review.
 part of review
 
 proof fn contacts_are_counted(
@@ -60,5 +60,39 @@ proof fn others_add_no_bends(a: [Entry], b: [Entry]) {
 proof fn passing_has_no_bends(entries: [Entry]) {
   claim if every entry in entries { entry.kind.is_acceptable() } {
     every corner: Int { bend_count(entries, corner) == 0 }
+  }
+}
+
+proof fn causes_keep_crossings_clear(
+  entries: [Entry],
+  route: Polyline,
+  site: Site,
+  ends: [ShoreEnd],
+  cable: Cable,
+) {
+  require site.cables.has(cable), every entry in entries { entry.has_cause(route, site, ends) }
+  claim if have_distinct_names(site.cables) { ok_crossings_are_clear(entries, route, cable) }
+}
+
+proof fn passing_leaves_repeaters_free(
+  entries: [Entry],
+  route: Polyline,
+  cables: [Cable],
+  cable: Cable,
+) {
+  require cables.has(cable), reports_meetings_once(entries, route, cables)
+  claim if ok_crossings_are_clear(entries, route, cable)
+      and every entry in entries { entry.kind.is_acceptable() } {
+    leaves_repeaters_free(entries, route, cable)
+  }
+
+  prove every at: Ratio {
+    if meets(route, at, cable.legs) {
+      any entry in entries {
+        entry.kind.is_meeting_with(cable.name) and entry.stretch.has(at)
+      }
+    }
+  } by {
+    prove meeting_count(entries, cable.name, at) > 0
   }
 }
