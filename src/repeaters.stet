@@ -44,7 +44,6 @@ pub fn too_near(route: Polyline, crossing: Contact, cable: Cable) -> Meters? {
     }
   } by {
     prove is_start_of(at.minus(crossing.leg), crossing.part)
-    start_is_fraction(at.minus(crossing.leg), crossing.part)
     positions.either_leg_measures_alike(route, crossing.leg, at)
   }
 

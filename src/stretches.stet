@@ -74,10 +74,7 @@ pub proof fn point_has_one_position(stretch: Stretch, a: Ratio, b: Ratio) {
   claim if not stretch.is_long() and stretch.has(a) and stretch.has(b) { a.equals(b) }
 
   plain = numbers.Number { whole: a.above, square: 0, scale: a.below }
-  numbers.versus_without_root(plain, a)
   numbers.versus_without_root(plain, b)
-  numbers.order_agrees_with_ratios(plain, stretch.start.value(), b)
-  numbers.order_agrees_with_ratios(stretch.end.value(), plain, b)
 }
 
 // What's left of a leg beside a stretch has no fraction that the stretch surrounds.

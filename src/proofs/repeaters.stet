@@ -18,25 +18,18 @@ proof fn scale_changes_nothing(leg: Segment, part: Part, point: Point, x: Int, y
       }
     }
   } by {
-    unfold leg_is_near_point(leg, along, point, meters)
     if is_start_of(along, part) {
-      start_is_fraction(along, part)
       (x2, y2) = (
         leg.x_at(along.above, along.below) - point.x * along.below,
         leg.y_at(along.above, along.below) - point.y * along.below,
       )
       same_way(x, y, part.scale, x2, y2, along.below, meters)
-      unfold is_shorter(x2, y2, along.below, meters)
     }
   }
 }
 
 spec fn is_start_of(along: Ratio, part: Part) -> Bool {
   along.equals(Ratio { above: part.first, below: part.scale })
-}
-
-proof fn start_is_fraction(along: Ratio, part: Part) {
-  claim if is_start_of(along, part) { along.is_fraction() }
 }
 
 proof fn same_way(x: Int, y: Int, k: Int, x2: Int, y2: Int, k2: Int, meters: Int) {
@@ -57,12 +50,4 @@ proof fn floor_keeps_order(x: Int, y: Int, scale: Int, square: Int, root: Int, m
   require square * squared(scale) <= squared(x) + squared(y) < (square + 1) * squared(scale)
   require root >= 0, squared(root) <= square < squared(root + 1)
   claim if meters >= 0 { (root < meters) == is_shorter(x, y, scale, meters) }
-
-  prove if meters >= 0 { (root < meters) == (square < squared(meters)) }
-
-  if square < squared(meters) {
-    mul_monotonic(square + 1, squared(meters), squared(scale))
-  } else {
-    mul_monotonic(squared(meters), square, squared(scale))
-  }
 }
