@@ -101,6 +101,31 @@ cable Power Link
   6500 7000
 ```
 
+### Repeaters
+
+A cable may have any number of lines `repeater X Y METERS`, before, among or after its points. A repeater
+isn't one of the cable's points, and needn't lie on it.
+
+```text
+cable Old Link
+  0 0
+  repeater 4700 0 400
+  20000 0
+```
+
+A steep crossing of that cable fails if it's less than METERS from the repeater, in a straight line from
+the exact crossing point. The finding gives the distance to the nearest of the repeaters that it's too
+near, rounded down. Like any crossing that fails, it earns no exemption. So with the site limits above, a
+route from (5000, -3000) to (5000, 3000) has these findings:
+
+```text
+  FAIL  km 2.500 to 3.500: too close to cable Old Link, down to 0 m, for 1000 m from (5000, -500) to (5000, 500)
+  FAIL  km 3.000: steep crossing of cable Old Link, slope 1/0 (90.0°), only 300 m from a repeater, at (5000, 0)
+```
+
+Shallow crossings, touches, shared landings and lying on a cable read the same at a repeater as anywhere
+else. Merely passing near one is no finding.
+
 ### Landings
 
 A `landing` is the area of a beach or its approach. It's drawn as an anchorage is, and its outline counts
@@ -116,6 +141,12 @@ and being in or near one is no finding.
 What only passes because of a landing is still listed, as `ok`. So is a touch at an end of both the
 route and a cable, in a landing, though that earns no exemption. Landings change nothing about other
 touches, lying on a cable, crossings, bends or anchorages.
+
+**A shore end has no length limit,** so a landing that's drawn too large eases the spacing all the way
+until the route leaves it.
+
+**A cable lands wherever its entered points stop in a landing,** even if the real cable goes on. Enter
+one that only passes through with both its ends outside.
 
 Two cables that start at one point are closer than any spacing but 0. So for a shared beach, put a
 landing of spacing 0 inside a wider one:
@@ -158,14 +189,15 @@ Every verdict comes from exact arithmetic. Only what's printed is rounded.
 
 The proofs hold for every route and site, once those are read, and for every run that finishes. That
 no run panics is only tested. A "point" below is one at any fraction of a leg, not just a corner.
-src/rules.stet states the rules of a review. A limit below is the shape's own, if it has one. That it
-changes no finding about anything else is only tested.
+src/rules.stet states the rules of a review. A limit below is the shape's own, if it has one. That a
+shape's own limits or repeaters change no finding about anything else is only tested.
 
 | Proved | Where the proof stops, and tests take over |
 |-|-|
 | **Bends.** Each bend past the limit is reported once, and no other is. The test is exact, and no limit lets one corner turn past a right angle. | The slope that's printed. |
 | **Meetings.** Each point of the route that's on a cable is in exactly one crossing, touch, shared landing or overlap of that cable, even at a shared corner. No other point is in any. | Telling those four apart. |
-| **Crossing angles.** Two legs are tested exactly against the limit. A crossing only passes if every pair of legs that meet there is steep enough. | That a crossing does pass if they all are. |
+| **Crossing angles.** Two legs are tested exactly against the limit. A crossing only passes if every pair of legs that meet there is steep enough. | That a crossing does count as steep if they all are. |
+| **Repeaters.** A crossing that's too near a repeater of its cable is never `ok`, however slightly. One that's reported as too near is steep and is too near, and its distance is to the nearest such repeater, rounded down. A route that passes is nowhere on a cable and too near that cable's repeater, except at a shared landing. | That no two cables are given one name, and that other meetings read the same at a repeater. |
 | **Exemptions.** Each crossing that passes earns one, and nothing else earns any. It ends by the time that the route first gets more than `exempt` from the crossing, or first heads more than `max-bend` away from that side's leg at the crossing. | That it doesn't end sooner, that it's the same from either end of the route, the bound on its length, and that what's exempt isn't reported. |
 | **Cable spacing.** A point that's too close to a cable is reported under that cable's name, unless the route stays within `exempt` of a crossing of the same cable that's reported as `ok`, and within `max-bend` of that side's leg, all the way from there. No point further away than the cable's usual spacing is reported. Two legs count as near just if some of their points are. | That running at exactly the spacing passes, that a close stretch is a single finding, and "down to N m". |
 | **Landings.** A point that has to be reported without landings still is. It's reported as `FAIL` unless it's on a shore end, in a landing where that cable lands, and keeps that landing's spacing. No length of the route is listed as both too close to a cable and a shore end beside it. A shared landing is at an end of the route that's an end of that cable and is in a landing. | Finding what's in a landing, and so which cables land and where a shore end stops. That all that a landing allows does pass, that parts which join are one finding, that no two cables are given one name, and that a shared landing is a single point. |
@@ -175,7 +207,7 @@ changes no finding about anything else is only tested.
 | **Report.** It's of the route and the previous route that were named, against the site that was named. It lists each finding once, in order, as `ok` for a steep crossing, a shared landing or a shore end, and otherwise as `FAIL`. The comparison has one rightly marked row for each current finding and each one that's gone. The report says that the route passes just if no finding fails. A review exits with 0 just if that's so and the whole report was printed. | Reading the files, the `Own:` lines, each finding's wording, coordinates and meters, the count of failures, and telling exit code 1 from 2. |
 
 Besides worked examples, the tests compare the review with two independent models, on seabeds that have
-own limits and landings too:
+own limits, repeaters and landings too:
 - One uses floats, on 2,000 seabeds of 4 by 4 points, where shared corners and exact ties are common.
 - One uses exact fractions, on 600 such seabeds that are turned and enlarged, up to the edges of the
   grid, and then nudged by a meter, or by one part in 10^18 of a slope. It looks at points within
@@ -185,4 +217,6 @@ own limits and landings too:
 Two routes of 10,000 points, against 50,000 points of cable, take six to ten seconds. The time grows
 with the route's points times the site's. It also grows with the square of one anchorage's corners,
 and of the findings: 50,000 corners or 10,000 crossings add about five seconds. Landings that
-overlap don't multiply the time: 200 around all of such a route about double it.
+overlap don't multiply the time: 200 around all of such a route about double it. Each crossing is
+measured against each repeater of its cable: 2,000 crossings and 50,000 repeaters take a second, or 15
+if every crossing is too near every repeater.
