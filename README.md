@@ -185,26 +185,32 @@ Findings, in route order:
 
 ## What's proved, and what's only tested
 
-Every verdict comes from exact arithmetic. Only what's printed is rounded.
+Every verdict comes from exact arithmetic. The printed coordinates and meters are rounded, and the
+comparison with the previous proposal goes by those.
 
-The proofs hold for every route and site, once those are read, and for every run that finishes. That
-no run panics is only tested. A "point" below is one at any fraction of a leg, not just a corner.
-src/rules.stet states the rules of a review. A limit below is the shape's own, if it has one. That a
-shape's own limits or repeaters change no finding about anything else is only tested.
+The proofs hold for every route and site, once those are read, and for every run that finishes. For all
+of the rules below, these are only tested:
+- Reading the files, which includes refusing two cables with one name.
+- The wording of each finding, and the numbers that are printed in it.
+- That a shape's own limits or repeaters change no finding about anything else.
+- That the program never crashes.
+
+A "leg" is the straight part between two corners, and a "point" may be anywhere along one. A limit is
+the shape's own, if it has one. src/rules.stet states the rules of a review.
 
 | Proved | Where the proof stops, and tests take over |
 |-|-|
-| **Bends.** Each bend past the limit is reported once, and no other is. The test is exact, and no limit lets one corner turn past a right angle. | The slope that's printed. |
+| **Bends.** Each bend past the limit is reported once, and no other is. No limit lets one corner turn past a right angle. | Only what's listed above. |
 | **Meetings.** Each point of the route that's on a cable is in exactly one crossing, touch, shared landing or overlap of that cable, even at a shared corner. No other point is in any. | Telling those four apart. |
-| **Crossing angles.** Two legs are tested exactly against the limit. A crossing only passes if every pair of legs that meet there is steep enough. | That a crossing does count as steep if they all are. |
-| **Repeaters.** A crossing that's too near a repeater of its cable is never `ok`, however slightly. One that's reported as too near is steep and is too near, and its distance is to the nearest such repeater, rounded down. A route that passes is nowhere on a cable and too near that cable's repeater, except at a shared landing. | That no two cables are given one name, and that other meetings read the same at a repeater. |
+| **Crossing angles.** A crossing only passes if each leg of the route there is steep enough to each leg of the cable there. | That a crossing does count as steep if they all are. |
+| **Repeaters.** A crossing that's too near a repeater of its cable is never `ok`, however slightly. One that's reported as too near is steep and is too near, and its distance is to the nearest such repeater, rounded down. A route that passes never meets a cable too near one of that cable's repeaters, except at a shared landing. | That other meetings read the same at a repeater. |
 | **Exemptions.** Each crossing that passes earns one, and nothing else earns any. It ends by the time that the route first gets more than `exempt` from the crossing, or first heads more than `max-bend` away from that side's leg at the crossing. | That it doesn't end sooner, that it's the same from either end of the route, the bound on its length, and that what's exempt isn't reported. |
-| **Cable spacing.** A point that's too close to a cable is reported under that cable's name, unless the route stays within `exempt` of a crossing of the same cable that's reported as `ok`, and within `max-bend` of that side's leg, all the way from there. No point further away than the cable's usual spacing is reported. Two legs count as near just if some of their points are. | That running at exactly the spacing passes, that a close stretch is a single finding, and "down to N m". |
-| **Landings.** A point that has to be reported without landings still is. It's reported as `FAIL` unless it's on a shore end, in a landing where that cable lands, and keeps that landing's spacing. No length of the route is listed as both too close to a cable and a shore end beside it. A shared landing is at an end of the route that's an end of that cable and is in a landing. | Finding what's in a landing, and so which cables land and where a shore end stops. That all that a landing allows does pass, that parts which join are one finding, that no two cables are given one name, and that a shared landing is a single point. |
-| **Anchorages.** Every point that's on an outline, or too close to one, is reported, whatever is crossed. So is every stretch that was found to be inside. | Finding what's inside, that it also counts as too close, and that nothing is reported wrongly. |
+| **Cable spacing.** A point that's too close to a cable is reported under that cable's name, unless an `ok` crossing of the same cable exempts it, within the bounds above. No point further away than the cable's usual spacing is reported. | That running at exactly the spacing passes, that a close stretch is a single finding, and "down to N m". |
+| **Landings.** A point that has to be reported without landings still is. It's reported as `FAIL` unless it's on a shore end, in a landing where that cable lands, and keeps that landing's spacing. No length of the route is listed as both too close to a cable and a shore end beside it. A shared landing is at an end of the route that's an end of that cable and is in a landing. | Finding what's in a landing, and so which cables land and where a shore end stops. That all that a landing allows does pass, that parts which join are one finding, and that a shared landing is a single point. |
+| **Anchorages.** Every point that's on an outline, or too close to one, is reported, and no crossing exempts it. So is every stretch that was found to be inside. | Finding what's inside an anchorage, that this also counts as too close, and that nothing is reported wrongly. |
 | **Order.** Findings are in route order, by their exact starts. | The order of those that start together. |
-| **Comparison.** Each previous finding is either gone or paired with exactly one current finding. Unchanged ones are paired first. Any other pair is about the same thing, and each is the other's nearest among the rest. Two that are so, with no tie, are always paired. | Nothing says which of two equally near findings is paired. |
-| **Report.** It's of the route and the previous route that were named, against the site that was named. It lists each finding once, in order, as `ok` for a steep crossing, a shared landing or a shore end, and otherwise as `FAIL`. The comparison has one rightly marked row for each current finding and each one that's gone. The report says that the route passes just if no finding fails. A review exits with 0 just if that's so and the whole report was printed. | Reading the files, the `Own:` lines, each finding's wording, coordinates and meters, the count of failures, and telling exit code 1 from 2. |
+| **Comparison.** Each previous finding is either gone or paired with exactly one current finding. Unchanged ones are paired first. Of the rest, two are only paired if they're about the same thing and each is the other's nearest. Unless there's a tie, those always are. | The rounded coordinates and measures that decide what's unchanged and what's nearest. Nothing says which of two equally near findings is paired. |
+| **Report.** It's of the route and the previous route that were named, against the site that was named. It lists each finding once, in order, as `ok` for a steep crossing, a shared landing or a shore end, and otherwise as `FAIL`. The comparison has one rightly marked row for each current finding and each one that's gone. The report says that the route passes if no finding fails, and never otherwise. A review exits with 0 only when the route passes and the whole report was printed. | The headings and the `Own:` lines, the count of failures, and telling exit code 1 from 2. |
 
 Besides worked examples, the tests compare the review with two independent models, on seabeds that have
 own limits, repeaters and landings too:
