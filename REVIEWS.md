@@ -44,3 +44,62 @@ are those of README.md's first site, and `/` stands for a new line.
    to a diagonal, it takes 74 s, or 12 s at 3000 and 1 s at 500. No real site is likely to look like this.
 
        awk 'BEGIN { for (i = 0; i < 50000; i++) print 20 * i, 5 * int(85 * sin(i / 10)) }'
+
+## 2027-01-08, at e500289: no bug found
+
+### What was tried
+This review went where the one above didn't.
+- The comparison of two *different* routes. For about 27,000 random pairs, its 600,000 rows were worked
+  out again from the two routes' own reports. All agreed, apart from item 7 below, taking "nearest" as in
+  item 6. So did the counts of failures, and the previous route never changed the verdict.
+- The printed degrees, about 360,000 of them, and those of bends past a right angle. All were right.
+- 5,000 sites with winding lines of 80 legs, and outlines of up to 40 corners. Each was mirrored, turned by
+  right angles and moved, with its shapes reordered and entered from other ends and corners. No verdict,
+  kilometer mark or measure changed.
+- About 30 more odd runs: spreadsheet exports, UTF-16, a file's content twice, a route inside a site, a
+  repeated `--previous`, and the report piped back in. Nothing panicked.
+- 21 large sites like real surveys: jagged outlines, 2,000 anchorages, noisy routes, and routes that hover
+  at a spacing. All took 12 s or less but two. Those compared routes of 10,000 points that follow a cable
+  of 50,000, with over 20,000 findings, and took 27 and 40 s.
+
+### For the owner to decide
+None of these breaks a written rule. In the first five, the report says "The route passes". The limits
+are those of README.md's first site, and `/` stands for a new line.
+
+1. **A few meters of line decide whether a crossing is steep.** Should the angle have to hold for some
+   distance on each side?
+   - Across `cable A / -20000 0 / 20000 0`, the route `-1101 -1001 / 1101 1001` fails at 42.3°. With a
+     3 m kink, as `-1101 -1001 / -1 -1 / 1 1 / 1101 1001`, it's `ok` at 45.0°. If the cable has
+     `own exempt 2000`, the same kink passes `-9001 -3001 / -1 -1 / 1 1 / 9001 3001`, which runs at 18.4°.
+   - Rounding to whole meters does it by accident. The cable below is a straight one at 42.9°, with a
+     point every 7 m. The route `-5000 Y / 5000 Y` passes for 63 of the values of Y from 0 to 99.
+
+         awk 'BEGIN { for (i = -400; i <= 400; i++) printf "%d %.0f\n", i * 5, i * 5 * 0.93 }'
+2. **A route can follow a cable for any length by weaving across it,** since each crossing earns its own
+   exemption. Take `cable A / own min-crossing 1/2 / 0 0 / 20000 0`. The route below stays within 25 m of it
+   for 21 km, and its only findings are 99 `ok` crossings. With 50 for 25, it also passes at
+   `min-crossing 1/1`, if `max-bend` is `1/1`. Should crossings of one cable have to be some way apart?
+
+       awk 'BEGIN { for (i = 0; i < 200; i++) print 100 * i, (i % 4 < 2 ? 25 : -25) }'
+3. **An exemption ends where the route turns, but not where the cable does.** The route `0 -3000 / 0 3000`
+   crosses `cable A / -5000 0 / 1 0 / 1 250 / 5000 250` squarely, and then runs 1 m from it for 250 m. The
+   only finding is the `ok` crossing.
+4. **A route that's nowhere near the site passes,** as when its easting and northing are swapped. Beside
+   `cable A / 500000 6200000 / 520000 6200000`, the route `500000 6200100 / 520000 6200100` fails for 20 km.
+   Entered as `6200100 500000 / 6200100 520000`, it has no findings. Nor has any straight route if the site
+   has only limits. Should the report say how far away the nearest shape is?
+5. **A stray line that starts with `cable` splits a cable, and loses the leg between the parts.** The route
+   `7000 100 / 13000 100` has no findings beside `cable A / 0 0 / 5000 0 / cable joint 3 / 15000 0 / 20000 0`.
+   It's the same if that line is `cable spacing 1000`, a mistyped limit. Listing the shapes that were read,
+   as the review above suggests, would show it.
+6. **The comparison's labels can mislead about long stretches,** though every finding is still listed. Take
+   `cable A / 0 0 / 60000 0`.
+   - "Nearest" goes by the point halfway between a finding's ends, which neither README.md nor NOTES.md says.
+     Let the previous route be `10000 400 / 14000 400`, and the current one
+     `5000 400 / 7000 800 / 9000 800 / 11000 400 / 40000 400`. The stretch that overlaps the old one is `new`,
+     and one that's 4.5 km from it is `changed`. Should findings that overlap be paired first?
+   - `gone` needn't mean mended. From `0 400 / 5000 400 / 6000 900 / 14000 900 / 15000 400 / 20000 400` to
+     `0 400 / 20000 400`, two stretches join. The second is `gone`, though the route still fails all along it.
+7. **A bend past a right angle can be `changed` with nothing to show for it.** From `0 0 / 5000 0 / 1000 4000`
+   to `0 0 / 5000 0 / 1000 4001`, the `changed` and `was` lines are the same, with 135.0° in both. The angle did
+   change, but its slope isn't printed.
