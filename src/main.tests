@@ -528,3 +528,21 @@ test "a crossing that moves clear of a repeater has changed" with scenarios {
     expect run_command("site route --previous before") == CommandResult { stdout }
   })
 }
+
+test "the heading shows that a cable took the points of one whose name is lost" with scenarios {
+  seabed = "cable A\n0 0\n20000 0\n# cable Dead\nown cable-spacing 50\n20000 -6000\n30000 -6000\n"
+  stdout = """
+    Route:   15.000 km
+    {island_heading}
+    Own:     cable A: cable-spacing 50
+    Read:    cable A: 4 points from (0, 0) to (30000, -6000)
+
+    No findings.
+
+    The route passes.
+
+    """
+  with_site(island_limits + seabed, "0 100\n15000 100\n", () => {
+    expect run_command("site route") == CommandResult { stdout }
+  })
+}
