@@ -364,3 +364,40 @@ test "a crossing that's a hair too near a repeater fails, and one that's a hair 
   expect contacts(route, "{cable}; repeater -600000000 800000000 1000000000")[0]
     .ends_with("°), at (0, 0)")
 }
+
+type ShapeKind = cable | anchorage | landing
+type Times = Int where 1 <= it <= 3
+
+// A shape's points are on a parabola, so that they make an outline too. Each is entered some
+// number of times, and a closed shape then has its first point again.
+data Drawing { kind: ShapeKind, times: List<Times>, is_closed: Bool } where times.size >= 3
+
+fn Drawing.points(self, west: Int) -> List<Text> {
+  var points = List<Text>()
+  for i, times in @times { points.grow_by(times, "{west + i}, {-i * i}") }
+  if @is_closed { points.grow_by(@times[0], "{west}, 0") }
+  points
+}
+
+test "the heading ends with each shape of the site's file, once" (drawings: List<Drawing>) {
+  var text = "{limits}", rows = List<(ShapeKind, Text)>()
+  for i, drawing in drawings {
+    // Names are shared between kinds, and aren't in alphabetical order.
+    shape = "{drawing.kind.name} {drawings[i..].count(later => later.kind == drawing.kind)}"
+    var points = drawing.points(west: i)
+    text.add("{shape}\n{points.join("\n")}\n")
+    if drawing.kind is :landing { text.add("own cable-spacing 0\n") }
+
+    points.dedup()
+    if drawing.is_closed and drawing.kind is not :cable { _ = points.pop() }
+    extent = "{points.size} points from ({points[0]}) to ({points[points.size - 1]})"
+    rows.push((drawing.kind, "Read:    {shape}: {extent}"))
+  }
+
+  site = input.read_site(text)
+  current = review.review(input.read_route("0 1000\n9 1000"), site)
+  printed = render(site, current, if each(false, true) { current } else { none })
+  expected = rows.sorted_by(((kind, _)) => Int(kind)).map(((_, row)) => row)
+  expect printed.split_text("\n\n")[0].ends_with(expected.join("\n"))
+  expect printed.count("Read:") == drawings.size
+}
