@@ -24,6 +24,7 @@
 13. A crossing that's too near a repeater of the cable it crosses is never `ok`, however slightly too
     near. Exactly the repeater's distance passes.
 14. A cable's repeaters change no finding about another cable, an anchorage or a bend.
+15. Every report lists each of the site's shapes exactly once.
 
 ## Other rules
 - Coordinates are within ±1,000,000,000 m, and so are the limits on distance.
@@ -39,7 +40,8 @@
 - A point that repeats the one before it is ignored. An outline's first corner needn't be repeated.
 - An anchorage or a landing whose edges cross or touch each other is refused. Its outline counts as
   inside it.
-- A line's first and last points are its ends, even if they're the same point.
+- A line's first and last points are its ends, even if they're the same point. A cable's `Read:` line
+  counts both.
 - Each corner is judged alone against `max-bend`, however close the next one is.
 - A close stretch of any length fails, unless a landing eases it.
 - A shore end goes on where the route touches the landing's outline, or runs along it.

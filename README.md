@@ -12,6 +12,9 @@ Build it with `stet build`, which writes `tmp/main`. Then:
 Route:   32.736 km
 Spacing: 500 m from cables, 1000 m from anchorages, exempt for 750 m around a crossing that passes
 Slopes:  bends at most 1/2, crossings at least 1/1
+Read:    cable Power Link: 3 points from (5000, -6000) to (6500, 7000)
+Read:    cable Old Telegraph: 2 points from (10000, -2500) to (22000, 4500)
+Read:    anchorage Outer Roads: 4 points from (24000, -3000) to (24000, 400)
 
 Findings, in route order:
   ok    km 6.000: steep crossing of cable Power Link, slope 28/17 (58.7°), at (6000, 0)
@@ -34,6 +37,11 @@ The route FAILS, with 2 failing findings.
 
 `--previous` is optional. The exit code is 0 if the route passes, 1 if it fails, and 2 if it couldn't
 be reviewed.
+
+The `Read:` lines list the site's cables, then its anchorages, then its landings, each in the file's order.
+**Check them against your chart:** if a name's line is lost or commented out, its points and own limits go
+to the shape above. They leave out a point that repeats the one before it, and an outline's closing repeat
+of its first corner.
 
 ## The files
 
@@ -177,6 +185,9 @@ leaves the beach:
 ```text
 Own:     landing Corridor: cable-spacing 100
 Own:     landing Beach: cable-spacing 0
+Read:    cable Old Link: 2 points from (0, 0) to (20000, 0)
+Read:    landing Corridor: 4 points from (-600, -600) to (-600, 1500)
+Read:    landing Beach: 4 points from (-240, -240) to (-240, 240)
 
 Findings, in route order:
   ok    km 0.000: shares a landing with cable Old Link, at (0, 0)

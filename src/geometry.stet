@@ -105,6 +105,8 @@ pub fn join(points: [Point]) -> Polyline? {
   segments
 }
 
+pub fn points_of(line: Polyline) -> List<Point> { [line[0].start] + line.map(leg => leg.end) }
+
 pub fn ends(line: Polyline) -> [Point; 2] { [line[0].start, line[line.size - 1].end] }
 
 // Returns true if a point is inside a closed outline, or on it. From inside, a ray to the east cuts

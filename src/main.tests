@@ -122,6 +122,9 @@ test "a name may have numbers that aren't a point at its end" with scenarios {
   stdout = """
     Route:   12.000 km
     {island_heading}
+    Read:    cable SEA-ME-WE 3: 2 points from (3000, -4000) to (3000, 4000)
+    Read:    cable Link 2 (1998): 2 points from (6000, -4000) to (6000, 4000)
+    Read:    anchorage Roads #2 1998: 4 points from (9000, 600) to (9000, 2000)
 
     Findings, in route order:
       ok    km 3.000: steep crossing of cable SEA-ME-WE 3, slope 1/0 (90.0°), at (3000, 0)
@@ -140,11 +143,12 @@ const power_link = "cable Power Link\n-5000 0\n5000 0\n"
 
 fn expect_report(route: Str, length: Str, rows: [Str], passes: Bool) {
   verdict = if passes { "The route passes." } else { "The route FAILS, with 1 failing finding." }
+  heading = "{island_heading}\nRead:    cable Power Link: 2 points from (-5000, 0) to (5000, 0)"
   listing = "Findings, in route order:\n  {rows.join("\n  ")}"
   with_site(island_limits + power_link, route, () => {
     expect run_command("site route") == CommandResult {
       exit_code: if passes { 0 } else { 1 },
-      stdout: "Route:   {length} km\n{island_heading}\n\n{listing}\n\n{verdict}\n",
+      stdout: "Route:   {length} km\n{heading}\n\n{listing}\n\n{verdict}\n",
     }
   })
 }
@@ -173,6 +177,7 @@ test "an exemption ends where bends add up to just past max-bend" with scenarios
   stdout = """
     Route:   4.776 km
     {island_heading}
+    Read:    cable Power Link: 2 points from (-5000, 0) to (5000, 0)
 
     Findings, in route order:
       ok    km 2.336: steep crossing of cable Power Link, slope 1/0 (90.0°), at (0, 0)
@@ -219,6 +224,11 @@ test "cables and anchorages are judged by their own limits" with scenarios {
     Own:     cable Old Telegraph: cable-spacing 0, min-crossing 0/1
     Own:     cable Wind Farm: min-crossing 2/1
     Own:     anchorage Yacht Bay: anchorage-spacing 200
+    Read:    cable Power Link: 2 points from (3000, -5000) to (3000, 5000)
+    Read:    cable Old Telegraph: 2 points from (5000, -1000) to (11000, 1000)
+    Read:    cable Wind Farm: 2 points from (17000, -4000) to (23000, 4000)
+    Read:    cable East Link: 2 points from (25000, -4000) to (31000, 4000)
+    Read:    anchorage Yacht Bay: 4 points from (14000, 200) to (14000, 900)
 
     Findings, in route order:
       ok    km 3.000: steep crossing of cable Power Link, slope 1/0 (90.0°), at (3000, 0)
@@ -260,6 +270,9 @@ test "landings are listed last, and being in or near one is no finding" with sce
     Own:     anchorage Roads: anchorage-spacing 1000
     Own:     landing Z: cable-spacing 0
     Own:     landing A: cable-spacing 900
+    Read:    anchorage Roads: 3 points from (0, 5000) to (0, 5090)
+    Read:    landing Z: 3 points from (-9, -9) to (0, 90)
+    Read:    landing A: 3 points from (20, -9) to (20, 90)
 
     No findings.
 
@@ -281,6 +294,10 @@ test "a shore end stops where it first leaves, and eases only a cable that lands
     {island_heading}
     Own:     anchorage Moorings: anchorage-spacing 500
     Own:     landing Bay: cable-spacing 100
+    Read:    cable Old Link: 2 points from (0, 200) to (4000, 200)
+    Read:    cable Coastal: 2 points from (-2000, -300) to (1100, -300)
+    Read:    anchorage Moorings: 4 points from (200, 400) to (200, 600)
+    Read:    landing Bay: 8 points from (-500, -1000) to (-500, 1000)
 
     Findings, in route order:
       ok    km 0.000 to 1.000: shore end beside cable Old Link, down to 200 m, for 1000 m from (0, 0) to (1000, 0)
@@ -306,6 +323,10 @@ test "a landing changes nothing about exemptions, crossings or other touches" wi
     {island_heading}
     Own:     cable B: exempt 200
     Own:     landing Harbor: cable-spacing 0
+    Read:    cable A: 2 points from (0, -2000) to (0, 2000)
+    Read:    cable B: 2 points from (3000, -2000) to (3000, 5000)
+    Read:    cable C: 2 points from (4800, -500) to (8400, 1000)
+    Read:    landing Harbor: 4 points from (-1000, -3000) to (-1000, 3000)
 
     Findings, in route order:
       FAIL  km 0.000: touches cable A without a clean crossing, at (0, 0)
@@ -334,6 +355,9 @@ test "a route may share a beach with a cable" with scenarios {
     {island_heading}
     Own:     landing Corridor: cable-spacing 100
     Own:     landing Beach: cable-spacing 0
+    Read:    cable Old Link: 2 points from (0, 0) to (20000, 0)
+    Read:    landing Corridor: 4 points from (-600, -600) to (-600, 1500)
+    Read:    landing Beach: 4 points from (-240, -240) to (-240, 240)
 
     Findings, in route order:
       ok    km 0.000: shares a landing with cable Old Link, at (0, 0)
@@ -353,6 +377,9 @@ test "a shared landing follows a touch, and a shore end a close stretch" with sc
     {island_heading}
     Own:     landing Corridor: cable-spacing 100
     Own:     landing Beach: cable-spacing 0
+    Read:    cable Old Link: 2 points from (0, 0) to (20000, 0)
+    Read:    landing Corridor: 4 points from (-600, -600) to (-600, 1500)
+    Read:    landing Beach: 4 points from (-240, -240) to (-240, 240)
 
     Findings, in route order:
       ok    km 0.000: shares a landing with cable Old Link, at (0, 0)
@@ -384,6 +411,9 @@ test "the smallest spacing that applies counts, at the route's far end too" with
     Own:     cable Old Link: cable-spacing 600
     Own:     landing Beach: cable-spacing 0
     Own:     landing Corridor: cable-spacing 150
+    Read:    cable Old Link: 2 points from (20000, 0) to (0, 0)
+    Read:    landing Beach: 4 points from (-240, -240) to (-240, 240)
+    Read:    landing Corridor: 4 points from (-600, -600) to (-600, 1500)
 
     Findings, in route order:
       FAIL  km 11.440 to 11.960: too close to cable Old Link, down to 400 m, for 520 m from (1440, 600) to (960, 400)
@@ -422,6 +452,7 @@ test "a crossing at exactly a repeater's distance passes" with scenarios {
   stdout = """
     Route:   6.000 km
     {island_heading}
+    Read:    cable Old Link: 2 points from (0, 0) to (20000, 0)
 
     Findings, in route order:
       ok    km 3.000: steep crossing of cable Old Link, slope 1/0 (90.0°), at (5000, 0)
@@ -441,6 +472,7 @@ test "a crossing is measured to the nearest repeater that it's too near" with sc
     Route:   6.000 km
     {island_heading}
     Own:     cable Old Link: cable-spacing 0
+    Read:    cable Old Link: 2 points from (0, 0) to (20000, 0)
 
     Findings, in route order:
       FAIL  km 3.000: steep crossing of cable Old Link, slope 1/0 (90.0°), only 300 m from a repeater, at (5000, 0)
@@ -459,6 +491,7 @@ test "a repeater is measured from the exact crossing, not the printed one" with 
     Route:   3.000 km
     {island_heading}
     Own:     cable Old Link: cable-spacing 0
+    Read:    cable Old Link: 2 points from (0, 0) to (20000, 0)
 
     Findings, in route order:
       FAIL  km 2.000: steep crossing of cable Old Link, slope 3000/1 (90.0°), only 999 m from a repeater, at (5000, 0)
@@ -476,6 +509,8 @@ test "passing near another cable's repeater is no finding" with scenarios {
   stdout = """
     Route:   6.000 km
     {island_heading}
+    Read:    cable Old Link: 2 points from (0, 0) to (20000, 0)
+    Read:    cable Spur: 2 points from (5600, -4000) to (5600, 4000)
 
     Findings, in route order:
       ok    km 3.000: steep crossing of cable Old Link, slope 1/0 (90.0°), at (5000, 0)
@@ -493,6 +528,7 @@ test "a shallow crossing at a repeater is just a shallow crossing" with scenario
   stdout = """
     Route:   13.000 km
     {island_heading}
+    Read:    cable Old Link: 2 points from (0, 0) to (20000, 0)
 
     Findings, in route order:
       FAIL  km 5.200 to 7.800: too close to cable Old Link, down to 0 m, for 2600 m from (4800, -500) to (7200, 500)
@@ -512,6 +548,7 @@ test "a crossing that moves clear of a repeater has changed" with scenarios {
     Route:   6.000 km
     {island_heading}
     Own:     cable Old Link: cable-spacing 0
+    Read:    cable Old Link: 2 points from (0, 0) to (20000, 0)
 
     Findings, in route order:
       ok    km 3.000: steep crossing of cable Old Link, slope 1/0 (90.0°), at (6000, 0)
@@ -543,6 +580,29 @@ test "the heading shows that a cable took the points of one whose name is lost" 
 
     """
   with_site(island_limits + seabed, "0 100\n15000 100\n", () => {
+    expect run_command("site route") == CommandResult { stdout }
+  })
+}
+
+test "the heading lists cables, anchorages and landings, without repeated points" with scenarios {
+  seabed = "landing Beach\nown cable-spacing 0\n-200 -200\n200 -200\n0 200\n"
+    + "anchorage Roads exempted\n3000 2000\n5000 2000\n5000 4000\n3000 4000\n3000 2000\n"
+    + "cable Our own Repeater Spur # one repeater\n0 0\n0 0\n10000 0\n20000 0\n"
+    + "repeater 20300 400 500\n"
+  stdout = """
+    Route:   6.000 km
+    {island_heading}
+    Own:     landing Beach: cable-spacing 0
+    Read:    cable Our own Repeater Spur: 3 points from (0, 0) to (20000, 0)
+    Read:    anchorage Roads exempted: 4 points from (3000, 2000) to (3000, 4000)
+    Read:    landing Beach: 3 points from (-200, -200) to (0, 200)
+
+    No findings.
+
+    The route passes.
+
+    """
+  with_site(island_limits + seabed, "0 104000\n0 110000\n", () => {
     expect run_command("site route") == CommandResult { stdout }
   })
 }

@@ -1,7 +1,7 @@
 // The wording of the report.
 import ./angles { Angle }
 import ./comparison
-import ./geometry { Point }
+import ./geometry { Point, Polyline }
 import ./review { Finding, Review }
 import ./site { Limits, OwnLimits, Site }
 
@@ -9,6 +9,7 @@ pub fn render(site: Site, current: Review, previous: Review?) -> Text {
   claim result
     == heading(site.limits, current)
       + own_limits(site)
+      + shapes_read(site)
       + "\n"
       + findings_section(current)
       + "\n"
@@ -16,7 +17,7 @@ pub fn render(site: Site, current: Review, previous: Review?) -> Text {
       + verdict(current)
 
   var sections: List<Text> = [
-    heading(site.limits, current) + own_limits(site),
+    heading(site.limits, current) + own_limits(site) + shapes_read(site),
     findings_section(current),
   ]
   if previous is some(before) { sections.push(comparison_section(before, current)) }
@@ -51,6 +52,24 @@ fn own_line(shape: Str, own: OwnLimits) -> Text {
     own.min_crossing.map(limit => "min-crossing {limit.rise}/{limit.run}"),
   ].filter_map(limit => limit)
   if given.is_empty() { "" } else { "Own:     {shape}: {given.join(", ")}\n" }
+}
+
+fn shapes_read(site: Site) -> Text {
+  cables =
+    site.cables.map(cable => shape_line("cable {cable.name}", geometry.points_of(cable.legs)))
+  anchorages = site.anchorages.map(area => area_line("anchorage {area.name}", area.outline))
+  landings = site.landings.map(area => area_line("landing {area.name}", area.outline))
+  (cables + anchorages + landings).join("")
+}
+
+// An outline ends at its first corner, which only counts once.
+fn area_line(shape: Str, outline: Polyline) -> Text {
+  shape_line(shape, outline.map(edge => edge.start))
+}
+
+fn shape_line(shape: Str, points: [Point]) -> Text {
+  (first, last) = (points[0], points[points.size - 1])
+  "Read:    {shape}: {points.size} points from {point(first)} to {point(last)}\n"
 }
 
 fn findings_section(current: Review) -> Text {

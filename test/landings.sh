@@ -19,6 +19,8 @@ set -e
 awk 'BEGIN { for (i = 0; i < 10000; i++) print i * 100, 0 }' > route
 timeout 60 "$PROGRAM" site route > out || test $? = 1
 test "$(grep -c '^Own: ' out)" = 200
+test "$(grep -c '^Read: ' out)" = 201
+grep -qx 'Read:    cable Alongside: 50000 points from (0, 300) to (999980, 300)' out
 grep -q '^  ok    km 0.000 to 500.000: shore end beside cable Alongside, down to 300 m' out
 grep -q '^  FAIL  km 500.000 to 999.900: too close to cable Alongside, down to 300 m' out
 test "$(tail -n 1 out)" = 'The route FAILS, with 1 failing finding.'
