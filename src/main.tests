@@ -606,3 +606,12 @@ test "the heading lists cables, anchorages and landings, without repeated points
     expect run_command("site route") == CommandResult { stdout }
   })
 }
+
+test "a cable's own limit isn't lost in its name" with scenarios {
+  seabed = "cable Power Link own cable-spacing 1000\n0 0\n20000 0\n"
+  with_site(island_limits + seabed, "0 700\n20000 700\n", () => {
+    expect run_command("site route") == refusal(
+      "site:6: a name can't have the word cable-spacing: limits and repeaters need their own lines"
+    )
+  })
+}
