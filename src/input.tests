@@ -156,30 +156,67 @@ test "no point that could be read on its own line is lost on a name's line" (
   expect site_mistake(heading + before.text + rest) == "6: {point_in_name}"
 }
 
-table Word  | text: Str                   | is_whole_number: Bool {
-  zero      | "0"                         | true
-  year      | "1998"                      | true
-  padded    | "007"                       | true
-  negative  | "-900"                      | true
-  positive  | "+900"                      | true
-  off_grid  | "1000000001"                | true
-  huge      | "-123456789012345678901234" | true
-  plain     | "Link"                      | false
-  bracketed | "(1998)"                    | false
-  numbered  | "#2"                        | false
-  dash      | "-"                         | false
-  two_signs | "+-9"                       | false
-  years     | "1998-99"                   | false
-  decimal   | "2.5"                       | false
-  serial    | "123456789012345678901234b" | false
+type Reading = whole_number | keyword | other
+
+table Word          | text: Str                   | reading: Reading {
+  zero              | "0"                         | :whole_number
+  year              | "1998"                      | :whole_number
+  padded            | "007"                       | :whole_number
+  negative          | "-900"                      | :whole_number
+  positive          | "+900"                      | :whole_number
+  off_grid          | "1000000001"                | :whole_number
+  huge              | "-123456789012345678901234" | :whole_number
+  plain             | "Link"                      | :other
+  bracketed         | "(1998)"                    | :other
+  numbered          | "#2"                        | :other
+  dash              | "-"                         | :other
+  two_signs         | "+-9"                       | :other
+  years             | "1998-99"                   | :other
+  decimal           | "2.5"                       | :other
+  serial            | "123456789012345678901234b" | :other
+  repeater          | "repeater"                  | :keyword
+  cable_spacing     | "cable-spacing"             | :keyword
+  anchorage_spacing | "anchorage-spacing"         | :keyword
+  exempt            | "exempt"                    | :keyword
+  max_bend          | "max-bend"                  | :keyword
+  min_crossing      | "min-crossing"              | :keyword
+  own               | "own"                       | :other
+  capital           | "Repeater"                  | :other
+  longer            | "exempted"                  | :other
+  hyphenated        | "non-exempt"                | :other
 }
 
-test "a name is refused just if its last two words are whole numbers" (words: List<(Word, Gap)>) {
-  name = "A " + words.map(((word, gap)) => word.text + gap.text).join("")
-  ends_in_point = words.last_items(2).count(((word, _)) => word.is_whole_number) == 2
-  comment = each("", " # laid", " # 2004 2011")
-  expect site_mistake("{limits}{each("cable", "anchorage")} {name}{comment}\n0 0\n4 0\n0 4")
-    == if ends_in_point { "6: {point_in_name}" } else { "accepted" }
+test "a name is refused just if it ends in two whole numbers, or has a keyword" (
+  words: List<(Word, Gap)>,
+) {
+  (kind, comment) = (each("cable", "anchorage"), each("", " # laid", " # 2004 2011", " # exempt"))
+
+  // Most long names have a keyword, so each is also tried without those.
+  for kept in [words, words.filter(((word, _)) => word.reading is not :keyword)] {
+    name = "A " + kept.map(((word, gap)) => word.text + gap.text).join("")
+    expected = if kept.last_items(2).count(((word, _)) => word.reading is :whole_number) == 2 {
+      "6: {point_in_name}"
+    } else if kept.first_where(((word, _)) => word.reading is :keyword) is some((keyword, _)) {
+      "6: a name can't have the word {keyword.text}: limits and repeaters need their own lines"
+    } else {
+      "accepted"
+    }
+
+    expect site_mistake("{limits}{kind} {name}{comment}\n0 0\n4 0\n0 4") == expected
+  }
+}
+
+test "no limit or repeater that could be read on its own line is lost on a name's line" {
+  heading = "{limits}{each("cable", "anchorage", "landing")} {each("", "A", "Roads #2")}"
+  lines = limits.lines().flat_map(line => ["{line}", "own {line}"]) + ["repeater 1 0 400"]
+  for line in lines {
+    for gap in Gap.all {
+      for after in ["", " # R1", " #R1", " m"] {
+        expect site_mistake("{heading}{gap.text}{line}{after}\n{triangle}")
+          .starts_with("6: a name can't")
+      }
+    }
+  }
 }
 
 test "an own limit may be before, among or after its shape's points, and is for that shape alone" {
