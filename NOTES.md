@@ -13,7 +13,8 @@
    is reported, and no part that keeps its distance is. A shape's own limit replaces the site's.
 5. Findings come in route order, and a route with a failing finding never passes.
 6. The comparison accounts for each finding of both proposals exactly once.
-7. A site with a name that ends in a point is refused, never reviewed.
+7. A site with a name that ends in a point, or has the word `repeater` or a limit's name, is refused,
+   never reviewed.
 8. A crossing exempts nothing beyond where the route first leaves its circle, or first heads more than
    `max-bend` away from that side's leg at the crossing.
 9. The same parts are exempt whichever end the route is entered from.

@@ -74,7 +74,8 @@ anchorage Outer Roads
 Points go on the lines below a name. A site is refused if a name ends in a point, which it does if its
 last two words are whole numbers, of any size, with or without a sign. Words are split at spaces, tabs
 and commas, and a comment isn't part of the name. So `SEA-ME-WE 3`, `Link 2 (1998)` and
-`Roads #2 1998` are names, but `Link 2 1998` isn't.
+`Roads #2 1998` are names, but `Link 2 1998` isn't. A site is also refused if a name has the word
+`repeater`, or one of the five limits' names, in lowercase. `Repeater Spur` and `Roads exempted` are names.
 
 A slope is `RISE/RUN`, from `0/1` to a right angle, `1/0`. A bend is the change of heading at a
 corner. An angle or a distance that's exactly at its limit passes.

@@ -188,8 +188,13 @@ fn Line.name(self) -> Text {
     fail @mistake("a name can't hold control characters")
   }
 
-  if ends_in_point(name) {
+  words = name.split_in(blank_or_comma).filter(word => not word.is_empty())
+  if ends_in_point(words) {
     fail @mistake("a name can't end in a point: points belong on the lines below")
+  }
+
+  if words.first_where(word => word == "repeater" or limit_names.has(word)) is some(keyword) {
+    fail @mistake("a name can't have the word {keyword}: limits and repeaters need their own lines")
   }
 
   name
@@ -197,8 +202,7 @@ fn Line.name(self) -> Text {
 
 // This takes more for a point than `parse_point` does, so that one with a stray comma or too many
 // digits isn't lost in a name either.
-fn ends_in_point(name: Str) -> Bool {
-  words = name.split_in(blank_or_comma).filter(word => not word.is_empty())
+fn ends_in_point(words: [Str]) -> Bool {
   words.last_items(2) is [x, y] and is_whole_number(x) and is_whole_number(y)
 }
 
