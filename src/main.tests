@@ -615,3 +615,19 @@ test "a cable's own limit isn't lost in its name" with scenarios {
     )
   })
 }
+
+const faraway = "the route is more than 100000 m from all of the site: X and Y may be swapped"
+
+test "a route whose X and Y are swapped is refused" with scenarios {
+  seabed = "cable A\n500000 6200000\n520000 6200000\n"
+  with_site(island_limits + seabed, "6200100 500000\n6200100 520000\n", () => {
+    expect run_command("site route") == refusal("route: {faraway}")
+  })
+}
+
+test "a faraway previous route is refused too" with scenarios {
+  with_site(island_limits + "cable A\n0 0\n20000 0\n", "0 100000\n20000 100000\n", () => {
+    write_file("before", "-120000 0\n-100001 0\n")
+    expect run_command("site route --previous before") == refusal("before: {faraway}")
+  })
+}
