@@ -105,6 +105,10 @@ pub fn join(points: [Point]) -> Polyline? {
   segments
 }
 
+pub spec fn is_point_of(line: [Segment], point: Point) -> Bool {
+  any leg in line { leg.start == point or leg.end == point }
+}
+
 pub fn points_of(line: Polyline) -> List<Point> { [line[0].start] + line.map(leg => leg.end) }
 
 pub fn ends(line: Polyline) -> [Point; 2] { [line[0].start, line[line.size - 1].end] }

@@ -6,7 +6,10 @@ import ./geometry { Polyline }
 import ./input { Mistake }
 import ./report
 import ./review { Review, review }
-import ./site { Site }
+import ./site { Site, is_faraway }
+
+// No route that's far from the site is ever reviewed.
+claim before review(route, against) { not is_faraway(route, against) }
 
 // Checks a proposed cable route against existing cables and anchorages. Exits with 0 if the route
 // passes, 1 if it fails, and 2 if it couldn't be reviewed.

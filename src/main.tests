@@ -631,3 +631,30 @@ test "a faraway previous route is refused too" with scenarios {
     expect run_command("site route --previous before") == refusal("before: {faraway}")
   })
 }
+
+test "a route may be 100 km from the outermost shape, on any side, and no further" with scenarios {
+  (cos, sin) = each((1, 0), (0, 1), (-1, 0), (0, -1))
+  outermost = each("cable B", "anchorage B", "landing B\nown cable-spacing 0")
+  seabed = "cable A\n{turned([(-900000, 0), (-800000, 0)], cos, sin)}"
+    + "repeater {9000 * cos} {9000 * sin} 900000\n"
+    + "{outermost}\n{turned([(0, 0), (700, 50), (0, 90)], cos, sin)}"
+  with_files(seabed, turned([(100900, -9000), (100700, 0), (100900, 9000)], cos, sin), () => {
+    expect run_command("site route").exit_code == 0
+    write_file("route", turned([(100900, -9000), (100701, 0), (100900, 9000)], cos, sin))
+    expect run_command("site route") == refusal("route: {faraway}")
+
+    // Each of these points is far away, but not on the same side.
+    write_file("route", turned([(-2000000, 9000), (2000000, 9000)], cos, sin))
+    expect run_command("site route").exit_code == 0
+  })
+}
+
+fn turned(points: [(Int, Int)], cos: Int, sin: Int) -> Text {
+  points.map(((x, y)) => "{x * cos - y * sin} {x * sin + y * cos}\n").join("")
+}
+
+test "a site with no shapes is reviewed, wherever the route is" with scenarios {
+  with_files("", "6200100 500000\n6200100 520000", () => {
+    expect run_command("site route").stdout.ends_with("The route passes.\n")
+  })
+}

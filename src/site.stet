@@ -1,6 +1,6 @@
 // What a route is reviewed against: the engineers' limits, and what's already on the seabed.
 import ./angles { Slope }
-import ./geometry { Meters, Point, Polyline }
+import ./geometry { Meters, Point, Polyline, is_point_of }
 
 pub data Limits {
   cable_spacing: Meters,
@@ -56,4 +56,31 @@ pub data Site {
   cables: List<Cable>,
   anchorages: List<Anchorage>,
   landings: List<Landing> = [],
+}
+
+// A route that's further than this from all of a site, along either axis, was entered wrongly.
+pub const max_route_gap = 100_000
+
+pub spec fn is_faraway(route: Polyline, site: Site) -> Bool {
+  (any point: Point { site.has_point(point) })
+    and (is_beyond(route, site, 1, 0)
+      or is_beyond(route, site, -1, 0)
+      or is_beyond(route, site, 0, 1)
+      or is_beyond(route, site, 0, -1))
+}
+
+spec fn is_beyond(route: Polyline, site: Site, east: Int, north: Int) -> Bool {
+  every ours: Point {
+    every theirs: Point {
+      if is_point_of(route, ours) and site.has_point(theirs) {
+        (ours.x - theirs.x) * east + (ours.y - theirs.y) * north > max_route_gap
+      }
+    }
+  }
+}
+
+spec fn Site.has_point(self, point: Point) -> Bool {
+  (any cable in @cables { is_point_of(cable.legs, point) })
+    or (any area in @anchorages { is_point_of(area.outline, point) })
+    or any area in @landings { is_point_of(area.outline, point) }
 }
