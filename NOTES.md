@@ -26,6 +26,8 @@
     near. Exactly the repeater's distance passes.
 14. A cable's repeaters change no finding about another cable, an anchorage or a bend.
 15. Every report lists each of the site's shapes exactly once.
+16. A route or a previous one that's more than 100,000 m beyond all the shapes' points, in X or in Y, is
+    refused, never reviewed.
 
 ## Other rules
 - Coordinates are within ±1,000,000,000 m, and so are the limits on distance.

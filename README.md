@@ -77,6 +77,10 @@ and commas, and a comment isn't part of the name. So `SEA-ME-WE 3`, `Link 2 (199
 `Roads #2 1998` are names, but `Link 2 1998` isn't. A site is also refused if a name has the word
 `repeater`, or one of the five limits' names, in lowercase. `Repeater Spur` and `Roads exempted` are names.
 
+A route, or a previous one, is refused if its every X is more than 100,000 m above every X of all the
+shapes' points, or more than that below, since X and Y may be swapped. The same goes for Y. A site with no
+shapes is still reviewed.
+
 A slope is `RISE/RUN`, from `0/1` to a right angle, `1/0`. A bend is the change of heading at a
 corner. An angle or a distance that's exactly at its limit passes.
 

@@ -109,7 +109,11 @@ pub spec fn is_point_of(line: [Segment], point: Point) -> Bool {
   any leg in line { leg.start == point or leg.end == point }
 }
 
-pub fn points_of(line: Polyline) -> List<Point> { [line[0].start] + line.map(leg => leg.end) }
+pub fn points_of(line: Polyline) -> List<Point> {
+  claim every point: Point { result.has(point) == is_point_of(line, point) }
+
+  [line[0].start] + line.map(leg => leg.end)
+}
 
 pub fn ends(line: Polyline) -> [Point; 2] { [line[0].start, line[line.size - 1].end] }
 

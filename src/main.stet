@@ -6,7 +6,7 @@ import ./geometry { Polyline }
 import ./input { Mistake }
 import ./report
 import ./review { Review, review }
-import ./site { Site, is_faraway }
+import ./site { Site, is_faraway, max_route_gap }
 
 // No route that's far from the site is ever reviewed.
 claim before review(route, against) { not is_faraway(route, against) }
@@ -44,7 +44,13 @@ fn review_file(file: cli.File, site: Site) -> Review {
     }
   }
 
-  review(load_route(file), site)
+  proposed = load_route(file)
+  if site.is_far_from(proposed) {
+    reason = "the route is more than {max_route_gap} m from all of the site"
+    fail BadFile { message: "{file.text()}: {reason}: X and Y may be swapped" }
+  }
+
+  review(proposed, site)
 }
 
 // Prints the report, and returns true if the route passes.

@@ -1,6 +1,6 @@
 // What a route is reviewed against: the engineers' limits, and what's already on the seabed.
 import ./angles { Slope }
-import ./geometry { Meters, Point, Polyline, is_point_of }
+import ./geometry { Meters, Point, Polyline, is_point_of, points_of }
 
 pub data Limits {
   cable_spacing: Meters,
@@ -61,19 +61,24 @@ pub data Site {
 // A route that's further than this from all of a site, along either axis, was entered wrongly.
 pub const max_route_gap = 100_000
 
-pub spec fn is_faraway(route: Polyline, site: Site) -> Bool {
-  (any point: Point { site.has_point(point) })
-    and (is_beyond(route, site, 1, 0)
-      or is_beyond(route, site, -1, 0)
-      or is_beyond(route, site, 0, 1)
-      or is_beyond(route, site, 0, -1))
+type Side = east | west | north | south
+
+table how_far(side: Side, point: Point) -> Int {
+  :east  | _ => point.x
+  :west  | _ => -point.x
+  :north | _ => point.y
+  :south | _ => -point.y
 }
 
-spec fn is_beyond(route: Polyline, site: Site, east: Int, north: Int) -> Bool {
-  every ours: Point {
+pub spec fn is_faraway(route: Polyline, site: Site) -> Bool {
+  any side in Side.all { is_beyond(route, site, side) }
+}
+
+spec fn is_beyond(route: Polyline, site: Site, side: Side) -> Bool {
+  (any point: Point { site.has_point(point) }) and every ours: Point {
     every theirs: Point {
       if is_point_of(route, ours) and site.has_point(theirs) {
-        (ours.x - theirs.x) * east + (ours.y - theirs.y) * north > max_route_gap
+        how_far(side, ours) - how_far(side, theirs) > max_route_gap
       }
     }
   }
@@ -83,4 +88,27 @@ spec fn Site.has_point(self, point: Point) -> Bool {
   (any cable in @cables { is_point_of(cable.legs, point) })
     or (any area in @anchorages { is_point_of(area.outline, point) })
     or any area in @landings { is_point_of(area.outline, point) }
+}
+
+pub fn Site.is_far_from(self, route: Polyline) -> Bool {
+  claim result == is_faraway(route, self)
+
+  Side.all.any(side => @gap_to(route, side) is some(gap) and gap > max_route_gap)
+}
+
+// How far the route stays beyond all the shapes, on one side. Returns none if there are no shapes.
+fn Site.gap_to(self, route: Polyline, side: Side) -> Int? {
+  claim (result is some(gap) and gap > max_route_gap) == is_beyond(route, self, side)
+
+  innermost = points_of(route).min_by(point => how_far(side, point)) else panic("it has a leg")
+  outermost = try @points().max_by(point => how_far(side, point))
+  how_far(side, innermost) - how_far(side, outermost)
+}
+
+fn Site.points(self) -> List<Point> {
+  claim every point: Point { result.has(point) == @has_point(point) }
+
+  @cables.flat_map(cable => points_of(cable.legs))
+    + @anchorages.flat_map(area => points_of(area.outline))
+    + @landings.flat_map(area => points_of(area.outline))
 }
