@@ -658,3 +658,11 @@ test "a site with no shapes is reviewed, wherever the route is" with scenarios {
     expect run_command("site route").stdout.ends_with("The route passes.\n")
   })
 }
+
+test "a repeater whose X and Y are swapped is refused" with scenarios {
+  seabed = "cable Old Link\n0 0\nrepeater 9000 400 400\nrepeater 0 4700 400\n20000 0\n"
+  with_site(island_limits + seabed, "5000 -3000\n5000 3000\n", () => {
+    expect run_command("site route")
+      == refusal("site:9: this repeater is more than its 400 m from all of cable Old Link")
+  })
+}
