@@ -1,3 +1,6 @@
+import ./exact_model
+import ./geometry { Segment }
+
 const limits =
   "cable-spacing 500\nanchorage-spacing 900\nexempt 700\nmax-bend 1/2\nmin-crossing 3/1\n"
 
@@ -319,4 +322,30 @@ test "a repeater is three whole numbers in range, without commas" {
   out_of_range = ["1 2 -1", "1 2 1000000001", "1000000001 2 3", "1 -1000000001 3"]
   expect site_mistake("{limits}cable A\nrepeater {each(malformed[..] + out_of_range)}\n{triangle}")
     .starts_with("7: expected repeater X Y METERS")
+}
+
+// On so small a grid, a repeater is often exactly its distance from a cable.
+type Small = Int where 0 <= it <= 5
+
+test "a site is refused at the first repeater that's more than its distance from its cable" (
+  further: List<(Small, Small)>,
+  repeaters: [(Small, Small, Small); 3],
+) {
+  (scale, nudge) = (each(1, max_meters / 5), each(0, 1))
+  points = point_lines(
+    [(0, 0), (3 * scale, 4 * scale)]
+      + further.first_items(2).map(((x, y)) => (x * scale, y * scale))
+  ).join("\n")
+  var text = "{limits}cable A\n0 0\n0 {max_meters}\ncable B\n", mistakes = List<Text>()
+  for i, (x, y, reach) in repeaters {
+    (point, meters) = (Point { x: x * scale, y: y * scale }, (reach * scale - nudge).abs())
+    text.add("repeater {point.x} {point.y} {meters}\n")
+    from_repeater = [Segment { start: point, end: Point { x: -1, y: -1 } }]
+    if exact_model.depth_near(from_repeater, exact_model.corner(0), read_route(points), meters)
+        < 0 {
+      mistakes.push("{10 + i}: this repeater is more than its {meters} m from all of cable B")
+    }
+  }
+
+  expect site_mistake(text + points) == (mistakes.first() else "accepted")
 }

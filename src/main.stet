@@ -11,6 +11,11 @@ import ./site { Site, is_faraway, max_route_gap }
 // No route that's far from the site is ever reviewed.
 claim before review(route, against) { not is_faraway(route, against) }
 
+// Nor is a site with a repeater that's too far from its cable to protect it.
+claim before review(_, against) {
+  every cable in against.cables { cable.has_no_stray_repeater() }
+}
+
 // Checks a proposed cable route against existing cables and anchorages. Exits with 0 if the route
 // passes, 1 if it fails, and 2 if it couldn't be reviewed.
 data Options {
