@@ -1,9 +1,7 @@
 # Notes
 
 ## Open questions
-- A steep crossing that's too near a repeater is "still one finding". Is the close stretch around it
-  meant to be listed too? We took it that it is, as around a shallow crossing: the crossing fails, so
-  by rule 3 it earns no exemption.
+None.
 
 ## Rules that must always hold
 1. Every place where the route meets a cable is reported, and only once, even at a shared corner.
@@ -23,11 +21,12 @@
     never both.
 12. A cable's or an anchorage's own limits change no finding about anything else.
 13. A crossing that's too near a repeater of the cable it crosses is never `ok`, however slightly too
-    near. Exactly the repeater's distance passes.
+    near. It earns no exemption, so its close stretch is listed. Exactly the repeater's distance passes.
 14. A cable's repeaters change no finding about another cable, an anchorage or a bend.
 15. Every report lists each of the site's shapes exactly once.
 16. A route or a previous one that's more than 100,000 m beyond all the shapes' points, in X or in Y, is
     refused, never reviewed.
+17. So is a site with a repeater that's more than its own distance from every part of its cable.
 
 ## Other rules
 - Coordinates are within ±1,000,000,000 m, and so are the limits on distance.

@@ -117,7 +117,8 @@ cable Power Link
 ### Repeaters
 
 A cable may have any number of lines `repeater X Y METERS`, before, among or after its points. A repeater
-isn't one of the cable's points, and needn't lie on it.
+isn't one of the cable's points, and needn't lie on it. But a site is refused if a repeater is more than its
+METERS from every part of its cable.
 
 ```text
 cable Old Link

@@ -1,6 +1,8 @@
 // Points and straight segments on a flat grid of whole meters. Every test here is exact.
 part proofs/geometry
 
+import ./zones
+
 // Far more than any map projection needs, and small enough that a cross product fits in an Int.
 pub const max_meters = 1_000_000_000
 
@@ -55,15 +57,29 @@ fn Segment.shared_with_parallel(self, other: Segment) -> Part? {
 
 // Returns true if some point of this segment is less than `distance` from `point`.
 pub fn Segment.is_near_point(self, point: Point, distance: Meters) -> Bool {
+  @slack(point, distance) > 0
+}
+
+// The same, or exactly `distance`.
+pub fn Segment.is_in_reach_of(self, point: Point, distance: Meters) -> Bool {
+  spec spot = Spot { x: point.x, y: point.y, scale: 1 }
+  claim if result { spot.is_in_reach(self, distance) }
+
+  proof zones.zone_is_what_is_near(spot, self, distance)
+  @box_gap(point, point) <= distance and @slack(point, distance) >= 0
+}
+
+// Positive if `point` is less than `distance` from this segment, and 0 if it's exactly that far.
+fn Segment.slack(self, point: Point, distance: Meters) -> i128 {
   heading = @direction()
   from_start = @start.to(point)
   from_end = @end.to(point)
   limit = distance * distance
-  if dot(heading, from_start) <= 0 { return dot(from_start, from_start) < limit }
-  if dot(heading, from_end) >= 0 { return dot(from_end, from_end) < limit }
+  if dot(heading, from_start) <= 0 { return limit - dot(from_start, from_start) }
+  if dot(heading, from_end) >= 0 { return limit - dot(from_end, from_end) }
 
   aside = i128(cross(heading, from_start))
-  aside * aside < i128(limit) * dot(heading, heading)
+  i128(limit) * dot(heading, heading) - aside * aside
 }
 
 // Returns true if some point of this segment is less than `distance` from some point of `other`.

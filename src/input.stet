@@ -16,8 +16,10 @@ data Shape {
   name: Text,
   points: List<Point> = [],
   own: OwnLimits = OwnLimits {},
-  repeaters: List<Repeater> = [],
+  repeaters: List<RepeaterLine> = [],
 }
+
+data RepeaterLine { number: Int, repeater: Repeater }
 
 type ShapeKind = cable | anchorage | landing
 
@@ -42,6 +44,10 @@ pub fn read_route(text: Str) -> Polyline {
 }
 
 pub fn read_site(text: Str) -> Site {
+  claim if succeeds {
+    every cable in result.cables { cable.has_no_stray_repeater() }
+  }
+
   var limit_lines = List<Line>(), shapes = List<Shape>(), names = Set<(ShapeKind, Text)>()
   var is_in_shape = false
   for line in content_lines(text) {
@@ -69,7 +75,8 @@ pub fn read_site(text: Str) -> Site {
         fail line.mistake("repeaters belong below a cable")
       }
 
-      shapes[shapes.size - 1].repeaters.push(line.repeater())
+      entered = RepeaterLine { number: line.number, repeater: line.repeater() }
+      shapes[shapes.size - 1].repeaters.push(entered)
     } else if keyword[0].is_letter() {
       fail line.mistake(
         "expected a point, cable, anchorage, landing, repeater, own or a limit ({limit_names.join(", ")})"
@@ -151,8 +158,17 @@ fn Shape.add_own_limit(edit self, line: Line) {
 }
 
 fn Shape.cable(self) -> Cable {
+  claim if succeeds { result.has_no_stray_repeater() }
+
   legs = geometry.join(@points) else fail @mistake("needs two different points")
-  Cable { name: @name, legs, own: @own, repeaters: @repeaters }
+  if @repeaters.first_where(line => line.repeater.is_stray(legs)) is some(stray) {
+    fail Mistake {
+      line: stray.number,
+      message: "this repeater is more than its {stray.repeater.spacing} m from all of cable {@name}",
+    }
+  }
+
+  Cable { name: @name, legs, own: @own, repeaters: @repeaters.map(line => line.repeater) }
 }
 
 fn Shape.anchorage(self) -> Anchorage { Anchorage { name: @name, outline: @outline(), own: @own } }

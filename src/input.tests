@@ -293,17 +293,17 @@ test "a landing has a name, an outline and its own spacing" {
 test "a repeater may be before, among or after its cable's points, and isn't one of them" (
   repeater: Repeater,
 ) {
-  var lines: List<Text> = ["0 0", "4 0", "0 4"]
   Point { x, y } = repeater.point
+  var lines = point_lines([(-max_meters, y), (4, y), (max_meters, y)])
   lines.insert(each(0..=3), "  repeater\t{x}  {y} \t{repeater.spacing} # R1")
   found = read_site("{limits}cable A\n{triangle}cable B\n{lines.join("\n")}\ncable C\n{triangle}")
-  expect corners(found.cables[1].legs) == [(0, 0), (4, 0), (0, 4)]
+  expect corners(found.cables[1].legs) == [(-max_meters, y), (4, y), (max_meters, y)]
   expect found.cables.map(cable => cable.repeaters) == [[], [repeater], []]
 }
 
 test "a cable keeps all its repeaters, even at one point" {
   lines = ["0", "1000000000", "0"].map(meters => "repeater -1000000000 1000000000 {meters}\n")
-  found = read_site("{limits}cable A\n{triangle}{lines.join("")}")
+  found = read_site("{limits}cable A\n{triangle}-1000000000 1000000000\n{lines.join("")}")
   expect found.cables[0].repeaters.map(repeater => repeater.spacing) == [0, max_meters, 0]
 }
 

@@ -47,7 +47,15 @@ pub data Cable {
 
 // Some part of the cable is at most the repeater's spacing from it.
 pub spec fn Repeater.reaches(self, cable: Polyline) -> Bool {
-  any leg in cable { Spot { x: @point.x, y: @point.y, scale: 1 }.is_in_reach(leg, @spacing) }
+  any leg in cable {
+    Spot { x: @point.x, y: @point.y, scale: 1 }.is_in_reach(leg, @spacing)
+  }
+}
+
+pub fn Repeater.is_stray(self, cable: Polyline) -> Bool {
+  claim result or @reaches(cable)
+
+  not cable.any(leg => leg.is_in_reach_of(@point, @spacing))
 }
 
 pub spec fn Cable.has_no_stray_repeater(self) -> Bool {

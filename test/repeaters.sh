@@ -7,7 +7,7 @@ set -e
   awk 'BEGIN {
     print "cable Zigzag"
     for (i = 0; i <= 2000; i++) print i * 1000, i % 2 ? 1000 : -1000
-    for (i = 0; i < 50000; i++) print "repeater", i * 20, 300, 301
+    for (i = 0; i < 50000; i++) print "repeater", i * 20, 300, 590
   }'
 } > site
 
