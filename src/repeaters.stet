@@ -1,13 +1,10 @@
 // Measures from a crossing to the repeaters of the cable that it crosses.
-part proofs/repeaters
-
-import big { Integer }
 import ./contacts { Contact }
-import ./geometry { Meters, Part, Point, Polyline, Segment, squared }
+import ./distances { distance_if_near, is_start_of }
+import ./geometry { Meters, Polyline }
 import ./numbers { Ratio }
-import ./positions { is_near_point, leg_is_near_point }
-import ./site { Cable, Repeater }
-import ./zones
+import ./positions { is_near_point }
+import ./site { Cable }
 
 // At this position, the route keeps its distance from each of the cable's repeaters.
 pub spec fn is_clear(route: Polyline, at: Ratio, cable: Cable) -> Bool {
@@ -48,57 +45,7 @@ pub fn too_near(route: Polyline, crossing: Contact, cable: Cable) -> Meters? {
   }
 
   leg = route[crossing.leg]
-  cable.repeaters.filter_map(repeater => distance_if_near(leg, crossing.part, repeater)).min()
-}
-
-// The same for one repeater, from where `part` of a leg starts. That needn't be at whole meters, so
-// x and y are times the part's scale.
-fn distance_if_near(leg: Segment, part: Part, repeater: Repeater) -> Meters? {
-  claim every along: Ratio {
-    if is_start_of(along, part) {
-      (result is not none) == leg_is_near_point(leg, along, repeater.point, repeater.spacing)
-        and every meters: Int {
-          if meters >= 0 and result is some(found) {
-            (found < meters) == leg_is_near_point(leg, along, repeater.point, meters)
-          }
-        }
-    }
-  }
-
-  to_start = repeater.point.to(leg.start)
-  x = i128(to_start.x) * part.scale + i128(leg.direction().x) * part.first
-  y = i128(to_start.y) * part.scale + i128(leg.direction().y) * part.first
-  proof scale_changes_nothing(leg, part, repeater.point, x, y)
-  proof shorter_is_in_box(x, y, part.scale, repeater.spacing)
-
-  // Most repeaters are far away, and this shows it without big numbers.
-  if max(x.abs(), y.abs()) >= i128(repeater.spacing) * part.scale { return none }
-
-  // The spacing is whole, so rounding down never takes a distance past it.
-  distance = floor_length(Integer.from_i128(x), Integer.from_i128(y), Integer.from_int(part.scale))
-  if distance < repeater.spacing { distance } else { none }
-}
-
-// The length of (x / scale, y / scale), rounded down.
-fn floor_length(x: Integer, y: Integer, scale: Integer) -> Int {
-  claim result >= 0
-  claim every meters: Int {
-    if meters >= 0 {
-      (result < meters) == is_shorter(x.value(), y.value(), scale.value(), meters)
-    }
-  }
-
-  division =
-    x.mul(x).add(y.mul(y)).div_rem_floor(scale.mul(scale)) else panic("the scale is positive")
-  square = division.quotient.to_int() else panic("the square of a distance on the grid fits an Int")
-  root = square.isqrt()
-  prove every meters: Int {
-    if meters >= 0 {
-      (root < meters) == is_shorter(x.value(), y.value(), scale.value(), meters)
-    }
-  } by {
-    floor_keeps_order(x.value(), y.value(), scale.value(), square, root, meters)
-  }
-
-  root
+  cable.repeaters
+    .filter_map(repeater => distance_if_near(leg, crossing.part, repeater.point, repeater.spacing))
+    .min()
 }

@@ -1,5 +1,5 @@
 // Why a distance that's worked out at one scale settles what's near at any other.
-part of repeaters
+part of distances
 
 spec fn is_shorter(x: Int, y: Int, scale: Int, meters: Int) -> Bool {
   opaque
@@ -26,10 +26,6 @@ proof fn scale_changes_nothing(leg: Segment, part: Part, point: Point, x: Int, y
       same_way(x, y, part.scale, x2, y2, along.below, meters)
     }
   }
-}
-
-spec fn is_start_of(along: Ratio, part: Part) -> Bool {
-  along.equals(Ratio { above: part.first, below: part.scale })
 }
 
 proof fn same_way(x: Int, y: Int, k: Int, x2: Int, y2: Int, k2: Int, meters: Int) {

@@ -1,0 +1,64 @@
+// Measures from an exact place on a leg, such as a crossing, to a point.
+part proofs/distances
+
+import big { Integer }
+import ./geometry { Meters, Part, Point, Segment, squared }
+import ./numbers { Ratio }
+import ./positions { leg_is_near_point }
+import ./zones
+
+pub spec fn is_start_of(along: Ratio, part: Part) -> Bool {
+  along.equals(Ratio { above: part.first, below: part.scale })
+}
+
+// Returns the distance from where `part` of a leg starts to `point`, rounded down, if it's less
+// than `limit`.
+pub fn distance_if_near(leg: Segment, part: Part, point: Point, limit: Meters) -> Meters? {
+  claim every along: Ratio {
+    if is_start_of(along, part) {
+      (result is not none) == leg_is_near_point(leg, along, point, limit) and every meters: Int {
+        if meters >= 0 and result is some(found) {
+          (found < meters) == leg_is_near_point(leg, along, point, meters)
+        }
+      }
+    }
+  }
+
+  // The place needn't be at whole meters, so x and y are times the part's scale.
+  to_start = point.to(leg.start)
+  x = i128(to_start.x) * part.scale + i128(leg.direction().x) * part.first
+  y = i128(to_start.y) * part.scale + i128(leg.direction().y) * part.first
+  proof scale_changes_nothing(leg, part, point, x, y)
+  proof shorter_is_in_box(x, y, part.scale, limit)
+
+  // Most points are far away, and this shows it without big numbers.
+  if max(x.abs(), y.abs()) >= i128(limit) * part.scale { return none }
+
+  // The limit is whole, so rounding down never takes a distance past it.
+  distance = floor_length(Integer.from_i128(x), Integer.from_i128(y), Integer.from_int(part.scale))
+  if distance < limit { distance } else { none }
+}
+
+// The length of (x / scale, y / scale), rounded down.
+fn floor_length(x: Integer, y: Integer, scale: Integer) -> Int {
+  claim result >= 0
+  claim every meters: Int {
+    if meters >= 0 {
+      (result < meters) == is_shorter(x.value(), y.value(), scale.value(), meters)
+    }
+  }
+
+  division =
+    x.mul(x).add(y.mul(y)).div_rem_floor(scale.mul(scale)) else panic("the scale is positive")
+  square = division.quotient.to_int() else panic("the square of a distance on the grid fits an Int")
+  root = square.isqrt()
+  prove every meters: Int {
+    if meters >= 0 {
+      (root < meters) == is_shorter(x.value(), y.value(), scale.value(), meters)
+    }
+  } by {
+    floor_keeps_order(x.value(), y.value(), scale.value(), square, root, meters)
+  }
+
+  root
+}
