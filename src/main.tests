@@ -666,3 +666,57 @@ test "a repeater whose X and Y are swapped is refused" with scenarios {
       == refusal("site:9: this repeater is more than its 400 m from all of cable Old Link")
   })
 }
+
+test "a kink of a few meters doesn't make a crossing steep" with scenarios {
+  route = "-1101 -1001\n-1 -1\n1 1\n1101 1001\n"
+  stdout = """
+    Route:   2.976 km
+    {island_heading}
+    Read:    cable A: 2 points from (-20000, 0) to (20000, 0)
+
+    Findings, in route order:
+      FAIL  km 0.745 to 2.231: too close to cable A, down to 0 m, for 1486 m from (-550, -500) to (550, 500)
+      FAIL  km 1.488: shallow crossing of cable A, slope 10/11 (42.3°), at (0, 0)
+
+    The route FAILS, with 2 failing findings.
+
+    """
+  with_site(island_limits + "cable A\n-20000 0\n20000 0\n", route, () => {
+    expect run_command("site route") == CommandResult { exit_code: 1, stdout }
+  })
+}
+
+test "a cable is followed to its first point that's 100 m from the crossing" with scenarios {
+  seabed = "cable Exact\nown cable-spacing 0\n2000 -3000\n2000 100\n3000 100\n"
+    + "cable Near\nown cable-spacing 0\n5000 99\n4000 99\n4000 -3000\n"
+    + "cable Stub\nown cable-spacing 0\n6000 -3000\n6000 10\n6090 10\n"
+    + "cable Jog\nown cable-spacing 0\n8000 -3000\n8000 0\n8000 20\n8030 20\n8030 110\n9000 110\n"
+    + "cable Surveyed\nown cable-spacing 0\n9900 -93\n9950 -46\n9995 -5\n10005 5\n10050 46\n10100 93\n"
+  stdout = """
+    Route:   12.000 km
+    {island_heading}
+    Own:     cable Exact: cable-spacing 0
+    Own:     cable Near: cable-spacing 0
+    Own:     cable Stub: cable-spacing 0
+    Own:     cable Jog: cable-spacing 0
+    Own:     cable Surveyed: cable-spacing 0
+    Read:    cable Exact: 3 points from (2000, -3000) to (3000, 100)
+    Read:    cable Near: 3 points from (5000, 99) to (4000, -3000)
+    Read:    cable Stub: 3 points from (6000, -3000) to (6090, 10)
+    Read:    cable Jog: 6 points from (8000, -3000) to (9000, 110)
+    Read:    cable Surveyed: 6 points from (9900, -93) to (10100, 93)
+
+    Findings, in route order:
+      ok    km 2.000: steep crossing of cable Exact, slope 1/0 (90.0°), at (2000, 0)
+      FAIL  km 4.000: shallow crossing of cable Near, slope 0/1 (0.0°), at (4000, 0)
+      ok    km 6.000: steep crossing of cable Stub, slope 1/0 (90.0°), at (6000, 0)
+      ok    km 8.000: steep crossing of cable Jog, slope 3/1 (71.6°), at (8000, 0)
+      FAIL  km 10.000: shallow crossing of cable Surveyed, slope 88/95 (42.8°), at (10000, 0)
+
+    The route FAILS, with 2 failing findings.
+
+    """
+  with_site(island_limits + seabed, "0 0\n12000 0\n", () => {
+    expect run_command("site route") == CommandResult { exit_code: 1, stdout }
+  })
+}
