@@ -141,7 +141,7 @@ pub fn meetings(
 }
 
 // The route crosses if its two arms and the cable's alternate around the spot.
-fn verdict_at(
+pub fn verdict_at(
   route: [Segment],
   at: Position,
   cable: [Segment],
@@ -159,12 +159,22 @@ fn verdict_at(
   ends = [cable[0].start, cable[cable.size - 1].end]
   if ends.any(end => way_to(route, at, end).is_zero()) { return "touch" }
 
-  theirs = cable
+  var theirs = cable
     .filter(segment => is_on(route, at, [segment]))
     .flat_map(segment => [segment.start, segment.end].map(end => way_to(route, at, end)))
     .filter(arm => not arm.is_zero())
   for pair in theirs.chunks(2) {
     if pair.count(arm => is_counterclockwise(back, arm, ahead)) != 1 { return "touch" }
+  }
+
+  for index in 0..route.size {
+    if not at.is_before(corner(index)) and not corner(index + 1).is_before(at) {
+      ours.append(added_legs(route, at, route, index))
+    }
+  }
+
+  for index, segment in cable {
+    if is_on(route, at, [segment]) { theirs.append(added_legs(route, at, cable, index)) }
   }
 
   is_steep = theirs.all(arm => ours.all(our_arm => steepness(arm, our_arm, limit) >= 0))
@@ -180,6 +190,17 @@ fn verdict_at(
   }
 
   "{meters} m from a repeater of"
+}
+
+// Follows a line each way from a crossing that's on its segment number `index`.
+fn added_legs(route: [Segment], at: Position, line: [Segment], index: Int) -> List<Arrow> {
+  back = line[..index + 1].reversed().map(segment => segment.start)
+  ahead = line[index..].map(segment => segment.end)
+  [back, ahead].filter_map(points => {
+    next = points[0]
+    if way_to(route, at, next).is_zero() or not is_within(route, at, next, 100) { return none }
+    arrow(next, try points.first_where(point => not is_within(route, at, point, 100)))
+  })
 }
 
 fn is_within(route: [Segment], at: Position, point: Point, meters: Int) -> Bool {

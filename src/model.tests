@@ -2,7 +2,8 @@
 // with floats and trigonometry, and calls nothing of the program's.
 import math { pi, tau }
 
-// Corners are on a grid of 4 by 4 points, this far apart.
+// Corners are on a grid of 4 by 4 points, this far apart. No point is 100 m from a crossing, so no
+// legs are added there.
 pub const cell = 10
 
 // On so small a grid, two values that are this close are equal.

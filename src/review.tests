@@ -122,12 +122,35 @@ fn for_winding_worlds(check: fn(Polyline, Site)) {
   for _ in 0..30 { check(winding_line(edit rng), random_site(edit rng)) }
 }
 
-type Worlds = small | winding | large
+// A winding line whose middle is about at (0, 0).
+fn centered_line(edit rng: Rng) -> Polyline {
+  points = geometry.points_of(winding_line(edit rng))
+  middle = points[points.size / 2]
+  (x, y) = (middle.x + nudge(edit rng), middle.y + nudge(edit rng))
+  geometry.join(points.map(point => Point { x: point.x - x, y: point.y - y }))
+    else panic("each step moves")
+}
+
+// Both the route and the cables wind, with several points within 100 m of a crossing, and often one
+// that's exactly so far.
+fn for_surveyed_worlds(check: fn(Polyline, Site)) {
+  var rng = random.new(u64(each(0..10)))
+  for _ in 0..30 {
+    factor = [1, 2, 4, 5, 10][rng.below(5)]
+    enlargement = Enlargement { cos: 3 * factor, sin: 4 * factor, scale: 5 * factor, shift: 0 }
+    var site = random_site(edit rng)
+    for edit cable in site.cables { cable.legs = centered_line(edit rng) }
+    check(enlargement.line(edit rng, centered_line(edit rng)), enlargement.site(edit rng, site))
+  }
+}
+
+type Worlds = small | winding | surveyed | large
 
 fn for_worlds(kind: Worlds, check: fn(Polyline, Site)) {
   match kind {
     :small => for_small_worlds(check)
     :winding => for_winding_worlds(check)
+    :surveyed => for_surveyed_worlds(check)
     :large => for_large_worlds(check)
   }
 }
@@ -353,6 +376,14 @@ test "no finding changes if the same route has more points, or is reversed" {
   for_worlds(each(Worlds.all), (route, site) => expect_same_when_redrawn(edit rng, route, site))
 }
 
+test "no finding changes if the cables are entered from their other ends" {
+  for_worlds(each(Worlds.all), (route, site) => {
+    var other = site
+    for edit cable in other.cables { cable.legs = in_reverse(cable.legs) }
+    expect_unchanged(review(route, site).findings, review(route, other).findings)
+  })
+}
+
 fn exempt_stretches(route: Polyline, cable: Cable, limits: Limits) -> List<Stretch> {
   exemptions.earned(route, contacts.find(route, cable.legs), cable, limits)
 }
@@ -538,8 +569,8 @@ fn expect_exact_clearance(finding: Finding, steps: [Position], depth: fn(Positio
   expect within.any(at => depth(at, clearance_of(finding) + 1) > 0)
 }
 
-test "in large worlds, bends and contacts are the exact model's, each once" {
-  for_large_worlds((route, site) => {
+test "bends and contacts are the exact model's, each once" {
+  for_worlds(each(Worlds.large, Worlds.surveyed), (route, site) => {
     var expected = List<(Text, Position, Position)>()
     for i in 1..route.size {
       if exact_model.is_sharp(route[i - 1], route[i], site.limits.max_bend) {
@@ -568,8 +599,23 @@ test "in large worlds, bends and contacts are the exact model's, each once" {
   })
 }
 
+// The model's verdict has to change between that angle and the least bit more.
+test "a crossing's angle is that of the shallowest pair of legs, added ones included" {
+  for_surveyed_worlds((route, site) => {
+    cable = site.cables[0].legs
+    met = exact_model.meetings(route, cable, [], site.limits.min_crossing)
+    for i, contact in contacts.find(route, cable) {
+      :crossing(Angle { rise, run }) = contact.manner else continue
+      expect exact_model.verdict_at(route, met[i].first, cable, [], Slope { rise, run }) == "steep"
+      if run == 0 { continue }
+      steeper = Slope { rise: rise * max_meters + 1, run: run * max_meters }
+      expect exact_model.verdict_at(route, met[i].first, cable, [], steeper) == "shallow"
+    }
+  })
+}
+
 test "a close stretch ends just where a spacing, an exemption or a shore end does" {
-  for_worlds(each(Worlds.large, Worlds.winding), (route, site) => {
+  for_worlds(each(Worlds.large, Worlds.winding, Worlds.surveyed), (route, site) => {
     findings = review(route, site).findings
     for cable in site.cables {
       (near, on_shore) = close_findings(findings, cable)
