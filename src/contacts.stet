@@ -3,7 +3,7 @@ import ./angles { Angle, Slope, cut_steeply }
 import ./geometry { Part, Polyline, Vector, cross }
 import ./numbers { Ratio }
 import ./ordering
-import ./positions { is_steep, leg_is_steep, leg_meets, meets }
+import ./positions { is_steep, leg_meets, legs_are_steep, meets }
 import ./stretches { Stretch }
 import ./surd
 
@@ -182,7 +182,11 @@ fn contacts_of_leg(route: Polyline, leg: Size, cable: Polyline) -> List<Contact>
   require leg < route.size
   claim every at: Ratio {
     every limit: Slope {
-      if all_pass(result, at, limit) { leg_is_steep(route[leg], at.minus(leg), cable, limit) }
+      if all_pass(result, at, limit) {
+        every other in 0..cable.size {
+          legs_are_steep(route, leg, at.minus(leg), cable, other, limit)
+        }
+      }
     }
   }
 
@@ -198,7 +202,9 @@ fn contacts_of_leg(route: Polyline, leg: Size, cable: Polyline) -> List<Contact>
     invariant every at: Ratio {
       every limit: Slope {
         if all_pass(found, at, limit) {
-          leg_is_steep(ours, at.minus(leg), cable[..cable_leg], limit)
+          every other in 0..cable_leg {
+            legs_are_steep(route, leg, at.minus(leg), cable, other, limit)
+          }
         }
       }
     }
@@ -238,7 +244,7 @@ fn manner_of_legs(
   claim if result is :crossing(_) { part.first == part.last }
   claim every limit: Slope {
     if result.is_steep_crossing(limit) {
-      cut_steeply(cable[cable_leg].direction(), route[leg].direction(), limit)
+      every along: Ratio { legs_are_steep(route, leg, along, cable, cable_leg, limit) }
     }
   }
 

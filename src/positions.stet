@@ -1,7 +1,8 @@
 // What's true of a route at one position, in the words that the claims use. A position is a leg's
 // index plus any fraction of that leg, so a corner is on two legs.
 import ./angles { Slope, cut_steeply }
-import ./geometry { Fraction, Part, Point, Polyline, Segment, Spot }
+import ./geometry { Fraction, Part, Point, Polyline, Segment, Spot, Vector }
+import ./headings { has_heading }
 import ./numbers { Ratio }
 
 pub spec fn is_on_leg(at: Ratio, index: Int) -> Bool { at.minus(index).is_fraction() }
@@ -72,14 +73,39 @@ pub spec fn is_near_point(route: [Segment], at: Ratio, point: Point, distance: I
   any index, leg in route { leg_is_near_point(leg, at.minus(index), point, distance) }
 }
 
-// Each leg that meets a segment of `line` at this position does so at `limit`, or more steeply.
+// Where the route meets `line` at this position, each leg of one cuts each leg of the other at
+// `limit`, or more steeply. That includes added legs.
 pub spec fn is_steep(route: [Segment], at: Ratio, line: [Segment], limit: Slope) -> Bool {
-  every index, leg in route { leg_is_steep(leg, at.minus(index), line, limit) }
+  every index in 0..route.size {
+    every other in 0..line.size {
+      legs_are_steep(route, index, at.minus(index), line, other, limit)
+    }
+  }
 }
 
-pub spec fn leg_is_steep(leg: Segment, along: Ratio, line: [Segment], limit: Slope) -> Bool {
-  every segment in line {
-    if leg_meets(leg, along, segment) { cut_steeply(segment.direction(), leg.direction(), limit) }
+pub spec fn legs_are_steep(
+  route: [Segment],
+  index: Int,
+  along: Ratio,
+  line: [Segment],
+  other: Int,
+  limit: Slope,
+) -> Bool {
+  opaque
+
+  require 0 <= index < route.size, 0 <= other < line.size
+
+  every across: Ratio {
+    if leg_meets(route[index], along, line[other])
+        and leg_meets(line[other], across, route[index]) {
+      every ours: Vector {
+        every theirs: Vector {
+          if has_heading(route, index, along, ours) and has_heading(line, other, across, theirs) {
+            cut_steeply(theirs, ours, limit)
+          }
+        }
+      }
+    }
   }
 }
 
