@@ -27,6 +27,8 @@ None.
 16. A route or a previous one that's more than 100,000 m beyond all the shapes' points, in X or in Y, is
     refused, never reviewed.
 17. So is a site with a repeater that's more than its own distance from every part of its cable.
+18. A crossing is only `ok` if every pair of legs there, added ones included, is steep enough, whichever
+    end either line is entered from.
 
 ## Other rules
 - Coordinates are within ±1,000,000,000 m, and so are the limits on distance.
@@ -43,7 +45,7 @@ None.
 - An anchorage or a landing whose edges cross or touch each other is refused. Its outline counts as
   inside it.
 - A line's first and last points are its ends, even if they're the same point. A cable's `Read:` line
-  counts both.
+  counts both, and no added leg goes past either.
 - Each corner is judged alone against `max-bend`, however close the next one is.
 - A close stretch of any length fails, unless a landing eases it.
 - A shore end goes on where the route touches the landing's outline, or runs along it.
@@ -51,6 +53,8 @@ None.
   that keeps a landing's spacing doesn't split a failing stretch.
 - A crossing at a corner has the shallowest angle of any pair of legs, one of the route and one of the
   cable, taken as endless lines. So two legs that leave the corner 140° apart count as 40°.
+- For an added leg, a corner that's exactly at the crossing isn't "the next point". Every other entered
+  point counts, even in the middle of a straight run, so one more such point can change the angle.
 - Meeting a cable without crossing it fails, at either one's end too, unless the two share a landing
   there. A route that loops back through its own end doesn't share the landing that time.
 - Lying on a cable for any length is one failing finding, even if the route leaves on the other side.

@@ -87,6 +87,11 @@ corner. An angle or a distance that's exactly at its limit passes.
 **A tight turn passes if it's drawn with many small corners,** since each corner is judged alone
 against `max-bend`. With `1/2`, eight corners can make a U-turn that's 9 m wide.
 
+A crossing's angle is the shallowest of any pair of legs there, one of the route and one of the cable.
+That includes *added legs*. Follow each line away from the crossing, each way. If its next point is less
+than 100 m from the exact crossing point, a leg is added from that point straight to the first that's at
+least 100 m from the crossing, if there is one. Added legs serve only for this angle.
+
 A crossing that passes exempts the route from that one cable's spacing. On each side, the exemption
 ends at whichever of these comes first:
 - Where the route first gets more than `exempt` meters from the crossing, in a straight line.

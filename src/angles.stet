@@ -46,6 +46,24 @@ pub fn shallower(a: Angle, b: Angle) -> Angle {
   if i128(b.rise) * a.run < i128(a.rise) * b.run { b } else { a }
 }
 
+// The least angle between a line along one of `these` and a line along one of `those`.
+pub fn shallowest_between(these: [Vector], those: [Vector]) -> Angle {
+  proved require every a in these { not a.is_zero() }, every b in those { not b.is_zero() }
+  claim result.is_proper()
+  claim every limit: Slope {
+    result.reaches(limit) == every a in these {
+      every b in those { cut_steeply(a, b, limit) }
+    }
+  }
+
+  var least = Angle { rise: 1, run: 0 }
+  for a in these {
+    for b in those { least = shallower(least, between_lines(a, b)) }
+  }
+
+  least
+}
+
 pub fn Angle.in_lowest_terms(self) -> Angle {
   require @rise != 0 or @run != 0
   claim result.is_proper() == @is_proper()

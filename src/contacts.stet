@@ -1,9 +1,11 @@
 // Finds the places where a route meets a cable, and how it meets it there.
-import ./angles { Angle, Slope, cut_steeply }
-import ./geometry { Part, Polyline, Vector, cross }
+import ./angles { Angle, Slope }
+import ./distances { is_start_of }
+import ./geometry { Part, Polyline, Segment, Vector, cross }
+import ./headings
 import ./numbers { Ratio }
 import ./ordering
-import ./positions { is_steep, leg_meets, legs_are_steep, meets }
+import ./positions { is_steep, leg_is_steep, leg_meets, legs_are_steep, meets }
 import ./stretches { Stretch }
 import ./surd
 
@@ -171,6 +173,13 @@ fn contacts_of_legs(route: Polyline, cable: Polyline) -> List<Contact> {
   var found = List<Contact>()
   for leg in 0..route.size {
     invariant every at: Ratio { covers(found, at) == meets(route[..leg], at, cable) }
+    invariant every at: Ratio {
+      every limit: Slope {
+        if all_pass(found, at, limit) {
+          every index in 0..leg { leg_is_steep(route, index, at, cable, limit) }
+        }
+      }
+    }
 
     found.append(contacts_of_leg(route, leg, cable))
   }
@@ -182,11 +191,7 @@ fn contacts_of_leg(route: Polyline, leg: Size, cable: Polyline) -> List<Contact>
   require leg < route.size
   claim every at: Ratio {
     every limit: Slope {
-      if all_pass(result, at, limit) {
-        every other in 0..cable.size {
-          legs_are_steep(route, leg, at.minus(leg), cable, other, limit)
-        }
-      }
+      if all_pass(result, at, limit) { leg_is_steep(route, leg, at, cable, limit) }
     }
   }
 
@@ -252,7 +257,24 @@ fn manner_of_legs(
 
   their_part = cable[cable_leg].shared_with(route[leg]) else panic("meeting is mutual")
   proof geometry.overlap_is_mutual(route[leg], cable[cable_leg])
-  manner_at_point(passage(route, leg, part), passage(cable, cable_leg, their_part))
+  if not changes_sides(passage(route, leg, part), passage(cable, cable_leg, their_part)) {
+    return :touch
+  }
+
+  proof meeting_is_at_start(route[leg], cable[cable_leg], part)
+  proof meeting_is_at_start(cable[cable_leg], route[leg], their_part)
+  ours = headings.at_crossing(route, leg, part)
+  theirs = headings.at_crossing(cable, cable_leg, their_part)
+  :crossing(angles.shallowest_between(theirs, ours).in_lowest_terms())
+}
+
+proof fn meeting_is_at_start(leg: Segment, other: Segment, part: Part) {
+  require leg.shared_with(other) == part, part.first == part.last
+  claim every along: Ratio {
+    if leg_meets(leg, along, other) { is_start_of(along, part) }
+  }
+
+  positions.legs_meet_in_shared_part(leg, other)
 }
 
 table worse(a: Manner, b: Manner) -> Manner {
@@ -266,38 +288,19 @@ table worse(a: Manner, b: Manner) -> Manner {
 data Passage { arriving: Vector, leaving: Vector }
   where not arriving.is_zero() and not leaving.is_zero()
 
-spec fn Passage.is_steep_to(self, heading: Vector, limit: Slope) -> Bool {
-  cut_steeply(@arriving, heading, limit) and cut_steeply(@leaving, heading, limit)
-}
-
 // How `line` goes through the point `at` of one of its legs. Returns none if it ends there.
 fn passage(line: Polyline, leg: Int, at: Part) -> Passage? {
   proved require 0 <= leg < line.size, at.first == at.last
-  claim if result is some(found) {
-    found.arriving == line[leg].direction() or found.leaving == line[leg].direction()
-  }
 
   before = try line.get(if at.first == 0 { leg - 1 } else { leg })
   after = try line.get(if at.last == at.scale { leg + 1 } else { leg })
   Passage { arriving: before.direction(), leaving: after.direction() }
 }
 
-fn manner_at_point(route: Passage?, cable: Passage?) -> Manner {
-  claim result.is_proper()
-  claim every limit: Slope {
-    if result is :crossing(angle) {
-      (route, cable) is (some(ours), some(theirs))
-        and angle.reaches(limit)
-          == (theirs.is_steep_to(ours.arriving, limit) and theirs.is_steep_to(ours.leaving, limit))
-    }
-  }
-
-  (some(ours), some(theirs)) = (route, cable) else return :touch
+fn changes_sides(route: Passage?, cable: Passage?) -> Bool {
+  (some(ours), some(theirs)) = (route, cable) else return false
   came_from = Vector { x: -ours.arriving.x, y: -ours.arriving.y }
-  if theirs.has_on_left(came_from) == theirs.has_on_left(ours.leaving) { return :touch }
-
-  angle = angles.shallower(theirs.angle_with(ours.arriving), theirs.angle_with(ours.leaving))
-  :crossing(angle.in_lowest_terms())
+  theirs.has_on_left(came_from) != theirs.has_on_left(ours.leaving)
 }
 
 // The inside of a left turn is to the left of both legs. The outside of a right turn is to the left
@@ -308,15 +311,4 @@ fn Passage.has_on_left(self, ray: Vector) -> Bool {
   } else {
     cross(@arriving, ray) > 0 or cross(@leaving, ray) > 0
   }
-}
-
-fn Passage.angle_with(self, heading: Vector) -> Angle {
-  proved require not heading.is_zero()
-  claim result.is_proper()
-  claim every limit: Slope { result.reaches(limit) == @is_steep_to(heading, limit) }
-
-  angles.shallower(
-    angles.between_lines(@arriving, heading),
-    angles.between_lines(@leaving, heading),
-  )
 }

@@ -1,6 +1,7 @@
 // The headings of a line that count for the angle of a crossing. A short leg says little about
 // where a line runs, so one that ends near the crossing has a leg added beyond it.
-import ./geometry { Point, Segment, Vector }
+import ./distances { distance_if_near, is_start_of }
+import ./geometry { Part, Point, Segment, Vector }
 import ./numbers { Ratio }
 import ./positions { leg_is_near_point }
 
@@ -9,26 +10,99 @@ const added_leg_reach = 100
 
 // At a crossing that's `along` the line's leg number `index`, this is the heading of that leg, or
 // of one that's added ahead of it or behind it. At a corner, each of the two legs answers for its
-// side.
+// own side.
 pub spec fn has_heading(line: [Segment], index: Int, along: Ratio, heading: Vector) -> Bool {
   opaque
 
   require 0 <= index < line.size
 
-  leg = line[index]
-  heading == leg.direction()
-    or (along.above < along.below and any far in index + 1..line.size {
-      heading == leg.end.to(line[far].end)
-        and not is_close(leg, along, line[far].end)
-        and every i in index..far { is_close(leg, along, line[i].end) }
-    })
-    or (along.above > 0 and any far in 0..index {
-      heading == leg.start.to(line[far].start)
-        and not is_close(leg, along, line[far].start)
-        and every i in far + 1..=index { is_close(leg, along, line[i].start) }
-    })
+  heading == line[index].direction()
+    or (along.above < along.below and is_added_ahead(line, index, along, heading))
+    or (along.above > 0 and is_added_behind(line, index, along, heading))
+}
+
+spec fn is_added_ahead(line: [Segment], index: Int, along: Ratio, heading: Vector) -> Bool {
+  opaque
+
+  require 0 <= index < line.size
+
+  any far in index + 1..line.size {
+    heading == line[index].end.to(line[far].end)
+      and not is_close(line[index], along, line[far].end)
+      and every i in index..far { is_close(line[index], along, line[i].end) }
+  }
+}
+
+spec fn is_added_behind(line: [Segment], index: Int, along: Ratio, heading: Vector) -> Bool {
+  opaque
+
+  require 0 <= index < line.size
+
+  any far in 0..index {
+    heading == line[index].start.to(line[far].start)
+      and not is_close(line[index], along, line[far].start)
+      and every i in far + 1..=index { is_close(line[index], along, line[i].start) }
+  }
 }
 
 spec fn is_close(leg: Segment, along: Ratio, point: Point) -> Bool {
   leg_is_near_point(leg, along, point, added_leg_reach)
+}
+
+// The crossing is where `part` of the line's leg number `index` starts.
+pub fn at_crossing(line: [Segment], index: Size, part: Part) -> List<Vector> {
+  require index < line.size
+  claim every heading in result { not heading.is_zero() }
+  claim every along: Ratio {
+    every heading: Vector {
+      if is_start_of(along, part) {
+        result.has(heading) == has_heading(line, index, along, heading)
+      }
+    }
+  }
+
+  var found: List<Vector> = [line[index].direction()]
+  if part.first < part.scale and added_ahead(line, index, part) is some(ahead) { found.push(ahead) }
+  if part.first > 0 and added_behind(line, index, part) is some(behind) { found.push(behind) }
+  found
+}
+
+fn added_ahead(line: [Segment], index: Size, part: Part) -> Vector? {
+  require index < line.size
+  claim if result is some(heading) { not heading.is_zero() }
+  claim every along: Ratio {
+    every heading: Vector {
+      if is_start_of(along, part) {
+        (result == heading) == is_added_ahead(line, index, along, heading)
+      }
+    }
+  }
+
+  leg = line[index]
+  far = index + try line[index..].find_where(later => is_far(leg, part, later.end))
+  if far == index { none } else { leg.end.to(line[far].end) }
+}
+
+fn added_behind(line: [Segment], index: Size, part: Part) -> Vector? {
+  require index < line.size
+  claim if result is some(heading) { not heading.is_zero() }
+  claim every along: Ratio {
+    every heading: Vector {
+      if is_start_of(along, part) {
+        (result == heading) == is_added_behind(line, index, along, heading)
+      }
+    }
+  }
+
+  leg = line[index]
+  far = try line[..index + 1].find_last_where(earlier => is_far(leg, part, earlier.start))
+  if far == index { none } else { leg.start.to(line[far].start) }
+}
+
+fn is_far(leg: Segment, part: Part, point: Point) -> Bool {
+  claim every along: Ratio {
+    if is_start_of(along, part) { result == not is_close(leg, along, point) }
+  }
+
+  distance_if_near(leg, part, point, added_leg_reach) is none
 }

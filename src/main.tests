@@ -141,36 +141,52 @@ test "a name may have numbers that aren't a point at its end" with scenarios {
 
 const power_link = "cable Power Link\n-5000 0\n5000 0\n"
 
-fn expect_report(route: Str, length: Str, rows: [Str], passes: Bool) {
-  verdict = if passes { "The route passes." } else { "The route FAILS, with 1 failing finding." }
+fn expect_report(route: Str, length: Str, rows: [Str], failures: Int) {
+  verdict = match failures {
+    0 => "The route passes."
+    1 => "The route FAILS, with 1 failing finding."
+    else => "The route FAILS, with {failures} failing findings."
+  }
+
   heading = "{island_heading}\nRead:    cable Power Link: 2 points from (-5000, 0) to (5000, 0)"
   listing = "Findings, in route order:\n  {rows.join("\n  ")}"
   with_site(island_limits + power_link, route, () => {
     expect run_command("site route") == CommandResult {
-      exit_code: if passes { 0 } else { 1 },
+      exit_code: if failures == 0 { 0 } else { 1 },
       stdout: "Route:   {length} km\n{heading}\n\n{listing}\n\n{verdict}\n",
     }
   })
 }
 
+const to_and_fro = "0 -2000\n0 10\n10 30\n20 40\n40 50\n"
+  + "540 50\n560 60\n570 70\n580 90\n580 100\n570 120\n560 130\n540 140\n"
+  + "-540 140\n-560 150\n-570 160\n-580 180\n-580 190\n-570 210\n-560 220\n-540 230\n"
+  + "540 230\n560 240\n570 250\n580 270\n580 280\n570 300\n560 310\n540 320\n"
+  + "40 320\n20 330\n10 340\n0 360\n0 2000\n"
+
 test "an exemption doesn't cover a route that winds to and fro in its circle" with scenarios {
-  route = "0 -2000\n0 10\n10 30\n20 40\n40 50\n"
-    + "540 50\n560 60\n570 70\n580 90\n580 100\n570 120\n560 130\n540 140\n"
-    + "-540 140\n-560 150\n-570 160\n-580 180\n-580 190\n-570 210\n-560 220\n-540 230\n"
-    + "540 230\n560 240\n570 250\n580 270\n580 280\n570 300\n560 310\n540 320\n"
-    + "40 320\n20 330\n10 340\n0 360\n0 2000\n"
+  points = geometry.points_of(input.read_route(to_and_fro))
+  further_north = points.map(point => "{point.x} {point.y + 90}\n").join("")
   rows = [
-    "ok    km 2.000: steep crossing of cable Power Link, slope 1/0 (90.0°), at (0, 0)",
-    "FAIL  km 2.032 to 5.811: too close to cable Power Link, down to 30 m, for 3779 m from (10, 30) to (0, 500)",
+    "ok    km 1.910: steep crossing of cable Power Link, slope 1/0 (90.0°), at (0, 0)",
+    "FAIL  km 2.032 to 5.721: too close to cable Power Link, down to 120 m, for 3689 m from (10, 120) to (0, 500)",
   ]
-  expect_report(route, "7.311", rows, passes: false)
+  expect_report(further_north, "7.311", rows, failures: 1)
+}
+
+test "a route that turns along a cable within 100 m of crossing it is shallow" with scenarios {
+  rows = [
+    "FAIL  km 1.500 to 5.811: too close to cable Power Link, down to 0 m, for 4311 m from (0, -500) to (0, 500)",
+    "FAIL  km 2.000: shallow crossing of cable Power Link, slope 2/27 (4.2°), at (0, 0)",
+  ]
+  expect_report(to_and_fro, "7.311", rows, failures: 2)
 }
 
 const turn_at_limit = "-1000 -2100\n0 -100\n0 100\n25 200\n1025 2200\n"
 
 test "an exemption goes on through bends that add up to exactly max-bend" with scenarios {
   rows = ["ok    km 2.336: steep crossing of cable Power Link, slope 1/0 (90.0°), at (0, 0)"]
-  expect_report(turn_at_limit, "4.775", rows, passes: true)
+  expect_report(turn_at_limit, "4.775", rows, failures: 0)
 }
 
 test "an exemption ends where bends add up to just past max-bend" with scenarios {
@@ -202,12 +218,12 @@ test "an exemption ends at a turn before the crossing, and doesn't start again" 
     "FAIL  km 1.500 to 1.833: too close to cable Power Link, down to 200 m, for 333 m from (-150, -500) to (-50, -200)",
     "ok    km 2.044: steep crossing of cable Power Link, slope 1/0 (90.0°), at (0, 0)",
   ]
-  expect_report(route, "4.044", rows, passes: false)
+  expect_report(route, "4.044", rows, failures: 1)
 }
 
 test "each side of an exemption at a corner goes by its own leg" with scenarios {
   rows = ["ok    km 2.336: steep crossing of cable Power Link, slope 2/1 (63.4°), at (0, 0)"]
-  expect_report("1000 -2100\n0 -100\n0 0\n100 200\n2100 2200\n", "5.388", rows, passes: true)
+  expect_report("1000 -2100\n0 -100\n0 0\n100 200\n2100 2200\n", "5.388", rows, failures: 0)
 }
 
 test "cables and anchorages are judged by their own limits" with scenarios {

@@ -76,10 +76,20 @@ pub spec fn is_near_point(route: [Segment], at: Ratio, point: Point, distance: I
 // Where the route meets `line` at this position, each leg of one cuts each leg of the other at
 // `limit`, or more steeply. That includes added legs.
 pub spec fn is_steep(route: [Segment], at: Ratio, line: [Segment], limit: Slope) -> Bool {
-  every index in 0..route.size {
-    every other in 0..line.size {
-      legs_are_steep(route, index, at.minus(index), line, other, limit)
-    }
+  every index in 0..route.size { leg_is_steep(route, index, at, line, limit) }
+}
+
+pub spec fn leg_is_steep(
+  route: [Segment],
+  index: Int,
+  at: Ratio,
+  line: [Segment],
+  limit: Slope,
+) -> Bool {
+  require 0 <= index < route.size
+
+  every other in 0..line.size {
+    legs_are_steep(route, index, at.minus(index), line, other, limit)
   }
 }
 

@@ -365,6 +365,31 @@ test "a crossing that's a hair too near a repeater fails, and one that's a hair 
     .ends_with("°), at (0, 0)")
 }
 
+// The crossing is a nanometer east of (0, 0), and the cable turns along the route on one side.
+test "a point that's a hair within 100 m of a crossing adds a leg, and one a hair beyond doesn't" {
+  route = "0 -1; 1 1000000000"
+  expect contacts(route, "cable A; -1000000000 0; 100 0; 100 900")[0].contains("shallow crossing")
+  expect contacts(route, "cable A; 1000000000 0; -100 0; -100 900")[0].contains("steep crossing")
+}
+
+test "two added legs are a pair too" {
+  expect contacts("-900 0; 10 0; 210 100", "cable A; 0 -900; 0 10; 200 310")
+    == ["km 0.900: shallow crossing of cable A, slope 4/7 (29.7°), at (0, 0)"]
+}
+
+test "a cable that ends where it starts isn't followed past its end" {
+  expect contacts("-500 0; 500 0", "cable A; 0 10; 0 -900; 900 -900; 900 10; 0 10")
+    == ["km 0.500: steep crossing of cable A, slope 1/0 (90.0°), at (0, 0)"]
+}
+
+// The last leg is 42° from the one at the crossing, but under 1° from the added one.
+test "an exemption goes by the leg at the crossing, and not by an added one" {
+  route = "0 -1000; 0 10; 10 30; 910 1030"
+  found = findings(route, "cable A; -5000 0; 5000 0", limits.replace("1/0", "1/2"))
+  expect found.size == 2 and found[0].contains("steep crossing of cable A, slope 102/91")
+  expect found[1].ends_with("down to 30 m, for 363 m from (10, 30) to (253, 300)")
+}
+
 type ShapeKind = cable | anchorage | landing
 type Times = Int where 1 <= it <= 3
 

@@ -333,17 +333,28 @@ test "a route has the same findings in reverse" (
     == review(backward, site).findings.map(finding => "{finding.kind}").sorted()
 }
 
-// The same line, with one more point somewhere on each leg.
-fn with_more_points(edit rng: Rng, line: Polyline) -> Polyline {
+// A point that splits a leg may move an end of an added leg, but only if it or an end of its leg is
+// within 100 m of the crossing, and the line gets further away. `crossing` is rounded.
+fn may_move_added_leg(line: Polyline, split_leg: [Point], crossing: Spot) -> Bool {
+  split_leg.any(point => model.distance(spot_at(point), crossing) < 101)
+    and spots(line).any(spot => model.distance(spot, crossing) > 99)
+}
+
+// The same line, with one more point somewhere on each leg, unless that may move an added leg.
+fn with_more_points(edit rng: Rng, line: Polyline, crossings: [Spot]) -> Polyline {
   var points: List<Point> = [line[0].start]
   for leg in line {
     heading = leg.direction()
     steps = heading.x.gcd(heading.y)
     step = rng.between(0, steps)
-    points.push(Point {
+    extra = Point {
       x: leg.start.x + heading.x / steps * step,
       y: leg.start.y + heading.y / steps * step,
-    })
+    }
+
+    if not crossings.any(at => may_move_added_leg(line, [leg.start, extra, leg.end], at)) {
+      points.push(extra)
+    }
 
     points.push(leg.end)
   }
@@ -363,15 +374,22 @@ fn expect_unchanged(previous: [Finding], current: [Finding]) {
   }
 }
 
+fn is_crossing(kind: Kind) -> Bool {
+  kind is :steep_crossing(_, _) | :shallow_crossing(_, _) | :crossing_near_repeater(_, _, _)
+}
+
 fn expect_same_when_redrawn(edit rng: Rng, route: Polyline, site: Site) {
   findings = review(route, site).findings
-  finer = review(with_more_points(edit rng, route), site).findings
+  crossings = findings
+    .filter(found => is_crossing(found.kind))
+    .map(found => spot_at(found.location.start.point))
+  finer = review(with_more_points(edit rng, route, crossings), site).findings
   expect finer.map(finding => finding.location) == findings.map(finding => finding.location)
   expect_unchanged(findings, finer)
   expect_unchanged(findings, review(in_reverse(route), site).findings)
 }
 
-test "no finding changes if the same route has more points, or is reversed" {
+test "no finding changes if a route is reversed, or has more points that move no added leg" {
   var rng = random.new(0)
   for_worlds(each(Worlds.all), (route, site) => expect_same_when_redrawn(edit rng, route, site))
 }
