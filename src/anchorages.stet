@@ -13,6 +13,7 @@ pub fn stretches_inside(route: Polyline, outline: Polyline) -> List<Stretch> {
 
   var found = List<Stretch>()
   for index, leg in route {
+    // Wherever the legs so far are on the outline, that has been found.
     invariant every at: Ratio {
       if meets(route[..index], at, outline) { covers(found, at) }
     }

@@ -172,6 +172,7 @@ fn contacts_of_legs(route: Polyline, cable: Polyline) -> List<Contact> {
 
   var found = List<Contact>()
   for leg in 0..route.size {
+    // What has been found is just where the legs so far are on the cable.
     invariant every at: Ratio { covers(found, at) == meets(route[..leg], at, cable) }
     invariant every at: Ratio {
       every limit: Slope {

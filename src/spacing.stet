@@ -25,6 +25,7 @@ pub fn close_stretches(route: Polyline, line: Polyline, spacing: Meters) -> List
 
   var found = List<Stretch>()
   for index, leg in route {
+    // Wherever the legs so far are too close, that has been found.
     invariant every at: Ratio {
       if is_near(route[..index], at, line, spacing) { covers(found, at) }
     }

@@ -103,7 +103,6 @@ proof fn step_back(route: Polyline, index: Int, crossing: Contact, radius: Int, 
   prove inside.has(known)
   crossing_is_on_its_leg(crossing, index + 1)
   numbers.versus_falls(inside.end.value(), corner(index), known)
-  numbers.versus_without_root(leg_start, corner(index))
   prove every at: Ratio {
     if leads_to(crossing, index, at) { leg_start.versus(at) <= 0 <= inside.end.value().versus(at) }
   } by {
@@ -149,7 +148,6 @@ proof fn step_forward(
   if index > crossing.leg { legs_share_corner(route, index, crossing, radius, known) }
   prove inside.has(known)
   crossing_is_on_its_leg(crossing, index)
-  crossing_is_on_its_leg(crossing, index + 1)
   numbers.versus_without_root(leg_end, corner(index + 1))
   prove every at: Ratio {
     if leads_from(crossing, index, at) {
@@ -166,7 +164,7 @@ proof fn stop_at_leg_start(route: Polyline, index: Int, crossing: Contact, radiu
 
   require 0 <= index <= crossing.leg < route.size
 
-  claim leg_start.versus(crossing.position()) <= 0 by { crossing_is_on_its_leg(crossing, index) }
+  claim leg_start.versus(crossing.position()) <= 0
   claim every earlier in 0..index { leg_start.versus(corner(earlier + 1)) >= 0 }
   claim every earlier in 0..index {
     every at: Ratio {
@@ -177,7 +175,6 @@ proof fn stop_at_leg_start(route: Polyline, index: Int, crossing: Contact, radiu
       }
     }
   } by {
-    unfold leads_to(crossing, earlier, at)
     unfold leads_to(crossing, index, at)
     numbers.versus_without_root(leg_start, at)
     legs_share_corner(route, index, crossing, radius, at)
