@@ -80,13 +80,6 @@ pub const max_route_gap = 100_000
 
 type Side = east | west | north | south
 
-table how_far(side: Side, point: Point) -> Int {
-  :east  | _ => point.x
-  :west  | _ => -point.x
-  :north | _ => point.y
-  :south | _ => -point.y
-}
-
 pub spec fn is_faraway(route: Polyline, site: Site) -> Bool {
   any side in Side.all { is_beyond(route, site, side) }
 }
@@ -95,7 +88,12 @@ spec fn is_beyond(route: Polyline, site: Site, side: Side) -> Bool {
   (any point: Point { site.has_point(point) }) and every ours: Point {
     every theirs: Point {
       if is_point_of(route, ours) and site.has_point(theirs) {
-        how_far(side, ours) - how_far(side, theirs) > max_route_gap
+        match side {
+          :east => ours.x > theirs.x + max_route_gap
+          :west => ours.x < theirs.x - max_route_gap
+          :north => ours.y > theirs.y + max_route_gap
+          :south => ours.y < theirs.y - max_route_gap
+        }
       }
     }
   }
@@ -120,6 +118,13 @@ fn Site.gap_to(self, route: Polyline, side: Side) -> Int? {
   innermost = points_of(route).min_by(point => how_far(side, point)) else panic("it has a leg")
   outermost = try @points().max_by(point => how_far(side, point))
   how_far(side, innermost) - how_far(side, outermost)
+}
+
+table how_far(side: Side, point: Point) -> Int {
+  :east  | _ => point.x
+  :west  | _ => -point.x
+  :north | _ => point.y
+  :south | _ => -point.y
 }
 
 fn Site.points(self) -> List<Point> {
