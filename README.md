@@ -43,6 +43,10 @@ The `Read:` lines list the site's cables, then its anchorages, then its landings
 to the shape above. They leave out a point that repeats the one before it, and an outline's closing repeat
 of its first corner.
 
+**The comparison pairs findings by their middles,** halfway between their ends, so a long stretch may not be
+paired with the one that it overlaps. **`gone` needn't mean mended:** if two failing stretches join, one of
+them is `gone`.
+
 ## The files
 
 A **route** file has one point on each line, as `X Y` or `X,Y`, in whole meters on a flat grid such
@@ -81,6 +85,9 @@ A route, or a previous one, is refused if its every X is more than 100,000 m abo
 shapes' points, or more than that below, since X and Y may be swapped. The same goes for Y. A site with no
 shapes is still reviewed.
 
+**Some mistakes aren't caught:** swapped coordinates that are still within 100 km of the site, truncated
+files, and a route that crosses itself.
+
 A slope is `RISE/RUN`, from `0/1` to a right angle, `1/0`. A bend is the change of heading at a
 corner. An angle or a distance that's exactly at its limit passes.
 
@@ -91,6 +98,9 @@ A crossing's angle is the shallowest of any pair of legs there, one of the route
 That includes *added legs*. Follow each line away from the crossing, each way. If its next point is less
 than 100 m from the exact crossing point, a leg is added from that point straight to the first that's at
 least 100 m from the crossing, if there is one. Added legs serve only for this angle.
+
+**An angle only has to hold for 100 m,** so a wider weave along a cable can pass. **Very short legs can
+fail a good crossing,** since whole meters give them only a rough heading, and every leg there counts.
 
 A crossing that passes exempts the route from that one cable's spacing. On each side, the exemption
 ends at whichever of these comes first:
@@ -212,7 +222,7 @@ comparison with the previous proposal goes by those.
 
 The proofs hold for every route and site, once those are read, and for every run that finishes. For all
 of the rules below, these are only tested:
-- Reading the files, which includes refusing two cables with one name.
+- Reading the files, which includes refusing bad names, and two cables with one name.
 - The wording of each finding, and the numbers that are printed in it.
 - That a shape's own limits or repeaters change no finding about anything else.
 - That the program never crashes.
@@ -222,9 +232,10 @@ the shape's own, if it has one. src/rules.stet states the rules of a review.
 
 | Proved | Where the proof stops, and tests take over |
 |-|-|
+| **Refusals.** No route, or previous one, is reviewed if it's more than 100,000 m beyond all the shapes' points, in X or in Y. Nor is any site with a repeater that's more than its METERS from every part of its cable. | That all others are reviewed, and the message, with its file and line. |
 | **Bends.** Each bend past the limit is reported once, and no other is. No limit lets one corner turn past a right angle. | Only what's listed above. |
 | **Meetings.** Each point of the route that's on a cable is in exactly one crossing, touch, shared landing or overlap of that cable, even at a shared corner. No other point is in any. | Telling those four apart. |
-| **Crossing angles.** A crossing only passes if each leg of the route there is steep enough to each leg of the cable there. | That a crossing does count as steep if they all are. |
+| **Crossing angles.** A crossing only passes if each leg of the route there is steep enough to each leg of the cable there, including the added legs on both sides of both lines. | That a crossing does count as steep if they all are, and that its printed angle is the same from either end of either line. |
 | **Repeaters.** A crossing that's too near a repeater of its cable is never `ok`, however slightly. One that's reported as too near is steep and is too near, and its distance is to the nearest such repeater, rounded down. A route that passes never meets a cable too near one of that cable's repeaters, except at a shared landing. | That other meetings read the same at a repeater. |
 | **Exemptions.** Each crossing that passes earns one, and nothing else earns any. It ends by the time that the route first gets more than `exempt` from the crossing, or first heads more than `max-bend` away from that side's leg at the crossing. | That it doesn't end sooner, that it's the same from either end of the route, the bound on its length, and that what's exempt isn't reported. |
 | **Cable spacing.** A point that's too close to a cable is reported under that cable's name, unless an `ok` crossing of the same cable exempts it, within the bounds above. No point further away than the cable's usual spacing is reported. | That running at exactly the spacing passes, that a close stretch is a single finding, and "down to N m". |
@@ -232,7 +243,7 @@ the shape's own, if it has one. src/rules.stet states the rules of a review.
 | **Anchorages.** Every point that's on an outline, or too close to one, is reported, and no crossing exempts it. So is every stretch that was found to be inside. | Finding what's inside an anchorage, that this also counts as too close, and that nothing is reported wrongly. |
 | **Order.** Findings are in route order, by their exact starts. | The order of those that start together. |
 | **Comparison.** Each previous finding is either gone or paired with exactly one current finding. Unchanged ones are paired first. Of the rest, two are only paired if they're about the same thing and each is the other's nearest. Unless there's a tie, those always are. | The rounded coordinates and measures that decide what's unchanged and what's nearest. Nothing says which of two equally near findings is paired. |
-| **Report.** It's of the route and the previous route that were named, against the site that was named. It lists each finding once, in order, as `ok` for a steep crossing, a shared landing or a shore end, and otherwise as `FAIL`. The comparison has one rightly marked row for each current finding and each one that's gone. The report says that the route passes if no finding fails, and never otherwise. A review exits with 0 only when the route passes and the whole report was printed. | The headings and the `Own:` lines, the count of failures, and telling exit code 1 from 2. |
+| **Report.** It's of the route and the previous route that were named, against the site that was named. It lists each finding once, in order, as `ok` for a steep crossing, a shared landing or a shore end, and otherwise as `FAIL`. The comparison has one rightly marked row for each current finding and each one that's gone. The report says that the route passes if no finding fails, and never otherwise. A review exits with 0 only when the route passes and the whole report was printed. | The headings, the `Own:` lines, that each shape has one `Read:` line, the count of failures, and telling exit code 1 from 2. |
 
 Besides worked examples, the tests compare the review with two independent models, on seabeds that have
 own limits, repeaters and landings too:
@@ -240,11 +251,14 @@ own limits, repeaters and landings too:
 - One uses exact fractions, on 600 such seabeds that are turned and enlarged, up to the edges of the
   grid, and then nudged by a meter, or by one part in 10^18 of a slope. It looks at points within
   10^-38 m on each side of where a stretch ends. It also checks the cable spacing of 300 routes that
-  wind by many gentle bends.
+  wind by many gentle bends, and the added legs of 300 that cross finely surveyed cables.
 
 Two routes of 10,000 points, against 50,000 points of cable, take six to ten seconds. The time grows
 with the route's points times the site's. It also grows with the square of one anchorage's corners,
 and of the findings: 50,000 corners or 10,000 crossings add about five seconds. Landings that
 overlap don't multiply the time: 200 around all of such a route about double it. Each crossing is
 measured against each repeater of its cable: 2,000 crossings and 50,000 repeaters take a second, or 15
-if every crossing is too near every repeater.
+if every crossing is too near every repeater. Checking that 50,000 repeaters are near a cable of 50,000
+points takes two seconds. Each crossing also follows both lines until they're 100 m from it: 50,000
+crossings of a cable with a point every meter take a second, but a tangle of 10,000 that all lie within
+100 m takes seven, and that grows with their square.
