@@ -701,3 +701,137 @@ test "a cable is followed to its first point that's 100 m from the crossing" wit
     failures: 2,
   })
 }
+
+test "a bend at the limit isn't listed, but sharper ones after it are" with scenarios {
+  expect_report("", "0 0\n1000 0\n3000 1000\n3000 2000\n3600 1200\n", Report {
+    length: "5.236 km",
+    findings: [
+      "FAIL  km 3.236: sharp bend, slope 2/1 (63.4°), at (3000, 1000)",
+      "FAIL  km 4.236: sharp bend, past a right angle (143.1°), at (3000, 2000)",
+    ],
+    failures: 2,
+  })
+}
+
+test "lying on a cable fails, and earns no exemption" with scenarios {
+  seabed = "cable Old Link\n-5000 0\n500 0\n5000 0\n"
+  expect_report(seabed, "-2400 -1000\n0 0\n1000 0\n3400 1000\n", Report {
+    length: "6.200 km",
+    shapes: ["cable Old Link: 3 points from (-5000, 0) to (5000, 0)"],
+    findings: [
+      "FAIL  km 1.300 to 4.900: too close to cable Old Link, down to 0 m, for 3600 m from (-1200, -500) to (2200, 500)",
+      "FAIL  km 2.600 to 3.600: lies on cable Old Link, for 1000 m from (0, 0) to (1000, 0)",
+    ],
+    failures: 2,
+  })
+}
+
+test "entering an anchorage fails, and so does touching one whose spacing is 0" with scenarios {
+  seabed = "anchorage Roads\n2000 -500\n4000 -500\n4000 500\n2000 500\n"
+    + "anchorage Cove\nown anchorage-spacing 0\n8000 0\n8500 900\n7500 900\n"
+  expect_report(seabed, "0 0\n10000 0\n", Report {
+    length: "10.000 km",
+    own: ["anchorage Cove: anchorage-spacing 0"],
+    shapes: [
+      "anchorage Roads: 4 points from (2000, -500) to (2000, 500)",
+      "anchorage Cove: 3 points from (8000, 0) to (7500, 900)",
+    ],
+    findings: [
+      "FAIL  km 1.000 to 5.000: too close to anchorage Roads, down to 0 m, for 4000 m from (1000, 0) to (5000, 0)",
+      "FAIL  km 2.000 to 4.000: in anchorage Roads, for 2000 m from (2000, 0) to (4000, 0)",
+      "FAIL  km 8.000: touches anchorage Cove, at (8000, 0)",
+    ],
+    failures: 3,
+  })
+}
+
+test "each crossing of a ring is judged alone, and is unchanged in reverse" with scenarios {
+  seabed =
+    "cable Ring\n2000 -3000\n2000 3000\n8000 3000\n8000 -3000\n2000 -3000\nrepeater 2000 300 400\n"
+  expect_report(seabed, "0 0\n10000 0\n", Report {
+    length: "10.000 km",
+    shapes: ["cable Ring: 5 points from (2000, -3000) to (2000, -3000)"],
+    findings: [
+      "FAIL  km 1.500 to 2.500: too close to cable Ring, down to 0 m, for 1000 m from (1500, 0) to (2500, 0)",
+      "FAIL  km 2.000: steep crossing of cable Ring, slope 1/0 (90.0°), only 300 m from a repeater, at (2000, 0)",
+      "ok    km 8.000: steep crossing of cable Ring, slope 1/0 (90.0°), at (8000, 0)",
+    ],
+    previous: Previous {
+      route: "10000 0\n0 0\n",
+      summary: "10.000 km, 2 failing findings",
+      rows: [
+        "unchanged  FAIL  km 1.500 to 2.500: too close to cable Ring, down to 0 m, for 1000 m from (1500, 0) to (2500, 0)",
+        "unchanged  FAIL  km 2.000: steep crossing of cable Ring, slope 1/0 (90.0°), only 300 m from a repeater, at (2000, 0)",
+        "unchanged  ok    km 8.000: steep crossing of cable Ring, slope 1/0 (90.0°), at (8000, 0)",
+      ],
+    },
+    failures: 2,
+  })
+}
+
+test "findings at one point go bends first, then cables, then anchorages" with scenarios {
+  seabed = "anchorage Z\nown anchorage-spacing 0\n0 0\n500 -100\n500 -200\n"
+    + "cable Y\nown cable-spacing 0\n0 0\n0 -500\n"
+    + "cable A\nown cable-spacing 0\n0 0\n500 0\n"
+  expect_report(seabed, "-1000 0\n0 0\n0 1000\n", Report {
+    length: "2.000 km",
+    own: [
+      "cable Y: cable-spacing 0",
+      "cable A: cable-spacing 0",
+      "anchorage Z: anchorage-spacing 0",
+    ],
+    shapes: [
+      "cable Y: 2 points from (0, 0) to (0, -500)",
+      "cable A: 2 points from (0, 0) to (500, 0)",
+      "anchorage Z: 3 points from (0, 0) to (500, -200)",
+    ],
+    findings: [
+      "FAIL  km 1.000: sharp bend, slope 1/0 (90.0°), at (0, 0)",
+      "FAIL  km 1.000: touches cable Y without a clean crossing, at (0, 0)",
+      "FAIL  km 1.000: touches cable A without a clean crossing, at (0, 0)",
+      "FAIL  km 1.000: touches anchorage Z, at (0, 0)",
+    ],
+    failures: 4,
+  })
+}
+
+test "a touch of an anchorage that becomes an entry of under a meter has changed" with scenarios {
+  seabed = "anchorage Roads\nown anchorage-spacing 0\n0 0\n4000 0\n4000 4000\n0 4000\n"
+  expect_report(seabed, "-10 10\n900 -899\n", Report {
+    length: "1.286 km",
+    own: ["anchorage Roads: anchorage-spacing 0"],
+    shapes: ["anchorage Roads: 4 points from (0, 0) to (0, 4000)"],
+    findings: ["FAIL  km 0.014 to 0.014: in anchorage Roads, for under 1 m from (0, 0) to (0, 0)"],
+    previous: Previous {
+      route: "-10 10\n900 -900\n",
+      summary: "1.287 km, 1 failing finding",
+      rows: [
+        "changed    FAIL  km 0.014 to 0.014: in anchorage Roads, for under 1 m from (0, 0) to (0, 0)",
+        "  was      FAIL  km 0.014: touches anchorage Roads, at (0, 0)",
+      ],
+    },
+    failures: 1,
+  })
+}
+
+test "files may have CR LF, comments, commas, tabs and repeated points" with scenarios {
+  route = "# X, Y\r\n500000,6200000\r\n500000, 6200000\r\n503000\t6204000 # beach\r\n"
+  expect_report("", route, Report {
+    length: "5.000 km",
+    limits: SiteLimits { ..island_limits, entered: island_limits.entered.replace("\n", "\r\n") },
+    previous: Previous {
+      route: "0 0\n1200 500\n",
+      summary: "1.300 km, 0 failing findings",
+      rows: ["Neither has findings."],
+    },
+    failures: 0,
+  })
+}
+
+test "an anchorage whose edges cross is refused" with scenarios {
+  seabed = "cable A\n0 5000\n9000 5000\nanchorage Roads\n0 2000\n1000 3000\n1000 2000\n0 3000\n"
+  with_files(seabed, "0 0\n10000 0\n", () => {
+    expect run_command("site route")
+      == refusal("site:9: anchorage Roads has edges that cross or touch each other")
+  })
+}
