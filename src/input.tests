@@ -4,8 +4,8 @@ import ./geometry { Segment }
 const limits =
   "cable-spacing 500\nanchorage-spacing 900\nexempt 700\nmax-bend 1/2\nmin-crossing 3/1\n"
 
-fn corners(line: Polyline) -> List<(Int, Int)> {
-  ([line[0].start] + line.map(leg => leg.end)).map(point => (Int(point.x), Int(point.y)))
+fn coordinates(line: Polyline) -> List<(Int, Int)> {
+  geometry.points_of(line).map(point => (Int(point.x), Int(point.y)))
 }
 
 fn site_mistake(text: Str) -> Text {
@@ -15,7 +15,7 @@ fn site_mistake(text: Str) -> Text {
 
 test "a route's points may be split by spaces, tabs or a comma" {
   route = read_route("\u{feff}#x y\r\n0 0\r\n\r\n  10\t-5  # turn\n20, 7")
-  expect corners(route) == [(0, 0), (10, -5), (20, 7)]
+  expect coordinates(route) == [(0, 0), (10, -5), (20, 7)]
 }
 
 test "an empty comment is still a comment" {
@@ -23,7 +23,7 @@ test "an empty comment is still a comment" {
 }
 
 test "a repeated point counts once" {
-  expect corners(read_route("0 0\n0 0\n5 5\n5 5\n0 0")) == [(0, 0), (5, 5), (0, 0)]
+  expect coordinates(read_route("0 0\n0 0\n5 5\n5 5\n0 0")) == [(0, 0), (5, 5), (0, 0)]
   expect read_route(each("", "1 1", "1 1\n1 1")) fails Mistake { line: none, .. }
 }
 
@@ -45,9 +45,9 @@ test "a site has limits, cables and anchorages" {
   }
 
   expect found.cables.map(cable => cable.name) == ["Link #2"]
-  expect corners(found.cables[0].legs) == [(0, 0), (9, 0)]
+  expect coordinates(found.cables[0].legs) == [(0, 0), (9, 0)]
   expect found.anchorages.map(anchorage => anchorage.name) == ["Roads"]
-  expect corners(found.anchorages[0].outline) == [(0, 0), (4, 0), (0, 4), (0, 0)]
+  expect coordinates(found.anchorages[0].outline) == [(0, 0), (4, 0), (0, 4), (0, 0)]
 }
 
 test "each limit is given once, in range" {
@@ -122,7 +122,7 @@ test "a route is read whole or refused, however its lines end" (
 
   var expected = copy lines
   expected.dedup()
-  expect corners(route).map(((x, y)) => "{x} {y}") == expected
+  expect coordinates(route).map(((x, y)) => "{x} {y}") == expected
 }
 
 test "a site is read whole or refused, however its lines end" {
@@ -227,7 +227,7 @@ test "an own limit may be before, among or after its shape's points, and is for 
   lines.insert(each(0..=3), "  own\tmin-crossing  4 / 2  # steep")
   found = read_site("{limits}cable A\n0 0\n1 1\ncable B\n{lines.join("\n")}\ncable C\n0 0\n1 1")
   expect found.limits == read_site(limits).limits
-  expect corners(found.cables[1].legs) == [(0, 0), (4, 0), (0, 4)]
+  expect coordinates(found.cables[1].legs) == [(0, 0), (4, 0), (0, 4)]
   expect found.cables.map(cable => cable.own)
     == [OwnLimits {}, OwnLimits { min_crossing: Slope { rise: 4, run: 2 } }, OwnLimits {}]
 }
@@ -297,7 +297,7 @@ test "a repeater may be before, among or after its cable's points, and isn't one
   var lines = point_lines([(-max_meters, y), (4, y), (max_meters, y)])
   lines.insert(each(0..=3), "  repeater\t{x}  {y} \t{repeater.spacing} # R1")
   found = read_site("{limits}cable A\n{triangle}cable B\n{lines.join("\n")}\ncable C\n{triangle}")
-  expect corners(found.cables[1].legs) == [(-max_meters, y), (4, y), (max_meters, y)]
+  expect coordinates(found.cables[1].legs) == [(-max_meters, y), (4, y), (max_meters, y)]
   expect found.cables.map(cable => cable.repeaters) == [[], [repeater], []]
 }
 

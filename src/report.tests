@@ -1,21 +1,31 @@
 // Examples that were worked out by hand, as the report words them.
 import ./input
 
-const limits =
-  "cable-spacing 300\nanchorage-spacing 400\nexempt 500\nmax-bend 1/0\nmin-crossing 3/4\n"
+// The limits' lines of a site file.
+fn limits(
+  cable_spacing: Int = 300,
+  anchorage_spacing: Int = 400,
+  exempt: Int = 500,
+  max_bend: Str = "1/0",
+  min_crossing: Str = "3/4",
+) -> Text {
+  "cable-spacing {cable_spacing}\nanchorage-spacing {anchorage_spacing}\nexempt {exempt}\n"
+    + "max-bend {max_bend}\nmin-crossing {min_crossing}\n"
+}
 
 // Semicolons stand for line breaks.
-fn findings(route: Str, seabed: Str, limit_lines: Str = limits) -> List<Text> {
+fn findings(route: Str, seabed: Str, limit_lines: Str = limits()) -> List<Text> {
   site = input.read_site(limit_lines + seabed.replace(";", "\n"))
   review.review(input.read_route(route.replace(";", "\n")), site).findings.map(describe)
 }
 
-fn contacts(route: Str, seabed: Str) -> List<Text> {
-  findings(route, seabed, limits.replace("300", "0").replace("400", "0"))
+// With both spacings at 0 nothing is too close, which leaves just where the route meets a shape.
+fn meetings(route: Str, seabed: Str) -> List<Text> {
+  findings(route, seabed, limits(cable_spacing: 0, anchorage_spacing: 0))
 }
 
 test "a crossing at the limit is steep, and one just under it is shallow" {
-  expect contacts("0 0; 9000 0", "cable A; 2000 -2999; 10000 2999; cable B; 600 -300; 1400 300")
+  expect meetings("0 0; 9000 0", "cable A; 2000 -2999; 10000 2999; cable B; 600 -300; 1400 300")
     == [
       "km 1.000: steep crossing of cable B, slope 3/4 (36.9°), at (1000, 0)",
       "km 6.000: shallow crossing of cable A, slope 2999/4000 (36.9°), at (6000, 0)",
@@ -25,24 +35,24 @@ test "a crossing at the limit is steep, and one just under it is shallow" {
 test "a crossing at a corner of either line, or of both, is reported once" {
   route = each("-100 0; 100 0", "-100 0; 0 0; 100 0")
   cable = each("0 -50; 0 50", "0 -50; 0 0; 0 50")
-  expect contacts(route, "cable A; {cable}")
+  expect meetings(route, "cable A; {cable}")
     == ["km 0.100: steep crossing of cable A, slope 1/0 (90.0°), at (0, 0)"]
 }
 
 test "a crossing at a corner is judged by its shallowest pair of legs" {
-  expect contacts("-100 0; 0 0; 100 100", "cable A; 0 -50; 0 0; 10 20")
+  expect meetings("-100 0; 0 0; 100 100", "cable A; 0 -50; 0 0; 10 20")
     == ["km 0.100: shallow crossing of cable A, slope 1/3 (18.4°), at (0, 0)"]
 }
 
 test "meeting a cable steeply isn't a crossing unless the route gets to its other side" {
   touch = "km 0.141: touches cable A without a clean crossing, at (0, 0)"
-  expect contacts("-100 100; 0 0; 100 100", "cable A; -500 0; 500 0") == [touch]
-  expect contacts("-100 100; 0 0", "cable A; -500 0; 500 0") == [touch]
-  expect contacts("-100 100; 100 -100", "cable A; 0 0; 500 0") == [touch]
+  expect meetings("-100 100; 0 0; 100 100", "cable A; -500 0; 500 0") == [touch]
+  expect meetings("-100 100; 0 0", "cable A; -500 0; 500 0") == [touch]
+  expect meetings("-100 100; 100 -100", "cable A; 0 0; 500 0") == [touch]
 }
 
 test "lying on a cable is one finding, over any number of legs" {
-  expect contacts("0 100; 0 0; 70 0; 200 0; 200 -100", "cable A; -500 0; 50 0; 500 0")
+  expect meetings("0 100; 0 0; 70 0; 200 0; 200 -100", "cable A; -500 0; 50 0; 500 0")
     == ["km 0.100 to 0.300: lies on cable A, for 200 m from (0, 0) to (200, 0)"]
 }
 
@@ -73,7 +83,7 @@ test "an exemption that just covers the close stretch passes, and a meter less f
   crossing = "km 1.000: steep crossing of cable A, slope 3/4 (36.9°), at (1000, 0)"
   route = each("0 0; 9000 0", "0 0; 500 0; 700 0; 1000 0; 1499 0; 1500 0; 9000 0")
   expect findings(route, seabed) == [crossing]
-  expect findings(route, seabed, limits.replace("500", "499")) == [
+  expect findings(route, seabed, limits(exempt: 499)) == [
     "km 0.500 to 0.501: too close to cable A, down to 299 m, for 1 m from (500, 0) to (501, 0)",
     crossing,
     "km 1.499 to 1.500: too close to cable A, down to 299 m, for 1 m from (1499, 0) to (1500, 0)",
@@ -126,7 +136,7 @@ test "a route that's wholly inside an anchorage is reported" {
 
 test "a route may pass an anchorage at exactly the spacing, but never touch it" {
   expect findings("-1000 -400; 5000 -400", square) == []
-  expect contacts("-300 400; 300 -400", square) == ["km 0.500: touches anchorage R, at (0, 0)"]
+  expect meetings("-300 400; 300 -400", square) == ["km 0.500: touches anchorage R, at (0, 0)"]
 }
 
 test "a crossing earns no exemption from an anchorage, even one with the cable's name" {
@@ -139,7 +149,7 @@ test "a crossing earns no exemption from an anchorage, even one with the cable's
 
 test "findings that start together go bends, cables, anchorages, each in the file's order" {
   seabed = "anchorage Z; 0 0; 50 -10; 50 -20; cable Y; 0 0; 0 -50; anchorage B; 0 0; -50 -10; -50 -20; cable A; 0 0; 0 50"
-  expect contacts("-100 0; 0 0; -100 100", seabed) == [
+  expect meetings("-100 0; 0 0; -100 100", seabed) == [
     "km 0.100: sharp bend, past a right angle (135.0°), at (0, 0)",
     "km 0.100: touches cable Y without a clean crossing, at (0, 0)",
     "km 0.100: touches cable A without a clean crossing, at (0, 0)",
@@ -149,10 +159,8 @@ test "findings that start together go bends, cables, anchorages, each in the fil
 }
 
 test "the largest numbers are still exact" {
-  huge = limits
-    .replace("300", "600000000")
-    .replace("500", "1000000000")
-    .replace("3/4", "6900000000000000000/9200000000000000000")
+  slope = "6900000000000000000/9200000000000000000"
+  huge = limits(cable_spacing: 600_000_000, exempt: 1_000_000_000, min_crossing: slope)
   route = "-1000000000 0; 1000000000 0"
   seabed = "cable A; -1000000000 -750000000; 1000000000 750000000"
   expect findings(route, seabed, huge)
@@ -169,12 +177,14 @@ fn review_by_way_of(waypoints: Waypoints) -> Review {
   route = ["-1000 0"] + waypoints.map(((x, y)) => "{x * 1000} {y * 1000}") + ["4000 1000"]
   review.review(
     input.read_route(route.join("\n")),
-    input.read_site(limits + seabed.replace(";", "\n")),
+    input.read_site(limits() + seabed.replace(";", "\n")),
   )
 }
 
 fn sections(current: Review, previous: Review?) -> List<Text> {
-  render(input.read_site(limits), current, previous).split_text("\n\n").map(section => "{section}")
+  render(input.read_site(limits()), current, previous)
+    .split_text("\n\n")
+    .map(section => "{section}")
 }
 
 fn rows_marked(section: Str, marks: [Str]) -> List<Text> {
@@ -212,7 +222,7 @@ test "the printed comparison has each row of both proposals' lists once" (
 }
 
 test "a touch of an anchorage that becomes a slight entry has changed" {
-  site = input.read_site(limits.replace("400", "0") + square.replace(";", "\n"))
+  site = input.read_site(limits(anchorage_spacing: 0) + square.replace(";", "\n"))
   touching = review.review(input.read_route("-10 10\n900 -900"), site)
   entering = review.review(input.read_route("-10 10\n900 -899"), site)
   expect changes(touching.findings, entering.findings) == [
@@ -224,7 +234,7 @@ test "a touch of an anchorage that becomes a slight entry has changed" {
 // The stretch is 374,999,999.03 m long.
 test "a stretch beside an almost parallel cable is measured to the meter" {
   route = "-299999999 400000000; 499999998 1000000000"
-  expect findings(route, "cable A; 0 0; 800000001 600000001", limits.replace("300", "500000000"))
+  expect findings(route, "cable A; 0 0; 800000001 600000001", limits(cable_spacing: 500_000_000))
     == [
       "km 0.000 to 374999.999: too close to cable A, down to 499999999 m, for 374999999 m from (-299999999, 400000000) to (0, 625000000)",
     ]
@@ -233,7 +243,7 @@ test "a stretch beside an almost parallel cable is measured to the meter" {
 // The two headings have a dot product of -1, so where the exemption ends, the route is still about
 // 10^-28 m too close.
 test "a crossing that's a hair off a right angle needs an exemption past the spacing" {
-  huge = limits.replace("500", "400000000").replace("300", "400000000")
+  huge = limits(cable_spacing: 400_000_000, exempt: 400_000_000)
   found = findings("-999999980 0; 0 999999981", "cable A; 0 1; -999999980 999999980", huge)
   expect found.count(line => line.contains("down to 399999999 m, for under 1 m")) == 2
 }
@@ -241,7 +251,7 @@ test "a crossing that's a hair off a right angle needs an exemption past the spa
 // The route is in the anchorage for 1,000.5 m.
 test "a finding doesn't change when the route is extended beyond it" {
   seabed = "anchorage R\n1000 -100\n2000 -100\n2001 100\n1000 100"
-  site = input.read_site(limits.replace("400", "0") + seabed)
+  site = input.read_site(limits(anchorage_spacing: 0) + seabed)
   short = review.review(input.read_route("0 0\n5000 0"), site)
   long = review.review(input.read_route("0 0\n6000 0"), site)
   expect changes(short.findings, long.findings) == [
@@ -306,19 +316,19 @@ test "a lone point that keeps the landing's spacing isn't listed, and splits not
 test "a touch only shares a landing at an end of both lines, and in a landing" {
   beach = landing("L", 0, 0, 2000)
   touch = "km 0.000: touches cable A without a clean crossing, at (0, 0)"
-  expect contacts("0 0; 1000 0", beach + "cable A; {each("0 0; 0 50", "0 50; 0 0")}")
+  expect meetings("0 0; 1000 0", beach + "cable A; {each("0 0; 0 50", "0 50; 0 0")}")
     == ["km 0.000: shares a landing with cable A, at (0, 0)"]
-  expect contacts("0 0; 1000 0", beach + "cable A; 0 -50; 0 0; 0 50") == [touch]
-  expect contacts("0 0; 1000 0", landing("L", 0, 1, 2000) + "cable A; 0 0; 0 50") == [touch]
-  expect contacts("0 0; 500 0; 1000 0", beach + "cable A; 500 0; 500 50")
+  expect meetings("0 0; 1000 0", beach + "cable A; 0 -50; 0 0; 0 50") == [touch]
+  expect meetings("0 0; 1000 0", landing("L", 0, 1, 2000) + "cable A; 0 0; 0 50") == [touch]
+  expect meetings("0 0; 500 0; 1000 0", beach + "cable A; 500 0; 500 50")
     == ["km 0.500: touches cable A without a clean crossing, at (500, 0)"]
-  expect contacts("0 0; 1000 0", beach + "cable A; 0 0; 50 0")
+  expect meetings("0 0; 1000 0", beach + "cable A; 0 0; 50 0")
     == ["km 0.000 to 0.050: lies on cable A, for 50 m from (0, 0) to (50, 0)"]
 }
 
 test "a route that comes back through its shared landing touches the cable" {
   route = "0 0; 100 0; 100 100; 0 100; 0 -100"
-  expect contacts(route, landing("L", 0, 0, 2000) + "cable A; 0 0; -50 0") == [
+  expect meetings(route, landing("L", 0, 0, 2000) + "cable A; 0 0; -50 0") == [
     "km 0.000: shares a landing with cable A, at (0, 0)",
     "km 0.400: touches cable A without a clean crossing, at (0, 0)",
   ]
@@ -344,7 +354,7 @@ test "a crossing near repeaters is one finding, at a corner or in a landing too"
   route = each("-100 0; 100 0", "-100 0; 0 0; 100 0")
   cable = each("0 -50; 0 50", "0 -50; 0 0; 0 50")
   beach = each("", landing("L", 0, -200, 200))
-  expect contacts(route, "{beach}cable A; repeater 0 60 99; {cable}; repeater 30 -40 51") == [
+  expect meetings(route, "{beach}cable A; repeater 0 60 99; {cable}; repeater 30 -40 51") == [
     "km 0.100: steep crossing of cable A, slope 1/0 (90.0°), only 50 m from a repeater, at (0, 0)",
   ]
 }
@@ -359,33 +369,33 @@ test "a touch, a shared landing and lying on a cable read the same at a repeater
 test "a crossing that's a hair too near a repeater fails, and one that's a hair clear passes" {
   route = "0 -1; 1 1000000000"
   cable = "cable A; -1000000000 0; 1000000000 0"
-  expect contacts(route, "{cable}; repeater 600000000 800000000 1000000000")[0]
+  expect meetings(route, "{cable}; repeater 600000000 800000000 1000000000")[0]
     .ends_with("°), only 999999999 m from a repeater, at (0, 0)")
-  expect contacts(route, "{cable}; repeater -600000000 800000000 1000000000")[0]
+  expect meetings(route, "{cable}; repeater -600000000 800000000 1000000000")[0]
     .ends_with("°), at (0, 0)")
 }
 
 // The crossing is a nanometer east of (0, 0), and the cable turns along the route on one side.
 test "a point that's a hair within 100 m of a crossing adds a leg, and one a hair beyond doesn't" {
   route = "0 -1; 1 1000000000"
-  expect contacts(route, "cable A; -1000000000 0; 100 0; 100 900")[0].contains("shallow crossing")
-  expect contacts(route, "cable A; 1000000000 0; -100 0; -100 900")[0].contains("steep crossing")
+  expect meetings(route, "cable A; -1000000000 0; 100 0; 100 900")[0].contains("shallow crossing")
+  expect meetings(route, "cable A; 1000000000 0; -100 0; -100 900")[0].contains("steep crossing")
 }
 
 test "two added legs are a pair too" {
-  expect contacts("-900 0; 10 0; 210 100", "cable A; 0 -900; 0 10; 200 310")
+  expect meetings("-900 0; 10 0; 210 100", "cable A; 0 -900; 0 10; 200 310")
     == ["km 0.900: shallow crossing of cable A, slope 4/7 (29.7°), at (0, 0)"]
 }
 
 test "a cable that ends where it starts isn't followed past its end" {
-  expect contacts("-500 0; 500 0", "cable A; 0 10; 0 -900; 900 -900; 900 10; 0 10")
+  expect meetings("-500 0; 500 0", "cable A; 0 10; 0 -900; 900 -900; 900 10; 0 10")
     == ["km 0.500: steep crossing of cable A, slope 1/0 (90.0°), at (0, 0)"]
 }
 
 // The last leg is 42° from the one at the crossing, but under 1° from the added one.
 test "an exemption goes by the leg at the crossing, and not by an added one" {
   route = "0 -1000; 0 10; 10 30; 910 1030"
-  found = findings(route, "cable A; -5000 0; 5000 0", limits.replace("1/0", "1/2"))
+  found = findings(route, "cable A; -5000 0; 5000 0", limits(max_bend: "1/2"))
   expect found.size == 2 and found[0].contains("steep crossing of cable A, slope 102/91")
   expect found[1].ends_with("down to 30 m, for 363 m from (10, 30) to (253, 300)")
 }
@@ -405,7 +415,7 @@ fn Drawing.points(self, west: Int) -> List<Text> {
 }
 
 test "the heading ends with each shape of the site's file, once" (drawings: List<Drawing>) {
-  var text = "{limits}", rows = List<(ShapeKind, Text)>()
+  var text = limits(), rows = List<(ShapeKind, Text)>()
   for i, drawing in drawings {
     // Names are shared between kinds, and aren't in alphabetical order.
     shape = "{drawing.kind.name} {drawings[i..].count(later => later.kind == drawing.kind)}"

@@ -157,7 +157,7 @@ fn for_worlds(kind: Worlds, check: fn(Polyline, Site)) {
 
 fn spot_at(point: Point) -> Spot { Spot { x: F64(point.x), y: F64(point.y) } }
 
-fn spots(line: Polyline) -> List<Spot> { ([line[0].start] + line.map(leg => leg.end)).map(spot_at) }
+fn spots(line: Polyline) -> List<Spot> { geometry.points_of(line).map(spot_at) }
 
 fn circles_of(cable: Cable) -> List<Circle> {
   cable.repeaters.map(repeater => Circle {
@@ -449,8 +449,8 @@ fn random_enlargement(edit rng: Rng) -> Enlargement {
 
 fn nudge(edit rng: Rng) -> Int { [-1, 0, 0, 0, 0, 1][rng.below(6)] }
 
-fn Enlargement.corners(self, edit rng: Rng, line: Polyline) -> List<Point> {
-  ([line[0].start] + line.map(leg => leg.end)).map(point => @point(edit rng, point))
+fn Enlargement.points(self, edit rng: Rng, line: Polyline) -> List<Point> {
+  geometry.points_of(line).map(point => @point(edit rng, point))
 }
 
 fn Enlargement.point(self, edit rng: Rng, point: Point) -> Point {
@@ -509,7 +509,7 @@ fn Enlargement.site(self, edit rng: Rng, small: Site) -> Site {
 
 // A nudge can make an outline touch itself, and a site file with one of those is refused.
 fn Enlargement.outline(self, edit rng: Rng, small: Polyline) -> Polyline? {
-  corners = @corners(edit rng, small)
+  corners = @points(edit rng, small)
   outline = try geometry.join(corners[1..] + [corners[1]])
   if geometry.is_simple(outline) { outline } else { none }
 }
@@ -524,7 +524,7 @@ fn Enlargement.own(self, edit rng: Rng, small: OwnLimits) -> OwnLimits {
 }
 
 fn Enlargement.line(self, edit rng: Rng, small: Polyline) -> Polyline {
-  geometry.join(@corners(edit rng, small)) else panic("a nudge is less than a cell")
+  geometry.join(@points(edit rng, small)) else panic("a nudge is less than a cell")
 }
 
 // These reach the edges of the grid. Some of a small world's ties are kept, and the others are
