@@ -1,65 +1,13 @@
+// Compares reviews of random worlds with the two slow models, and with each other.
 import big { Integer }
 import random { Rng }
 import ./angles { Slope }
 import ./comparison
 import ./exact_model { Position }
 import ./geometry { Point, Segment, max_meters }
-import ./model { Beach, Circle, Spot, Step, cell, tiny }
-import ./site { Landing, OwnLimits, Repeater }
-
-fn random_line(edit rng: Rng, max_corners: Int) -> Polyline {
-  loop {
-    points = List.filled_by(rng.between(2, max_corners), _ => Point {
-      x: rng.between(-1, 2) * cell,
-      y: rng.between(-1, 2) * cell,
-    })
-
-    if geometry.join(points) is some(line) { return line }
-  }
-}
-
-fn random_outline(edit rng: Rng) -> Polyline {
-  loop {
-    corners = random_line(edit rng, 9).map(leg => leg.start)
-    if geometry.join(corners + [corners[0]]) is some(outline) and geometry.is_simple(outline) {
-      return outline
-    }
-  }
-}
-
-fn random_slope(edit rng: Rng) -> Slope {
-  rise = rng.between(0, 3)
-  Slope { rise, run: rng.between(if rise == 0 { 1 } else { 0 }, 3) }
-}
-
-fn sometimes<T>(edit rng: Rng, take value: T) -> T? {
-  if rng.below(3) == 0 { value } else { none }
-}
-
-fn random_repeater(edit rng: Rng) -> Repeater {
-  point = Point { x: rng.between(-2, 4) * cell / 2, y: rng.between(-2, 4) * cell / 2 }
-  Repeater { point, spacing: rng.between(0, 3) * cell / 2 }
-}
-
-fn random_cable(edit rng: Rng, name: Str) -> Cable {
-  own = OwnLimits {
-    cable_spacing: sometimes<Meters>(edit rng, rng.between(0, 12)),
-    exempt: sometimes<Meters>(edit rng, rng.between(0, 20)),
-    min_crossing: sometimes(edit rng, random_slope(edit rng)),
-  }
-
-  Cable {
-    name,
-    legs: random_line(edit rng, 5),
-    own,
-    repeaters: List.filled_by(rng.between(0, 2), _ => random_repeater(edit rng)),
-  }
-}
-
-fn random_anchorage(edit rng: Rng) -> Anchorage {
-  own = OwnLimits { anchorage_spacing: sometimes<Meters>(edit rng, rng.between(0, 12)) }
-  Anchorage { name: "A", outline: random_outline(edit rng), own }
-}
+import ./model { Beach, Circle, Spot, Step, tiny }
+import ./site { OwnLimits }
+import ./worlds { Worlds, for_worlds }
 
 // The limits that the models are given for a shape. This is apart from the program's `replaced_by`.
 fn limits_for(own: OwnLimits, site: Site) -> Limits {
@@ -69,90 +17,6 @@ fn limits_for(own: OwnLimits, site: Site) -> Limits {
   if own.exempt is some(meters) { limits.exempt = meters }
   if own.min_crossing is some(slope) { limits.min_crossing = slope }
   limits
-}
-
-fn random_site(edit rng: Rng) -> Site {
-  limits = Limits {
-    cable_spacing: rng.between(0, 12),
-    anchorage_spacing: rng.between(0, 12),
-    exempt: rng.between(0, 20),
-    max_bend: random_slope(edit rng),
-    min_crossing: random_slope(edit rng),
-  }
-
-  cables = ["A", "B"].map(name => random_cable(edit rng, name))
-  beaches = List.filled_by(rng.between(0, 4), i => Landing {
-    name: "{i}",
-    outline: random_outline(edit rng),
-    cable_spacing: rng.between(0, 6),
-  })
-
-  Site { limits, cables, anchorages: [random_anchorage(edit rng)], landings: beaches }
-}
-
-// On so small a grid, shared corners, overlaps and exact ties are common.
-fn for_small_worlds(check: fn(Polyline, Site)) {
-  var rng = random.new(u64(each(0..10)))
-  for _ in 0..200 { check(random_line(edit rng, 6), random_site(edit rng)) }
-}
-
-// Sixteen headings, in order around the compass.
-const compass: List<(Int, Int)> = [(1, 0), (0, 1), (-1, 0), (0, -1)].flat_map(
-  ((cos, sin)) => [(1, 0), (2, 1), (1, 1), (1, 2)].map(
-    ((x, y)) => (x * cos - y * sin, x * sin + y * cos)
-  )
-)
-
-fn winding_line(edit rng: Rng) -> Polyline {
-  var points: List<Point> = [Point { x: 0, y: 0 }], heading = rng.below(compass.size), turn = 0
-  for i in 0..16 {
-    if rng.below(2) == 0 { turn = rng.between(-1, 1) }
-    heading = (heading + turn).floor_mod(compass.size)
-    (x, y) = compass[heading]
-    steps = rng.between(1, 2)
-    points.push(Point { x: points[i].x + x * steps, y: points[i].y + y * steps })
-  }
-
-  geometry.join(points) else panic("each step moves")
-}
-
-// These routes have short legs and gentle bends, so that many bends add up within one exemption.
-fn for_winding_worlds(check: fn(Polyline, Site)) {
-  var rng = random.new(u64(each(0..10)))
-  for _ in 0..30 { check(winding_line(edit rng), random_site(edit rng)) }
-}
-
-// A winding line whose middle is about at (0, 0).
-fn centered_line(edit rng: Rng) -> Polyline {
-  points = geometry.points_of(winding_line(edit rng))
-  middle = points[points.size / 2]
-  (x, y) = (middle.x + nudge(edit rng), middle.y + nudge(edit rng))
-  geometry.join(points.map(point => Point { x: point.x - x, y: point.y - y }))
-    else panic("each step moves")
-}
-
-// Both the route and the cables wind, with several points within 100 m of a crossing, and often one
-// that's exactly so far.
-fn for_surveyed_worlds(check: fn(Polyline, Site)) {
-  var rng = random.new(u64(each(0..10)))
-  for _ in 0..30 {
-    factor = [1, 2, 4, 5, 10][rng.below(5)]
-    enlargement = Enlargement { cos: 3 * factor, sin: 4 * factor, scale: 5 * factor, shift: 0 }
-    var site = random_site(edit rng)
-    for edit cable in site.cables { cable.legs = centered_line(edit rng) }
-    check(enlargement.line(edit rng, centered_line(edit rng)), enlargement.site(edit rng, site))
-  }
-}
-
-type Worlds = small | winding | surveyed | large
-
-fn for_worlds(kind: Worlds, check: fn(Polyline, Site)) {
-  match kind {
-    :small => for_small_worlds(check)
-    :winding => for_winding_worlds(check)
-    :surveyed => for_surveyed_worlds(check)
-    :large => for_large_worlds(check)
-  }
 }
 
 fn spot_at(point: Point) -> Spot { Spot { x: F64(point.x), y: F64(point.y) } }
@@ -196,7 +60,7 @@ fn bend_or_contact(finding: Finding) -> Text? {
 }
 
 test "bends and contacts are the model's, each once" {
-  for_small_worlds((route, site) => {
+  for_worlds(:small, (route, site) => {
     steps = model.walk(spots(route))
     var expected = model.sharp_corners(spots(route), radians(site.limits.max_bend))
       .map(position => "bend {span(position, position)}")
@@ -262,7 +126,7 @@ fn expect_clearance(finding: Finding, steps: [Step], distances: [F64]) {
 }
 
 test "a step fails just if it's too close to a cable, and not exempt or eased for that cable" {
-  for_small_worlds((route, site) => {
+  for_worlds(:small, (route, site) => {
     steps = model.walk(spots(route))
     findings = review(route, site).findings
     for cable in site.cables {
@@ -284,7 +148,7 @@ test "a step fails just if it's too close to a cable, and not exempt or eased fo
 }
 
 test "a step is reported just if it's in an anchorage or too close to it, whatever is crossed" {
-  for_small_worlds((route, site) => {
+  for_worlds(:small, (route, site) => {
     steps = model.walk(spots(route))
     findings = review(route, site).findings
     outline = spots(site.anchorages[0].outline)
@@ -306,7 +170,7 @@ test "a step is reported just if it's in an anchorage or too close to it, whatev
 }
 
 test "findings are in route order" {
-  for_small_worlds((route, site) => {
+  for_worlds(:small, (route, site) => {
     findings = review(route, site).findings
     expect findings.map(finding => finding.location.start.chainage).is_sorted()
     for i in 1..findings.size {
@@ -434,110 +298,6 @@ test "no side of an exemption is longer than exempt / cos(max-bend)" {
   })
 }
 
-// Turns a small world, enlarges it `scale` times and moves it. The turn is by an angle of a
-// Pythagorean triangle, so distances that were whole stay whole, and ties stay ties.
-data Enlargement { cos: Int, sin: Int, scale: Int, shift: Int }
-
-fn random_enlargement(edit rng: Rng) -> Enlargement {
-  (cos, sin, length) = [(1, 0, 1), (0, 1, 1), (3, 4, 5), (12, 5, 13)][rng.below(4)]
-  reach = 2 * cell * (cos + sin)
-  most = (max_meters - 1) / reach
-  factor = [1, rng.between(1, most), most][rng.below(3)]
-  shift = rng.between(-1, 1) * (max_meters - 1 - reach * factor)
-  Enlargement { cos: cos * factor, sin: sin * factor, scale: length * factor, shift }
-}
-
-fn nudge(edit rng: Rng) -> Int { [-1, 0, 0, 0, 0, 1][rng.below(6)] }
-
-fn Enlargement.points(self, edit rng: Rng, line: Polyline) -> List<Point> {
-  geometry.points_of(line).map(point => @point(edit rng, point))
-}
-
-fn Enlargement.point(self, edit rng: Rng, point: Point) -> Point {
-  Point {
-    x: point.x * @cos - point.y * @sin + @shift + nudge(edit rng),
-    y: point.x * @sin + point.y * @cos - @shift + nudge(edit rng),
-  }
-}
-
-// Within a meter of a whole number of half cells, as the grid's own distances often are.
-fn Enlargement.random_meters(self, edit rng: Rng) -> Meters {
-  (rng.between(0, 4) * cell / 2 * @scale + nudge(edit rng)).abs()
-}
-
-fn nudged_slope(edit rng: Rng, slope: Slope) -> Slope {
-  factor = 3_000_000_000_000_000_000
-  Slope {
-    rise: (slope.rise * factor + nudge(edit rng)).abs(),
-    run: (slope.run * factor + nudge(edit rng)).abs(),
-  }
-}
-
-fn Enlargement.site(self, edit rng: Rng, small: Site) -> Site {
-  limits = Limits {
-    cable_spacing: @random_meters(edit rng),
-    anchorage_spacing: @random_meters(edit rng),
-    exempt: @random_meters(edit rng),
-    max_bend: nudged_slope(edit rng, small.limits.max_bend),
-    min_crossing: nudged_slope(edit rng, small.limits.min_crossing),
-  }
-
-  cables = small.cables.map(cable => Cable {
-    ..cable,
-    legs: @line(edit rng, cable.legs),
-    own: @own(edit rng, cable.own),
-    repeaters: cable.repeaters.map(repeater => Repeater {
-      point: @point(edit rng, repeater.point),
-      spacing: (repeater.spacing * @scale + nudge(edit rng)).abs(),
-    }),
-  })
-
-  areas = small.anchorages.filter_map(anchorage => Anchorage {
-    ..anchorage,
-    outline: try @outline(edit rng, anchorage.outline),
-    own: @own(edit rng, anchorage.own),
-  })
-
-  beaches = small.landings.filter_map(landing => Landing {
-    ..landing,
-    outline: try @outline(edit rng, landing.outline),
-    cable_spacing: @random_meters(edit rng) / 2,
-  })
-
-  Site { limits, cables, anchorages: areas, landings: beaches }
-}
-
-// A nudge can make an outline touch itself, and a site file with one of those is refused.
-fn Enlargement.outline(self, edit rng: Rng, small: Polyline) -> Polyline? {
-  corners = @points(edit rng, small)
-  outline = try geometry.join(corners[1..] + [corners[1]])
-  if geometry.is_simple(outline) { outline } else { none }
-}
-
-fn Enlargement.own(self, edit rng: Rng, small: OwnLimits) -> OwnLimits {
-  OwnLimits {
-    cable_spacing: small.cable_spacing.map(_ => @random_meters(edit rng)),
-    anchorage_spacing: small.anchorage_spacing.map(_ => @random_meters(edit rng)),
-    exempt: small.exempt.map(_ => @random_meters(edit rng)),
-    min_crossing: small.min_crossing.map(slope => nudged_slope(edit rng, slope)),
-  }
-}
-
-fn Enlargement.line(self, edit rng: Rng, small: Polyline) -> Polyline {
-  geometry.join(@points(edit rng, small)) else panic("a nudge is less than a cell")
-}
-
-// These reach the edges of the grid. Some of a small world's ties are kept, and the others are
-// missed by a meter of one coordinate or limit, or by one part in 10^18 of a slope.
-fn for_large_worlds(check: fn(Polyline, Site)) {
-  var rng = random.new(u64(each(0..10)))
-  for _ in 0..60 {
-    enlargement = random_enlargement(edit rng)
-    (route, site) = (random_line(edit rng, 6), random_site(edit rng))
-    check(enlargement.line(edit rng, route), enlargement.site(edit rng, site))
-  }
-}
-
 fn exactly(at: Position) -> Surd { Surd(at.above, Integer.from_int(0), at.below) }
 
 fn covers(finding: Finding, at: Position) -> Bool {
@@ -619,7 +379,7 @@ test "bends and contacts are the exact model's, each once" {
 
 // The model's verdict has to change between that angle and the least bit more.
 test "a crossing's angle is that of the shallowest pair of legs, added ones included" {
-  for_surveyed_worlds((route, site) => {
+  for_worlds(:surveyed, (route, site) => {
     cable = site.cables[0].legs
     met = exact_model.meetings(route, cable, [], site.limits.min_crossing)
     for i, contact in contacts.find(route, cable) {
@@ -670,7 +430,7 @@ fn depth_near_area(route: Polyline, at: Position, outline: Polyline, meters: Int
 }
 
 test "in large worlds, just what's in an anchorage or too close to it is reported" {
-  for_large_worlds((route, site) => {
+  for_worlds(:large, (route, site) => {
     findings = review(route, site).findings
     near = findings.filter(found => found.kind is :near_anchorage(_, _))
     inside = findings.filter(found => found.kind is :in_anchorage(_))
@@ -695,7 +455,7 @@ test "in large worlds, just what's in an anchorage or too close to it is reporte
 }
 
 test "in large worlds, a finding's coordinates and meters are its stretch's, rounded" {
-  for_large_worlds((route, site) => {
+  for_worlds(:large, (route, site) => {
     for finding in review(route, site).findings {
       (stretch, location) = (finding.stretch, finding.location)
       for (position, mark) in [(stretch.start, location.start), (stretch.end, location.end)] {
@@ -723,7 +483,7 @@ fn meters_to(route: Polyline, position: Surd) -> F64 {
 test "an outline is accepted just if it doesn't touch itself" {
   var rng = random.new(u64(each(0..10)))
   for _ in 0..200 {
-    corners = random_line(edit rng, 8).map(leg => leg.start)
+    corners = worlds.random_line(edit rng, 8).map(leg => leg.start)
     outline = geometry.join(corners + [corners[0]]) else continue
     expect geometry.is_simple(outline) == exact_model.is_simple(outline)
   }
@@ -746,7 +506,7 @@ fn expect_same_except(route: Polyline, a: Site, b: Site, may_differ: fn(Finding)
 
 // Cable A and the anchorage have the same name.
 test "a shape's own limits change no finding about anything else" {
-  for_small_worlds((route, site) => {
+  for_worlds(:small, (route, site) => {
     var other = site
     other.cables[0].own = OwnLimits {}
     expect_same_except(route, site, other, finding => is_about_cable(finding, "A"))
@@ -801,7 +561,7 @@ test "landings only cut close stretches into pieces that pass and fail by turns"
 }
 
 test "landings change no other finding than touches and close stretches of cables" {
-  for_small_worlds((route, site) => {
+  for_worlds(:small, (route, site) => {
     expect_same_except(
       route,
       site,
