@@ -180,13 +180,14 @@ pub fn verdict_at(
   is_steep = theirs.all(arm => ours.all(our_arm => steepness(arm, our_arm, limit) >= 0))
   if not is_steep { return "shallow" }
 
-  too_near = repeaters.filter(repeater => is_within(route, at, repeater.point, repeater.spacing))
+  too_near =
+    repeaters.filter(repeater => is_nearer_than(route, at, repeater.point, repeater.spacing))
   if too_near.is_empty() { return "steep" }
 
   var meters = 0
   for bit in reverse 0..30 {
     further = meters + (1 << bit)
-    if not too_near.any(near => is_within(route, at, near.point, further)) { meters = further }
+    if not too_near.any(near => is_nearer_than(route, at, near.point, further)) { meters = further }
   }
 
   "{meters} m from a repeater of"
@@ -198,12 +199,12 @@ fn added_legs(route: [Segment], at: Position, line: [Segment], index: Int) -> Li
   ahead = line[index..].map(segment => segment.end)
   [back, ahead].filter_map(points => {
     next = points[0]
-    if way_to(route, at, next).is_zero() or not is_within(route, at, next, 100) { return none }
-    arrow(next, try points.first_where(point => not is_within(route, at, point, 100)))
+    if way_to(route, at, next).is_zero() or not is_nearer_than(route, at, next, 100) { return none }
+    arrow(next, try points.first_where(point => not is_nearer_than(route, at, point, 100)))
   })
 }
 
-fn is_within(route: [Segment], at: Position, point: Point, meters: Int) -> Bool {
+fn is_nearer_than(route: [Segment], at: Position, point: Point, meters: Int) -> Bool {
   way = way_to(route, at, point)
   way.dot(way).compare(at.below.mul_int(meters).pow(2)) < 0
 }

@@ -16,7 +16,7 @@ import ./zones { disc_depth }
 
 // All the way from `crossing` to `at`, the route is at most `radius` from where it was at
 // `crossing`.
-pub spec fn stays_within(route: Polyline, crossing: Ratio, at: Ratio, radius: Int) -> Bool {
+pub spec fn stays_in_reach(route: Polyline, crossing: Ratio, at: Ratio, radius: Int) -> Bool {
   opaque
 
   any index, leg in route {
@@ -81,7 +81,7 @@ pub fn earned(route: Polyline, met: [Contact], cable: Cable, limits: Limits) -> 
     if covers(result, at) {
       any contact in met {
         is_earned_by(route, contact, cable, limits)
-          and stays_within(route, contact.position(), at, limits.exempt)
+          and stays_in_reach(route, contact.position(), at, limits.exempt)
           and keeps_heading(route, contact.position(), at, limits.max_bend)
       }
     }
@@ -97,9 +97,11 @@ pub fn earned(route: Polyline, met: [Contact], cable: Cable, limits: Limits) -> 
 // later comes back into that circle, or to that heading, isn't exempt.
 fn around(route: Polyline, crossing: Contact, limits: Limits) -> Stretch {
   claim every at: Ratio {
-    if result.has(at) { stays_within(route, crossing.position(), at, limits.exempt) }
+    if result.has(at) {
+      stays_in_reach(route, crossing.position(), at, limits.exempt)
+    }
   } by {
-    stretch_stays_within(route, crossing, limits.exempt, result, at)
+    stretch_stays_in_reach(route, crossing, limits.exempt, result, at)
   }
 
   claim every at: Ratio {

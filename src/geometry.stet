@@ -1,4 +1,7 @@
 // Points and straight segments on a flat grid of whole meters. Every test here is exact.
+//
+// Throughout the program, "near" means less than a distance away, and "in reach" means at most that
+// far. The difference decides verdicts, since a distance that's exactly at its limit passes.
 part proofs/geometry
 
 import ./zones
@@ -230,14 +233,16 @@ pub spec fn Spot.slack(self, distance: Int, other: Spot) -> Int {
     - squared(@y * other.scale - other.y * @scale)
 }
 
-pub spec fn Spot.is_within(self, distance: Int, other: Spot) -> Bool { @slack(distance, other) > 0 }
+pub spec fn Spot.is_nearer_than(self, distance: Int, other: Spot) -> Bool {
+  @slack(distance, other) > 0
+}
 
 pub spec fn Spot.is_on(self, segment: Segment) -> Bool {
   any at: Fraction { @is_at(segment.spot(at)) }
 }
 
 pub spec fn Spot.is_near(self, segment: Segment, distance: Int) -> Bool {
-  any at: Fraction { @is_within(distance, segment.spot(at)) }
+  any at: Fraction { @is_nearer_than(distance, segment.spot(at)) }
 }
 
 // It's near, or exactly `distance` away.
@@ -278,7 +283,7 @@ pub proof fn nearness_is_exact(a: Segment, b: Segment, distance: Meters) {
     if a.spot(at).is_near(b, distance) { a.is_near(b, distance) }
   } by {
     prove every on_b: Fraction {
-      if a.spot(at).is_within(distance, b.spot(on_b)) { a.is_near(b, distance) }
+      if a.spot(at).is_nearer_than(distance, b.spot(on_b)) { a.is_near(b, distance) }
     } by {
       near_pair_is_found(a, b, distance, at, on_b)
     }

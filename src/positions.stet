@@ -65,7 +65,7 @@ pub spec fn leg_is_near_point(leg: Segment, along: Ratio, point: Point, distance
   opaque
 
   along.is_fraction()
-    and spot_along(leg, along).is_within(distance, Spot { x: point.x, y: point.y, scale: 1 })
+    and spot_along(leg, along).is_nearer_than(distance, Spot { x: point.x, y: point.y, scale: 1 })
 }
 
 // The route is less than `distance` from `point` at this position.
@@ -141,7 +141,7 @@ proof fn meeting_is_shared(leg: Segment, along: Ratio, segment: Segment) {
   if along.is_fraction() { geometry.meetings_are_exact(leg, segment, fraction(along)) }
 }
 
-pub proof fn nothing_is_within_zero(route: [Segment], line: [Segment]) {
+pub proof fn nothing_is_nearer_than_zero(route: [Segment], line: [Segment]) {
   claim every at: Ratio { not is_near(route, at, line, 0) }
 }
 

@@ -19,10 +19,11 @@ pub spec fn is_clear(route: Polyline, at: Ratio, cable: Cable) -> Bool {
 pub spec fn nearest_is(route: Polyline, at: Ratio, cable: Cable, distance: Int) -> Bool {
   opaque
 
-  has_one_within(route, at, cable, distance + 1) and not has_one_within(route, at, cable, distance)
+  has_one_nearer_than(route, at, cable, distance + 1)
+    and not has_one_nearer_than(route, at, cable, distance)
 }
 
-spec fn has_one_within(route: Polyline, at: Ratio, cable: Cable, distance: Int) -> Bool {
+spec fn has_one_nearer_than(route: Polyline, at: Ratio, cable: Cable, distance: Int) -> Bool {
   any repeater in cable.repeaters {
     is_near_point(route, at, repeater.point, repeater.spacing)
       and is_near_point(route, at, repeater.point, distance)

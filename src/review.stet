@@ -354,7 +354,7 @@ fn check_anchorage(route: Polyline, anchorage: Anchorage, limits: Limits) -> Lis
 
   inside = anchorages.stretches_inside(route, anchorage.outline)
   entered = inside.map(stretch => Entry { kind: :in_anchorage(anchorage.name), stretch })
-  proof positions.nothing_is_within_zero(route, anchorage.outline)
+  proof positions.nothing_is_nearer_than_zero(route, anchorage.outline)
   if limits.anchorage_spacing == 0 { return entered }
 
   close = spacing.close_stretches(route, anchorage.outline, limits.anchorage_spacing)

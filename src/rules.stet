@@ -43,7 +43,7 @@ spec fn may_excuse(
   meets(route, crossing, cable.legs)
     and is_steep(route, crossing, cable.legs, limits.min_crossing)
     and repeaters.is_clear(route, crossing, cable)
-    and exemptions.stays_within(route, crossing, at, limits.exempt)
+    and exemptions.stays_in_reach(route, crossing, at, limits.exempt)
     and exemptions.keeps_heading(route, crossing, at, limits.max_bend)
 }
 

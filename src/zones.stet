@@ -56,7 +56,7 @@ pub proof fn zone_is_what_is_near(spot: Spot, segment: Segment, reach: Int) {
   claim if depth(spot, segment, reach) >= 0 { spot.is_in_reach(segment, reach) }
 
   prove every at: Fraction {
-    if spot.is_within(reach, segment.spot(at)) { depth(spot, segment, reach) > 0 }
+    if spot.is_nearer_than(reach, segment.spot(at)) { depth(spot, segment, reach) > 0 }
   } by {
     near_spot_is_in_zone(spot, segment, reach, at)
   }
@@ -71,7 +71,7 @@ pub proof fn zone_is_what_is_near(spot: Spot, segment: Segment, reach: Int) {
 }
 
 proof fn near_spot_is_in_zone(spot: Spot, segment: Segment, reach: Int, at: Fraction) {
-  require spot.scale > 0, spot.is_within(reach, segment.spot(at))
+  require spot.scale > 0, spot.is_nearer_than(reach, segment.spot(at))
   claim depth(spot, segment, reach) > 0
 
   unfold disc_depth(spot, start_of(segment), reach)

@@ -203,7 +203,7 @@ proof fn stop_at_leg_end(route: Polyline, index: Int, crossing: Contact, radius:
   }
 }
 
-proof fn stretch_stays_within(
+proof fn stretch_stays_in_reach(
   route: Polyline,
   crossing: Contact,
   radius: Int,
@@ -221,7 +221,7 @@ proof fn stretch_stays_within(
     }
   }
 
-  claim stays_within(route, crossing.position(), end, radius)
+  claim stays_in_reach(route, crossing.position(), end, radius)
 
   center = spot_of(route, crossing)
   prove every at: Ratio {

@@ -115,8 +115,8 @@ proof fn lines_coincide(hx: Int, hy: Int, ex: Int, ey: Int, gx: Int, gy: Int, n:
   claim k != 0, (hx * n - gx * d) * k == ex * m * d, (hy * n - gy * d) * k == ey * m * d
 }
 
-// `is_within`, for the points `n / d` of the way along `a` and `m / d` of the way along `b`.
-spec fn are_within(a: Segment, b: Segment, distance: Int, n: Int, m: Int, d: Int) -> Bool {
+// `is_nearer_than`, for the points `n / d` of the way along `a` and `m / d` of the way along `b`.
+spec fn are_nearer_than(a: Segment, b: Segment, distance: Int, n: Int, m: Int, d: Int) -> Bool {
   squared(a.x_at(n, d) - b.x_at(m, d)) + squared(a.y_at(n, d) - b.y_at(m, d))
     < squared(distance * d)
 }
@@ -135,7 +135,7 @@ proof fn near_pair_is_found(
   on_a: Fraction,
   on_b: Fraction,
 ) {
-  require a.spot(on_a).is_within(distance, b.spot(on_b))
+  require a.spot(on_a).is_nearer_than(distance, b.spot(on_b))
   claim a.is_near(b, distance)
 
   (n, m, d) = (on_a.step * on_b.steps, on_b.step * on_a.steps, on_a.steps * on_b.steps)
@@ -144,7 +144,7 @@ proof fn near_pair_is_found(
 }
 
 proof fn boxes_are_near(a: Segment, b: Segment, distance: Meters, n: Int, m: Int, d: Int) {
-  require d > 0, 0 <= n <= d, 0 <= m <= d, are_within(a, b, distance, n, m, d)
+  require d > 0, 0 <= n <= d, 0 <= m <= d, are_nearer_than(a, b, distance, n, m, d)
   claim a.box_gap(b.start, b.end) < distance
 
   ranges_are_near(a.start.x, a.end.x, b.start.x, b.end.x, distance, n, m, d)
@@ -177,7 +177,7 @@ proof fn apart_segments_have_near_end(
   m: Int,
   d: Int,
 ) {
-  require d > 0, 0 <= n <= d, 0 <= m <= d, are_within(a, b, distance, n, m, d)
+  require d > 0, 0 <= n <= d, 0 <= m <= d, are_nearer_than(a, b, distance, n, m, d)
   require a.shared_with(b) is none
   claim has_near_end(a, b, distance)
 
@@ -194,7 +194,7 @@ proof fn apart_segments_have_near_end(
 }
 
 proof fn end_is_found(a: Segment, b: Segment, distance: Meters, n: Int, m: Int, d: Int) {
-  require d > 0, 0 <= n <= d, 0 <= m <= d, are_within(a, b, distance, n, m, d)
+  require d > 0, 0 <= n <= d, 0 <= m <= d, are_nearer_than(a, b, distance, n, m, d)
   require n == 0 or n == d or m == 0 or m == d
   claim has_near_end(a, b, distance)
 
@@ -215,7 +215,7 @@ proof fn slide(
   to_m: Int,
   to_d: Int,
 ) {
-  require 0 < n < d, 0 < m < d, are_within(a, b, distance, n, m, d)
+  require 0 < n < d, 0 < m < d, are_nearer_than(a, b, distance, n, m, d)
   require to_d >= 0, not (0 <= to_n <= to_d and 0 <= to_m <= to_d)
   require a.x_at(to_n, to_d) == b.x_at(to_m, to_d), a.y_at(to_n, to_d) == b.y_at(to_m, to_d)
   claim has_near_end(a, b, distance)
@@ -229,7 +229,7 @@ proof fn slide(
   (x, y) = (a.x_at(n, d) - b.x_at(m, d), a.y_at(n, d) - b.y_at(m, d))
   (end_x, end_y) =
     (a.x_at(end_n, end_d) - b.x_at(end_m, end_d), a.y_at(end_n, end_d) - b.y_at(end_m, end_d))
-  stays_within(x, y, d, end_x, end_y, end_d, stay, distance)
+  stays_near(x, y, d, end_x, end_y, end_d, stay, distance)
   end_is_found(a, b, distance, end_n, end_m, end_d)
 }
 
@@ -252,7 +252,7 @@ spec fn first_used_up(a: Margin, b: Margin, c: Margin, d: Margin) -> Margin {
   if left.is_used_up_by(right) { left } else { right }
 }
 
-proof fn stays_within(x: Int, y: Int, d: Int, end_x: Int, end_y: Int, end_d: Int, k: Int, r: Int) {
+proof fn stays_near(x: Int, y: Int, d: Int, end_x: Int, end_y: Int, end_d: Int, k: Int, r: Int) {
   require squared(x) + squared(y) < squared(r * d), d > 0, k > 0, r >= 0
   require end_x == x * k, end_y == y * k, end_d >= d * k
   claim end_d > 0, squared(end_x) + squared(end_y) < squared(r * end_d)
@@ -301,7 +301,7 @@ proof fn near_end_is_near_pair(
   claim has_near_pair(a, b, distance), has_near_pair(b, a, distance)
 
   on_a = foot(a, end, distance)
-  prove b.spot(on_b).is_within(distance, a.spot(on_a)), b.spot(on_b).is_near(a, distance)
+  prove b.spot(on_b).is_nearer_than(distance, a.spot(on_a)), b.spot(on_b).is_near(a, distance)
 }
 
 // The point of `a` that's nearest to `point`.
@@ -309,7 +309,7 @@ pub spec fn foot(a: Segment, point: Point, distance: Meters) -> Fraction {
   opaque
 
   require a.is_near_point(point, distance)
-  claim a.spot(result).is_within(distance, Spot { x: point.x, y: point.y, scale: 1 })
+  claim a.spot(result).is_nearer_than(distance, Spot { x: point.x, y: point.y, scale: 1 })
 
   (h, v) = (a.direction(), a.start.to(point))
   if dot(h, v) <= 0 { return Fraction { step: 0, steps: 1 } }
@@ -325,7 +325,7 @@ proof fn foot_is_near(hx: Int, hy: Int, aside: Int, r: Int, spot: Spot, point: P
   require d == hx * hx + hy * hy, d > 0, aside * aside < r * r * d
   require spot.x == point.x * d + hy * aside, spot.y == point.y * d - hx * aside
 
-  claim spot.is_within(r, Spot { x: point.x, y: point.y, scale: 1 })
+  claim spot.is_nearer_than(r, Spot { x: point.x, y: point.y, scale: 1 })
 
   scale_strictly(aside * aside, r * r * d, d)
 }
