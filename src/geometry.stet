@@ -65,10 +65,9 @@ pub fn Segment.is_near_point(self, point: Point, distance: Meters) -> Bool {
 
 // The same, or exactly `distance`.
 pub fn Segment.is_in_reach_of(self, point: Point, distance: Meters) -> Bool {
-  spec spot = Spot { x: point.x, y: point.y, scale: 1 }
-  claim if result { spot.is_in_reach(self, distance) }
+  claim if result { point.spot().is_in_reach(self, distance) }
 
-  proof zones.zone_is_what_is_near(spot, self, distance)
+  proof zones.zone_is_what_is_near(point.spot(), self, distance)
   @box_gap(point, point) <= distance and @slack(point, distance) >= 0
 }
 
@@ -217,6 +216,8 @@ pub spec fn Part.has(self, at: Fraction) -> Bool {
 
 // The point (x / scale, y / scale), which needn't be at whole meters.
 pub spec data Spot { x: Int, y: Int, scale: Int }
+
+pub spec fn Point.spot(self) -> Spot { Spot { x: @x, y: @y, scale: 1 } }
 
 pub spec fn Segment.spot(self, at: Fraction) -> Spot {
   Spot { x: @x_at(at.step, at.steps), y: @y_at(at.step, at.steps), scale: at.steps }

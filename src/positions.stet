@@ -64,8 +64,7 @@ pub spec fn is_in_reach(route: [Segment], at: Ratio, line: [Segment], distance: 
 pub spec fn leg_is_near_point(leg: Segment, along: Ratio, point: Point, distance: Int) -> Bool {
   opaque
 
-  along.is_fraction()
-    and spot_along(leg, along).is_nearer_than(distance, Spot { x: point.x, y: point.y, scale: 1 })
+  along.is_fraction() and spot_along(leg, along).is_nearer_than(distance, point.spot())
 }
 
 // The route is less than `distance` from `point` at this position.

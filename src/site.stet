@@ -1,6 +1,6 @@
 // What a route is reviewed against: the engineers' limits, and what's already on the seabed.
 import ./angles { Slope }
-import ./geometry { Meters, Point, Polyline, Spot, is_point_of, points_of }
+import ./geometry { Meters, Point, Polyline, is_point_of, points_of }
 
 pub data Limits {
   cable_spacing: Meters,
@@ -47,9 +47,7 @@ pub data Cable {
 
 // Some part of the cable is at most the repeater's spacing from it.
 pub spec fn Repeater.reaches(self, cable: Polyline) -> Bool {
-  any leg in cable {
-    Spot { x: @point.x, y: @point.y, scale: 1 }.is_in_reach(leg, @spacing)
-  }
+  any leg in cable { @point.spot().is_in_reach(leg, @spacing) }
 }
 
 pub fn Repeater.is_stray(self, cable: Polyline) -> Bool {

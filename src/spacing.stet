@@ -220,9 +220,8 @@ spec fn fits(part: Stretch?, along: Ratio, depth: Int) -> Bool {
 }
 
 fn disc_part(leg: Segment, center: Point, radius: Meters) -> Stretch? {
-  spec spot = Spot { x: center.x, y: center.y, scale: 1 }
   claim every along: Ratio {
-    fits(result, along, disc_depth(spot_along(leg, along), spot, radius))
+    fits(result, along, disc_depth(spot_along(leg, along), center.spot(), radius))
   }
 
   claim if result is some(part) { part.is_long() }

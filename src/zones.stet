@@ -2,14 +2,6 @@
 // for claims.
 import ./geometry { Fraction, Meters, Segment, Spot, dot, squared }
 
-pub spec fn start_of(segment: Segment) -> Spot {
-  Spot { x: segment.start.x, y: segment.start.y, scale: 1 }
-}
-
-pub spec fn end_of(segment: Segment) -> Spot {
-  Spot { x: segment.end.x, y: segment.end.y, scale: 1 }
-}
-
 // The dot and cross products of a segment's direction with the way from its start to a spot, times
 // the spot's scale.
 pub spec fn ahead(segment: Segment, spot: Spot) -> Int {
@@ -45,7 +37,7 @@ pub spec fn band_depth(spot: Spot, segment: Segment, reach: Int) -> Int {
 
 pub spec fn depth(spot: Spot, segment: Segment, reach: Int) -> Int {
   max(
-    max(disc_depth(spot, start_of(segment), reach), disc_depth(spot, end_of(segment), reach)),
+    max(disc_depth(spot, segment.start.spot(), reach), disc_depth(spot, segment.end.spot(), reach)),
     band_depth(spot, segment, reach),
   )
 }
@@ -61,9 +53,9 @@ pub proof fn zone_is_what_is_near(spot: Spot, segment: Segment, reach: Int) {
     near_spot_is_in_zone(spot, segment, reach, at)
   }
 
-  if disc_depth(spot, start_of(segment), reach) >= 0 {
+  if disc_depth(spot, segment.start.spot(), reach) >= 0 {
     reaches_at(spot, segment, reach, Fraction { step: 0, steps: 1 })
-  } else if disc_depth(spot, end_of(segment), reach) >= 0 {
+  } else if disc_depth(spot, segment.end.spot(), reach) >= 0 {
     reaches_at(spot, segment, reach, Fraction { step: 1, steps: 1 })
   } else if band_depth(spot, segment, reach) >= 0 {
     band_is_in_reach(spot, segment, reach)
@@ -74,8 +66,8 @@ proof fn near_spot_is_in_zone(spot: Spot, segment: Segment, reach: Int, at: Frac
   require spot.scale > 0, spot.is_nearer_than(reach, segment.spot(at))
   claim depth(spot, segment, reach) > 0
 
-  unfold disc_depth(spot, start_of(segment), reach)
-  unfold disc_depth(spot, end_of(segment), reach)
+  unfold disc_depth(spot, segment.start.spot(), reach)
+  unfold disc_depth(spot, segment.end.spot(), reach)
   (h, k) = (segment.direction(), spot.scale)
   (x, y) = (spot.x - segment.start.x * k, spot.y - segment.start.y * k)
   geometry.end_is_nearest(h.x, h.y, x, y, reach * k, at.step * k, at.steps)
@@ -162,9 +154,9 @@ pub proof fn zone_is_convex(leg: Segment, segment: Segment, reach: Meters, at: F
   }
 
   triangle_inequality(
-    gap(segment.spot(first), start_of(leg), reach),
+    gap(segment.spot(first), leg.start.spot(), reach),
     of_first * at.steps,
-    gap(segment.spot(last), end_of(leg), reach),
+    gap(segment.spot(last), leg.end.spot(), reach),
     of_last * at.steps,
     gap(segment.spot(between), leg.spot(at), reach),
   )

@@ -297,7 +297,7 @@ proof fn near_end_is_near_pair(
   end: Point,
   on_b: Fraction,
 ) {
-  require a.is_near_point(end, distance), b.spot(on_b) == Spot { x: end.x, y: end.y, scale: 1 }
+  require a.is_near_point(end, distance), b.spot(on_b) == end.spot()
   claim has_near_pair(a, b, distance), has_near_pair(b, a, distance)
 
   on_a = foot(a, end, distance)
@@ -309,7 +309,7 @@ pub spec fn foot(a: Segment, point: Point, distance: Meters) -> Fraction {
   opaque
 
   require a.is_near_point(point, distance)
-  claim a.spot(result).is_nearer_than(distance, Spot { x: point.x, y: point.y, scale: 1 })
+  claim a.spot(result).is_nearer_than(distance, point.spot())
 
   (h, v) = (a.direction(), a.start.to(point))
   if dot(h, v) <= 0 { return Fraction { step: 0, steps: 1 } }
@@ -325,7 +325,7 @@ proof fn foot_is_near(hx: Int, hy: Int, aside: Int, r: Int, spot: Spot, point: P
   require d == hx * hx + hy * hy, d > 0, aside * aside < r * r * d
   require spot.x == point.x * d + hy * aside, spot.y == point.y * d - hx * aside
 
-  claim spot.is_nearer_than(r, Spot { x: point.x, y: point.y, scale: 1 })
+  claim spot.is_nearer_than(r, point.spot())
 
   scale_strictly(aside * aside, r * r * d, d)
 }
