@@ -48,8 +48,8 @@ test "a bend at another corner is a new finding" {
 }
 
 // With so few values, findings often tie or repeat.
-type Place = Int where 0 <= it <= 3
-data Sketch { is_touch: Bool, is_first_cable: Bool, from: Place, to: Place }
+type Small = Int where 0 <= it <= 3
+data Sketch { is_touch: Bool, is_first_cable: Bool, from: Small, to: Small }
 
 fn Sketch.finding(self) -> Finding {
   cable = if @is_first_cable { "A" } else { "B" }

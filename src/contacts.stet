@@ -1,7 +1,6 @@
 // Finds the places where a route meets a cable, and how it meets it there.
 import ./angles { Angle, Slope }
-import ./distances { is_start_of }
-import ./geometry { Part, Polyline, Segment, Vector, cross }
+import ./geometry { Part, Place, Polyline, Segment, Vector, cross }
 import ./headings
 import ./numbers { Ratio }
 import ./ordering
@@ -14,21 +13,21 @@ pub type Manner =
   | touch  // They meet at one point, but the route stays on its side, or one of them ends there.
   | overlap  // The route lies on the cable for some way.
 
-// The contact begins with `part` of the route's leg number `leg`.
-pub data Contact { manner: Manner, stretch: Stretch, leg: Size, part: Part }
+// The contact begins at `place` on the route's leg number `leg`.
+pub data Contact { manner: Manner, stretch: Stretch, leg: Size, place: Place }
 
 // The route's legs on each side of where the contact begins, which differ only at a corner. A
 // crossing is never at an end of the route, so it has both.
 pub fn Contact.arriving_leg(self) -> Int {
-  if @part.first == 0 { @leg - 1 } else { @leg }
+  if @place.is_leg_start() { @leg - 1 } else { @leg }
 }
 
 pub fn Contact.leaving_leg(self) -> Int {
-  if @part.first == @part.scale { @leg + 1 } else { @leg }
+  if @place.is_leg_end() { @leg + 1 } else { @leg }
 }
 
 pub spec fn Contact.position(self) -> Ratio {
-  Ratio { above: @leg * @part.scale + @part.first, below: @part.scale }
+  Ratio { above: @leg * @place.scale + @place.step, below: @place.scale }
 }
 
 pub spec fn Contact.is_well_formed(self) -> Bool {
@@ -233,7 +232,7 @@ fn Contact.new(manner: Manner, leg: Size, part: Part) -> Contact {
   proved require manner.is_proper(), manner is not :crossing(_) or part.first == part.last
   claim result.is_well_formed()
 
-  Contact { manner, stretch: Stretch.of_part(leg, part), leg, part }
+  Contact { manner, stretch: Stretch.of_part(leg, part), leg, place: part.start() }
 }
 
 // `part` is what the route's leg shares with the cable's.
@@ -258,21 +257,22 @@ fn manner_of_legs(
 
   their_part = cable[cable_leg].shared_with(route[leg]) else panic("meeting is mutual")
   proof geometry.overlap_is_mutual(route[leg], cable[cable_leg])
-  if not changes_sides(passage(route, leg, part), passage(cable, cable_leg, their_part)) {
+  (place, their_place) = (part.start(), their_part.start())
+  if not changes_sides(passage(route, leg, place), passage(cable, cable_leg, their_place)) {
     return :touch
   }
 
   proof meeting_is_at_start(route[leg], cable[cable_leg], part)
   proof meeting_is_at_start(cable[cable_leg], route[leg], their_part)
-  ours = headings.at_crossing(route, leg, part)
-  theirs = headings.at_crossing(cable, cable_leg, their_part)
+  ours = headings.at_crossing(route, leg, place)
+  theirs = headings.at_crossing(cable, cable_leg, their_place)
   :crossing(angles.shallowest_between(theirs, ours).in_lowest_terms())
 }
 
 proof fn meeting_is_at_start(leg: Segment, other: Segment, part: Part) {
   require leg.shared_with(other) == part, part.first == part.last
   claim every along: Ratio {
-    if leg_meets(leg, along, other) { is_start_of(along, part) }
+    if leg_meets(leg, along, other) { part.start().is_at(along) }
   }
 
   positions.legs_meet_in_shared_part(leg, other)
@@ -289,12 +289,12 @@ table worse(a: Manner, b: Manner) -> Manner {
 data Passage { arriving: Vector, leaving: Vector }
   where not arriving.is_zero() and not leaving.is_zero()
 
-// How `line` goes through the point `at` of one of its legs. Returns none if it ends there.
-fn passage(line: Polyline, leg: Int, at: Part) -> Passage? {
-  proved require 0 <= leg < line.size, at.first == at.last
+// How `line` goes through a place on one of its legs. Returns none if it ends there.
+fn passage(line: Polyline, leg: Int, place: Place) -> Passage? {
+  proved require 0 <= leg < line.size
 
-  before = try line.get(if at.first == 0 { leg - 1 } else { leg })
-  after = try line.get(if at.last == at.scale { leg + 1 } else { leg })
+  before = try line.get(if place.is_leg_start() { leg - 1 } else { leg })
+  after = try line.get(if place.is_leg_end() { leg + 1 } else { leg })
   Passage { arriving: before.direction(), leaving: after.direction() }
 }
 

@@ -2,20 +2,15 @@
 part proofs/distances
 
 import big { Integer }
-import ./geometry { Meters, Part, Point, Segment, squared }
+import ./geometry { Meters, Place, Point, Segment, squared }
 import ./numbers { Ratio }
 import ./positions { leg_is_near_point }
 import ./zones
 
-pub spec fn is_start_of(along: Ratio, part: Part) -> Bool {
-  along.equals(Ratio { above: part.first, below: part.scale })
-}
-
-// Returns the distance from where `part` of a leg starts to `point`, rounded down, if it's less
-// than `limit`.
-pub fn distance_if_near(leg: Segment, part: Part, point: Point, limit: Meters) -> Meters? {
+// Returns the distance from `place` to `point`, rounded down, if it's less than `limit`.
+pub fn distance_if_near(leg: Segment, place: Place, point: Point, limit: Meters) -> Meters? {
   claim every along: Ratio {
-    if is_start_of(along, part) {
+    if place.is_at(along) {
       (result is not none) == leg_is_near_point(leg, along, point, limit) and every meters: Int {
         if meters >= 0 and result is some(found) {
           (found < meters) == leg_is_near_point(leg, along, point, meters)
@@ -24,18 +19,18 @@ pub fn distance_if_near(leg: Segment, part: Part, point: Point, limit: Meters) -
     }
   }
 
-  // The place needn't be at whole meters, so x and y are times the part's scale.
+  // The place needn't be at whole meters, so x and y are times its scale.
   to_start = point.to(leg.start)
-  x = i128(to_start.x) * part.scale + i128(leg.direction().x) * part.first
-  y = i128(to_start.y) * part.scale + i128(leg.direction().y) * part.first
-  proof scale_changes_nothing(leg, part, point, x, y)
-  proof shorter_is_in_box(x, y, part.scale, limit)
+  x = i128(to_start.x) * place.scale + i128(leg.direction().x) * place.step
+  y = i128(to_start.y) * place.scale + i128(leg.direction().y) * place.step
+  proof scale_changes_nothing(leg, place, point, x, y)
+  proof shorter_is_in_box(x, y, place.scale, limit)
 
   // Most points are far away, and this shows it without big numbers.
-  if max(x.abs(), y.abs()) >= i128(limit) * part.scale { return none }
+  if max(x.abs(), y.abs()) >= i128(limit) * place.scale { return none }
 
   // The limit is whole, so rounding down never takes a distance past it.
-  distance = floor_length(Integer.from_i128(x), Integer.from_i128(y), Integer.from_int(part.scale))
+  distance = floor_length(Integer.from_i128(x), Integer.from_i128(y), Integer.from_int(place.scale))
   if distance < limit { distance } else { none }
 }
 

@@ -4,7 +4,7 @@ part proofs/exemptions
 import big { Integer }
 import ./angles { Slope }
 import ./contacts { Contact }
-import ./geometry { Meters, Part, Polyline, Segment, Spot, cross, dot }
+import ./geometry { Meters, Place, Polyline, Segment, Spot, cross, dot }
 import ./numbers { Ratio }
 import ./positions { is_on_leg, is_steep, meets, spot_along }
 import ./repeaters
@@ -215,13 +215,13 @@ fn chord(route: Polyline, index: Int, crossing: Contact, radius: Meters) -> Stre
   to_start = leg.start.to(route[crossing.leg].start)
   onward = route[crossing.leg].direction()
   center = Center {
-    ahead: scaled_sum(dot(leg.direction(), to_start), dot(leg.direction(), onward), crossing.part),
+    ahead: scaled_sum(dot(leg.direction(), to_start), dot(leg.direction(), onward), crossing.place),
     aside: scaled_sum(
       cross(leg.direction(), to_start),
       cross(leg.direction(), onward),
-      crossing.part,
+      crossing.place,
     ),
-    scale: crossing.part.scale,
+    scale: crossing.place.scale,
   }
 
   prove center.is_at(spot_of(route, crossing), leg)
@@ -229,9 +229,9 @@ fn chord(route: Polyline, index: Int, crossing: Contact, radius: Meters) -> Stre
   found.on_leg(index)
 }
 
-// (initial + rate * part.first / part.scale) * part.scale
-fn scaled_sum(initial: Int, rate: Int, part: Part) -> Integer {
-  claim result.value() == initial * part.scale + rate * part.first
+// (initial + rate * place.step / place.scale) * place.scale
+fn scaled_sum(initial: Int, rate: Int, place: Place) -> Integer {
+  claim result.value() == initial * place.scale + rate * place.step
 
-  Integer.from_i128(i128(initial) * part.scale + i128(rate) * part.first)
+  Integer.from_i128(i128(initial) * place.scale + i128(rate) * place.step)
 }

@@ -4,6 +4,7 @@
 // far. The difference decides verdicts, since a distance that's exactly at its limit passes.
 part proofs/geometry
 
+import ./numbers { Ratio }
 import ./zones
 
 // Far more than any map projection needs, and small enough that a cross product fits in an Int.
@@ -30,6 +31,19 @@ pub fn Segment.direction(self) -> Vector { @start.to(@end) }
 
 // The part of a segment from `first / scale` to `last / scale` of the way along it.
 pub data Part { first: Int, last: Int, scale: Int } where 0 <= first <= last <= scale and scale > 0
+
+// One exact place on a segment, `step / scale` of the way along it.
+pub data Place { step: Int, scale: Int } where 0 <= step <= scale and scale > 0
+
+pub fn Part.start(self) -> Place { Place { step: @first, scale: @scale } }
+
+pub fn Place.is_leg_start(self) -> Bool { @step == 0 }
+
+pub fn Place.is_leg_end(self) -> Bool { @step == @scale }
+
+pub spec fn Place.ratio(self) -> Ratio { Ratio { above: @step, below: @scale } }
+
+pub spec fn Place.is_at(self, along: Ratio) -> Bool { along.equals(@ratio()) }
 
 // Returns the part of this segment that lies on `other`, ends included.
 pub fn Segment.shared_with(self, other: Segment) -> Part? {

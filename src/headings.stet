@@ -1,7 +1,7 @@
 // The headings of a line that count for the angle of a crossing. A short leg says little about
 // where a line runs, so one that ends near the crossing has a leg added beyond it.
-import ./distances { distance_if_near, is_start_of }
-import ./geometry { Part, Point, Segment, Vector }
+import ./distances { distance_if_near }
+import ./geometry { Place, Point, Segment, Vector }
 import ./numbers { Ratio }
 import ./positions { leg_is_near_point }
 
@@ -49,60 +49,66 @@ spec fn is_close(leg: Segment, along: Ratio, point: Point) -> Bool {
   leg_is_near_point(leg, along, point, added_leg_reach)
 }
 
-// The crossing is where `part` of the line's leg number `index` starts.
-pub fn at_crossing(line: [Segment], index: Size, part: Part) -> List<Vector> {
+// The crossing is on the line's leg number `index`.
+pub fn at_crossing(line: [Segment], index: Size, crossing: Place) -> List<Vector> {
   require index < line.size
   claim every heading in result { not heading.is_zero() }
   claim every along: Ratio {
     every heading: Vector {
-      if is_start_of(along, part) {
+      if crossing.is_at(along) {
         result.has(heading) == has_heading(line, index, along, heading)
       }
     }
   }
 
   var found: List<Vector> = [line[index].direction()]
-  if part.first < part.scale and added_ahead(line, index, part) is some(ahead) { found.push(ahead) }
-  if part.first > 0 and added_behind(line, index, part) is some(behind) { found.push(behind) }
+  if not crossing.is_leg_end() and added_ahead(line, index, crossing) is some(ahead) {
+    found.push(ahead)
+  }
+
+  if not crossing.is_leg_start() and added_behind(line, index, crossing) is some(behind) {
+    found.push(behind)
+  }
+
   found
 }
 
-fn added_ahead(line: [Segment], index: Size, part: Part) -> Vector? {
+fn added_ahead(line: [Segment], index: Size, crossing: Place) -> Vector? {
   require index < line.size
   claim if result is some(heading) { not heading.is_zero() }
   claim every along: Ratio {
     every heading: Vector {
-      if is_start_of(along, part) {
+      if crossing.is_at(along) {
         (result == heading) == is_added_ahead(line, index, along, heading)
       }
     }
   }
 
   leg = line[index]
-  far = index + try line[index..].find_where(later => is_far(leg, part, later.end))
+  far = index + try line[index..].find_where(later => is_far(leg, crossing, later.end))
   if far == index { none } else { leg.end.to(line[far].end) }
 }
 
-fn added_behind(line: [Segment], index: Size, part: Part) -> Vector? {
+fn added_behind(line: [Segment], index: Size, crossing: Place) -> Vector? {
   require index < line.size
   claim if result is some(heading) { not heading.is_zero() }
   claim every along: Ratio {
     every heading: Vector {
-      if is_start_of(along, part) {
+      if crossing.is_at(along) {
         (result == heading) == is_added_behind(line, index, along, heading)
       }
     }
   }
 
   leg = line[index]
-  far = try line[..index + 1].find_last_where(earlier => is_far(leg, part, earlier.start))
+  far = try line[..index + 1].find_last_where(earlier => is_far(leg, crossing, earlier.start))
   if far == index { none } else { leg.start.to(line[far].start) }
 }
 
-fn is_far(leg: Segment, part: Part, point: Point) -> Bool {
+fn is_far(leg: Segment, crossing: Place, point: Point) -> Bool {
   claim every along: Ratio {
-    if is_start_of(along, part) { result == not is_close(leg, along, point) }
+    if crossing.is_at(along) { result == not is_close(leg, along, point) }
   }
 
-  distance_if_near(leg, part, point, added_leg_reach) is none
+  distance_if_near(leg, crossing, point, added_leg_reach) is none
 }

@@ -59,9 +59,9 @@ pub spec fn is_shared(route: Polyline, at: Ratio, cable: Polyline, ends: [ShoreE
 pub fn is_shared_at(contact: Contact, route: Polyline, cable: Polyline, ends: [ShoreEnd]) -> Bool {
   claim if result { is_shared(route, contact.position(), cable, ends) }
 
-  point = if contact.leg == 0 and contact.part.first == 0 {
+  point = if contact.leg == 0 and contact.place.is_leg_start() {
     route[0].start
-  } else if contact.leg == route.size - 1 and contact.part.first == contact.part.scale {
+  } else if contact.leg == route.size - 1 and contact.place.is_leg_end() {
     route[contact.leg].end
   } else {
     return false

@@ -1,6 +1,6 @@
 // Measures from a crossing to the repeaters of the cable that it crosses.
 import ./contacts { Contact }
-import ./distances { distance_if_near, is_start_of }
+import ./distances { distance_if_near }
 import ./geometry { Meters, Polyline }
 import ./numbers { Ratio }
 import ./positions { is_near_point }
@@ -41,12 +41,12 @@ pub fn too_near(route: Polyline, crossing: Contact, cable: Cable) -> Meters? {
       }
     }
   } by {
-    prove is_start_of(at.minus(crossing.leg), crossing.part)
+    prove crossing.place.is_at(at.minus(crossing.leg))
     positions.either_leg_measures_alike(route, crossing.leg, at)
   }
 
   leg = route[crossing.leg]
   cable.repeaters
-    .filter_map(repeater => distance_if_near(leg, crossing.part, repeater.point, repeater.spacing))
+    .filter_map(repeater => distance_if_near(leg, crossing.place, repeater.point, repeater.spacing))
     .min()
 }

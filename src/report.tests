@@ -169,8 +169,8 @@ test "the largest numbers are still exact" {
 }
 
 // With so few places, two routes often share a finding.
-type Place = Int where 0 <= it <= 3
-type Waypoints = List<(Place, Place)> where it.size <= 4
+type Small = Int where 0 <= it <= 3
+type Waypoints = List<(Small, Small)> where it.size <= 4
 
 fn review_by_way_of(waypoints: Waypoints) -> Review {
   seabed = "cable A; 1000 -900; 1000 2000; cable B; 0 3000; 3000 0; anchorage A; 2000 2000; 3000 2000; 3000 3000"

@@ -7,23 +7,23 @@ spec fn is_shorter(x: Int, y: Int, scale: Int, meters: Int) -> Bool {
   squared(x) + squared(y) < squared(meters * scale)
 }
 
-// `x` and `y` are the way from `point` to where `part` starts, times its scale.
-proof fn scale_changes_nothing(leg: Segment, part: Part, point: Point, x: Int, y: Int) {
-  require x == leg.x_at(part.first, part.scale) - point.x * part.scale
-  require y == leg.y_at(part.first, part.scale) - point.y * part.scale
+// `x` and `y` are the way from `point` to `place`, times its scale.
+proof fn scale_changes_nothing(leg: Segment, place: Place, point: Point, x: Int, y: Int) {
+  require x == leg.x_at(place.step, place.scale) - point.x * place.scale
+  require y == leg.y_at(place.step, place.scale) - point.y * place.scale
   claim every along: Ratio {
     every meters: Int {
-      if is_start_of(along, part) {
-        leg_is_near_point(leg, along, point, meters) == is_shorter(x, y, part.scale, meters)
+      if place.is_at(along) {
+        leg_is_near_point(leg, along, point, meters) == is_shorter(x, y, place.scale, meters)
       }
     }
   } by {
-    if is_start_of(along, part) {
+    if place.is_at(along) {
       (x2, y2) = (
         leg.x_at(along.above, along.below) - point.x * along.below,
         leg.y_at(along.above, along.below) - point.y * along.below,
       )
-      same_way(x, y, part.scale, x2, y2, along.below, meters)
+      same_way(x, y, place.scale, x2, y2, along.below, meters)
     }
   }
 }

@@ -8,7 +8,7 @@ spec fn spot_of(route: Polyline, crossing: Contact) -> Spot {
 
   require crossing.leg < route.size
 
-  spot_along(route[crossing.leg], Ratio { above: crossing.part.first, below: crossing.part.scale })
+  spot_along(route[crossing.leg], crossing.place.ratio())
 }
 
 // The line of leg `index` is in the crossing's circle at `at`, which may be beyond that leg's ends.
