@@ -1,5 +1,5 @@
 // Where landings let a route come closer to a cable than the cable's usual spacing.
-import ./anchorages
+import ./outlines
 import ./contacts { Contact }
 import ./geometry { Meters, Polyline }
 import ./numbers { Ratio, integer }
@@ -15,7 +15,7 @@ pub data ShoreEnd { landing: Landing, stretch: Stretch }
 // It reaches an end of the route, and is one unbroken stretch that was found to be in the landing.
 pub spec fn ShoreEnd.is_of(self, route: Polyline) -> Bool {
   (@stretch.start.value().equals(integer(0)) or @stretch.end.value().equals(integer(route.size)))
-    and if anchorages.stretches_inside(route, @landing.outline) returns inside {
+    and if outlines.stretches_inside(route, @landing.outline) returns inside {
       inside.has(@stretch)
     }
 }
@@ -34,7 +34,7 @@ fn shore_ends_in(route: Polyline, landing: Landing) -> List<ShoreEnd> {
   claim every end in result { end.landing == landing and end.is_of(route) }
 
   (first, last) = (Surd.from_int(0), Surd.from_int(route.size))
-  anchorages.stretches_inside(route, landing.outline)
+  outlines.stretches_inside(route, landing.outline)
     .filter(stretch => stretch.start.compare(first) == 0 or stretch.end.compare(last) == 0)
     .map(stretch => ShoreEnd { landing, stretch })
 }

@@ -1,7 +1,7 @@
 // Reviews one route against a site.
 part rules, proofs/review
 
-import ./anchorages
+import ./outlines
 import ./angles { Angle }
 import ./chainage { Location, Ruler }
 import ./contacts { Contact }
@@ -65,7 +65,7 @@ pub fn review(route: Polyline, site: Site) -> Review {
   }
 
   claim every area in site.anchorages {
-    if anchorages.stretches_inside(route, area.outline) returns inside {
+    if outlines.stretches_inside(route, area.outline) returns inside {
       reports_inside(entries, area, inside)
     }
   }
@@ -142,7 +142,7 @@ fn check_all(route: Polyline, site: Site, ends: [ShoreEnd]) -> List<Entry> {
   }
 
   claim every area in site.anchorages {
-    if anchorages.stretches_inside(route, area.outline) returns inside {
+    if outlines.stretches_inside(route, area.outline) returns inside {
       reports_inside(result, area, inside)
     }
   }
@@ -326,7 +326,7 @@ fn check_anchorages(route: Polyline, areas: [Anchorage], limits: Limits) -> List
   }
 
   claim every area in areas {
-    if anchorages.stretches_inside(route, area.outline) returns inside {
+    if outlines.stretches_inside(route, area.outline) returns inside {
       reports_inside(result, area, inside)
     }
   }
@@ -346,13 +346,13 @@ fn check_anchorages(route: Polyline, areas: [Anchorage], limits: Limits) -> List
 // The middle of an anchorage is too close to it, however far away the outline is.
 fn check_anchorage(route: Polyline, anchorage: Anchorage, limits: Limits) -> List<Entry> {
   claim reports_outline(result, route, anchorage, limits)
-  claim if anchorages.stretches_inside(route, anchorage.outline) returns found {
+  claim if outlines.stretches_inside(route, anchorage.outline) returns found {
     reports_inside(result, anchorage, found)
   }
 
   claim every entry in result { entry.kind.names(anchorage) }
 
-  inside = anchorages.stretches_inside(route, anchorage.outline)
+  inside = outlines.stretches_inside(route, anchorage.outline)
   entered = inside.map(stretch => Entry { kind: :in_anchorage(anchorage.name), stretch })
   proof positions.nothing_is_nearer_than_zero(route, anchorage.outline)
   if limits.anchorage_spacing == 0 { return entered }

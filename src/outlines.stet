@@ -1,4 +1,4 @@
-// Finds the stretches of a route that are in an anchorage.
+// Finds the stretches of a route that are inside a closed outline: an anchorage's or a landing's.
 import ./geometry { Polyline, Segment, cross }
 import ./numbers { Ratio }
 import ./positions { leg_meets, meets }
