@@ -1,7 +1,7 @@
 // Reads site files and route files, whose format is in README.md.
 import ./angles { Slope }
 import ./geometry { Coordinate, Meters, Point, Polyline, max_meters }
-import ./site { Anchorage, Cable, Landing, Limits, OwnLimits, Repeater, Site }
+import ./site { Anchorage, Cable, Landing, Limit, Limits, OwnLimits, Repeater, Site }
 
 // `line` is none if the mistake isn't on any one line.
 pub data Mistake { line: Int?, message: Text }
@@ -23,13 +23,12 @@ data RepeaterLine { number: Int, repeater: Repeater }
 
 type ShapeKind = cable | anchorage | landing
 
-table own_limit_names(kind: ShapeKind) -> List<Text> {
-  :cable     => ["cable-spacing", "exempt", "min-crossing"]
-  :anchorage => ["anchorage-spacing"]
-  :landing   => ["cable-spacing"]
+table allowed_own_limits(kind: ShapeKind) -> List<Limit> {
+  :cable     => [:cable_spacing, :exempt, :min_crossing]
+  :anchorage => [:anchorage_spacing]
+  :landing   => [:cable_spacing]
 }
 
-const limit_names = ["cable-spacing", "anchorage-spacing", "exempt", "max-bend", "min-crossing"]
 const blank = ascii_set(" \t")
 const blank_or_comma = ascii_set(" \t,")
 
@@ -52,7 +51,7 @@ pub fn read_site(text: Str) -> Site {
   var is_in_shape = false
   for line in content_lines(text) {
     keyword = line.keyword()
-    if limit_names.has(keyword) {
+    if Limit.from_keyword(keyword) is not none {
       if limit_lines.any(earlier => earlier.keyword() == keyword) {
         fail line.mistake("{keyword} is given twice")
       }
@@ -79,7 +78,7 @@ pub fn read_site(text: Str) -> Site {
       shapes[shapes.size - 1].repeaters.push(entered)
     } else if keyword[0].is_letter() {
       fail line.mistake(
-        "expected a point, cable, anchorage, landing, repeater, own or a limit ({limit_names.join(", ")})"
+        "expected a point, cable, anchorage, landing, repeater, own or a limit ({keywords(Limit.all)})"
       )
     } else if is_in_shape {
       shapes[shapes.size - 1].points.push(line.point())
@@ -123,39 +122,38 @@ fn without_comment(line: Str) -> Str {
 // No limit has a default, since a forgotten one could pass a bad route.
 fn read_limits(lines: [Line]) -> Limits {
   Limits {
-    cable_spacing: limit_line(lines, "cable-spacing").meters(),
-    anchorage_spacing: limit_line(lines, "anchorage-spacing").meters(),
-    exempt: limit_line(lines, "exempt").meters(),
-    max_bend: limit_line(lines, "max-bend").slope(),
-    min_crossing: limit_line(lines, "min-crossing").slope(),
+    cable_spacing: limit_line(lines, :cable_spacing).meters(),
+    anchorage_spacing: limit_line(lines, :anchorage_spacing).meters(),
+    exempt: limit_line(lines, :exempt).meters(),
+    max_bend: limit_line(lines, :max_bend).slope(),
+    min_crossing: limit_line(lines, :min_crossing).slope(),
   }
 }
 
-fn limit_line(lines: [Line], name: Str) -> Line {
-  lines.first_where(line => line.keyword() == name)
-    else fail Mistake { line: none, message: "the limit {name} is missing" }
+fn limit_line(lines: [Line], limit: Limit) -> Line {
+  lines.first_where(line => line.keyword() == limit.keyword)
+    else fail Mistake { line: none, message: "the limit {limit.keyword} is missing" }
 }
 
 // `line` is what follows the word `own`.
 fn Shape.add_own_limit(edit self, line: Line) {
-  limit = line.keyword()
-  allowed = own_limit_names(@kind)
-  if not allowed.has(limit) {
-    fail line.mistake("{@kind.name} {@name} can only have its own {allowed.join(", ")}")
-  }
-
-  is_repeated = match limit {
-    "cable-spacing" => replace(edit @own.cable_spacing, line.meters()) is not none
-    "anchorage-spacing" => replace(edit @own.anchorage_spacing, line.meters()) is not none
-    "exempt" => replace(edit @own.exempt, line.meters()) is not none
-    "min-crossing" => replace(edit @own.min_crossing, line.slope()) is not none
-    else => panic("a shape can have no other limit")
+  allowed = allowed_own_limits(@kind)
+  is_repeated = match allowed.first_where(limit => limit.keyword == line.keyword()) {
+    some(:cable_spacing) => replace(edit @own.cable_spacing, line.meters()) is not none
+    some(:anchorage_spacing) => replace(edit @own.anchorage_spacing, line.meters()) is not none
+    some(:exempt) => replace(edit @own.exempt, line.meters()) is not none
+    some(:min_crossing) => replace(edit @own.min_crossing, line.slope()) is not none
+    some(:max_bend) | none => {
+      fail line.mistake("{@kind.name} {@name} can only have its own {keywords(allowed)}")
+    }
   }
 
   if is_repeated {
-    fail line.mistake("{@kind.name} {@name} has its own {limit} twice")
+    fail line.mistake("{@kind.name} {@name} has its own {line.keyword()} twice")
   }
 }
+
+fn keywords(limits: [Limit]) -> Text { limits.map(limit => limit.keyword).join(", ") }
 
 fn Shape.cable(self) -> Cable {
   claim if succeeds { result.has_no_stray_repeater() }
@@ -209,12 +207,14 @@ fn Line.name(self) -> Text {
     fail @mistake("a name can't end in a point: points belong on the lines below")
   }
 
-  if words.first_where(word => word == "repeater" or limit_names.has(word)) is some(keyword) {
+  if words.first_where(word => is_reserved(word)) is some(keyword) {
     fail @mistake("a name can't have the word {keyword}: limits and repeaters need their own lines")
   }
 
   name
 }
+
+fn is_reserved(word: Str) -> Bool { word == "repeater" or Limit.from_keyword(word) is not none }
 
 // This takes more for a point than `parse_point` does, so that one with a stray comma or too many
 // digits isn't lost in a name either.

@@ -1,9 +1,9 @@
 // The wording of the report.
-import ./angles { Angle }
+import ./angles { Angle, Slope }
 import ./comparison
 import ./geometry { Point, Polyline }
 import ./review { Finding, Review }
-import ./site { Limits, OwnLimits, Site }
+import ./site { Limit, Limits, OwnLimits, Site }
 
 pub fn render(site: Site, current: Review, previous: Review?) -> Text {
   claim result
@@ -29,7 +29,7 @@ fn heading(limits: Limits, current: Review) -> Text {
   """
     Route:   {kilometers(current.length)} km
     Spacing: {limits.cable_spacing} m from cables, {limits.anchorage_spacing} m from anchorages, exempt for {limits.exempt} m around a crossing that passes
-    Slopes:  bends at most {limits.max_bend.rise}/{limits.max_bend.run}, crossings at least {limits.min_crossing.rise}/{limits.min_crossing.run}
+    Slopes:  bends at most {as_entered(limits.max_bend)}, crossings at least {as_entered(limits.min_crossing)}
 
     """
 }
@@ -45,13 +45,18 @@ fn own_limits(site: Site) -> Text {
 }
 
 fn own_line(shape: Str, own: OwnLimits) -> Text {
-  given = [
-    own.cable_spacing.map(meters => "cable-spacing {meters}"),
-    own.anchorage_spacing.map(meters => "anchorage-spacing {meters}"),
-    own.exempt.map(meters => "exempt {meters}"),
-    own.min_crossing.map(limit => "min-crossing {limit.rise}/{limit.run}"),
-  ].filter_map(limit => limit)
+  given = Limit.all.filter_map(limit => "{limit.keyword} {try own_value(own, limit)}")
   if given.is_empty() { "" } else { "Own:     {shape}: {given.join(", ")}\n" }
+}
+
+fn own_value(own: OwnLimits, limit: Limit) -> Text? {
+  match limit {
+    :cable_spacing => "{try own.cable_spacing}"
+    :anchorage_spacing => "{try own.anchorage_spacing}"
+    :exempt => "{try own.exempt}"
+    :max_bend => none
+    :min_crossing => as_entered(try own.min_crossing)
+  }
 }
 
 fn shapes_read(site: Site) -> Text {
@@ -190,6 +195,8 @@ fn slope(angle: Angle) -> Text {
   if angle.run < 0 { return "past a right angle ({degrees})" }
   "slope {angle.rise}/{angle.run} ({degrees})"
 }
+
+fn as_entered(limit: Slope) -> Text { "{limit.rise}/{limit.run}" }
 
 fn point(at: Point) -> Text { "({at.x}, {at.y})" }
 

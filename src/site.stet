@@ -2,6 +2,19 @@
 import ./angles { Slope }
 import ./geometry { Meters, Point, Polyline, is_point_of, points_of }
 
+// Each limit's name in a site file and in the report, in the order that they're listed.
+pub table Limit     | keyword: Str {
+  cable_spacing     | "cable-spacing"
+  anchorage_spacing | "anchorage-spacing"
+  exempt            | "exempt"
+  max_bend          | "max-bend"
+  min_crossing      | "min-crossing"
+}
+
+pub fn Limit.from_keyword(word: Str) -> Limit? {
+  Limit.all.first_where(limit => limit.keyword == word)
+}
+
 pub data Limits {
   cable_spacing: Meters,
   anchorage_spacing: Meters,
