@@ -7,25 +7,27 @@ import ./site { Limit, Limits, OwnLimits, Site }
 
 pub fn render(site: Site, current: Review, previous: Review?) -> Text {
   claim result
-    == heading(site.limits, current)
-      + own_limits(site)
-      + shapes_read(site)
+    == heading(site, current)
       + "\n"
       + findings_section(current)
       + "\n"
       + (if previous is some(before) { comparison_section(before, current) + "\n" } else { "" })
       + verdict(current)
 
-  var sections: List<Text> = [
-    heading(site.limits, current) + own_limits(site) + shapes_read(site),
-    findings_section(current),
-  ]
+  var sections: List<Text> = [heading(site, current), findings_section(current)]
   if previous is some(before) { sections.push(comparison_section(before, current)) }
   sections.push(verdict(current))
   sections.join("\n")
 }
 
-fn heading(limits: Limits, current: Review) -> Text {
+fn heading(site: Site, current: Review) -> Text {
+  shapes = shapes_of(site)
+  length_and_limits(site.limits, current)
+    + shapes.map(own_line).join("")
+    + shapes.map(points_line).join("")
+}
+
+fn length_and_limits(limits: Limits, current: Review) -> Text {
   """
     Route:   {kilometers(current.length)} km
     Spacing: {limits.cable_spacing} m from cables, {limits.anchorage_spacing} m from anchorages, exempt for {limits.exempt} m around a crossing that passes
@@ -34,19 +36,36 @@ fn heading(limits: Limits, current: Review) -> Text {
     """
 }
 
-fn own_limits(site: Site) -> Text {
-  cables = site.cables.map(cable => own_line("cable {cable.name}", cable.own))
-  anchorages = site.anchorages.map(area => own_line("anchorage {area.name}", area.own))
-  landings = site.landings.map(area => own_line("landing {area.name}", OwnLimits {
-    cable_spacing: area.cable_spacing,
-  }))
+// What the heading says of a cable, an anchorage or a landing.
+data ShapeSummary { label: Text, own_limits: List<Text>, points: List<Point> }
 
-  (cables + anchorages + landings).join("")
+fn shapes_of(site: Site) -> List<ShapeSummary> {
+  cables = site.cables.map(cable => ShapeSummary {
+    label: "cable {cable.name}",
+    own_limits: own_limits(cable.own),
+    points: geometry.points_of(cable.legs),
+  })
+
+  anchorages = site.anchorages.map(anchorage => ShapeSummary {
+    label: "anchorage {anchorage.name}",
+    own_limits: own_limits(anchorage.own),
+    points: corners(anchorage.outline),
+  })
+
+  landings = site.landings.map(landing => ShapeSummary {
+    label: "landing {landing.name}",
+    own_limits: ["{Limit.cable_spacing.keyword} {landing.cable_spacing}"],
+    points: corners(landing.outline),
+  })
+
+  cables + anchorages + landings
 }
 
-fn own_line(shape: Str, own: OwnLimits) -> Text {
-  given = Limit.all.filter_map(limit => "{limit.keyword} {try own_value(own, limit)}")
-  if given.is_empty() { "" } else { "Own:     {shape}: {given.join(", ")}\n" }
+// An outline ends at its first corner, which only counts once.
+fn corners(outline: Polyline) -> List<Point> { outline.map(edge => edge.start) }
+
+fn own_limits(own: OwnLimits) -> List<Text> {
+  Limit.all.filter_map(limit => "{limit.keyword} {try own_value(own, limit)}")
 }
 
 fn own_value(own: OwnLimits, limit: Limit) -> Text? {
@@ -59,22 +78,15 @@ fn own_value(own: OwnLimits, limit: Limit) -> Text? {
   }
 }
 
-fn shapes_read(site: Site) -> Text {
-  cables =
-    site.cables.map(cable => shape_line("cable {cable.name}", geometry.points_of(cable.legs)))
-  anchorages = site.anchorages.map(area => area_line("anchorage {area.name}", area.outline))
-  landings = site.landings.map(area => area_line("landing {area.name}", area.outline))
-  (cables + anchorages + landings).join("")
+fn own_line(shape: ShapeSummary) -> Text {
+  if shape.own_limits.is_empty() { return "" }
+  "Own:     {shape.label}: {shape.own_limits.join(", ")}\n"
 }
 
-// An outline ends at its first corner, which only counts once.
-fn area_line(shape: Str, outline: Polyline) -> Text {
-  shape_line(shape, outline.map(edge => edge.start))
-}
-
-fn shape_line(shape: Str, points: [Point]) -> Text {
+fn points_line(shape: ShapeSummary) -> Text {
+  points = shape.points
   (first, last) = (points[0], points[points.size - 1])
-  "Read:    {shape}: {points.size} points from {point(first)} to {point(last)}\n"
+  "Read:    {shape.label}: {points.size} points from {point(first)} to {point(last)}\n"
 }
 
 fn findings_section(current: Review) -> Text {
