@@ -9,6 +9,16 @@ pub data Mistake { line: Int?, message: Text }
 // A line that isn't blank, without its comment or the spaces around it.
 data Line { number: Int, text: Str }
 
+type LineKind = limit(Limit) | shape(ShapeKind) | own_limit | repeater | point | unknown
+
+// The lines of a site file so far, each put where it belongs.
+data Draft {
+  limit_lines: List<Line> = [],
+  names: Set<(ShapeKind, Text)> = Set(),
+  finished_shapes: List<Shape> = [],
+  open_shape: Shape? = none,  // It takes the lines below it, until another shape or a site limit.
+}
+
 // A `cable`, `anchorage` or `landing` line, and the points, own limits and repeaters below it.
 data Shape {
   line: Int,
@@ -47,47 +57,66 @@ pub fn read_site(text: Str) -> Site {
     every cable in result.cables { cable.has_no_stray_repeater() }
   }
 
-  var limit_lines = List<Line>(), shapes = List<Shape>(), names = Set<(ShapeKind, Text)>()
-  var is_in_shape = false
-  for line in content_lines(text) {
-    keyword = line.keyword()
-    if Limit.from_keyword(keyword) is not none {
-      if limit_lines.any(earlier => earlier.keyword() == keyword) {
-        fail line.mistake("{keyword} is given twice")
-      }
+  var draft = Draft {}
+  for line in content_lines(text) { draft.add(line) }
+  draft.finish_shape()
+  build_site(read_limits(draft.limit_lines), draft.finished_shapes)
+}
 
-      limit_lines.push(line)
-      is_in_shape = false
-    } else if ShapeKind.from_name(keyword) is some(kind) {
-      name = line.name()
-      if not names.add((kind, name)) { fail line.mistake("{keyword} {name} is given twice") }
-      shapes.push(Shape { line: line.number, kind, name })
-      is_in_shape = true
-    } else if keyword == "own" {
-      if not is_in_shape {
-        fail line.mistake("own limits belong below a cable, an anchorage or a landing")
-      }
+fn Draft.add(edit self, line: Line) {
+  from line
 
-      shapes[shapes.size - 1].add_own_limit(Line { ..line, text: line.value() })
-    } else if keyword == "repeater" {
-      if not is_in_shape or shapes[shapes.size - 1].kind is not :cable {
+  match line.kind() {
+    :limit(limit) => @add_limit(limit, line)
+    :shape(kind) => @start_shape(kind, line)
+    :own_limit => {
+      edit shape = @open_shape
+        else fail line.mistake("own limits belong below a cable, an anchorage or a landing")
+      shape.add_own_limit(Line { ..line, text: line.value() })
+    }
+    :repeater => {
+      if edit @open_shape is some(shape) and shape.kind is :cable {
+        shape.repeaters.push(RepeaterLine { number: line.number, repeater: line.repeater() })
+      } else {
         fail line.mistake("repeaters belong below a cable")
       }
-
-      entered = RepeaterLine { number: line.number, repeater: line.repeater() }
-      shapes[shapes.size - 1].repeaters.push(entered)
-    } else if keyword[0].is_letter() {
-      fail line.mistake(
-        "expected a point, cable, anchorage, landing, repeater, own or a limit ({keywords(Limit.all)})"
-      )
-    } else if is_in_shape {
-      shapes[shapes.size - 1].points.push(line.point())
-    } else {
-      fail line.mistake("points belong below a cable, an anchorage or a landing")
     }
+    :point => {
+      edit shape =
+        @open_shape else fail line.mistake("points belong below a cable, an anchorage or a landing")
+      shape.points.push(line.point())
+    }
+    :unknown => fail line.mistake(
+      "expected a point, cable, anchorage, landing, repeater, own or a limit ({keywords(Limit.all)})"
+    )
+  }
+}
+
+fn Draft.add_limit(edit self, limit: Limit, line: Line) {
+  from line
+
+  if @limit_lines.any(earlier => earlier.keyword() == limit.keyword) {
+    fail line.mistake("{limit.keyword} is given twice")
   }
 
-  var result = Site { limits: read_limits(limit_lines), cables: [], anchorages: [] }
+  @finish_shape()
+  @limit_lines.push(line)
+}
+
+fn Draft.start_shape(edit self, kind: ShapeKind, line: Line) {
+  name = line.name()
+  if not @names.add((kind, name)) { fail line.mistake("{kind.name} {name} is given twice") }
+
+  @finish_shape()
+  @open_shape = Shape { line: line.number, kind, name }
+}
+
+fn Draft.finish_shape(edit self) {
+  if @open_shape.take() is some(shape) { @finished_shapes.push(shape) }
+}
+
+fn build_site(limits: Limits, shapes: [Shape]) -> Site {
+  var result = Site { limits, cables: [], anchorages: [] }
   for shape in shapes {
     match shape.kind {
       :cable => result.cables.push(shape.cable())
@@ -192,6 +221,19 @@ fn Shape.mistake(self, message: Str) -> Mistake {
 fn Line.mistake(self, message: Str) -> Mistake { Mistake { line: @number, message } }
 
 fn Line.keyword(self) -> Str { @text.split_in(blank)[0] }
+
+fn Line.kind(self) -> LineKind {
+  keyword = @keyword()
+  if not keyword[0].is_letter() { return :point }
+  if Limit.from_keyword(keyword) is some(limit) { return :limit(limit) }
+  if ShapeKind.from_name(keyword) is some(kind) { return :shape(kind) }
+
+  match keyword {
+    "own" => :own_limit
+    "repeater" => :repeater
+    else => :unknown
+  }
+}
 
 fn Line.value(self) -> Str { @text.trim_prefix(@keyword()).trim() }
 
