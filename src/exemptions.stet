@@ -8,7 +8,7 @@ import ./geometry { Meters, Place, Polyline, Segment, Spot, cross, dot }
 import ./numbers { Ratio }
 import ./positions { is_on_leg, is_steep, meets, spot_along }
 import ./repeaters
-import ./site { Cable, Limits }
+import ./site { Cable, CableLimits }
 import ./spacing { Center }
 import ./stretches { Stretch, covers }
 import ./surd { Surd }
@@ -59,12 +59,12 @@ spec fn goes_by(from: Ratio, first: Int, then: Int, to: Ratio) -> Bool {
 }
 
 // Only a crossing that passes earns an exemption.
-pub fn is_earned_by(route: Polyline, contact: Contact, cable: Cable, limits: Limits) -> Bool {
+pub fn is_earned_by(route: Polyline, contact: Contact, cable: Cable, limits: CableLimits) -> Bool {
   contact.manner.is_steep(limits.min_crossing) and repeaters.too_near(route, contact, cable) is none
 }
 
 // `met` is the route's contacts with that cable.
-pub fn earned(route: Polyline, met: [Contact], cable: Cable, limits: Limits) -> List<Stretch> {
+pub fn earned(route: Polyline, met: [Contact], cable: Cable, limits: CableLimits) -> List<Stretch> {
   // Each crossing that passes earns one exemption, and nothing else earns any.
   claim result.size == met.count(contact => is_earned_by(route, contact, cable, limits))
   claim every contact in met {
@@ -95,7 +95,7 @@ pub fn earned(route: Polyline, met: [Contact], cable: Cable, limits: Limits) -> 
 // Follows the route both ways from a crossing, until it first gets more than `exempt` away, or
 // heads more than `max_bend` away from that side's leg at the crossing. A part of the route that
 // later comes back into that circle, or to that heading, isn't exempt.
-fn around(route: Polyline, crossing: Contact, limits: Limits) -> Stretch {
+fn around(route: Polyline, crossing: Contact, limits: CableLimits) -> Stretch {
   claim every at: Ratio {
     if result.has(at) {
       stays_in_reach(route, crossing.position(), at, limits.exempt)

@@ -1,8 +1,8 @@
 // Where landings let a route come closer to a cable than the cable's usual spacing.
-import ./outlines
 import ./contacts { Contact }
 import ./geometry { Meters, Polyline }
 import ./numbers { Ratio, integer }
+import ./outlines
 import ./positions { is_near }
 import ./site { Landing }
 import ./spacing

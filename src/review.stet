@@ -1,7 +1,6 @@
 // Reviews one route against a site.
 part rules, proofs/review
 
-import ./outlines
 import ./angles { Angle }
 import ./chainage { Location, Ruler }
 import ./contacts { Contact }
@@ -10,9 +9,10 @@ import ./geometry { Meters, Polyline }
 import ./landings { ShoreEnd }
 import ./numbers { Ratio }
 import ./ordering
+import ./outlines
 import ./positions { is_in_reach, is_near, is_steep, meets }
 import ./repeaters
-import ./site { Anchorage, Cable, Limits, Site }
+import ./site { Anchorage, Cable, CableLimits, Limits, Site }
 import ./spacing
 import ./stretches { Stretch }
 import ./surd { Surd }
@@ -41,6 +41,25 @@ pub data Review { length: Int, findings: List<Finding> }
 // A finding before it's located.
 data Entry { kind: Kind, stretch: Stretch }
 
+// A route at its site. The shore ends are found once, for all of the cables.
+data Proposal { route: read Polyline, site: read Site, shore_ends: List<ShoreEnd> }
+
+fn Proposal.new(route: Polyline, site: Site) -> Proposal {
+  Proposal { route, site, shore_ends: landings.shore_ends(route, site.landings) }
+}
+
+// Each cable is checked alone, so that its limits and exemptions can't reach any other shape.
+data CableCheck {
+  route: read Polyline,
+  cable: read Cable,
+  limits: CableLimits,
+  shore_ends: [ShoreEnd],
+}
+
+fn Proposal.against(self, cable: Cable) -> CableCheck {
+  CableCheck { route: @route, cable, limits: @site.limits_for(cable), shore_ends: @shore_ends }
+}
+
 spec fn Review.entries(self) -> [Entry] {
   @findings.map(finding => Entry { kind: finding.kind, stretch: finding.stretch })
 }
@@ -53,16 +72,12 @@ pub fn Review.passes(self) -> Bool {
 
 pub fn review(route: Polyline, site: Site) -> Review {
   spec entries = result.entries()
-  spec ends = landings.shore_ends(route, site.landings)
+  spec proposal = Proposal(route, site)
   claim reports_bends_once(entries, route, site.limits)
   claim reports_meetings_once(entries, route, site.cables)
-  claim every cable in site.cables {
-    reports_spacing(entries, route, cable, site.limits.replaced_by(cable.own), ends)
-  }
+  claim every cable in site.cables { reports_spacing(entries, proposal.against(cable)) }
 
-  claim every area in site.anchorages {
-    reports_outline(entries, route, area, site.limits.replaced_by(area.own))
-  }
+  claim every area in site.anchorages { reports_outline(entries, proposal, area) }
 
   claim every area in site.anchorages {
     if outlines.stretches_inside(route, area.outline) returns inside {
@@ -71,13 +86,13 @@ pub fn review(route: Polyline, site: Site) -> Review {
   }
 
   claim if have_distinct_names(site.cables) { is_never_both(entries) }
-  claim every entry in entries { entry.has_cause(route, site, ends) }
+  claim every entry in entries { entry.has_cause(proposal) }
 
   // A crossing that's too near a repeater of its cable is never ok.
   claim every cable in site.cables {
     if have_distinct_names(site.cables) { ok_crossings_are_clear(entries, route, cable) }
   } by {
-    causes_keep_crossings_clear(entries, route, site, ends, cable)
+    causes_keep_crossings_clear(entries, proposal, cable)
   }
 
   // The findings are in route order.
@@ -94,9 +109,7 @@ pub fn review(route: Polyline, site: Site) -> Review {
   // landing of theirs allows it.
   claim if result.passes() {
     every cable in site.cables {
-      every at: Ratio {
-        not breaks_spacing(route, at, cable, site.limits.replaced_by(cable.own), ends)
-      }
+      every at: Ratio { not breaks_spacing(proposal.against(cable), at) }
     }
   }
 
@@ -109,7 +122,7 @@ pub fn review(route: Polyline, site: Site) -> Review {
     passing_leaves_repeaters_free(entries, route, site.cables, cable)
   }
 
-  found = check_all(route, site, landings.shore_ends(route, site.landings))
+  found = check_all(Proposal(route, site))
   spec unsorted = found
   sorted = ordering.sorted_by(found, entry => entry.stretch.start)
   proof sorting_keeps_counts(sorted, unsorted)
@@ -130,16 +143,14 @@ fn locate(route: Polyline, found: [Entry]) -> Review {
   Review { length: ruler.route_length(), findings }
 }
 
-fn check_all(route: Polyline, site: Site, ends: [ShoreEnd]) -> List<Entry> {
+fn check_all(proposal: Proposal) -> List<Entry> {
+  spec route = proposal.route
+  spec site = proposal.site
   claim reports_bends_once(result, route, site.limits)
   claim reports_meetings_once(result, route, site.cables)
-  claim every cable in site.cables {
-    reports_spacing(result, route, cable, site.limits.replaced_by(cable.own), ends)
-  }
+  claim every cable in site.cables { reports_spacing(result, proposal.against(cable)) }
 
-  claim every area in site.anchorages {
-    reports_outline(result, route, area, site.limits.replaced_by(area.own))
-  }
+  claim every area in site.anchorages { reports_outline(result, proposal, area) }
 
   claim every area in site.anchorages {
     if outlines.stretches_inside(route, area.outline) returns inside {
@@ -148,11 +159,11 @@ fn check_all(route: Polyline, site: Site, ends: [ShoreEnd]) -> List<Entry> {
   }
 
   claim if have_distinct_names(site.cables) { is_never_both(result) }
-  claim every entry in result { entry.has_cause(route, site, ends) }
+  claim every entry in result { entry.has_cause(proposal) }
 
-  bends = sharp_bends(route, site.limits)
-  of_cables = check_cables(route, site.cables, site.limits, ends)
-  of_anchorages = check_anchorages(route, site.anchorages, site.limits)
+  bends = sharp_bends(proposal.route, proposal.site.limits)
+  of_cables = check_cables(proposal)
+  of_anchorages = check_anchorages(proposal)
   proof {
     others_add_no_meetings(bends, of_cables)
     others_add_no_meetings(bends + of_cables, of_anchorages)
@@ -185,57 +196,41 @@ fn sharp_bends(route: Polyline, limits: Limits) -> List<Entry> {
   found
 }
 
-fn check_cables(route: Polyline, cables: [Cable], limits: Limits, ends: [ShoreEnd]) -> List<Entry> {
+fn check_cables(proposal: Proposal) -> List<Entry> {
+  spec route = proposal.route
+  spec cables = proposal.site.cables
   claim reports_meetings_once(result, route, cables)
   claim if have_distinct_names(cables) { is_never_both(result) }
-  claim every cable in cables {
-    reports_spacing(result, route, cable, limits.replaced_by(cable.own), ends)
-  }
+  claim every cable in cables { reports_spacing(result, proposal.against(cable)) }
 
   claim every entry in result {
-    any cable in cables {
-      entry.is_caused_by(cable, route, limits.replaced_by(cable.own), ends)
-    }
+    any cable in cables { entry.is_caused_by(proposal.against(cable)) }
   }
 
   var found = List<Entry>()
-  for done, next in cables {
+  for done, next in proposal.site.cables {
     invariant reports_meetings_once(found, route, cables[..done])
     invariant if have_distinct_names(cables) { is_never_both(found) }
-    invariant every cable in cables[..done] {
-      reports_spacing(found, route, cable, limits.replaced_by(cable.own), ends)
-    }
+    invariant every cable in cables[..done] { reports_spacing(found, proposal.against(cable)) }
 
     invariant every entry in found {
-      any cable in cables[..done] {
-        entry.is_caused_by(cable, route, limits.replaced_by(cable.own), ends)
-      }
+      any cable in cables[..done] { entry.is_caused_by(proposal.against(cable)) }
     }
 
-    found.append(check_cable(route, next, limits.replaced_by(next.own), ends))
+    found.append(check_cable(proposal.against(next)))
   }
 
   found
 }
 
-// Each cable is checked alone, so that its limits and exemptions can't reach any other shape.
-fn check_cable(route: Polyline, cable: Cable, limits: Limits, ends: [ShoreEnd]) -> List<Entry> {
-  claim reports_meetings_once(result, route, [cable])
-  claim reports_spacing(result, route, cable, limits, ends), is_never_both(result)
-  claim every entry in result { entry.is_caused_by(cable, route, limits, ends) }
+fn check_cable(check: CableCheck) -> List<Entry> {
+  claim reports_meetings_once(result, check.route, [check.cable])
+  claim reports_spacing(result, check), is_never_both(result)
+  claim every entry in result { entry.is_caused_by(check) }
 
+  CableCheck { route, cable, .. } = check
   met = contacts.find(route, cable.legs)
-  meetings = met.map(contact => Entry {
-    kind: judge(
-      route,
-      contact,
-      cable,
-      limits,
-      landings.is_shared_at(contact, route, cable.legs, ends),
-    ),
-    stretch: contact.stretch,
-  })
-
+  meetings = met.map(contact => Entry { kind: judge(check, contact), stretch: contact.stretch })
   prove every name: Text {
     every at: Ratio {
       meeting_count(meetings, name, at)
@@ -250,62 +245,59 @@ fn check_cable(route: Polyline, cable: Cable, limits: Limits, ends: [ShoreEnd]) 
     prove met.count(other => other.stretch.has(contact.position())) > 0
   }
 
-  exempt = exemptions.earned(route, met, cable, limits)
-  too_close = check_spacing(route, cable, limits, exempt, ends)
+  exempt = exemptions.earned(route, met, cable, check.limits)
+  too_close = check_spacing(check, exempt)
   proof others_add_no_meetings(meetings, too_close)
   meetings + too_close
 }
 
-fn check_spacing(
-  route: Polyline,
-  cable: Cable,
-  limits: Limits,
-  exempt: [Stretch],
-  ends: [ShoreEnd],
-) -> List<Entry> {
+fn check_spacing(check: CableCheck, exempt: [Stretch]) -> List<Entry> {
   claim every at: Ratio {
-    if is_near(route, at, cable.legs, limits.cable_spacing) and not stretches.covers(exempt, at) {
-      any entry in result { entry.lists_as_close(at, cable, route, ends) }
+    if check.is_close(at) and not stretches.covers(exempt, at) {
+      any entry in result { entry.lists_as_close(at, check) }
     }
   }
 
   claim every entry in result {
     entry.kind is :near_cable(name, _) | :shore_end(name, _)
-      and name == cable.name
-      and entry.is_caused_by(cable, route, limits, ends)
+      and name == check.cable.name
+      and entry.is_caused_by(check)
   }
 
   claim is_never_both(result)
 
-  close = spacing.close_stretches(route, cable.legs, limits.cable_spacing)
+  CableCheck { route, cable, limits, shore_ends } = check
+  close = spacing.close_stretches(route, cable.legs, limits.spacing)
   unexcused = stretches.without(close, stretches.merged(exempt))
-  eased = landings.eased(route, ends, cable.legs, limits.cable_spacing)
+  eased = landings.eased(route, shore_ends, cable.legs, limits.spacing)
   failing = stretches.without(unexcused, eased)
-  too_close = failing.map(stretch => {
-    clearance = spacing.clearance(route, stretch, cable.legs, limits.cable_spacing)
-    Entry { kind: :near_cable(cable.name, clearance), stretch }
-  })
-
-  too_close + stretches.without(unexcused, stretches.merged(failing)).map(stretch => {
-    clearance = spacing.clearance(route, stretch, cable.legs, limits.cable_spacing)
-    Entry { kind: :shore_end(cable.name, clearance), stretch }
-  })
+  allowed = stretches.without(unexcused, stretches.merged(failing))
+  failing.map(stretch => close_entry(check, stretch, is_allowed: false))
+    + allowed.map(stretch => close_entry(check, stretch, is_allowed: true))
 }
 
-fn judge(
-  route: Polyline,
-  contact: Contact,
-  cable: Cable,
-  limits: Limits,
-  is_at_landing: Bool,
-) -> Kind {
-  spec is_shared = contact.manner is :touch and is_at_landing
+fn close_entry(check: CableCheck, stretch: Stretch, is_allowed: Bool) -> Entry {
+  claim result.stretch == stretch
+  claim result.kind is :near_cable(cable, _) | :shore_end(cable, _) and cable == check.cable.name
+  claim (result.kind is :shore_end(_, _)) == is_allowed
+
+  name = check.cable.name
+  clearance = spacing.clearance(check.route, stretch, check.cable.legs, check.limits.spacing)
+  kind: Kind = if is_allowed { :shore_end(name, clearance) } else { :near_cable(name, clearance) }
+  Entry { kind, stretch }
+}
+
+fn judge(check: CableCheck, contact: Contact) -> Kind {
+  spec is_shared = contact.manner is :touch
+    and landings.is_shared_at(contact, check.route, check.cable.legs, check.shore_ends)
 
   // Apart from a shared landing, the report accepts just the contacts that earn an exemption.
-  claim result.passes() == (exemptions.is_earned_by(route, contact, cable, limits) or is_shared)
-  claim result.is_meeting_with(cable.name)
+  claim result.passes()
+    == (exemptions.is_earned_by(check.route, contact, check.cable, check.limits) or is_shared)
+  claim result.is_meeting_with(check.cable.name)
   claim (result is :shared_landing(_)) == is_shared
 
+  CableCheck { route, cable, limits, shore_ends } = check
   match contact.manner {
     :crossing(angle) if contact.manner.is_steep(limits.min_crossing) => {
       match repeaters.too_near(route, contact, cable) {
@@ -314,16 +306,18 @@ fn judge(
       }
     }
     :crossing(angle) => :shallow_crossing(cable.name, angle)
-    :touch if is_at_landing => :shared_landing(cable.name)
+    :touch if landings.is_shared_at(contact, route, cable.legs, shore_ends) => {
+      :shared_landing(cable.name)
+    }
     :touch => :touch(cable.name)
     :overlap => :overlap(cable.name)
   }
 }
 
-fn check_anchorages(route: Polyline, areas: [Anchorage], limits: Limits) -> List<Entry> {
-  claim every area in areas {
-    reports_outline(result, route, area, limits.replaced_by(area.own))
-  }
+fn check_anchorages(proposal: Proposal) -> List<Entry> {
+  spec route = proposal.route
+  spec areas = proposal.site.anchorages
+  claim every area in areas { reports_outline(result, proposal, area) }
 
   claim every area in areas {
     if outlines.stretches_inside(route, area.outline) returns inside {
@@ -336,33 +330,33 @@ fn check_anchorages(route: Polyline, areas: [Anchorage], limits: Limits) -> List
   }
 
   var found = List<Entry>()
-  for next in areas {
-    found.append(check_anchorage(route, next, limits.replaced_by(next.own)))
-  }
+  for next in proposal.site.anchorages { found.append(check_anchorage(proposal, next)) }
 
   found
 }
 
 // The middle of an anchorage is too close to it, however far away the outline is.
-fn check_anchorage(route: Polyline, anchorage: Anchorage, limits: Limits) -> List<Entry> {
-  claim reports_outline(result, route, anchorage, limits)
-  claim if outlines.stretches_inside(route, anchorage.outline) returns found {
+fn check_anchorage(proposal: Proposal, anchorage: Anchorage) -> List<Entry> {
+  claim reports_outline(result, proposal, anchorage)
+  claim if outlines.stretches_inside(proposal.route, anchorage.outline) returns found {
     reports_inside(result, anchorage, found)
   }
 
   claim every entry in result { entry.kind.names(anchorage) }
 
+  route = proposal.route
+  limit = proposal.site.spacing_from(anchorage)
   inside = outlines.stretches_inside(route, anchorage.outline)
   entered = inside.map(stretch => Entry { kind: :in_anchorage(anchorage.name), stretch })
   proof positions.nothing_is_nearer_than_zero(route, anchorage.outline)
-  if limits.anchorage_spacing == 0 { return entered }
+  if limit == 0 { return entered }
 
-  close = spacing.close_stretches(route, anchorage.outline, limits.anchorage_spacing)
+  close = spacing.close_stretches(route, anchorage.outline, limit)
   entered + stretches.merged(close + inside).map(stretch => {
     clearance: Meters = if inside.any(part => part.overlap(stretch) is not none) {
       0
     } else {
-      spacing.clearance(route, stretch, anchorage.outline, limits.anchorage_spacing)
+      spacing.clearance(route, stretch, anchorage.outline, limit)
     }
 
     Entry { kind: :near_anchorage(anchorage.name, clearance), stretch }

@@ -9,8 +9,8 @@ import ./model { Beach, Circle, Spot, Step, tiny }
 import ./site { OwnLimits }
 import ./worlds { Worlds, for_worlds }
 
-// The limits that the models are given for a shape. This is apart from the program's `replaced_by`.
-fn limits_for(own: OwnLimits, site: Site) -> Limits {
+// The limits that the models are given for a shape. They're worked out apart from the program's.
+fn model_limits(own: OwnLimits, site: Site) -> Limits {
   var limits = site.limits
   if own.cable_spacing is some(meters) { limits.cable_spacing = meters }
   if own.anchorage_spacing is some(meters) { limits.anchorage_spacing = meters }
@@ -65,7 +65,7 @@ test "bends and contacts are the model's, each once" {
     var expected = model.sharp_corners(spots(route), radians(site.limits.max_bend))
       .map(position => "bend {span(position, position)}")
     for cable in site.cables {
-      limit = radians(limits_for(cable.own, site).min_crossing)
+      limit = radians(model_limits(cable.own, site).min_crossing)
       for met in model.meetings(steps, spots(cable.legs), circles_of(cable), limit) {
         place = span(steps[met.first].position, steps[met.last].position)
         is_shared = model.shares_landing(steps, met, spots(cable.legs), beaches_of(site))
@@ -130,7 +130,7 @@ test "a step fails just if it's too close to a cable, and not exempt or eased fo
     steps = model.walk(spots(route))
     findings = review(route, site).findings
     for cable in site.cables {
-      limits = limits_for(cable.own, site)
+      limits = model_limits(cable.own, site)
       line = spots(cable.legs)
       distances = steps.map(step => model.distance_to_line(step.spot, line))
       met = model.meetings(steps, line, circles_of(cable), radians(limits.min_crossing))
@@ -153,7 +153,7 @@ test "a step is reported just if it's in an anchorage or too close to it, whatev
     findings = review(route, site).findings
     outline = spots(site.anchorages[0].outline)
     distances = steps.map(step => model.distance_to_area(step.spot, outline))
-    limits = limits_for(site.anchorages[0].own, site)
+    limits = model_limits(site.anchorages[0].own, site)
     depths = distances.map(distance => F64(limits.anchorage_spacing) - distance)
     near = findings.filter(found => found.kind is :near_anchorage(_, _))
     expect_reported(near, steps, depths)
@@ -266,15 +266,15 @@ test "no finding changes if the cables are entered from their other ends" {
   })
 }
 
-fn exempt_stretches(route: Polyline, cable: Cable, limits: Limits) -> List<Stretch> {
+fn exempt_stretches(route: Polyline, cable: Cable, limits: CableLimits) -> List<Stretch> {
   exemptions.earned(route, contacts.find(route, cable.legs), cable, limits)
 }
 
 test "the same parts are exempt whichever end the route is entered from" {
   for_worlds(each(Worlds.all), (route, site) => {
     for cable in site.cables {
-      forward = exempt_stretches(route, cable, site.limits)
-      backward = exempt_stretches(in_reverse(route), cable, site.limits).reversed()
+      forward = exempt_stretches(route, cable, site.limits_for(cable))
+      backward = exempt_stretches(in_reverse(route), cable, site.limits_for(cable)).reversed()
       expect forward.size == backward.size
       for i, stretch in forward {
         expect stretch.start.compare(backward[i].end.times(-1).plus(route.size)) == 0
@@ -288,10 +288,11 @@ test "no side of an exemption is longer than exempt / cos(max-bend)" {
   for_worlds(each(Worlds.all), (route, site) => {
     for cable in site.cables {
       for crossing in contacts.find(route, cable.legs) {
-        [exempt] = exemptions.earned(route, [crossing], cable, site.limits) else continue
+        [exempt] = exemptions.earned(route, [crossing], cable, site.limits_for(cable)) else continue
         for end in [exempt.start, exempt.end] {
           length = (meters_to(route, end) - meters_to(route, crossing.stretch.start)).abs()
-          expect length * radians(site.limits.max_bend).cos() < F64(site.limits.exempt) + 0.001
+          expect length * radians(site.limits.max_bend).cos()
+            < F64(model_limits(cable.own, site).exempt) + 0.001
         }
       }
     }
@@ -357,7 +358,7 @@ test "bends and contacts are the exact model's, each once" {
     }
 
     for cable in site.cables {
-      limit = limits_for(cable.own, site).min_crossing
+      limit = model_limits(cable.own, site).min_crossing
       for met in exact_model.meetings(route, cable.legs, cable.repeaters, limit) {
         is_shared = exact_model.shares_landing(route, met, cable.legs, site.landings)
         verdict = if is_shared { "shared" } else { met.verdict }
@@ -400,7 +401,7 @@ test "a close stretch ends just where a spacing, an exemption or a shore end doe
       edges = site.landings.flat_map(landing => landing.outline)
       steps = telling_steps(route, edges + cable.legs, near + on_shore)
       eased = exact_model.depths_eased(route, steps, cable.legs, site.landings)
-      limits = limits_for(cable.own, site)
+      limits = model_limits(cable.own, site)
       met = exact_model.meetings(route, cable.legs, cable.repeaters, limits.min_crossing)
       depths = steps.map(
         at => min(
@@ -436,8 +437,9 @@ test "in large worlds, just what's in an anchorage or too close to it is reporte
     inside = findings.filter(found => found.kind is :in_anchorage(_))
     [Anchorage { outline, own, .. }] = site.anchorages else return
     steps = telling_steps(route, outline, near + inside)
-    depths =
-      steps.map(at => depth_near_area(route, at, outline, limits_for(own, site).anchorage_spacing))
+    depths = steps.map(
+      at => depth_near_area(route, at, outline, model_limits(own, site).anchorage_spacing)
+    )
     expect_reported_exactly(near, steps, depths)
     for finding in near {
       expect_exact_clearance(

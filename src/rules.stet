@@ -33,13 +33,8 @@ pub spec fn Kind.is_meeting_with(self, name: Text) -> Bool {
 
 // Only a steep meeting with this very cable, clear of its repeaters, can excuse a position that's
 // too close to it.
-spec fn may_excuse(
-  route: Polyline,
-  crossing: Ratio,
-  at: Ratio,
-  cable: Cable,
-  limits: Limits,
-) -> Bool {
+spec fn may_excuse(check: CableCheck, crossing: Ratio, at: Ratio) -> Bool {
+  CableCheck { route, cable, limits, .. } = check
   meets(route, crossing, cable.legs)
     and is_steep(route, crossing, cable.legs, limits.min_crossing)
     and repeaters.is_clear(route, crossing, cable)
@@ -47,63 +42,45 @@ spec fn may_excuse(
     and exemptions.keeps_heading(route, crossing, at, limits.max_bend)
 }
 
-spec fn breaks_spacing(
-  route: Polyline,
-  at: Ratio,
-  cable: Cable,
-  limits: Limits,
-  ends: [ShoreEnd],
-) -> Bool {
-  opaque
-
-  is_near(route, at, cable.legs, limits.cable_spacing)
-    and not landings.eases(route, at, cable.legs, ends)
-    and not any crossing: Ratio { may_excuse(route, crossing, at, cable, limits) }
+spec fn CableCheck.is_close(self, at: Ratio) -> Bool {
+  is_near(@route, at, @cable.legs, @limits.spacing)
 }
 
-spec fn reports_spacing(
-  entries: [Entry],
-  route: Polyline,
-  cable: Cable,
-  limits: Limits,
-  ends: [ShoreEnd],
-) -> Bool {
+spec fn CableCheck.is_eased(self, at: Ratio) -> Bool {
+  landings.eases(@route, at, @cable.legs, @shore_ends)
+}
+
+spec fn breaks_spacing(check: CableCheck, at: Ratio) -> Bool {
+  opaque
+
+  check.is_close(at)
+    and not check.is_eased(at)
+    and not any crossing: Ratio { may_excuse(check, crossing, at) }
+}
+
+spec fn reports_spacing(entries: [Entry], check: CableCheck) -> Bool {
   every at: Ratio {
-    if is_near(route, at, cable.legs, limits.cable_spacing) {
-      any entry in entries { entry.answers_for(at, cable, route, limits, ends) }
+    if check.is_close(at) {
+      any entry in entries { entry.answers_for(at, check) }
     }
   }
 }
 
 // It lists a position as close, or it's the crossing that excuses it. A touch can be steep
 // too, but excuses nothing.
-spec fn Entry.answers_for(
-  self,
-  at: Ratio,
-  cable: Cable,
-  route: Polyline,
-  limits: Limits,
-  ends: [ShoreEnd],
-) -> Bool {
+spec fn Entry.answers_for(self, at: Ratio, check: CableCheck) -> Bool {
   match @kind {
-    :steep_crossing(name, _) => name == cable.name and any crossing: Ratio {
-      @stretch.has(crossing) and may_excuse(route, crossing, at, cable, limits)
-    }
-    else => @lists_as_close(at, cable, route, ends)
+    :steep_crossing(name, _) => name == check.cable.name
+      and any crossing: Ratio { @stretch.has(crossing) and may_excuse(check, crossing, at) }
+    else => @lists_as_close(at, check)
   }
 }
 
 // Listing a position as a shore end only counts if a landing allows it.
-spec fn Entry.lists_as_close(
-  self,
-  at: Ratio,
-  cable: Cable,
-  route: Polyline,
-  ends: [ShoreEnd],
-) -> Bool {
+spec fn Entry.lists_as_close(self, at: Ratio, check: CableCheck) -> Bool {
   @stretch.has(at) and match @kind {
-    :near_cable(name, _) => name == cable.name
-    :shore_end(name, _) => name == cable.name and landings.eases(route, at, cable.legs, ends)
+    :near_cable(name, _) => name == check.cable.name
+    :shore_end(name, _) => name == check.cable.name and check.is_eased(at)
     else => false
   }
 }
@@ -152,19 +129,15 @@ spec fn leaves_repeaters_free(entries: [Entry], route: Polyline, cable: Cable) -
 }
 
 // This covers the outline and what's near it. It doesn't say what's inside.
-spec fn reports_outline(
-  entries: [Entry],
-  route: Polyline,
-  anchorage: Anchorage,
-  limits: Limits,
-) -> Bool {
+spec fn reports_outline(entries: [Entry], proposal: Proposal, anchorage: Anchorage) -> Bool {
+  Proposal { route, site, .. } = proposal
   every at: Ratio {
     (if meets(route, at, anchorage.outline) {
       any entry in entries {
         entry.kind is :in_anchorage(name) and name == anchorage.name and entry.stretch.has(at)
       }
     })
-      and if is_near(route, at, anchorage.outline, limits.anchorage_spacing) {
+      and if is_near(route, at, anchorage.outline, site.spacing_from(anchorage)) {
         any entry in entries {
           entry.kind is :near_anchorage(name, _)
             and name == anchorage.name
@@ -203,11 +176,10 @@ spec fn Entry.is_bend_at(self, corner: Int) -> Bool {
 }
 
 // Nothing is reported without a cause. Of an anchorage's findings, this only checks the name.
-spec fn Entry.has_cause(self, route: Polyline, site: Site, ends: [ShoreEnd]) -> Bool {
+spec fn Entry.has_cause(self, proposal: Proposal) -> Bool {
+  Proposal { route, site, .. } = proposal
   @is_sharp_bend(route, site.limits)
-    or (any cable in site.cables {
-      @is_caused_by(cable, route, site.limits.replaced_by(cable.own), ends)
-    })
+    or (any cable in site.cables { @is_caused_by(proposal.against(cable)) })
     or any anchorage in site.anchorages { @kind.names(anchorage) }
 }
 
@@ -215,27 +187,24 @@ spec fn Entry.is_sharp_bend(self, route: Polyline, limits: Limits) -> Bool {
   any corner in 1..route.size { @is_bend_at(corner) and not is_gentle(route, corner, limits) }
 }
 
-spec fn Entry.is_caused_by(
-  self,
-  cable: Cable,
-  route: Polyline,
-  limits: Limits,
-  ends: [ShoreEnd],
-) -> Bool {
+spec fn Entry.is_caused_by(self, check: CableCheck) -> Bool {
   opaque
 
   claim if result { @kind is not :sharp_bend(_) }
-  claim if result and @kind is :near_cable(name, _) | :shore_end(name, _) { name == cable.name }
+  claim if result and @kind is :near_cable(name, _) | :shore_end(name, _) {
+    name == check.cable.name
+  }
 
+  CableCheck { route, cable, limits, shore_ends } = check
   if @kind is :near_cable(name, _) | :shore_end(name, _) {
     return name == cable.name and every at: Ratio {
-      if @stretch.has(at) { is_in_reach(route, at, cable.legs, limits.cable_spacing) }
+      if @stretch.has(at) { is_in_reach(route, at, cable.legs, limits.spacing) }
     }
   }
 
   if @kind is :shared_landing(name) {
     return name == cable.name and any at: Ratio {
-      @stretch.has(at) and landings.is_shared(route, at, cable.legs, ends)
+      @stretch.has(at) and landings.is_shared(route, at, cable.legs, shore_ends)
     }
   }
 

@@ -15,6 +15,7 @@ pub fn Limit.from_keyword(word: Str) -> Limit? {
   Limit.all.first_where(limit => limit.keyword == word)
 }
 
+// These are always the site's. For a shape's, see `Site.limits_for` and `Site.spacing_from`.
 pub data Limits {
   cable_spacing: Meters,
   anchorage_spacing: Meters,
@@ -29,23 +30,6 @@ pub data OwnLimits {
   anchorage_spacing: Meters? = none,
   exempt: Meters? = none,
   min_crossing: Slope? = none,
-}
-
-pub fn Limits.replaced_by(self, own: OwnLimits) -> Limits {
-  // An own limit counts whether it's stricter or looser, and leaves the other limits alone.
-  claim result.cable_spacing == (own.cable_spacing else @cable_spacing)
-  claim result.anchorage_spacing == (own.anchorage_spacing else @anchorage_spacing)
-  claim result.exempt == (own.exempt else @exempt)
-  claim result.min_crossing == (own.min_crossing else @min_crossing)
-  claim result.max_bend == @max_bend
-
-  Limits {
-    ..self,
-    cable_spacing: own.cable_spacing else @cable_spacing,
-    anchorage_spacing: own.anchorage_spacing else @anchorage_spacing,
-    exempt: own.exempt else @exempt,
-    min_crossing: own.min_crossing else @min_crossing,
-  }
 }
 
 // Crossings of its cable have to be at least `spacing` from `point`, which needn't be on the cable.
@@ -84,6 +68,35 @@ pub data Site {
   cables: List<Cable>,
   anchorages: List<Anchorage>,
   landings: List<Landing> = [],
+}
+
+// The limits that one cable is judged by. Only `Site.limits_for` makes them.
+pub type CableLimits {
+  pub readonly spacing: Meters,
+  pub readonly exempt: Meters,
+  pub readonly max_bend: Slope,
+  pub readonly min_crossing: Slope,
+}
+
+pub fn Site.limits_for(self, cable: Cable) -> CableLimits {
+  // An own limit counts whether it's stricter or looser, and leaves the other limits alone.
+  claim result.spacing == (cable.own.cable_spacing else @limits.cable_spacing)
+  claim result.exempt == (cable.own.exempt else @limits.exempt)
+  claim result.max_bend == @limits.max_bend
+  claim result.min_crossing == (cable.own.min_crossing else @limits.min_crossing)
+
+  CableLimits {
+    spacing: cable.own.cable_spacing else @limits.cable_spacing,
+    exempt: cable.own.exempt else @limits.exempt,
+    max_bend: @limits.max_bend,
+    min_crossing: cable.own.min_crossing else @limits.min_crossing,
+  }
+}
+
+pub fn Site.spacing_from(self, anchorage: Anchorage) -> Meters {
+  claim result == (anchorage.own.anchorage_spacing else @limits.anchorage_spacing)
+
+  anchorage.own.anchorage_spacing else @limits.anchorage_spacing
 }
 
 // A route that's further than this from all of a site, along either axis, was entered wrongly.

@@ -63,15 +63,12 @@ proof fn passing_has_no_bends(entries: [Entry]) {
   }
 }
 
-proof fn causes_keep_crossings_clear(
-  entries: [Entry],
-  route: Polyline,
-  site: Site,
-  ends: [ShoreEnd],
-  cable: Cable,
-) {
-  require site.cables.has(cable), every entry in entries { entry.has_cause(route, site, ends) }
-  claim if have_distinct_names(site.cables) { ok_crossings_are_clear(entries, route, cable) }
+proof fn causes_keep_crossings_clear(entries: [Entry], proposal: Proposal, cable: Cable) {
+  spec cables = proposal.site.cables
+
+  require cables.has(cable), every entry in entries { entry.has_cause(proposal) }
+
+  claim if have_distinct_names(cables) { ok_crossings_are_clear(entries, proposal.route, cable) }
 }
 
 proof fn passing_leaves_repeaters_free(
