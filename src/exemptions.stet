@@ -1,4 +1,4 @@
-// The stretches of a route that needn't keep their distance from one cable.
+// How far the exemption around a crossing reaches. review.stet decides which crossings earn one.
 part proofs/exemptions
 
 import big { Integer }
@@ -6,11 +6,10 @@ import ./angles { Slope }
 import ./contacts { Contact }
 import ./geometry { Meters, Place, Polyline, Segment, Spot, cross, dot }
 import ./numbers { Ratio }
-import ./positions { is_on_leg, is_steep, meets, spot_along }
-import ./repeaters
-import ./site { Cable, CableLimits }
+import ./positions { is_on_leg, spot_along }
+import ./site { CableLimits }
 import ./spacing { Center }
-import ./stretches { Stretch, covers }
+import ./stretches { Stretch }
 import ./surd { Surd }
 import ./zones { disc_depth }
 
@@ -58,44 +57,10 @@ spec fn goes_by(from: Ratio, first: Int, then: Int, to: Ratio) -> Bool {
     or (then < first and 0 < start.above <= start.below and end.above < end.below)
 }
 
-// Only a crossing that passes earns an exemption.
-pub fn is_earned_by(route: Polyline, contact: Contact, cable: Cable, limits: CableLimits) -> Bool {
-  contact.manner.is_steep(limits.min_crossing) and repeaters.too_near(route, contact, cable) is none
-}
-
-// `met` is the route's contacts with that cable.
-pub fn earned(route: Polyline, met: [Contact], cable: Cable, limits: CableLimits) -> List<Stretch> {
-  // Each crossing that passes earns one exemption, and nothing else earns any.
-  claim result.size == met.count(contact => is_earned_by(route, contact, cable, limits))
-  claim every contact in met {
-    if is_earned_by(route, contact, cable, limits) { result.has(around(route, contact, limits)) }
-  }
-
-  claim every stretch in result {
-    any contact in met {
-      is_earned_by(route, contact, cable, limits) and stretch == around(route, contact, limits)
-    }
-  }
-
-  claim every at: Ratio {
-    if covers(result, at) {
-      any contact in met {
-        is_earned_by(route, contact, cable, limits)
-          and stays_in_reach(route, contact.position(), at, limits.exempt)
-          and keeps_heading(route, contact.position(), at, limits.max_bend)
-      }
-    }
-  }
-
-  met
-    .filter(contact => is_earned_by(route, contact, cable, limits))
-    .map(crossing => around(route, crossing, limits))
-}
-
 // Follows the route both ways from a crossing, until it first gets more than `exempt` away, or
 // heads more than `max_bend` away from that side's leg at the crossing. A part of the route that
 // later comes back into that circle, or to that heading, isn't exempt.
-fn around(route: Polyline, crossing: Contact, limits: CableLimits) -> Stretch {
+pub fn around(route: Polyline, crossing: Contact, limits: CableLimits) -> Stretch {
   claim every at: Ratio {
     if result.has(at) {
       stays_in_reach(route, crossing.position(), at, limits.exempt)

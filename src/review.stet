@@ -223,6 +223,9 @@ fn check_cables(proposal: Proposal) -> List<Entry> {
   found
 }
 
+// A contact with a cable, and how it was judged.
+data Verdict { contact: read Contact, kind: Kind }
+
 fn check_cable(check: CableCheck) -> List<Entry> {
   claim reports_meetings_once(result, check.route, [check.cable])
   claim reports_spacing(result, check), is_never_both(result)
@@ -230,7 +233,8 @@ fn check_cable(check: CableCheck) -> List<Entry> {
 
   CableCheck { route, cable, .. } = check
   met = contacts.find(route, cable.legs)
-  meetings = met.map(contact => Entry { kind: judge(check, contact), stretch: contact.stretch })
+  verdicts = met.map(contact => Verdict { contact, kind: judge(check, contact) })
+  meetings = verdicts.map(verdict => Entry { kind: verdict.kind, stretch: verdict.contact.stretch })
   prove every name: Text {
     every at: Ratio {
       meeting_count(meetings, name, at)
@@ -245,10 +249,75 @@ fn check_cable(check: CableCheck) -> List<Entry> {
     prove met.count(other => other.stretch.has(contact.position())) > 0
   }
 
-  exempt = exemptions.earned(route, met, cable, check.limits)
+  exempt = exempt_stretches(check, verdicts)
   too_close = check_spacing(check, exempt)
   proof others_add_no_meetings(meetings, too_close)
   meetings + too_close
+}
+
+// This is the one place that decides whether a crossing passes.
+fn judge(check: CableCheck, contact: Contact) -> Kind {
+  spec is_shared = contact.manner is :touch
+    and landings.is_shared_at(contact, check.route, check.cable.legs, check.shore_ends)
+
+  // Apart from a shared landing, the report accepts just the contacts that earn an exemption.
+  claim result.passes() == (earns_exemption(check, contact) or is_shared)
+  claim (result is :steep_crossing(_, _)) == earns_exemption(check, contact)
+  claim result.is_meeting_with(check.cable.name)
+  claim (result is :shared_landing(_)) == is_shared
+
+  CableCheck { route, cable, limits, shore_ends } = check
+  match contact.manner {
+    :crossing(angle) if contact.manner.is_steep(limits.min_crossing) => {
+      match repeaters.too_near(route, contact, cable) {
+        some(distance) => :crossing_near_repeater(cable.name, angle, distance)
+        none => :steep_crossing(cable.name, angle)
+      }
+    }
+    :crossing(angle) => :shallow_crossing(cable.name, angle)
+    :touch if landings.is_shared_at(contact, route, cable.legs, shore_ends) => {
+      :shared_landing(cable.name)
+    }
+    :touch => :touch(cable.name)
+    :overlap => :overlap(cable.name)
+  }
+}
+
+fn exempt_stretches(check: CableCheck, verdicts: [Verdict]) -> List<Stretch> {
+  spec route = check.route
+  spec limits = check.limits
+  proved require every verdict in verdicts {
+    (verdict.kind is :steep_crossing(_, _)) == earns_exemption(check, verdict.contact)
+  }
+
+  // Each crossing that passes earns one exemption, and nothing else earns any.
+  claim result.size == verdicts.count(verdict => earns_exemption(check, verdict.contact))
+  claim every verdict in verdicts {
+    if earns_exemption(check, verdict.contact) {
+      result.has(exemptions.around(route, verdict.contact, limits))
+    }
+  }
+
+  claim every stretch in result {
+    any verdict in verdicts {
+      earns_exemption(check, verdict.contact)
+        and stretch == exemptions.around(route, verdict.contact, limits)
+    }
+  }
+
+  claim every at: Ratio {
+    if stretches.covers(result, at) {
+      any verdict in verdicts {
+        earns_exemption(check, verdict.contact)
+          and exemptions.stays_in_reach(route, verdict.contact.position(), at, limits.exempt)
+          and exemptions.keeps_heading(route, verdict.contact.position(), at, limits.max_bend)
+      }
+    }
+  }
+
+  verdicts
+    .filter(verdict => verdict.kind is :steep_crossing(_, _))
+    .map(verdict => exemptions.around(check.route, verdict.contact, check.limits))
 }
 
 fn check_spacing(check: CableCheck, exempt: [Stretch]) -> List<Entry> {
@@ -285,33 +354,6 @@ fn close_entry(check: CableCheck, stretch: Stretch, is_allowed: Bool) -> Entry {
   clearance = spacing.clearance(check.route, stretch, check.cable.legs, check.limits.spacing)
   kind: Kind = if is_allowed { :shore_end(name, clearance) } else { :near_cable(name, clearance) }
   Entry { kind, stretch }
-}
-
-fn judge(check: CableCheck, contact: Contact) -> Kind {
-  spec is_shared = contact.manner is :touch
-    and landings.is_shared_at(contact, check.route, check.cable.legs, check.shore_ends)
-
-  // Apart from a shared landing, the report accepts just the contacts that earn an exemption.
-  claim result.passes()
-    == (exemptions.is_earned_by(check.route, contact, check.cable, check.limits) or is_shared)
-  claim result.is_meeting_with(check.cable.name)
-  claim (result is :shared_landing(_)) == is_shared
-
-  CableCheck { route, cable, limits, shore_ends } = check
-  match contact.manner {
-    :crossing(angle) if contact.manner.is_steep(limits.min_crossing) => {
-      match repeaters.too_near(route, contact, cable) {
-        some(distance) => :crossing_near_repeater(cable.name, angle, distance)
-        none => :steep_crossing(cable.name, angle)
-      }
-    }
-    :crossing(angle) => :shallow_crossing(cable.name, angle)
-    :touch if landings.is_shared_at(contact, route, cable.legs, shore_ends) => {
-      :shared_landing(cable.name)
-    }
-    :touch => :touch(cable.name)
-    :overlap => :overlap(cable.name)
-  }
 }
 
 fn check_anchorages(proposal: Proposal) -> List<Entry> {

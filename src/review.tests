@@ -266,15 +266,19 @@ test "no finding changes if the cables are entered from their other ends" {
   })
 }
 
-fn exempt_stretches(route: Polyline, cable: Cable, limits: CableLimits) -> List<Stretch> {
-  exemptions.earned(route, contacts.find(route, cable.legs), cable, limits)
+fn earned_by(met: [Contact], check: CableCheck) -> List<Stretch> {
+  exempt_stretches(check, met.map(contact => Verdict { contact, kind: judge(check, contact) }))
+}
+
+fn exempt_from(cable: Cable, proposal: Proposal) -> List<Stretch> {
+  earned_by(contacts.find(proposal.route, cable.legs), proposal.against(cable))
 }
 
 test "the same parts are exempt whichever end the route is entered from" {
   for_worlds(each(Worlds.all), (route, site) => {
     for cable in site.cables {
-      forward = exempt_stretches(route, cable, site.limits_for(cable))
-      backward = exempt_stretches(in_reverse(route), cable, site.limits_for(cable)).reversed()
+      forward = exempt_from(cable, Proposal(route, site))
+      backward = exempt_from(cable, Proposal(in_reverse(route), site)).reversed()
       expect forward.size == backward.size
       for i, stretch in forward {
         expect stretch.start.compare(backward[i].end.times(-1).plus(route.size)) == 0
@@ -286,9 +290,10 @@ test "the same parts are exempt whichever end the route is entered from" {
 
 test "no side of an exemption is longer than exempt / cos(max-bend)" {
   for_worlds(each(Worlds.all), (route, site) => {
+    proposal = Proposal(route, site)
     for cable in site.cables {
       for crossing in contacts.find(route, cable.legs) {
-        [exempt] = exemptions.earned(route, [crossing], cable, site.limits_for(cable)) else continue
+        [exempt] = earned_by([crossing], proposal.against(cable)) else continue
         for end in [exempt.start, exempt.end] {
           length = (meters_to(route, end) - meters_to(route, crossing.stretch.start)).abs()
           expect length * radians(site.limits.max_bend).cos()

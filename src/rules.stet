@@ -31,6 +31,12 @@ pub spec fn Kind.is_meeting_with(self, name: Text) -> Bool {
   }
 }
 
+// Only a crossing that passes earns an exemption.
+spec fn earns_exemption(check: CableCheck, contact: Contact) -> Bool {
+  contact.manner.is_steep_crossing(check.limits.min_crossing)
+    and repeaters.is_clear(check.route, contact.position(), check.cable)
+}
+
 // Only a steep meeting with this very cable, clear of its repeaters, can excuse a position that's
 // too close to it.
 spec fn may_excuse(check: CableCheck, crossing: Ratio, at: Ratio) -> Bool {
