@@ -6,8 +6,11 @@ import ./review { Finding, Review }
 import ./site { Limit, Limits, OwnLimits, Site }
 
 pub fn render(site: Site, current: Review, previous: Review?) -> Text {
+  spec shapes = shapes_of(site)
   claim result
-    == heading(site, current)
+    == length_and_limits(site.limits, current)
+      + shapes.map(own_line).join("")
+      + shapes.map(points_line).join("")
       + "\n"
       + findings_section(current)
       + "\n"

@@ -45,6 +45,9 @@ data Entry { kind: Kind, stretch: Stretch }
 data Proposal { route: read Polyline, site: read Site, shore_ends: List<ShoreEnd> }
 
 fn Proposal.new(route: Polyline, site: Site) -> Proposal {
+  claim result.route == route, result.site == site
+  claim result.shore_ends == landings.shore_ends(route, site.landings)
+
   Proposal { route, site, shore_ends: landings.shore_ends(route, site.landings) }
 }
 
@@ -57,6 +60,10 @@ data CableCheck {
 }
 
 fn Proposal.against(self, cable: Cable) -> CableCheck {
+  // The review's claims call this too, so they wouldn't notice a mistake in it.
+  claim result.route == @route, result.cable == cable, result.shore_ends == @shore_ends
+  claim result.limits == @site.limits_for(cable)
+
   CableCheck { route: @route, cable, limits: @site.limits_for(cable), shore_ends: @shore_ends }
 }
 
@@ -76,9 +83,7 @@ pub fn review(route: Polyline, site: Site) -> Review {
   claim reports_bends_once(entries, route, site.limits)
   claim reports_meetings_once(entries, route, site.cables)
   claim every cable in site.cables { reports_spacing(entries, proposal.against(cable)) }
-
   claim every area in site.anchorages { reports_outline(entries, proposal, area) }
-
   claim every area in site.anchorages {
     if outlines.stretches_inside(route, area.outline) returns inside {
       reports_inside(entries, area, inside)
@@ -149,9 +154,7 @@ fn check_all(proposal: Proposal) -> List<Entry> {
   claim reports_bends_once(result, route, site.limits)
   claim reports_meetings_once(result, route, site.cables)
   claim every cable in site.cables { reports_spacing(result, proposal.against(cable)) }
-
   claim every area in site.anchorages { reports_outline(result, proposal, area) }
-
   claim every area in site.anchorages {
     if outlines.stretches_inside(route, area.outline) returns inside {
       reports_inside(result, area, inside)
@@ -212,7 +215,6 @@ fn check_cables(proposal: Proposal) -> List<Entry> {
     invariant reports_meetings_once(found, route, cables[..done])
     invariant if have_distinct_names(cables) { is_never_both(found) }
     invariant every cable in cables[..done] { reports_spacing(found, proposal.against(cable)) }
-
     invariant every entry in found {
       any cable in cables[..done] { entry.is_caused_by(proposal.against(cable)) }
     }
@@ -360,7 +362,6 @@ fn check_anchorages(proposal: Proposal) -> List<Entry> {
   spec route = proposal.route
   spec areas = proposal.site.anchorages
   claim every area in areas { reports_outline(result, proposal, area) }
-
   claim every area in areas {
     if outlines.stretches_inside(route, area.outline) returns inside {
       reports_inside(result, area, inside)
