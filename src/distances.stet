@@ -19,10 +19,7 @@ pub fn distance_if_near(leg: Segment, place: Place, point: Point, limit: Meters)
     }
   }
 
-  // The place needn't be at whole meters, so x and y are times its scale.
-  to_start = point.to(leg.start)
-  x = i128(to_start.x) * place.scale + i128(leg.direction().x) * place.step
-  y = i128(to_start.y) * place.scale + i128(leg.direction().y) * place.step
+  (x, y) = scaled_way(point, leg, place)
   proof scale_changes_nothing(leg, place, point, x, y)
   proof shorter_is_in_box(x, y, place.scale, limit)
 
@@ -32,6 +29,30 @@ pub fn distance_if_near(leg: Segment, place: Place, point: Point, limit: Meters)
   // The limit is whole, so rounding down never takes a distance past it.
   distance = floor_length(Integer.from_i128(x), Integer.from_i128(y), Integer.from_int(place.scale))
   if distance < limit { distance } else { none }
+}
+
+// Returns true if `place` is less than `limit` from `point`.
+pub fn is_near(leg: Segment, place: Place, point: Point, limit: Meters) -> Bool {
+  claim every along: Ratio {
+    if place.is_at(along) { result == leg_is_near_point(leg, along, point, limit) }
+  }
+
+  (x, y) = scaled_way(point, leg, place)
+  proof scale_changes_nothing(leg, place, point, x, y)
+  proof diamond_is_shorter(x, y, place.scale, limit)
+
+  // A point that's well inside the limit needs no big numbers either.
+  x.abs() + y.abs() < i128(limit) * place.scale
+    or distance_if_near(leg, place, point, limit) is not none
+}
+
+// The way from `point` to `place`. That needn't be in whole meters, so it's times the place's
+// scale.
+fn scaled_way(point: Point, leg: Segment, place: Place) -> (i128, i128) {
+  to_start = point.to(leg.start)
+  x = i128(to_start.x) * place.scale + i128(leg.direction().x) * place.step
+  y = i128(to_start.y) * place.scale + i128(leg.direction().y) * place.step
+  (x, y)
 }
 
 // The length of (x / scale, y / scale), rounded down.

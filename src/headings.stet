@@ -1,6 +1,6 @@
 // The headings of a line that count for the angle of a crossing. A short leg says little about
 // where a line runs, so one that ends near the crossing has a leg added beyond it.
-import ./distances { distance_if_near }
+import ./distances
 import ./geometry { Place, Point, Segment, Vector }
 import ./numbers { Ratio }
 import ./positions { leg_is_near_point }
@@ -110,5 +110,5 @@ fn is_far(leg: Segment, crossing: Place, point: Point) -> Bool {
     if crossing.is_at(along) { result == not is_close(leg, along, point) }
   }
 
-  distance_if_near(leg, crossing, point, added_leg_reach) is none
+  not distances.is_near(leg, crossing, point, added_leg_reach)
 }

@@ -42,6 +42,19 @@ proof fn shorter_is_in_box(x: Int, y: Int, scale: Int, meters: Int) {
   claim if is_shorter(x, y, scale, meters) { max(x.abs(), y.abs()) < meters * scale }
 }
 
+proof fn diamond_is_shorter(x: Int, y: Int, scale: Int, meters: Int) {
+  claim if x.abs() + y.abs() < meters * scale { is_shorter(x, y, scale, meters) }
+
+  sum = x.abs() + y.abs()
+  mul_nonnegative(x.abs(), y.abs())
+  prove squared(x) + squared(y) <= squared(sum)
+  squares_keep_order(sum, meters * scale)
+}
+
+proof fn squares_keep_order(a: Int, b: Int) {
+  claim if 0 <= a < b { squared(a) < squared(b) }
+}
+
 proof fn floor_keeps_order(x: Int, y: Int, scale: Int, square: Int, root: Int, meters: Int) {
   require square * squared(scale) <= squared(x) + squared(y) < (square + 1) * squared(scale)
   require root >= 0, squared(root) <= square < squared(root + 1)
