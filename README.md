@@ -1,11 +1,17 @@
 # cable-review
 
-Checks a proposed undersea cable route against existing cables and anchorages. It lists crossings,
-sharp bends and stretches that run too close, in route order, and compares them with the previous
-proposal's.
+This command helps engineers to review a proposed route for an undersea cable. It checks the route against
+the cables and anchorages that are already there, by the engineers' own limits for spacing, bends and
+crossing angles. It lists what it finds in route order, says whether the route passes, and shows what has
+changed since the previous proposal.
 
-Build it with `stet build`, which writes `tmp/main`. Then:
+Read the [warnings](#warnings) before you rely on a route that passes.
 
+## Reviewing a route
+
+Build the program, and give it a site file and a route file. `--previous` is optional.
+
+    stet build
     tmp/main example/site.txt example/second.txt --previous example/first.txt
 
 ```text
@@ -35,19 +41,10 @@ Since the previous proposal (32.019 km, 3 failing findings):
 The route FAILS, with 2 failing findings.
 ```
 
-`--previous` is optional. The exit code is 0 if the route passes, 1 if it fails, and 2 if it couldn't
-be reviewed.
+The exit code is 0 if the route passes, 1 if it fails, as this one does, and 2 if it couldn't be reviewed.
 
 The `Read:` lines list the site's cables, then its anchorages, then its landings, each in the file's order.
-**Check them against your chart:** if a name's line is lost or commented out, its points and own limits go
-to the shape above. They leave out a point that repeats the one before it, and an outline's closing repeat
-of its first corner.
-
-**The comparison pairs findings by their middles,** halfway between their ends, so a long stretch may not be
-paired with the one that it overlaps. **`gone` needn't mean mended:** if two failing stretches join, one of
-them is `gone`.
-
-## The files
+They leave out a point that repeats the one before it, and an outline's closing repeat of its first corner.
 
 A **route** file has one point on each line, as `X Y` or `X,Y`, in whole meters on a flat grid such
 as UTM. A **site** file has all five limits, and any number of cables, anchorages and landings:
@@ -75,32 +72,27 @@ anchorage Outer Roads
   24000 400
 ```
 
-Points go on the lines below a name. A site is refused if a name ends in a point, which it does if its
-last two words are whole numbers, of any size, with or without a sign. Words are split at spaces, tabs
-and commas, and a comment isn't part of the name. So `SEA-ME-WE 3`, `Link 2 (1998)` and
-`Roads #2 1998` are names, but `Link 2 1998` isn't. A site is also refused if a name has the word
-`repeater`, or one of the five limits' names, in lowercase. `Repeater Spur` and `Roads exempted` are names.
+Cables, anchorages and landings are all called *shapes*, and a shape's points go on the lines below its
+name. A slope is `RISE/RUN`, from `0/1` to a right angle, `1/0`.
 
-A route, or a previous one, is refused if its every X is more than 100,000 m above every X of all the
-shapes' points, or more than that below, since X and Y may be swapped. The same goes for Y. A site with no
-shapes is still reviewed.
+## What's checked
 
-**Some mistakes aren't caught:** swapped coordinates that are still within 100 km of the site, truncated
-files, and a route that crosses itself.
+A route fails if it does any of these things:
+- It bends by more than `max-bend`. A bend is the change of heading at a corner.
+- It crosses a cable at less than `min-crossing`, or too near one of that cable's repeaters.
+- It lies on a cable, or touches one without crossing it, unless the touch is at a shared landing.
+- It comes nearer to a cable than `cable-spacing`, unless a crossing exempts it or a landing allows it.
+- It enters or touches an anchorage, or comes nearer to one than `anchorage-spacing`.
 
-A slope is `RISE/RUN`, from `0/1` to a right angle, `1/0`. A bend is the change of heading at a
-corner. An angle or a distance that's exactly at its limit passes.
+An angle or a distance that's exactly at its limit passes.
 
-**A tight turn passes if it's drawn with many small corners,** since each corner is judged alone
-against `max-bend`. With `1/2`, eight corners can make a U-turn that's 9 m wide.
+### Crossings and exemptions
 
+A *leg* is the straight part of a line between two of its points.
 A crossing's angle is the shallowest of any pair of legs there, one of the route and one of the cable.
 That includes *added legs*. Follow each line away from the crossing, each way. If its next point is less
 than 100 m from the exact crossing point, a leg is added from that point straight to the first that's at
 least 100 m from the crossing, if there is one. Added legs serve only for this angle.
-
-**An angle only has to hold for 100 m,** so a wider weave along a cable can pass. **Very short legs can
-fail a good crossing,** since whole meters give them only a rough heading, and every leg there counts.
 
 A crossing that passes exempts the route from that one cable's spacing. On each side, the exemption
 ends at whichever of these comes first:
@@ -132,8 +124,7 @@ cable Power Link
 ### Repeaters
 
 A cable may have any number of lines `repeater X Y METERS`, before, among or after its points. A repeater
-isn't one of the cable's points, and needn't lie on it. But a site is refused if a repeater is more than its
-METERS from every part of its cable.
+isn't one of the cable's points, and needn't lie on it.
 
 ```text
 cable Old Link
@@ -170,12 +161,6 @@ and being in or near one is no finding.
 What only passes because of a landing is still listed, as `ok`. So is a touch at an end of both the
 route and a cable, in a landing, though that earns no exemption. Landings change nothing about other
 touches, lying on a cable, crossings, bends or anchorages.
-
-**A shore end has no length limit,** so a landing that's drawn too large eases the spacing all the way
-until the route leaves it.
-
-**A cable lands wherever its entered points stop in a landing,** even if the real cable goes on. Enter
-one that only passes through with both its ends outside.
 
 Two cables that start at one point are closer than any spacing but 0. So for a shared beach, put a
 landing of spacing 0 inside a wider one:
@@ -215,35 +200,92 @@ Findings, in route order:
   ok    km 0.000 to 1.300: shore end beside cable Old Link, down to 0 m, for 1300 m from (0, 0) to (1200, 500)
 ```
 
+## What's refused
+
+A file that's malformed is refused, with a message that names the file, and the line if there is one. So
+are these likely mistakes:
+- **A name ends in a point.** It does if its last two words are whole numbers, of any size, with or without
+  a sign. Words are split at spaces, tabs and commas, and a comment isn't part of the name. So
+  `SEA-ME-WE 3`, `Link 2 (1998)` and `Roads #2 1998` are names, but `Link 2 1998` isn't.
+- **A name has the word `repeater`, or one of the five limits' names,** in lowercase. `Repeater Spur` and
+  `Roads exempted` are names.
+- **A repeater is more than its METERS from every part of its cable.**
+- **A route, or a previous one, is far from the site,** as it is when X and Y are swapped. That means that
+  its every X is more than 100,000 m above every X of all the shapes' points, or more than that below. The
+  same goes for Y.
+
+## Warnings
+
+### Mistakes in the files that aren't caught
+- **Check the `Read:` lines against your chart.** If a name's line is lost or commented out, its points and
+  own limits go to the shape above. A stray line that starts with `cable`, such as a mistyped
+  `cable spacing 1000`, splits a cable in two and loses the leg between the parts.
+- **A point on a name's line can become part of the name.** That happens if it's written as `(4000, -900)`
+  or `4000.0 -900.0`, has a no-break space or a typographic minus, or is followed by a `#` with no space
+  after it, as in `4000 -900 #south`.
+- **A repeater's line just above a cable's name belongs to the cable before.** If it's near enough to that
+  one, it isn't refused, and it doesn't protect the cable that you meant.
+- **A file that's cut short is reviewed as if it were whole,** even if it stops within a number.
+- **Swapped coordinates aren't caught if they're still within 100 km of the site.** A site with no shapes
+  is reviewed wherever the route is.
+- **A cable lands wherever its entered points stop in a landing,** even if the real cable goes on. Enter
+  one that only passes through with both its ends outside.
+
+### Routes that may be misjudged
+- **A route that crosses itself can pass,** since it isn't checked against itself.
+- **A tight turn passes if it's drawn with many small corners,** since each corner is judged alone
+  against `max-bend`. With `1/2`, eight corners can make a U-turn that's 9 m wide.
+- **An angle only has to hold for 100 m,** and each crossing earns its own exemption. So a route that
+  weaves more widely than that can follow a cable for any length, and pass.
+- **An exemption ends where the route turns, but not where the cable does.** So a cable that turns 100 m
+  or more from a crossing can run beside the route until the exemption ends.
+- **A shore end has no length limit,** so a landing that's drawn too large eases the spacing all the way
+  until the route leaves it.
+- **Very short legs can fail a good crossing,** since whole meters give them only a rough heading, and
+  every leg there counts.
+
+### Reading the comparison
+- **Findings are paired by their middles,** halfway between their ends, so a long stretch may not be paired
+  with the one that it overlaps.
+- **`gone` needn't mean mended.** If two failing stretches join, one of them is `gone`.
+- **A bend past a right angle can be `changed` though both lines read the same,** since its exact slope
+  isn't printed.
+
+## How long it takes
+
+Two routes of 10,000 points, against 50,000 points of cable, take six to ten seconds. The time grows with
+the route's points times the site's, and with the square of an outline's corners and of the findings.
+Unusual sites can take a minute or more, such as one with 1,600 crossings of a finely surveyed cable, a
+spacing of 15 km and an `exempt` of 20 m.
+
 ## What's proved, and what's only tested
 
 Every verdict comes from exact arithmetic. The printed coordinates and meters are rounded, and the
 comparison with the previous proposal goes by those.
 
-The proofs hold for every route and site, once those are read, and for every run that finishes. For all
-of the rules below, these are only tested:
-- Reading the files, which includes refusing bad names, and two cables with one name.
-- The wording of each finding, and the numbers that are printed in it.
-- That a shape's own limits or repeaters change no finding about anything else.
-- That the program never crashes.
+The proofs hold for every route and site, once those are read, and for every run that finishes. They stop
+short in four ways that apply to all of the rules below:
+- Reading the files is only tested. That includes refusing bad names, and two cables with one name.
+- The wording of each finding, and the numbers that are printed in it, are only tested.
+- It's only tested that a shape's own limits or repeaters change no finding about anything else.
+- It's only tested that the program never crashes.
 
-A "leg" is the straight part between two corners, and a "point" may be anywhere along one. A limit is
-the shape's own, if it has one. src/rules.stet states the rules of a review.
+In this table, a "point" may be anywhere along a leg, and a limit is the shape's own, if it has one.
 
-| Proved | Where the proof stops, and tests take over |
+| Proved | Only tested |
 |-|-|
-| **Refusals.** No route, or previous one, is reviewed if it's more than 100,000 m beyond all the shapes' points, in X or in Y. Nor is any site with a repeater that's more than its METERS from every part of its cable. | That all others are reviewed, and the message, with its file and line. |
-| **Bends.** Each bend past the limit is reported once, and no other is. No limit lets one corner turn past a right angle. | Only what's listed above. |
-| **Meetings.** Each point of the route that's on a cable is in exactly one crossing, touch, shared landing or overlap of that cable, even at a shared corner. No other point is in any. | Telling those four apart. |
-| **Crossing angles.** A crossing only passes if each leg of the route there is steep enough to each leg of the cable there, including the added legs on both sides of both lines. | That a crossing does count as steep if they all are, and that its printed angle is the same from either end of either line. |
-| **Repeaters.** A crossing that's too near a repeater of its cable is never `ok`, however slightly. One that's reported as too near is steep and is too near, and its distance is to the nearest such repeater, rounded down. A route that passes never meets a cable too near one of that cable's repeaters, except at a shared landing. | That other meetings read the same at a repeater. |
-| **Exemptions.** Each crossing that passes earns one, and nothing else earns any. It ends by the time that the route first gets more than `exempt` from the crossing, or first heads more than `max-bend` away from that side's leg at the crossing. | That it doesn't end sooner, that it's the same from either end of the route, the bound on its length, and that what's exempt isn't reported. |
-| **Cable spacing.** A point that's too close to a cable is reported under that cable's name, unless an `ok` crossing of the same cable exempts it, within the bounds above. No point further away than the cable's usual spacing is reported. | That running at exactly the spacing passes, that a close stretch is a single finding, and "down to N m". |
-| **Landings.** A point that has to be reported without landings still is. It's reported as `FAIL` unless it's on a shore end, in a landing where that cable lands, and keeps that landing's spacing. No length of the route is listed as both too close to a cable and a shore end beside it. A shared landing is at an end of the route that's an end of that cable and is in a landing. | Finding what's in a landing, and so which cables land and where a shore end stops. That all that a landing allows does pass, that parts which join are one finding, and that a shared landing is a single point. |
-| **Anchorages.** Every point that's on an outline, or too close to one, is reported, and no crossing exempts it. So is every stretch that was found to be inside. | Finding what's inside an anchorage, that this also counts as too close, and that nothing is reported wrongly. |
-| **Order.** Findings are in route order, by their exact starts. | The order of those that start together. |
-| **Comparison.** Each previous finding is either gone or paired with exactly one current finding. Unchanged ones are paired first. Of the rest, two are only paired if they're about the same thing and each is the other's nearest. Unless there's a tie, those always are. | The rounded coordinates and measures that decide what's unchanged and what's nearest. Nothing says which of two equally near findings is paired. |
-| **Report.** It's of the route and the previous route that were named, against the site that was named. It lists each finding once, in order, as `ok` for a steep crossing, a shared landing or a shore end, and otherwise as `FAIL`. The comparison has one rightly marked row for each current finding and each one that's gone. The report says that the route passes if no finding fails, and never otherwise. A review exits with 0 only when the route passes and the whole report was printed. | The headings, the `Own:` lines, that each shape has one `Read:` line, the count of failures, and telling exit code 1 from 2. |
+| **Refusals.** No route, or previous one, is reviewed if it's more than 100,000 m beyond all the shapes' points, in X or in Y. Nor is any site with a repeater that's more than its METERS from every part of its cable. | Tests check that other routes and sites are reviewed, and that a refusal has the right message, file and line. |
+| **Bends.** Each bend past the limit is reported once, and no other is. No limit lets one corner turn past a right angle. | Only the four gaps above apply. |
+| **Meetings.** Each point of the route that's on a cable is in exactly one crossing, touch, shared landing or overlap of that cable, even at a shared corner. No other point is in any. | Tests check that each meeting is reported as the right one of those four. |
+| **Crossing angles.** A crossing only passes if each leg of the route there is steep enough to each leg of the cable there, including the added legs on both sides of both lines. | Tests check that a crossing does count as steep if all of those legs are, and that its printed angle is the same from either end of either line. |
+| **Repeaters.** A crossing that's too near a repeater of its cable is never `ok`, however slightly. One that's reported as too near is steep and is too near, and its distance is to the nearest such repeater, rounded down. A route that passes never meets a cable too near one of that cable's repeaters, except at a shared landing. | Tests check that other meetings read the same at a repeater as anywhere else. |
+| **Exemptions.** Each crossing that passes earns one, and nothing else earns any. It ends by the time that the route first gets more than `exempt` from the crossing, or first heads more than `max-bend` away from that side's leg at the crossing. | Tests check that an exemption doesn't end sooner, is the same from either end of the route and keeps to the bound on its length, and that what's exempt isn't reported. |
+| **Cable spacing.** A point that's too close to a cable is reported under that cable's name, unless an `ok` crossing of the same cable exempts it, within the bounds above. No point further away than the cable's usual spacing is reported. | Tests check that running at exactly the spacing passes, that a close stretch is a single finding, and that "down to N m" is its least distance. |
+| **Landings.** A point that has to be reported without landings still is. It's reported as `FAIL` unless it's on a shore end, in a landing where that cable lands, and keeps that landing's spacing. No length of the route is listed as both too close to a cable and a shore end beside it. A shared landing is at an end of the route that's an end of that cable and is in a landing. | Finding what's in a landing is only tested, and that decides which cables land and where a shore end stops. Tests also check that all that a landing allows does pass, that parts which join are one finding, and that a shared landing is a single point. |
+| **Anchorages.** Every point that's on an outline, or too close to one, is reported, and no crossing exempts it. So is every stretch that was found to be inside. | Finding what's inside an anchorage is only tested. Tests also check that being inside counts as too close, and that nothing is reported wrongly. |
+| **Order.** Findings are in route order, by their exact starts. | Tests check the order of findings that start together. |
+| **Comparison.** Each previous finding is either gone or paired with exactly one current finding. Unchanged ones are paired first. Of the rest, two are only paired if they're about the same thing and each is the other's nearest. Unless there's a tie, those always are. | What's unchanged and what's nearest go by rounded coordinates and measures, which are only tested. Nothing says which of two equally near findings is paired. |
+| **Report.** It's of the route and the previous route that were named, against the site that was named. It lists each finding once, in order, as `ok` for a steep crossing, a shared landing or a shore end, and otherwise as `FAIL`. The comparison has one rightly marked row for each current finding and each one that's gone. The report says that the route passes if no finding fails, and never otherwise. A review exits with 0 only when the route passes and the whole report was printed. | Tests check the heading and its `Own:` lines, the titles and the count of failures. They also check that each shape has one `Read:` line, and whether the exit code is 1 or 2. |
 
 Besides worked examples, the tests compare the review with two independent models, on seabeds that have
 own limits, repeaters and landings too:
@@ -253,12 +295,5 @@ own limits, repeaters and landings too:
   10^-38 m on each side of where a stretch ends. It also checks the cable spacing of 300 routes that
   wind by many gentle bends, and the added legs of 300 that cross finely surveyed cables.
 
-Two routes of 10,000 points, against 50,000 points of cable, take six to ten seconds. The time grows
-with the route's points times the site's. It also grows with the square of one anchorage's corners,
-and of the findings: 50,000 corners or 10,000 crossings add about five seconds. Landings that
-overlap don't multiply the time: 200 around all of such a route about double it. Each crossing is
-measured against each repeater of its cable: 2,000 crossings and 50,000 repeaters take a second, or 15
-if every crossing is too near every repeater. Checking that 50,000 repeaters are near a cable of 50,000
-points takes two seconds. Each crossing also follows both lines until they're 100 m from it: 50,000
-crossings of a cable with a point every meter take a second, but a tangle of 10,000 that all lie within
-100 m takes seven, and that grows with their square.
+src/rules.stet states the rules of a review, and src/worlds.tests makes the seabeds. To check it all, run
+`stet prove --thorough`, and then `stet test --thorough --scripts`.
