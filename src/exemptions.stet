@@ -172,8 +172,6 @@ fn chord(route: Polyline, index: Int, crossing: Contact, radius: Meters) -> Stre
   claim 0 <= index < route.size, crossing.leg < route.size
   claim every at: Ratio {
     result.has(at) == is_in_chord(route, index, crossing, radius, at)
-  } by {
-    unfold is_in_chord(route, index, crossing, radius, at)
   }
 
   leg = route[index]

@@ -45,10 +45,7 @@ proof fn shorter_is_in_box(x: Int, y: Int, scale: Int, meters: Int) {
 proof fn diamond_is_shorter(x: Int, y: Int, scale: Int, meters: Int) {
   claim if x.abs() + y.abs() < meters * scale { is_shorter(x, y, scale, meters) }
 
-  sum = x.abs() + y.abs()
-  mul_nonnegative(x.abs(), y.abs())
-  prove squared(x) + squared(y) <= squared(sum)
-  squares_keep_order(sum, meters * scale)
+  squares_keep_order(x.abs() + y.abs(), meters * scale)
 }
 
 proof fn squares_keep_order(a: Int, b: Int) {

@@ -175,7 +175,6 @@ proof fn stop_at_leg_start(route: Polyline, index: Int, crossing: Contact, radiu
       }
     }
   } by {
-    unfold leads_to(crossing, index, at)
     numbers.versus_without_root(leg_start, at)
     legs_share_corner(route, index, crossing, radius, at)
   }
