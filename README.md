@@ -46,6 +46,8 @@ The exit code is 0 if the route passes, 1 if it fails, as this one does, and 2 i
 The `Read:` lines list the site's cables, then its anchorages, then its landings, each in the file's order.
 They leave out a point that repeats the one before it, and an outline's closing repeat of its first corner.
 
+## The files
+
 A **route** file has one point on each line, as `X Y` or `X,Y`, in whole meters on a flat grid such
 as UTM. A **site** file has all five limits, and any number of cables, anchorages and landings:
 
@@ -102,7 +104,6 @@ ends at whichever of these comes first:
 
 It doesn't start again if the route comes back or turns back, though another crossing that passes earns
 its own. So one side is at most `exempt / cos(max-bend)` long, which is 839 m with the limits above.
-`max-bend 1/0` sets no such bound.
 
 A straight crossing at an angle θ is too close for `cable-spacing / sin θ` on each side, so set
 `exempt` to at least that: 708 m for 500 m at 45°.
@@ -239,6 +240,8 @@ are these likely mistakes:
   weaves more widely than that can follow a cable for any length, and pass.
 - **An exemption ends where the route turns, but not where the cable does.** So a cable that turns 100 m
   or more from a crossing can run beside the route until the exemption ends.
+- **`max-bend 1/0` sets no bound on an exemption's length,** since the route may then wind to and fro near
+  the crossing.
 - **A shore end has no length limit,** so a landing that's drawn too large eases the spacing all the way
   until the route leaves it.
 - **Very short legs can fail a good crossing,** since whole meters give them only a rough heading, and
